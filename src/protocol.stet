@@ -1,0 +1,57 @@
+// The messages on the wire, each of which is one line of JSON. README.md describes them.
+import json { Json }
+import ./fleet { Aircraft, Name }
+import ./refusal { Refusal }
+
+// ## Calls
+
+// The client picks an id for each call, and every message about that call carries it.
+pub type CallId = Int
+
+pub data Envelope is Json { id: CallId, call: Text, args: json.RawJson? }
+
+pub data SetAircraft is Json { name: Name, aircraft: Aircraft }
+pub data GetAircraft is Json { name: Name }
+
+pub type Call = set_aircraft(SetAircraft) | get_aircraft(GetAircraft)
+
+pub fn parse_envelope(line: [u8]) -> Envelope fails Refusal { decode<Envelope>(line) }
+
+pub fn Envelope.parse_call(self) -> Call fails Refusal {
+  args = @args?.text() else "\{}"
+  match @call {
+    // allow(mass-assignment): an editor sets the whole of an aircraft's record.
+    "set_aircraft" => :set_aircraft(decode<SetAircraft>(args))
+    "get_aircraft" => :get_aircraft(decode<GetAircraft>(args))
+    else => fail Refusal(:bad_request, "there's no such call")
+  }
+}
+
+// An unknown field is refused, since skipping a misspelled one could drop a condition.
+fn decode<T: Json + Owned>(source: [u8]) -> T fails Refusal {
+  json.decode_strict<T>(source) catch e { fail Refusal(:bad_request, e.public_message()) }
+}
+
+// ## Replies
+
+// A call ends with exactly one result or one error.
+pub type Reply = result(Result) | error(Refusal)
+
+pub type Result = done | aircraft(Aircraft)
+
+fn Result.to_json(self) -> Text {
+  match self {
+    :done => "\{}"
+    :aircraft(aircraft) => json.encode(aircraft)
+  }
+}
+
+// Without an id, the reply is about the whole connection.
+pub fn Reply.to_line(self, id: CallId?) -> Text {
+  (kind, body) = match self {
+    :result(result) => ("result", result.to_json())
+    :error(refusal) => ("error", json.encode(refusal))
+  }
+
+  "\{\"id\":{json.encode(id)},\"{kind}\":{body}}\n"
+}
