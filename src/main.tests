@@ -4,8 +4,14 @@ import server/scenarios { checkpoint, power_loss, send_sigterm, set_disk_fault, 
 
 with scenarios
 
+const token = "a-token-for-the-tests"
+
+// Starts the server, with an editor signed in on the connection "editor".
 fn with_server(scenario: fn()) {
-  scenarios.run(main, settings: ["--listen", "127.0.0.1:8090"], scenario)
+  scenarios.run(main, settings: ["--listen", "127.0.0.1:8090", "EDITOR_TOKENS=eve:{token}"], () => {
+    sign_in("editor")
+    scenario()
+  })
 }
 
 fn request(id: Int, name: Str, args: Str) -> Text {
@@ -26,6 +32,10 @@ fn outcome(lines: [Text]) -> Text {
   message = json.parse(lines.last() else return "silence")
   if message.at("result").has_value() { return "ok" }
   message.at("error").at("code").opt_text() else "silence"
+}
+
+fn sign_in(connection: Str) {
+  expect outcome(call(connection, "sign_in", "\{\"token\":\"{token}\"}")) == "ok"
 }
 
 // ## Aircraft
@@ -72,6 +82,17 @@ test "an aircraft that can't be saved isn't seen" {
 }
 
 // ## Connections
+
+test "only an editor can change the library, and anyone else who tries is disconnected" {
+  with_server(() => {
+    change = request(2, "set_aircraft", "\{\"name\":\"C-FAAA\",\"aircraft\":{modified}}")
+    first = each(change, request(1, "sign_in", `{"token":"a guess"}`))
+    reply = write_bytes("stranger", first + change, 1s)
+    expect reply.bytes().utf8_lossy().lines().map(line => outcome([line])) == ["forbidden"]
+    expect reply.is_closed()
+    expect outcome(call("mechanic", "get_aircraft", `{"name":"C-FAAA"}`)) == "unknown_aircraft"
+  })
+}
 
 test "an unknown call is refused, and a line that isn't a call closes the connection" {
   with_server(() => {

@@ -10,16 +10,25 @@ pub type CallId = Int
 
 pub data Envelope is Json { id: CallId, call: Text, args: json.RawJson? }
 
+pub data SignIn is Json { token: Text }
 pub data SetAircraft is Json { name: Name, aircraft: Aircraft }
 pub data GetAircraft is Json { name: Name }
 
-pub type Call = set_aircraft(SetAircraft) | get_aircraft(GetAircraft)
+pub type Call = sign_in(SignIn) | set_aircraft(SetAircraft) | get_aircraft(GetAircraft)
+
+pub fn Call.needs_editor(self) -> Bool {
+  match self {
+    :set_aircraft(_) => true
+    :sign_in(_) | :get_aircraft(_) => false
+  }
+}
 
 pub fn parse_envelope(line: [u8]) -> Envelope fails Refusal { decode<Envelope>(line) }
 
 pub fn Envelope.parse_call(self) -> Call fails Refusal {
   args = @args?.text() else "\{}"
   match @call {
+    "sign_in" => :sign_in(decode<SignIn>(args))
     // allow(mass-assignment): an editor sets the whole of an aircraft's record.
     "set_aircraft" => :set_aircraft(decode<SetAircraft>(args))
     "get_aircraft" => :get_aircraft(decode<GetAircraft>(args))

@@ -3,6 +3,7 @@ import json { Json }
 
 pub type Code =
   | bad_request  // The line isn't a call, or its arguments are wrong.
+  | forbidden    // The token is wrong, or the call needs one.
   | unknown_aircraft
   | unavailable      // The server is short of memory, disk or connections. Nothing was changed.
   | outcome_unknown  // A save was cut short, so the change may or may not have been made.

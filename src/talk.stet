@@ -1,5 +1,7 @@
 // Handles one connection: it reads each call, and sends the reply.
 import net
+import server/auth_throttle
+import server/config
 import server/listener
 import ./protocol { Call, Reply, Result }
 import ./refusal { Refusal }
@@ -15,7 +17,11 @@ pub const options: listener.Options = listener.Options {
   memory_per_connection: 256 << 10,
 }
 
-pub fn handle_connection(edit connection: listener.Connection) {
+// What the server remembers about a client between its calls.
+type Session { socket: net.ConnId, editors: read config.Tokens, is_editor: Bool = false }
+
+pub fn handle_connection(edit connection: listener.Connection, editors: config.Tokens) {
+  var session = Session { socket: connection.socket, editors }
   loop {
     connection.mark_idle()  // A shutdown doesn't wait for a connection that is between calls.
     line = connection.read_line(max_line_size)
@@ -25,18 +31,36 @@ pub fn handle_connection(edit connection: listener.Connection) {
       return connection.send(Reply.error(refusal).to_line(none))
     }
 
-    reply = Reply.result(answer(envelope.parse_call())) catch refusal { Reply.error(refusal) }
+    reply = Reply.result(session.answer(envelope.parse_call())) catch refusal {
+      Reply.error(refusal)
+    }
+
     connection.send(reply.to_line(envelope.id))
+    if reply is :error(Refusal { code: :forbidden, .. }) { return }
   }
 }
 
-fn answer(call: Call) -> Result fails Refusal {
+fn Session.answer(edit self, call: Call) -> Result fails Refusal {
+  if call.needs_editor() and not @is_editor { fail Refusal(:forbidden, "sign in first") }
+
   match call {
+    :sign_in(args) => {
+      @sign_in(args.token)
+      :done
+    }
     :set_aircraft(args) => {
       state.set_aircraft(args.name, args.aircraft)
       :done
     }
     :get_aircraft(args) => :aircraft(database.state().aircraft(args.name))
+  }
+}
+
+fn Session.sign_in(edit self, token: Str) fails Refusal {
+  match auth_throttle.verify_token_text(@socket, token, @editors) {
+    :valid(_) => @is_editor = true
+    :invalid => fail Refusal(:forbidden, "the token is wrong")
+    :try_later => fail Refusal(:forbidden, "there have been too many wrong tokens")
   }
 }
 
