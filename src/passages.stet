@@ -1,0 +1,81 @@
+// A passage of a manual, and the rule for which aircraft it applies to.
+import json { Json }
+import ./fleet { Aircraft, Name, Serial }
+
+pub const max_text_size = 60_000
+
+pub type PassageText = Text where it.size <= max_text_size, "can't be over 60,000 bytes"
+
+// A group of aircraft, such as "serial numbers 1 to 120, after SB-1 and before SB-2". Both ends of
+// the range are included, and with no `last_serial` it takes in all later aircraft.
+pub data Effectivity is Json {
+  first_serial: Serial,
+  last_serial: Serial? = none,
+  installed: List<Name> = [],
+  not_installed: List<Name> = [],
+}
+
+pub data Passage is Json { id: Name, text: PassageText, applies_to: List<Effectivity> }
+
+fn Effectivity.includes(self, aircraft: Aircraft) -> Bool {
+  if aircraft.serial < @first_serial { return false }
+  if @last_serial is some(last) and aircraft.serial > last { return false }
+
+  @installed.all(name => aircraft.modifications.has(name))
+    and not @not_installed.any(name => aircraft.modifications.has(name))
+}
+
+// The rule in the words of the requirements, for claims to refer to.
+pub spec fn is_meant_for(passage: Passage, aircraft: Aircraft) -> Bool {
+  any group in passage.applies_to {
+    group.first_serial <= aircraft.serial <= (group.last_serial else aircraft.serial)
+      and every name in group.installed { aircraft.modifications.has(name) }
+      and every name in group.not_installed { not aircraft.modifications.has(name) }
+  }
+}
+
+// The aircraft has to be of the model that the passage's manual is for.
+pub fn Passage.is_applicable(self, aircraft: Aircraft) -> Bool {
+  claim result == is_meant_for(self, aircraft)
+
+  @applies_to.any(group => group.includes(aircraft))
+}
+
+// No mechanic gets both the instruction for before a modification and the one for after it.
+pub proof fn before_and_after_never_meet(
+  before: Passage,
+  after: Passage,
+  modification: Name,
+  aircraft: Aircraft,
+) {
+  require every group in before.applies_to { group.not_installed.has(modification) }
+  require every group in after.applies_to { group.installed.has(modification) }
+  claim not (before.is_applicable(aircraft) and after.is_applicable(aircraft))
+}
+
+// An instruction for early aircraft never reaches a later one, however that has been modified.
+pub proof fn later_aircraft_are_left_out(passage: Passage, aircraft: Aircraft) {
+  require every group in passage.applies_to {
+    group.last_serial is some(last) and last < aircraft.serial
+  }
+
+  claim not passage.is_applicable(aircraft)
+}
+
+// Returns what's wrong with a passage's conditions. Each of these would hide it from aircraft that
+// its author must have meant it for.
+pub fn Passage.mistake(self) -> Str? {
+  if @applies_to.is_empty() { return "it applies to no aircraft" }
+  for group in @applies_to {
+    if group.last_serial is some(last) and last < group.first_serial {
+      return "a range of serial numbers ends before it begins"
+    }
+
+    installed = Set.of(group.installed)
+    if group.not_installed.any(name => installed.has(name)) {
+      return "a modification has to be both installed and not installed"
+    }
+  }
+
+  none
+}

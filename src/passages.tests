@@ -1,0 +1,39 @@
+fn passage_for(take groups: List<Effectivity>) -> Passage {
+  Passage { id: "P", text: "", applies_to: groups }
+}
+
+fn aircraft(serial: Serial, modifications: [Name] = []) -> Aircraft {
+  Aircraft { model: "DHC8", serial, modifications: Set.of(modifications) }
+}
+
+test "a range includes both of its ends, and may have no upper one" {
+  passage =
+    passage_for([Effectivity { first_serial: 9 }, Effectivity { first_serial: 3, last_serial: 5 }])
+  serials: List<Serial> = [0, 2, 3, 5, 6, 8, 9, Int.max_value()]
+  expect serials.filter(serial => passage.is_applicable(aircraft(serial)))
+    == [3, 5, 9, Int.max_value()]
+}
+
+test "a group's conditions all have to hold, and only within its own range" {
+  passage = passage_for([
+    Effectivity { first_serial: 1, last_serial: 9, installed: ["A", "B"], not_installed: ["C"] },
+    Effectivity { first_serial: 10 },
+  ])
+  expect passage.is_applicable(aircraft(5, ["A", "B"]))
+  expect passage.is_applicable(aircraft(5, ["D", "B", "A"]))
+  expect not passage.is_applicable(aircraft(5, ["A"]))
+  expect not passage.is_applicable(aircraft(5, ["A", "B", "C"]))
+  expect not passage.is_applicable(aircraft(0, ["A", "B"]))
+  expect passage.is_applicable(aircraft(10, ["C"]))
+}
+
+test "conditions that no aircraft could meet are a mistake" {
+  expect passage_for([Effectivity { first_serial: 4, last_serial: 4 }]).mistake() is none
+  expect passage_for([]).mistake() is not none
+
+  impossible = each(
+    Effectivity { first_serial: 5, last_serial: 4 },
+    Effectivity { first_serial: 1, installed: ["A", "B"], not_installed: ["B"] },
+  )
+  expect passage_for([Effectivity { first_serial: 1 }, impossible]).mistake() is not none
+}
