@@ -1,0 +1,81 @@
+// Splits text into words and part numbers. Passages and queries both go through here, so they
+// always agree on what a word is.
+import text_search
+import unicode
+import ./spans { Span }
+
+const soft_hyphen = '\u{ad}'
+
+// A word's `term` is what it's looked up by.
+pub data Word { span: Span, term: Text }
+
+pub fn split(chars: [Char]) -> List<Word> {
+  var is_in_word = List<Bool>()
+  for at in 0..chars.size {
+    is_in_word.push(is_word_character(chars, at, follows_word: is_in_word.last() == true))
+  }
+
+  spans.runs(is_in_word).map(span => Word { span, term: term_for(chars[span.start..span.end]) })
+}
+
+// A number keeps its point and its commas, so that "5 psi" isn't found in "2.5 psi" or ".5 psi".
+fn is_word_character(chars: [Char], at: Size, follows_word: Bool) -> Bool {
+  follows_digit = chars.get(at - 1)?.is_digit() == true
+  precedes_digit = chars.get(at + 1)?.is_digit() == true
+  match chars[at] {
+    'a'..='z' | 'A'..='Z' | '0'..='9' => true
+    ' ' => false
+    ',' => follows_digit and precedes_digit
+    '.' => precedes_digit and (follows_digit or (not follows_word and chars.get(at - 1) != '.'))
+    else => match unicode.category(chars[at]) {
+      :decimal_number | :letter_number | :other_number => true
+      :nonspacing_mark | :spacing_mark | :enclosing_mark => follows_word
+      else => unicode.is_letter(chars[at]) or (chars[at] == soft_hyphen and follows_word)
+    }
+  }
+}
+
+// Drops case and accents, and the ligatures and soft hyphens that text from a PDF has.
+fn term_for(word: [Char]) -> Text {
+  var term = ""
+  for char in word {
+    if char != soft_hyphen { term.push_char(char.lower_ascii()) }
+  }
+
+  if term.is_ascii() { term } else { text_search.fold(unicode.fold_full(term)) }
+}
+
+// ## Part numbers
+
+// A part number runs from word `first` through word `last`, and is looked up by its `key`.
+pub data PartNumber { first: Size, last: Size, key: Text }
+
+// Finds each whole run of words that are joined by single hyphens, slashes or dots, and have a
+// digit among them. A key keeps a joiner only between two digits: MS20995-C32 and MS20995C32 are
+// one part, but AN3-4A and AN34A are two.
+pub fn part_numbers(chars: [Char], words: [Word]) -> List<PartNumber> {
+  var found = List<PartNumber>(), first: Size = 0, key = ""
+  for at, word in words {
+    key.add(word.term)
+    end = word.span.end
+    if words.get(at + 1)?.span.start == end + 1 and as_joiner(chars[end]) is some(joiner) {
+      if chars[end - 1].is_digit() and chars[end + 1].is_digit() { key.push_char(joiner) }
+      continue
+    }
+
+    if key.bytes.any(byte => byte.is_digit()) { found.push(PartNumber { first, last: at, key }) }
+    first = at + 1
+    key.clear()
+  }
+
+  found
+}
+
+// Typesetting turns a hyphen into any of several dashes, up to an en dash, or into a minus sign.
+fn as_joiner(char: Char) -> Char? {
+  match char {
+    '-' | '\u{2010}'..='\u{2013}' | '\u{2212}' => '-'
+    '/' | '.' => char
+    else => none
+  }
+}
