@@ -1,0 +1,16 @@
+test "loose words are separate clauses, unless they're typed without a space" {
+  expect Query { words: "Lubricate & O-ring", phrases: ["Main  gear"] }.clauses()
+    == [:phrase(["lubricate"]), :phrase(["o", "ring"]), :phrase(["main", "gear"])]
+}
+
+test "a query that asks for nothing, or for too much, is refused" {
+  expect Query { words: "a ".repeat(64) }.clauses() succeeds
+
+  query = each(
+    Query {},
+    Query { words: "?!" },
+    Query { words: "gear", phrases: ["--"] },
+    Query { words: "a ".repeat(63), phrases: ["main gear"] },
+  )
+  expect query.clauses() fails Refusal { code: :bad_request, .. }
+}
