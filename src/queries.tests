@@ -11,6 +11,12 @@ test "a query that asks for nothing, or for too much, is refused" {
     Query { words: "?!" },
     Query { words: "gear", phrases: ["--"] },
     Query { words: "a ".repeat(63), phrases: ["main gear"] },
+    Query { near: [Nearby { words: "pump", within: 3 }] },
+    Query { near: [Nearby { words: "pump seal PUMP", within: 3 }] },
+    Query { near: [Nearby { words: "fuel pump seal", within: 1 }] },
+    Query { parts: ["O-ring"] },
+    Query { parts: ["MS 20995"] },
+    Query { parts: ["AN3-4A AN3-5A"] },
   )
   expect query.clauses() fails Refusal { code: :bad_request, .. }
 }
