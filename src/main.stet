@@ -33,7 +33,8 @@ fn main() {
   options = cli.read<Options>("manuals")
   editors = config.tokens_from_env("EDITOR_TOKENS")
   folder: Path = options.data?.path() else "data"
-  with saved_state.Store = database.open_in(folder, saved_state.Options {}) {
+  with saved_state.Store = database.open_in(folder, state.options) {
+    state.index_saved_manuals()
     database.upkeep().run(() => serve(options.listen, editors))
   }
 }

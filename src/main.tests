@@ -1,6 +1,8 @@
 // These tests run the real main on a simulated network, disk and clock.
 import json
-import server/scenarios { checkpoint, power_loss, send_sigterm, set_disk_fault, start, write_bytes }
+import server/scenarios {
+  checkpoint, close, power_loss, send_sigterm, set_disk_fault, start, write_bytes,
+}
 
 with scenarios
 
@@ -38,6 +40,12 @@ fn sign_in(connection: Str) {
   expect outcome(call(connection, "sign_in", "\{\"token\":\"{token}\"}")) == "ok"
 }
 
+fn lose_power_and_restart() {
+  power_loss()
+  close("mechanic")  // Its next call connects to the new process.
+  start([])
+}
+
 // ## Aircraft
 
 const modified = `{"model":"DHC8","serial":7,"modifications":["SB-1"]}`
@@ -49,11 +57,11 @@ fn set_aircraft(name: Str, aircraft: Str) -> Text {
 test "an aircraft is kept through a power failure" {
   with_server(() => {
     expect set_aircraft("C-FAAA", modified) == "ok"
-    power_loss()
-    start([])
+    expect outcome(call("mechanic", "get_aircraft", `{"name":"C-FBBB"}`)) == "unknown_aircraft"
+
+    lose_power_and_restart()
     expect call("mechanic", "get_aircraft", `{"name":"C-FAAA"}`)
       == ["\{\"id\":1,\"result\":{modified}}"]
-    expect outcome(call("mechanic", "get_aircraft", `{"name":"C-FBBB"}`)) == "unknown_aircraft"
   })
 }
 
@@ -81,12 +89,91 @@ test "an aircraft that can't be saved isn't seen" {
   })
 }
 
+// ## Revisions
+
+fn heading(revision: Int, passage_count: Int) -> Text {
+  `{"model":"DHC8","manual":"AMM","revision":` + "{revision},\"passage_count\":{passage_count}}"
+}
+
+fn passage(id: Str, text: Str, applies_to: Str = `{"first_serial":1}`) -> Text {
+  "\{\"id\":\"{id}\",\"text\":{json.quote(text)},\"applies_to\":[{applies_to}]}"
+}
+
+fn load(connection: Str, passages: [Text]) -> Text {
+  outcome(call(connection, "load", "\{\"passages\":[{passages.join(",")}]}"))
+}
+
+// Begins a revision of the DHC8's AMM and loads it, ready to be indexed.
+fn prepare(connection: Str, revision: Int, passages: [Text]) {
+  expect outcome(call(connection, "begin", heading(revision, passages.size))) == "ok"
+  expect load(connection, passages) == "ok"
+}
+
+fn publish(revision: Int, passages: [Text]) {
+  prepare("editor", revision, passages)
+  expect outcome(call("editor", "index", "\{}")) == "ok"
+}
+
+fn listed_revisions() -> List<Int> {
+  listing = json.parse(call("mechanic", "list_manuals", `{"model":"DHC8"}`)[0])
+  listing.at("result").at("manuals").list(f: manual => manual.at("revision").int())
+}
+
+// Passages that say "brake" and their revision, and are long enough that five fill a segment.
+fn long_passages(revision: Int, count: Size) -> List<Text> {
+  List.filled_by(count, i => passage("R{revision}-{i}", "brake r{revision}".pad_end(55_000)))
+}
+
+test "indexing reports its progress, and the revision is kept through a power failure" {
+  with_server(() => {
+    prepare("editor", 3, long_passages(3, 6))
+    expect listed_revisions() == []
+    expect call("editor", "index", "\{}") == [
+      `{"id":1,"progress":{"indexed":5,"total":6}}`,
+      `{"id":1,"progress":{"indexed":6,"total":6}}`,
+      "\{\"id\":1,\"result\":{heading(3, 6)}}",
+    ]
+    expect listed_revisions() == [3]
+
+    publish(4, [passage("A", "brake")])
+    lose_power_and_restart()
+    expect listed_revisions() == [4]
+  })
+}
+
+test "a revision with a passage missing can't be indexed" {
+  with_server(() => {
+    expect outcome(call("editor", "index", "\{}")) == "no_draft"
+    expect outcome(call("editor", "begin", heading(1, 2))) == "ok"
+    expect load("editor", [passage("A", "brake")]) == "ok"
+    misspelled = passage("B", "brake", `{"first_serial":1,"instaled":["SB-1"]}`)
+    expect load("editor", [misspelled]) == "bad_request"
+    expect outcome(call("editor", "index", "\{}")) == "incomplete"
+    expect listed_revisions() == []
+
+    expect load("editor", [passage("B", "brake")]) == "ok"
+    expect outcome(call("editor", "index", "\{}")) == "ok"
+  })
+}
+
+test "an older revision can't replace a newer one, even if it was begun first" {
+  with_server(() => {
+    sign_in("slow editor")
+    prepare("slow editor", 1, [passage("A", "brake")])
+    publish(2, [passage("A", "brake")])
+    expect outcome(call("slow editor", "index", "\{}")) == "not_newer"
+    expect outcome(call("slow editor", "begin", heading(2, 1))) == "not_newer"
+    expect listed_revisions() == [2]
+  })
+}
+
 // ## Connections
 
 test "only an editor can change the library, and anyone else who tries is disconnected" {
   with_server(() => {
     change = request(2, "set_aircraft", "\{\"name\":\"C-FAAA\",\"aircraft\":{modified}}")
-    first = each(change, request(1, "sign_in", `{"token":"a guess"}`))
+    first =
+      each(change, request(1, "begin", heading(1, 0)), request(1, "sign_in", `{"token":"a guess"}`))
     reply = write_bytes("stranger", first + change, 1s)
     expect reply.bytes().utf8_lossy().lines().map(line => outcome([line])) == ["forbidden"]
     expect reply.is_closed()

@@ -1,6 +1,8 @@
 // The messages on the wire, each of which is one line of JSON. README.md describes them.
 import json { Json }
+import ./drafts { Heading }
 import ./fleet { Aircraft, Name }
+import ./passages { Passage }
 import ./refusal { Refusal }
 
 // ## Calls
@@ -13,13 +15,23 @@ pub data Envelope is Json { id: CallId, call: Text, args: json.RawJson? }
 pub data SignIn is Json { token: Text }
 pub data SetAircraft is Json { name: Name, aircraft: Aircraft }
 pub data GetAircraft is Json { name: Name }
+pub data ListManuals is Json { model: Name }
+pub data Load is Json { passages: List<Passage> }
+data NoArgs is Json {}
 
-pub type Call = sign_in(SignIn) | set_aircraft(SetAircraft) | get_aircraft(GetAircraft)
+pub type Call =
+  | sign_in(SignIn)
+  | set_aircraft(SetAircraft)
+  | get_aircraft(GetAircraft)
+  | list_manuals(ListManuals)
+  | begin(Heading)
+  | load(Load)
+  | index(NoArgs)
 
 pub fn Call.needs_editor(self) -> Bool {
   match self {
-    :set_aircraft(_) => true
-    :sign_in(_) | :get_aircraft(_) => false
+    :set_aircraft(_) | :begin(_) | :load(_) | :index(_) => true
+    :sign_in(_) | :get_aircraft(_) | :list_manuals(_) => false
   }
 }
 
@@ -32,6 +44,11 @@ pub fn Envelope.parse_call(self) -> Call fails Refusal {
     // allow(mass-assignment): an editor sets the whole of an aircraft's record.
     "set_aircraft" => :set_aircraft(decode<SetAircraft>(args))
     "get_aircraft" => :get_aircraft(decode<GetAircraft>(args))
+    "list_manuals" => :list_manuals(decode<ListManuals>(args))
+    "begin" => :begin(decode<Heading>(args))
+    // allow(mass-assignment): an editor writes the whole of a passage.
+    "load" => :load(decode<Load>(args))
+    "index" => :index(decode<NoArgs>(args))
     else => fail Refusal(:bad_request, "there's no such call")
   }
 }
@@ -43,21 +60,32 @@ fn decode<T: Json + Owned>(source: [u8]) -> T fails Refusal {
 
 // ## Replies
 
-// A call ends with exactly one result or one error.
-pub type Reply = result(Result) | error(Refusal)
+// A call ends with exactly one result or one error. Its other replies come before that.
+pub type Reply = progress(Progress) | result(Result) | error(Refusal)
 
-pub type Result = done | aircraft(Aircraft)
+pub data Progress is Json { indexed: Int, total: Int }
+
+pub type Result =
+  | done
+  | aircraft(Aircraft)
+  | manuals(List<Heading>)
+  | loaded(Size)
+  | published(Heading)
 
 fn Result.to_json(self) -> Text {
   match self {
     :done => "\{}"
     :aircraft(aircraft) => json.encode(aircraft)
+    :manuals(headings) => json.object().put("manuals", headings).finish()
+    :loaded(count) => json.object().put("loaded", count).finish()
+    :published(heading) => json.encode(heading)
   }
 }
 
 // Without an id, the reply is about the whole connection.
 pub fn Reply.to_line(self, id: CallId?) -> Text {
   (kind, body) = match self {
+    :progress(progress) => ("progress", json.encode(progress))
     :result(result) => ("result", result.to_json())
     :error(refusal) => ("error", json.encode(refusal))
   }

@@ -5,6 +5,8 @@ pub type Code =
   | bad_request  // The line isn't a call, or its arguments are wrong.
   | forbidden    // The token is wrong, or the call needs one.
   | unknown_aircraft
+  | no_draft         // The call has to follow `begin`.
+  | not_newer        // The manual already has this revision, or a later one.
   | incomplete       // Some of the revision's passages haven't been loaded.
   | unavailable      // The server is short of memory, disk or connections. Nothing was changed.
   | outcome_unknown  // A save was cut short, so the change may or may not have been made.
@@ -12,3 +14,10 @@ pub type Code =
 pub data Refusal is Json { code: Code, message: Text }
 
 pub fn Refusal.new(code: Code, take message: Text) -> Refusal { Refusal { code, message } }
+
+pub fn out_of_memory() -> Refusal { Refusal(:unavailable, "the server is short of memory") }
+
+// For when `cores.compute` gives no answer.
+pub fn interrupted() -> Refusal {
+  Refusal(:unavailable, "the server is overloaded or stopping")
+}

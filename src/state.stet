@@ -3,18 +3,44 @@ import error
 import server/rules
 import server/saved_state
 import server/store
+import ./drafts { Heading, Manuscript, PassageCount, RevisionNumber }
 import ./fleet { Aircraft, Name }
 import ./refusal { Refusal }
+import ./revisions { Revision }
+import ./segments { Batch }
 
-pub type State { fleet: store.Table<Name, Aircraft> = store.Table() }
+// A model and one of its manuals.
+type ManualKey = (Name, Name)
+
+data SavedManual { revision: RevisionNumber, passage_count: PassageCount }
+data SavedBatch { passages: Batch }
+
+// The indexes aren't saved. They're built again at each start, so they can't disagree with a later
+// release about what a word is. They're kept in the State all the same, so that one change swaps a
+// manual's passages and its index together.
+pub type State {
+  fleet: store.Table<Name, Aircraft> = store.Table(),
+  manuals: store.Table<ManualKey, SavedManual> = store.Table(),
+  batches: store.Table<(Name, Name, Int), SavedBatch> = store.Table(),
+  indexed: store.Table<ManualKey, Frozen<Revision>, store.Unsaved> = store.Table(),
+}
 
 pub State is store.Tables
 
 pub State is saved_state.Stored {
-  fn rules(_before: State, _after: State, edit _tx: saved_state.Tx) {}
+  fn rules(before: State, after: State, edit tx: saved_state.Tx) {
+    only_forward = after.manuals.all_changes(
+      before.manuals,
+      (_, earlier, later) => later is some(new) and new.revision > (earlier?.revision else -1),
+    )
+    tx.guard_rule("a manual never goes back to an earlier revision", only_forward)
+  }
 }
 
 pub const database = saved_state.Database<State>.new()
+
+// One change has to hold a whole revision.
+pub const options = saved_state.Options { max_change_bytes: 2 * drafts.max_revision_size }
 
 // ## Aircraft
 
@@ -27,6 +53,65 @@ pub fn set_aircraft(name: Name, aircraft: Aircraft) fails Refusal {
     fail refusal_for(e)
   }
 }
+
+// ## Manuals
+
+// Returns the current revision of each of a model's manuals, in order of name.
+pub fn State.revisions_for(self, model: Name) -> List<Frozen<Revision>> {
+  @indexed.all().under(model).values()
+}
+
+pub fn State.check_is_newer(self, heading: Heading) fails Refusal {
+  current = @manuals.get((heading.model, heading.manual)) else return
+  if heading.revision <= current.revision {
+    fail Refusal(:not_newer, "{heading.manual} is already at revision {current.revision}")
+  }
+}
+
+fn State.replace_manual(edit self, revision: Frozen<Revision>) fails Refusal {
+  @check_is_newer(revision.heading)
+
+  Heading { model, manual, revision: number, passage_count } = revision.heading
+  for key in @batches.all().under((model, manual)).keys() { @batches.remove(key) }
+  for at, segment in revision.segments {
+    @batches.insert((model, manual, at), SavedBatch { passages: segment.passages })
+  }
+
+  @manuals.put((model, manual), SavedManual { revision: number, passage_count })
+  @indexed.put((model, manual), revision)
+}
+
+// Saves a revision in place of the manual's current one. Searches see it once it's on disk.
+pub fn publish(revision: Frozen<Revision>) fails Refusal {
+  database.change(
+    rules.no_caller(),
+    (state, _) => state.replace_manual(revision),
+  ) catch error.Error(e) {
+    fail refusal_for(e)
+  }
+}
+
+fn State.saved_manuscript(self, key: ManualKey, saved: SavedManual) -> Manuscript fails Refusal {
+  Manuscript(
+    Heading {
+      model: key.0,
+      manual: key.1,
+      revision: saved.revision,
+      passage_count: saved.passage_count,
+    },
+    @batches.all().under(key).values().map(batch => batch.passages),
+  )
+}
+
+// Call this before serving anyone, or a search would miss the manuals that aren't indexed yet.
+pub fn index_saved_manuals() {
+  for (key, saved) in database.state().manuals.all().to_list() {
+    revision = Frozen.of(revisions.index(database.state().saved_manuscript(key, saved), _ => {}))
+    database.change(rules.no_caller(), (state, _) => state.indexed.put(key, revision))
+  }
+}
+
+// ## Failures
 
 fn refusal_for(failure: error.Error) -> Refusal {
   Log.line("can't save a change: {failure}")

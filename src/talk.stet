@@ -3,11 +3,14 @@ import net
 import server/auth_throttle
 import server/config
 import server/listener
-import ./protocol { Call, Reply, Result }
+import ./drafts { Draft }
+import ./protocol { Call, Progress, Reply, Result }
 import ./refusal { Refusal }
+import ./revisions
 import ./state { database }
 
 const max_line_size = 64 << 10
+const max_editor_line_size = 1 << 20
 
 pub const options: listener.Options = listener.Options {
   idle_timeout: 10m,
@@ -18,29 +21,38 @@ pub const options: listener.Options = listener.Options {
 }
 
 // What the server remembers about a client between its calls.
-type Session { socket: net.ConnId, editors: read config.Tokens, is_editor: Bool = false }
+type Session {
+  socket: net.ConnId,
+  editors: read config.Tokens,
+  is_editor: Bool = false,
+  draft: Draft? = none,
+}
 
 pub fn handle_connection(edit connection: listener.Connection, editors: config.Tokens) {
   var session = Session { socket: connection.socket, editors }
   loop {
     connection.mark_idle()  // A shutdown doesn't wait for a connection that is between calls.
-    line = connection.read_line(max_line_size)
+    line =
+      connection.read_line(if session.is_editor { max_editor_line_size } else { max_line_size })
 
     // The client may be speaking another protocol, so its later lines mustn't run as calls.
     envelope = protocol.parse_envelope(line) catch refusal {
       return connection.send(Reply.error(refusal).to_line(none))
     }
 
-    reply = Reply.result(session.answer(envelope.parse_call())) catch refusal {
+    var notices = ""
+    reply = Reply.result(
+      session.answer(envelope.parse_call(), notice => notices.add(notice.to_line(envelope.id)))
+    ) catch refusal {
       Reply.error(refusal)
     }
 
-    connection.send(reply.to_line(envelope.id))
+    connection.send(notices + reply.to_line(envelope.id))
     if reply is :error(Refusal { code: :forbidden, .. }) { return }
   }
 }
 
-fn Session.answer(edit self, call: Call) -> Result fails Refusal {
+fn Session.answer(edit self, call: Call, notify: fn(Reply)) -> Result fails Refusal {
   if call.needs_editor() and not @is_editor { fail Refusal(:forbidden, "sign in first") }
 
   match call {
@@ -53,8 +65,33 @@ fn Session.answer(edit self, call: Call) -> Result fails Refusal {
       :done
     }
     :get_aircraft(args) => :aircraft(database.state().aircraft(args.name))
+    :list_manuals(args) =>
+      :manuals(database.state().revisions_for(args.model).map(revision => revision.heading))
+    :begin(heading) => {
+      @draft = none  // If this is refused, the loads that follow mustn't go to an earlier draft.
+      database.state().check_is_newer(heading)
+      @draft = Draft(heading)
+      :done
+    }
+    :load(args) => {
+      edit draft = @draft else fail no_draft()
+      if not config.has_memory_for_growth() { fail refusal.out_of_memory() }
+      draft.add(args.passages)
+      :loaded(draft.passage_count())
+    }
+    :index(_) => {
+      manuscript = (@draft else fail no_draft()).manuscript()
+      @draft = none
+      total = manuscript.heading.passage_count
+      revision =
+        revisions.index(manuscript, indexed => notify(:progress(Progress { indexed, total })))
+      state.publish(Frozen.of(revision))
+      :published(manuscript.heading)
+    }
   }
 }
+
+fn no_draft() -> Refusal { Refusal(:no_draft, "no revision has been begun") }
 
 fn Session.sign_in(edit self, token: Str) fails Refusal {
   match auth_throttle.verify_token_text(@socket, token, @editors) {

@@ -1,0 +1,31 @@
+// A revision that's ready to search. It never changes once it's built, so a search that holds one
+// is unaffected by whatever is published meanwhile.
+import cores
+import server/config
+import ./drafts { Heading, Manuscript }
+import ./refusal { Refusal }
+import ./segments { Segment }
+
+pub type Revision { pub readonly heading: Heading, pub readonly segments: List<Frozen<Segment>> }
+  // No revision exists with only some of its passages.
+  claim @segments.sum(segment => segment.passages.size) == @heading.passage_count
+
+// Builds the index on a helper thread, so that other calls go on. After each segment it gives
+// `report` the number of passages done so far, and `report` can stop it by failing.
+pub fn index(manuscript: Manuscript, report: fn(Int) fails Refusal) -> Revision fails Refusal {
+  claim if succeeds {
+    result.heading == manuscript.heading
+      and result.segments.map(segment => segment.passages) == manuscript.batches
+  }
+
+  var indexed = List<Frozen<Segment>>(), passage_count = 0
+  for batch in manuscript.batches {
+    if not config.has_memory_for_growth() { fail refusal.out_of_memory() }
+    segment = cores.compute(() => Frozen.of(segments.index(batch))) else fail refusal.interrupted()
+    indexed.push(segment)
+    passage_count += batch.size
+    report(passage_count)
+  }
+
+  Revision { heading: manuscript.heading, segments: indexed }
+}
