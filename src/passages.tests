@@ -1,9 +1,7 @@
+import ./samples { aircraft }
+
 fn passage_for(take groups: List<Effectivity>) -> Passage {
   Passage { id: "P", text: "", applies_to: groups }
-}
-
-fn aircraft(serial: Serial, modifications: [Name] = []) -> Aircraft {
-  Aircraft { model: "DHC8", serial, modifications: Set.of(modifications) }
 }
 
 test "a range includes both of its ends, and may have no upper one" {

@@ -3,12 +3,17 @@
 import cores
 import server/config
 import ./drafts { Heading, Manuscript }
+import ./passages { Passage }
 import ./refusal { Refusal }
 import ./segments { Segment }
 
 pub type Revision { pub readonly heading: Heading, pub readonly segments: List<Frozen<Segment>> }
   // No revision exists with only some of its passages.
   claim @segments.sum(segment => segment.passages.size) == @heading.passage_count
+
+pub spec fn Revision.holds(self, passage: Frozen<Passage>) -> Bool {
+  any segment in @segments { segment.passages.has(passage) }
+}
 
 // Builds the index on a helper thread, so that other calls go on. After each segment it gives
 // `report` the number of passages done so far, and `report` can stop it by failing.
