@@ -167,6 +167,108 @@ test "an older revision can't replace a newer one, even if it was begun first" {
   })
 }
 
+// ## Searches
+
+fn search_args(aircraft: Str, query: Str) -> Text {
+  "\{\"aircraft\":\"{aircraft}\",\"limit\":10000,\"query\":{query}}"
+}
+
+fn hit_ids(lines: [Text]) -> List<Text> {
+  lines.filter_map(line => json.parse(line).at("hit").at("passage").opt_text())
+}
+
+// Returns the ids of the hits, in order of rank.
+fn search(aircraft: Str, query: Str) -> Text {
+  lines = call("mechanic", "search", search_args(aircraft, query))
+  expect outcome(lines) == "ok"
+  hit_ids(lines).join(" ")
+}
+
+const unmodified = `{"model":"DHC8","serial":7,"modifications":[]}`
+
+// C-FAAA has had SB-1, C-FBBB hasn't, and C-FCCC was built later.
+fn with_brake_manual(scenario: fn()) {
+  with_server(() => {
+    expect set_aircraft("C-FAAA", modified) == "ok"
+    expect set_aircraft("C-FBBB", unmodified) == "ok"
+    expect set_aircraft("C-FCCC", `{"model":"DHC8","serial":101,"modifications":[]}`) == "ok"
+    publish(1, [
+      passage(
+        "BEFORE",
+        "Torque the brake bolt AN6-12A to 40 Nm.",
+        `{"first_serial":1,"last_serial":100,"not_installed":["SB-1"]}`,
+      ),
+      passage(
+        "AFTER",
+        "Torque the brake bolt NAS6606-12 to 55 Nm.",
+        `{"first_serial":1,"last_serial":100,"installed":["SB-1"]},{"first_serial":101}`,
+      ),
+      passage("WEAR", "Measure the wear of each brake."),
+    ])
+    scenario()
+  })
+}
+
+test "hits are streamed best first, and the result says what was searched" {
+  with_brake_manual(() => {
+    lines = call("mechanic", "search", `{"aircraft":"C-FAAA","query":{"words":"brake"},"limit":1}`)
+    expect lines.size == 2
+    expect lines[0].starts_with(
+      `{"id":1,"hit":{"manual":"AMM","revision":1,"passage":"WEAR","score":0.1`
+    )
+    expect lines[1] == "\{\"id\":1,\"result\":\{\"total\":2,\"searched\":[{heading(1, 3)}]}}"
+  })
+}
+
+test "each kind of search finds only what applies to the aircraft, before and after a restart" {
+  with_brake_manual(() => {
+    for _ in 0..2 {
+      expect search("C-FAAA", `{"phrases":["brake bolt"]}`) == "AFTER"
+      expect search("C-FBBB", `{"phrases":["brake bolt"]}`) == "BEFORE"
+      expect search("C-FCCC", `{"near":[{"words":"bolt torque","within":3}]}`) == "AFTER"
+      expect search("C-FAAA", `{"parts":["AN6-12A"]}`) == ""
+      expect search("C-FBBB", `{"parts":["AN6-12A"],"words":"torque"}`) == "BEFORE"
+      lose_power_and_restart()
+    }
+  })
+}
+
+test "a modification changes what the next search finds" {
+  with_brake_manual(() => {
+    expect search("C-FBBB", `{"words":"torque"}`) == "BEFORE"
+    expect set_aircraft("C-FBBB", modified) == "ok"
+    expect search("C-FBBB", `{"words":"torque"}`) == "AFTER"
+  })
+}
+
+test "a search covers the manuals of the aircraft's own model, or the one that it names" {
+  with_brake_manual(() => {
+    for (model, manual) in [("DHC8", "IPC"), ("DHC8-400", "AMM"), ("DHC", "SRM")] {
+      other = heading(9, 1).replace("DHC8", model).replace("AMM", manual)
+      expect outcome(call("editor", "begin", other)) == "ok"
+      expect load("editor", [passage("{model}/{manual}", "wear")]) == "ok"
+      expect outcome(call("editor", "index", "\{}")) == "ok"
+    }
+
+    expect search("C-FAAA", `{"words":"wear"}`) == "DHC8/IPC WEAR"
+    in_amm = `{"aircraft":"C-FAAA","manual":"AMM","query":{"words":"wear"}}`
+    expect hit_ids(call("mechanic", "search", in_amm)) == ["WEAR"]
+    expect outcome(call("mechanic", "search", in_amm.replace("AMM", "SRM"))) == "unknown_manual"
+    expect outcome(call("mechanic", "search", in_amm.replace("FAAA", "FZZZ"))) == "unknown_aircraft"
+  })
+}
+
+test "a new revision leaves nothing of the old one, and an empty one withdraws the manual" {
+  with_brake_manual(() => {
+    publish(2, long_passages(2, 6))
+    publish(3, [passage("NEW", "brake")])
+    expect search("C-FAAA", `{"words":"brake"}`) == "NEW"
+    publish(4, [])
+    lose_power_and_restart()
+    expect search("C-FAAA", `{"words":"brake"}`) == ""
+  })
+}
+
 // ## Connections
 
 test "only an editor can change the library, and anyone else who tries is disconnected" {

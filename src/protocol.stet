@@ -1,8 +1,9 @@
 // The messages on the wire, each of which is one line of JSON. README.md describes them.
 import json { Json }
-import ./drafts { Heading }
+import ./drafts { Heading, RevisionNumber }
 import ./fleet { Aircraft, Name }
 import ./passages { Passage }
+import ./queries { Query }
 import ./refusal { Refusal }
 
 // ## Calls
@@ -19,6 +20,9 @@ pub data ListManuals is Json { model: Name }
 pub data Load is Json { passages: List<Passage> }
 data NoArgs is Json {}
 
+pub type HitLimit = Int where 0 <= it <= 10_000
+pub data Search is Json { aircraft: Name, manual: Name?, query: Query, limit: HitLimit = 20 }
+
 pub type Call =
   | sign_in(SignIn)
   | set_aircraft(SetAircraft)
@@ -27,11 +31,12 @@ pub type Call =
   | begin(Heading)
   | load(Load)
   | index(NoArgs)
+  | search(Search)
 
 pub fn Call.needs_editor(self) -> Bool {
   match self {
     :set_aircraft(_) | :begin(_) | :load(_) | :index(_) => true
-    :sign_in(_) | :get_aircraft(_) | :list_manuals(_) => false
+    :sign_in(_) | :get_aircraft(_) | :list_manuals(_) | :search(_) => false
   }
 }
 
@@ -49,6 +54,7 @@ pub fn Envelope.parse_call(self) -> Call fails Refusal {
     // allow(mass-assignment): an editor writes the whole of a passage.
     "load" => :load(decode<Load>(args))
     "index" => :index(decode<NoArgs>(args))
+    "search" => :search(decode<Search>(args))
     else => fail Refusal(:bad_request, "there's no such call")
   }
 }
@@ -61,9 +67,11 @@ fn decode<T: Json + Owned>(source: [u8]) -> T fails Refusal {
 // ## Replies
 
 // A call ends with exactly one result or one error. Its other replies come before that.
-pub type Reply = progress(Progress) | result(Result) | error(Refusal)
+pub type Reply = progress(Progress) | hit(Found) | result(Result) | error(Refusal)
 
 pub data Progress is Json { indexed: Int, total: Int }
+pub data Found is Json { manual: Name, revision: RevisionNumber, passage: Name, score: F64 }
+pub data Summary is Json { total: Size, searched: List<Heading> }
 
 pub type Result =
   | done
@@ -71,6 +79,7 @@ pub type Result =
   | manuals(List<Heading>)
   | loaded(Size)
   | published(Heading)
+  | searched(Summary)
 
 fn Result.to_json(self) -> Text {
   match self {
@@ -79,6 +88,7 @@ fn Result.to_json(self) -> Text {
     :manuals(headings) => json.object().put("manuals", headings).finish()
     :loaded(count) => json.object().put("loaded", count).finish()
     :published(heading) => json.encode(heading)
+    :searched(summary) => json.encode(summary)
   }
 }
 
@@ -86,6 +96,7 @@ fn Result.to_json(self) -> Text {
 pub fn Reply.to_line(self, id: CallId?) -> Text {
   (kind, body) = match self {
     :progress(progress) => ("progress", json.encode(progress))
+    :hit(found) => ("hit", json.encode(found))
     :result(result) => ("result", result.to_json())
     :error(refusal) => ("error", json.encode(refusal))
   }

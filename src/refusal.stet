@@ -5,6 +5,7 @@ pub type Code =
   | bad_request  // The line isn't a call, or its arguments are wrong.
   | forbidden    // The token is wrong, or the call needs one.
   | unknown_aircraft
+  | unknown_manual
   | no_draft         // The call has to follow `begin`.
   | not_newer        // The manual already has this revision, or a later one.
   | incomplete       // Some of the revision's passages haven't been loaded.

@@ -61,6 +61,22 @@ pub fn State.revisions_for(self, model: Name) -> List<Frozen<Revision>> {
   @indexed.all().under(model).values()
 }
 
+// Returns the named aircraft and its model's manuals, or only the one that's named.
+pub fn State.library_for(
+  self,
+  aircraft_name: Name,
+  manual: Name?,
+) -> (Aircraft, List<Frozen<Revision>>) fails Refusal {
+  aircraft = @aircraft(aircraft_name)
+  library = @revisions_for(aircraft.model)
+    .filter(revision => manual is none or revision.heading.manual == manual)
+  if library.is_empty() {
+    fail Refusal(:unknown_manual, "there's no {manual else "manual"} for the {aircraft.model}")
+  }
+
+  (aircraft, library)
+}
+
 pub fn State.check_is_newer(self, heading: Heading) fails Refusal {
   current = @manuals.get((heading.model, heading.manual)) else return
   if heading.revision <= current.revision {

@@ -4,9 +4,9 @@ import server/auth_throttle
 import server/config
 import server/listener
 import ./drafts { Draft }
-import ./protocol { Call, Progress, Reply, Result }
+import ./jobs
+import ./protocol { Call, Reply, Result }
 import ./refusal { Refusal }
-import ./revisions
 import ./state { database }
 
 const max_line_size = 64 << 10
@@ -82,12 +82,9 @@ fn Session.answer(edit self, call: Call, notify: fn(Reply)) -> Result fails Refu
     :index(_) => {
       manuscript = (@draft else fail no_draft()).manuscript()
       @draft = none
-      total = manuscript.heading.passage_count
-      revision =
-        revisions.index(manuscript, indexed => notify(:progress(Progress { indexed, total })))
-      state.publish(Frozen.of(revision))
-      :published(manuscript.heading)
+      jobs.run_index(manuscript, notify)
     }
+    :search(args) => jobs.run_search(args, notify)
   }
 }
 
