@@ -6,6 +6,9 @@ pub type Code =
   | forbidden    // The token is wrong, or the call needs one.
   | unknown_aircraft
   | unknown_manual
+  | unknown_passage
+  | not_applicable   // The passage isn't for this aircraft.
+  | no_match         // The passage doesn't match the query.
   | no_draft         // The call has to follow `begin`.
   | not_newer        // The manual already has this revision, or a later one.
   | incomplete       // Some of the revision's passages haven't been loaded.

@@ -8,6 +8,17 @@ pub spec fn is_covered(spans: [Span], at: Int) -> Bool {
   any span in spans { span.start <= at < span.end }
 }
 
+// Returns whether each character of a text is in any of the spans.
+pub fn mark(size: Size, spans: [Span]) -> List<Bool> {
+  claim result.size == size
+  claim every at in 0..size { result[at] == is_covered(spans, at) }
+
+  var is_marked = List.filled(size, false)
+  for span in spans { is_marked[span.start..span.end].fill(true) }
+
+  is_marked
+}
+
 // Returns the longest stretches of marked characters, in order.
 pub fn runs(is_marked: [Bool]) -> List<Span> {
   claim every at in 0..is_marked.size { is_covered(result, at) == is_marked[at] }

@@ -1,0 +1,80 @@
+import ./passages { Effectivity }
+import ./queries { Nearby, Query }
+import ./samples { aircraft, for_all, revision_of }
+
+// Returns the fragments as a client would draw them, with brackets around each highlight.
+fn drawn(text: Str, query: Query, context: Context? = none) -> Text {
+  revision = revision_of([
+    for_all("A", "brake"),
+    for_all("B", "x"),
+    for_all("C", "x brake"),
+    for_all("D", text),
+  ])
+  excerpt(revision.value, aircraft(1), "D", query.clauses(), context).fragments
+    .map(fragment => {
+      var chars = fragment.text.char_list()
+      expect chars == text.char_list()[fragment.start..fragment.end]
+      for span in reverse fragment.highlights {
+        chars.insert(span.end, ']')
+        chars.insert(span.start, '[')
+      }
+
+      chars.map(char => "{char}").join("")
+    })
+    .join(" | ")
+}
+
+test "only what matched is highlighted, and not the same word elsewhere" {
+  expect drawn("Main  gear, nose gear.", Query { phrases: ["main gear"] })
+    == "[Main  gear], nose gear."
+  expect drawn("Wear of brake is no real wear", Query {
+    near: [Nearby { words: "brake wear", within: 2 }],
+  }) == "[Wear] of [brake] is no real wear"
+
+  expect drawn("AN3-4A-1, not (an3\u{2011}4a).", Query { parts: ["AN3-4A"] })
+    == "AN3-4A-1, not ([an3\u{2011}4a])."
+  expect drawn("2.5 psi or 5 psi", Query { phrases: ["5 psi"] }) == "2.5 psi or [5 psi]"
+}
+
+test "highlights stay in place after characters of any size" {
+  expect drawn("🔧 Ø5 ±1° \u{fb01}lter İ cafe\u{301}!", Query { words: "filter CAFÉ" })
+    == "🔧 Ø5 ±1° [\u{fb01}lter] İ [cafe\u{301}]!"
+}
+
+test "matches that overlap make one highlight" {
+  expect drawn("main gear door, door", Query { words: "gear", phrases: ["main gear", "gear door"] })
+    == "[main gear door], door"
+}
+
+test "fragments have the words around each match, and join where they overlap" {
+  text = "(Pump one two three four pump five pump.)"
+  expect drawn(text, Query { words: "pump" }, 0) == "[Pump] | [pump] | [pump]"
+  expect drawn(text, Query { words: "pump" }, 1) == "([Pump] one | four [pump] five [pump].)"
+  expect drawn(text, Query { words: "pump" }, 3)
+    == "([Pump] one two three four [pump] five [pump].)"
+}
+
+test "a highlight falls on the word, whatever is around it" (before: Text, after: Text) {
+  word = "Q{(before + after).size}{"z".repeat((before + after).size)}"  // It's too long for either.
+  expect drawn("{before} {word} {after}", Query { words: word }) == "{before} [{word}] {after}"
+}
+
+test "there's no excerpt of a passage that a search wouldn't return" {
+  late = Passage { ..for_all("LATE", "brake"), applies_to: [Effectivity { first_serial: 2 }] }
+  revision = revision_of([late, for_all("OTHER", "brake")])
+  clauses = Query { words: "brake wear" }.clauses()
+  expect excerpt(revision.value, aircraft(1), "LATE", clauses, none) fails Refusal {
+    code: :not_applicable,
+    ..,
+  }
+
+  expect excerpt(revision.value, aircraft(1), "OTHER", clauses, none) fails Refusal {
+    code: :no_match,
+    ..,
+  }
+
+  expect excerpt(revision.value, aircraft(1), "MISSING", clauses, none) fails Refusal {
+    code: :unknown_passage,
+    ..,
+  }
+}
