@@ -1,7 +1,8 @@
 // The calls that may take a while. Their heavy work runs on helper threads.
 import cores
 import ./drafts { Manuscript }
-import ./protocol { Found, Progress, Reply, Result, Search, Summary }
+import ./excerpts
+import ./protocol { Found, GetExcerpt, Progress, Reply, Result, Search, Summary }
 import ./refusal { Refusal }
 import ./revisions
 import ./search
@@ -28,6 +29,21 @@ pub fn run_search(args: Search, notify: fn(Reply)) -> Result fails Refusal {
   }
 
   :searched(Summary { total: ranking.total, searched })
+}
+
+pub fn run_excerpt(args: GetExcerpt) -> Result fails Refusal {
+  clauses = args.query.clauses()
+  (aircraft, library) = database.state().library_for(args.aircraft, args.manual)
+  revision = library[0]
+  if revision.heading.revision != args.revision {
+    fail Refusal(:superseded, "{args.manual} is at revision {revision.heading.revision}")
+  }
+
+  excerpt = cores.compute(
+    () => excerpts.excerpt(revision.value, aircraft, args.passage, clauses, args.context)
+  ) else fail refusal.interrupted()
+
+  :fragments(excerpt.fragments)
 }
 
 pub fn run_index(manuscript: Manuscript, notify: fn(Reply)) -> Result fails Refusal {

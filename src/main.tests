@@ -269,6 +269,40 @@ test "a new revision leaves nothing of the old one, and an empty one withdraws t
   })
 }
 
+// ## Excerpts
+
+const bolt_excerpt = `{"aircraft":"C-FBBB","manual":"AMM","revision":1,"passage":"BEFORE","query":{"parts":["an6-12a"]},"context":1}`
+
+test "an excerpt's highlights count from the start of its fragment" {
+  with_brake_manual(() => {
+    expect call("mechanic", "excerpt", bolt_excerpt) == [
+      `{"id":1,"result":{"fragments":[{"start":17,"end":32,"text":"bolt AN6-12A to","highlights":[{"start":5,"end":12}]}]}}`,
+    ]
+  })
+}
+
+test "an excerpt is refused if the aircraft was modified after the search" {
+  with_brake_manual(() => {
+    expect search("C-FBBB", `{"parts":["an6-12a"]}`) == "BEFORE"
+    expect set_aircraft("C-FBBB", modified) == "ok"
+    expect outcome(call("mechanic", "excerpt", bolt_excerpt)) == "not_applicable"
+  })
+}
+
+test "an excerpt is refused if the manual was revised after the search" {
+  with_brake_manual(() => {
+    publish(2, [passage("BEFORE", "Never use AN6-12A.")])
+    expect outcome(call("mechanic", "excerpt", bolt_excerpt)) == "superseded"
+  })
+}
+
+test "an excerpt is refused for an aircraft of another model" {
+  with_brake_manual(() => {
+    expect set_aircraft("C-FBBB", unmodified.replace("DHC8", "ATR72")) == "ok"
+    expect outcome(call("mechanic", "excerpt", bolt_excerpt)) == "unknown_manual"
+  })
+}
+
 // ## Connections
 
 test "only an editor can change the library, and anyone else who tries is disconnected" {

@@ -1,6 +1,7 @@
 // The messages on the wire, each of which is one line of JSON. README.md describes them.
 import json { Json }
 import ./drafts { Heading, RevisionNumber }
+import ./excerpts { Context, Fragment }
 import ./fleet { Aircraft, Name }
 import ./passages { Passage }
 import ./queries { Query }
@@ -23,6 +24,16 @@ data NoArgs is Json {}
 pub type HitLimit = Int where 0 <= it <= 10_000
 pub data Search is Json { aircraft: Name, manual: Name?, query: Query, limit: HitLimit = 20 }
 
+// `manual`, `revision` and `passage` come from a hit.
+pub data GetExcerpt is Json {
+  aircraft: Name,
+  manual: Name,
+  revision: RevisionNumber,
+  passage: Name,
+  query: Query,
+  context: Context?,
+}
+
 pub type Call =
   | sign_in(SignIn)
   | set_aircraft(SetAircraft)
@@ -32,11 +43,12 @@ pub type Call =
   | load(Load)
   | index(NoArgs)
   | search(Search)
+  | excerpt(GetExcerpt)
 
 pub fn Call.needs_editor(self) -> Bool {
   match self {
     :set_aircraft(_) | :begin(_) | :load(_) | :index(_) => true
-    :sign_in(_) | :get_aircraft(_) | :list_manuals(_) | :search(_) => false
+    :sign_in(_) | :get_aircraft(_) | :list_manuals(_) | :search(_) | :excerpt(_) => false
   }
 }
 
@@ -55,6 +67,7 @@ pub fn Envelope.parse_call(self) -> Call fails Refusal {
     "load" => :load(decode<Load>(args))
     "index" => :index(decode<NoArgs>(args))
     "search" => :search(decode<Search>(args))
+    "excerpt" => :excerpt(decode<GetExcerpt>(args))
     else => fail Refusal(:bad_request, "there's no such call")
   }
 }
@@ -80,6 +93,7 @@ pub type Result =
   | loaded(Size)
   | published(Heading)
   | searched(Summary)
+  | fragments(List<Fragment>)
 
 fn Result.to_json(self) -> Text {
   match self {
@@ -89,6 +103,7 @@ fn Result.to_json(self) -> Text {
     :loaded(count) => json.object().put("loaded", count).finish()
     :published(heading) => json.encode(heading)
     :searched(summary) => json.encode(summary)
+    :fragments(fragments) => json.object().put("fragments", fragments).finish()
   }
 }
 

@@ -6,6 +6,7 @@ pub type Code =
   | forbidden    // The token is wrong, or the call needs one.
   | unknown_aircraft
   | unknown_manual
+  | superseded  // The revision that was named isn't the manual's current one.
   | unknown_passage
   | not_applicable   // The passage isn't for this aircraft.
   | no_match         // The passage doesn't match the query.

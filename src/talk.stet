@@ -85,6 +85,7 @@ fn Session.answer(edit self, call: Call, notify: fn(Reply)) -> Result fails Refu
       jobs.run_index(manuscript, notify)
     }
     :search(args) => jobs.run_search(args, notify)
+    :excerpt(args) => jobs.run_excerpt(args)
   }
 }
 
