@@ -1,14 +1,46 @@
 // The calls that may take a while. Their heavy work runs on helper threads.
 import cores
+import tasks
+import ./calls { Calls, Job }
 import ./drafts { Manuscript }
 import ./excerpts
-import ./protocol { Found, GetExcerpt, Progress, Reply, Result, Search, Summary }
+import ./protocol { CallId, Found, GetExcerpt, Progress, Reply, Result, Search, Summary }
 import ./refusal { Refusal }
 import ./revisions
 import ./search
 import ./state { database }
 
-pub fn run_search(args: Search, notify: fn(Reply)) -> Result fails Refusal {
+// Runs a connection's jobs as they arrive, until it's canceled.
+pub fn run_all() {
+  tasks.workers(
+    () => Calls.changes().wait_for_item(() => Calls.next_job()),
+    job => {
+      line = tasks.isolated(() => last_reply(job).to_line(job.id)) catch tasks.StopReport(_) {
+        Reply.error(Refusal(:internal, "the call was stopped")).to_line(job.id)
+      }
+
+      Calls.finish(job.id, line)
+    },
+  )
+}
+
+fn last_reply(job: Job) -> Reply {
+  Reply.result(match job.work {
+    :search(args) => run_search(job.id, args)
+    :excerpt(args) => run_excerpt(args)
+    :index(manuscript) => run_index(job.id, manuscript.value)
+  }) catch e {
+    Reply.error(e)
+  }
+}
+
+// Sends a hit or a progress notice, as soon as the client has kept up with the earlier ones.
+fn notify(id: CallId, notice: Reply) fails Refusal {
+  if not Calls.changes().wait_until(forever, () => Calls.has_room()) { fail refusal.interrupted() }
+  Calls.add_notice(notice.to_line(id))
+}
+
+fn run_search(id: CallId, args: Search) -> Result fails Refusal {
   clauses = args.query.clauses()
 
   // This is the search's only look at the state, so the aircraft and all the revisions are from
@@ -20,7 +52,7 @@ pub fn run_search(args: Search, notify: fn(Reply)) -> Result fails Refusal {
   searched = library.map(revision => revision.heading)
   for hit in ranking.hits {
     heading = searched[hit.manual]
-    notify(:hit(Found {
+    notify(id, :hit(Found {
       manual: heading.manual,
       revision: heading.revision,
       passage: hit.passage.id,
@@ -31,7 +63,7 @@ pub fn run_search(args: Search, notify: fn(Reply)) -> Result fails Refusal {
   :searched(Summary { total: ranking.total, searched })
 }
 
-pub fn run_excerpt(args: GetExcerpt) -> Result fails Refusal {
+fn run_excerpt(args: GetExcerpt) -> Result fails Refusal {
   clauses = args.query.clauses()
   (aircraft, library) = database.state().library_for(args.aircraft, args.manual)
   revision = library[0]
@@ -46,9 +78,10 @@ pub fn run_excerpt(args: GetExcerpt) -> Result fails Refusal {
   :fragments(excerpt.fragments)
 }
 
-pub fn run_index(manuscript: Manuscript, notify: fn(Reply)) -> Result fails Refusal {
+fn run_index(id: CallId, manuscript: Manuscript) -> Result fails Refusal {
   total = manuscript.heading.passage_count
-  revision = revisions.index(manuscript, indexed => notify(:progress(Progress { indexed, total })))
+  revision =
+    revisions.index(manuscript, indexed => notify(id, :progress(Progress { indexed, total })))
   state.publish(Frozen.of(revision))
   :published(manuscript.heading)
 }

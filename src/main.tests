@@ -1,7 +1,8 @@
 // These tests run the real main on a simulated network, disk and clock.
 import json
+import tasks
 import server/scenarios {
-  checkpoint, close, power_loss, send_sigterm, set_disk_fault, start, write_bytes,
+  checkpoint, close, power_loss, send_sigterm, set_disk_fault, start, wait, write_bytes,
 }
 
 with scenarios
@@ -303,7 +304,124 @@ test "an excerpt is refused for an aircraft of another model" {
   })
 }
 
+// ## Calls at the same time
+
+fn replies_to(id: Int, lines: [Text]) -> List<Text> {
+  lines.filter(line => json.parse(line).at("id").opt_int() == id)
+}
+
+// The ids of `long_passages`.
+fn long_ids(revision: Int, count: Size) -> List<Text> {
+  List.filled_by(count, i => "R{revision}-{i}")
+}
+
+fn search_for_brakes(id: Int) -> Text {
+  request(id, "search", search_args("C-FAAA", `{"words":"brake"}`))
+}
+
+// Revision 2 is current, and the editor has loaded revision 3. Each has two segments.
+fn with_revision_pending(scenario: fn()) {
+  with_server(() => {
+    expect set_aircraft("C-FAAA", modified) == "ok"
+    publish(2, long_passages(2, 6))
+    prepare("editor", 3, long_passages(3, 7))
+    scenario()
+  })
+}
+
+test "a client may send more calls than can be open, and each gets its own replies" {
+  with_brake_manual(() => {
+    lines = send("mechanic", List.filled_by(20, id => search_for_brakes(id)).join(""))
+    for id in 0..20 {
+      expect hit_ids(replies_to(id, lines)) == ["WEAR", "AFTER"]
+      expect outcome(replies_to(id, lines)) == "ok"
+    }
+  })
+}
+
+test "searches see the old revision until the new one is on disk, even on the editor's connection" {
+  with_revision_pending(() => {
+    set_disk_fault(:slow(5s))
+    expect outcome(call("editor", "index", "\{}")) == "silence"
+    for connection in ["mechanic", "editor"] {
+      lines = send(connection, search_for_brakes(2))
+      expect hit_ids(lines) == long_ids(2, 6) and outcome(lines) == "ok"
+    }
+
+    expect send("editor", "") == ["\{\"id\":1,\"result\":{heading(3, 7)}}"]
+    expect hit_ids(send("mechanic", search_for_brakes(2))) == long_ids(3, 7)
+  })
+}
+
+test "searches that race with two editors each see one whole revision" {
+  with_revision_pending(() => {
+    sign_in("other editor")
+    prepare("other editor", 4, long_passages(4, 1))
+    (_, newest, results) = simulate(
+      only: [],
+      () => tasks.all(
+        () => call("editor", "index", "\{}"),
+        () => call("other editor", "index", "\{}"),
+        () => tasks.map_index(3, i => hit_ids(send("mechanic-{i}", search_for_brakes(1)))),
+      ),
+    )
+
+    for ids in results {
+      expect [long_ids(2, 6), long_ids(3, 7), long_ids(4, 1)].has(ids)
+    }
+
+    expect outcome(newest) == "ok" and listed_revisions() == [4]
+  })
+}
+
+test "a slow reader holds nobody up, and its stream stays on the revision that it began with" {
+  with_server(() => {
+    expect set_aircraft("C-FAAA", modified) == "ok"
+    ids: List<Text> = List.filled_by(3000, i => "{i}".pad_start(64, '0'))
+    publish(1, ids.map(id => passage(id, "brake")))
+    start_of_stream = write_bytes("slow", search_for_brakes(1), 0s).bytes()
+    wait(1s)
+
+    publish(2, [passage("NEW", "brake")])
+    expect search("C-FAAA", `{"words":"brake"}`) == "NEW"
+    expect start_of_stream.utf8_lossy().lines().size < 100
+    lines = (start_of_stream.utf8_lossy() + send("slow", "").join("\n")).lines().map(it => copy it)
+    expect hit_ids(lines) == ids
+    expect lines.last()?.contains(heading(1, 3000)) == true
+  })
+}
+
+test "whatever fails, a manual is wholly its old revision or its new one, and a confirmed one stays" {
+  with_revision_pending(() => {
+    lines = simulate(() => call("editor", "index", "\{}"))
+
+    ids = hit_ids(send("mechanic", search_for_brakes(1)))
+    match outcome(lines) {
+      "ok" => expect ids == long_ids(3, 7)
+      "unavailable" => expect ids == long_ids(2, 6)
+      else => expect ids == long_ids(2, 6) or ids == long_ids(3, 7)
+    }
+  })
+}
+
 // ## Connections
+
+test "using the id of an open call closes the connection" {
+  with_revision_pending(() => {
+    reply = write_bytes("editor", request(1, "index", "\{}") + search_for_brakes(1), 10s)
+    expect reply.bytes().utf8_lossy().contains(`{"id":null,"error":{"code":"bad_request"`)
+    expect reply.is_closed()
+  })
+}
+
+test "a shutdown waits for a revision that's being saved" {
+  with_revision_pending(() => {
+    set_disk_fault(:slow(1s))
+    expect outcome(call("editor", "index", "\{}")) == "silence"
+    send_sigterm()
+    expect outcome(replies_to(1, send("editor", ""))) == "ok"
+  })
+}
 
 test "only an editor can change the library, and anyone else who tries is disconnected" {
   with_server(() => {

@@ -15,6 +15,7 @@ pub type Code =
   | incomplete       // Some of the revision's passages haven't been loaded.
   | unavailable      // The server is short of memory, disk or connections. Nothing was changed.
   | outcome_unknown  // A save was cut short, so the change may or may not have been made.
+  | internal         // A bug or a lack of memory stopped the call, at some unknown point.
 
 pub data Refusal is Json { code: Code, message: Text }
 
@@ -22,7 +23,7 @@ pub fn Refusal.new(code: Code, take message: Text) -> Refusal { Refusal { code, 
 
 pub fn out_of_memory() -> Refusal { Refusal(:unavailable, "the server is short of memory") }
 
-// For when `cores.compute` gives no answer.
+// For when a wait or a helper thread gives no answer.
 pub fn interrupted() -> Refusal {
   Refusal(:unavailable, "the server is overloaded or stopping")
 }

@@ -1,13 +1,13 @@
-// Handles one connection: it reads each call, and sends the reply.
+// Handles one connection: it reads calls and writes replies, while the connection's jobs run.
 import net
-import server/auth_throttle
+import tasks
 import server/config
 import server/listener
-import ./drafts { Draft }
+import ./calls { Calls, Job }
 import ./jobs
-import ./protocol { Call, Reply, Result }
+import ./protocol { Reply }
 import ./refusal { Refusal }
-import ./state { database }
+import ./session { Session }
 
 const max_line_size = 64 << 10
 const max_editor_line_size = 1 << 20
@@ -20,83 +20,76 @@ pub const options: listener.Options = listener.Options {
   memory_per_connection: 256 << 10,
 }
 
-// What the server remembers about a client between its calls.
-type Session {
-  socket: net.ConnId,
-  editors: read config.Tokens,
-  is_editor: Bool = false,
-  draft: Draft? = none,
-}
-
 pub fn handle_connection(edit connection: listener.Connection, editors: config.Tokens) {
-  var session = Session { socket: connection.socket, editors }
+  with Calls = calls.new() {
+    tasks.cancel_when(() => converse(edit connection, editors), jobs.run_all)
+  }
+}
+
+fn converse(edit connection: listener.Connection, editors: config.Tokens) {
+  var client = Session(connection.socket, editors)
   loop {
-    connection.mark_idle()  // A shutdown doesn't wait for a connection that is between calls.
-    line =
-      connection.read_line(if session.is_editor { max_editor_line_size } else { max_line_size })
-
-    // The client may be speaking another protocol, so its later lines mustn't run as calls.
-    envelope = protocol.parse_envelope(line) catch refusal {
-      return connection.send(Reply.error(refusal).to_line(none))
+    connection.send(Calls.take_output())
+    if Calls.is_idle() { connection.mark_idle() }  // A shutdown only waits for open calls.
+    if Calls.is_full() {
+      wait_for_output(edit connection)
+      continue
     }
 
-    var notices = ""
-    reply = Reply.result(
-      session.answer(envelope.parse_call(), notice => notices.add(notice.to_line(envelope.id)))
-    ) catch refusal {
-      Reply.error(refusal)
+    max_size = if client.is_editor { max_editor_line_size } else { max_line_size }
+    line = connection.read_line_or(
+      max_size,
+      Calls.changes(),
+      () => Calls.has_output(),
+    ) catch :closed {
+      return finish_open_calls(edit connection)
     }
 
-    connection.send(notices + reply.to_line(envelope.id))
-    if reply is :error(Refusal { code: :forbidden, .. }) { return }
+    if line is some(bytes) and handle_line(edit client, bytes) is :hang_up(last_line) {
+      return connection.send(Calls.take_output() + last_line)
+    }
   }
 }
 
-fn Session.answer(edit self, call: Call, notify: fn(Reply)) -> Result fails Refusal {
-  if call.needs_editor() and not @is_editor { fail Refusal(:forbidden, "sign in first") }
-
-  match call {
-    :sign_in(args) => {
-      @sign_in(args.token)
-      :done
-    }
-    :set_aircraft(args) => {
-      state.set_aircraft(args.name, args.aircraft)
-      :done
-    }
-    :get_aircraft(args) => :aircraft(database.state().aircraft(args.name))
-    :list_manuals(args) =>
-      :manuals(database.state().revisions_for(args.model).map(revision => revision.heading))
-    :begin(heading) => {
-      @draft = none  // If this is refused, the loads that follow mustn't go to an earlier draft.
-      database.state().check_is_newer(heading)
-      @draft = Draft(heading)
-      :done
-    }
-    :load(args) => {
-      edit draft = @draft else fail no_draft()
-      if not config.has_memory_for_growth() { fail refusal.out_of_memory() }
-      draft.add(args.passages)
-      :loaded(draft.passage_count())
-    }
-    :index(_) => {
-      manuscript = (@draft else fail no_draft()).manuscript()
-      @draft = none
-      jobs.run_index(manuscript, notify)
-    }
-    :search(args) => jobs.run_search(args, notify)
-    :excerpt(args) => jobs.run_excerpt(args)
+// A client may close its sending side and go on reading.
+fn finish_open_calls(edit connection: listener.Connection) {
+  while not Calls.is_idle() {
+    wait_for_output(edit connection)
+    connection.send(Calls.take_output())
   }
 }
 
-fn no_draft() -> Refusal { Refusal(:no_draft, "no revision has been begun") }
-
-fn Session.sign_in(edit self, token: Str) fails Refusal {
-  match auth_throttle.verify_token_text(@socket, token, @editors) {
-    :valid(_) => @is_editor = true
-    :invalid => fail Refusal(:forbidden, "the token is wrong")
-    :try_later => fail Refusal(:forbidden, "there have been too many wrong tokens")
+fn wait_for_output(edit connection: listener.Connection) {
+  connection.flush()
+  if not Calls.changes().wait_until(forever, () => Calls.has_output()) {
+    fail listener.EndReason.aborted
   }
+}
+
+type Next = carry_on | hang_up(last_line: Text)
+
+fn handle_line(edit client: Session, line: [u8]) -> Next {
+  // The client may be speaking another protocol, so its later lines mustn't run as calls.
+  envelope = protocol.parse_envelope(line) catch e { return :hang_up(Reply.error(e).to_line(none)) }
+
+  // An error under this id would pass for the end of the earlier call.
+  id = envelope.id
+  if Calls.is_open(id) {
+    return :hang_up(Reply.error(Refusal(:bad_request, "call {id} is still open")).to_line(none))
+  }
+
+  answer = client.answer(envelope.parse_call()) catch e {
+    if e.code is :forbidden { return :hang_up(Reply.error(e).to_line(id)) }
+    Calls.finish(id, Reply.error(e).to_line(id))
+    return :carry_on
+  }
+
+  match take answer {
+    :now(result) => Calls.finish(id, Reply.result(result).to_line(id))
+    :later(work) => Calls.open(Job { id, work })
+  }
+
+  :carry_on
 }
 
 pub fn send_goodbye(socket: net.Conn, reason: listener.EndReason) {

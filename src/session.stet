@@ -1,0 +1,70 @@
+// What the server remembers about a client between its calls, and the calls that are answered at
+// once. Those take effect in the order that they were sent.
+import net
+import server/auth_throttle
+import server/config
+import ./calls { Work }
+import ./drafts { Draft }
+import ./protocol { Call, Result }
+import ./refusal { Refusal }
+import ./state { database }
+
+pub type Session {
+  socket: net.ConnId,
+  editors: read config.Tokens,
+  pub readonly is_editor: Bool = false,
+  draft: Draft? = none,
+}
+
+pub fn Session.new(socket: net.ConnId, editors: config.Tokens) -> Session {
+  Session { socket, editors }
+}
+
+pub type Answer = now(Result) | later(Work)
+
+pub fn Session.answer(edit self, take call: Call) -> Answer fails Refusal {
+  if call.needs_editor() and not @is_editor { fail Refusal(:forbidden, "sign in first") }
+
+  match take call {
+    :sign_in(args) => {
+      @sign_in(args.token)
+      :now(:done)
+    }
+    :set_aircraft(args) => {
+      state.set_aircraft(args.name, args.aircraft)
+      :now(:done)
+    }
+    :get_aircraft(args) => :now(:aircraft(database.state().aircraft(args.name)))
+    :list_manuals(args) =>
+      :now(:manuals(database.state().revisions_for(args.model).map(revision => revision.heading)))
+    :begin(heading) => {
+      @draft = none  // If this is refused, the loads that follow mustn't go to an earlier draft.
+      database.state().check_is_newer(heading)
+      @draft = Draft(heading)
+      :now(:done)
+    }
+    :load(args) => {
+      edit draft = @draft else fail no_draft()
+      if not config.has_memory_for_growth() { fail refusal.out_of_memory() }
+      draft.add(args.passages)
+      :now(:loaded(draft.passage_count()))
+    }
+    :index(_) => {
+      manuscript = (@draft else fail no_draft()).manuscript()
+      @draft = none
+      :later(:index(Frozen.of(manuscript)))
+    }
+    :search(args) => :later(:search(args))
+    :excerpt(args) => :later(:excerpt(args))
+  }
+}
+
+fn no_draft() -> Refusal { Refusal(:no_draft, "no revision has been begun") }
+
+fn Session.sign_in(edit self, token: Str) fails Refusal {
+  match auth_throttle.verify_token_text(@socket, token, @editors) {
+    :valid(_) => @is_editor = true
+    :invalid => fail Refusal(:forbidden, "the token is wrong")
+    :try_later => fail Refusal(:forbidden, "there have been too many wrong tokens")
+  }
+}
