@@ -4,13 +4,17 @@ must only panic explicitly  // A panic in a shared value would end the whole ser
 
 import tasks
 import ./drafts { Manuscript }
-import ./protocol { CallId, GetExcerpt, Search }
+import ./protocol { CallId, GetExcerpt, Reply, Search }
+import ./refusal
 
 const max_open_calls = 8
 const max_output_size = 64 << 10  // Past this, a stream waits for its client to catch up.
 
 pub type Work = search(Search) | excerpt(GetExcerpt) | index(Frozen<Manuscript>)
 pub data Job { id: CallId, work: Work }
+
+// Indexing ends in either `canceled` or `publishing`, whichever is asked for first.
+type Stage = reading | indexing | publishing | canceled
 
 pub shared port Calls = OpenCalls {
   changes,
@@ -24,47 +28,91 @@ pub shared port Calls = OpenCalls {
   add_notice,
   finish,
   take_output,
+  is_canceled,
+  cancel,
+  cancel_indexing,
+  start_publishing,
 }
 
 pub type OpenCalls {
   changed: tasks.Notify,
-  ids: Set<CallId> = Set(),
+  stages: Map<CallId, Stage> = Map(),
   waiting: Deque<Job> = Deque(),
   output: Text = "",
 }
+  // Until a call is over, it can't be revived once it's canceled, or canceled once it's publishing.
+  claim every method {
+    every id, stage in old @stages {
+      if stage is :canceled | :publishing { (@stages.get(id) else stage) == stage }
+    }
+  }
 
 pub fn new() -> OpenCalls { OpenCalls { changed: tasks.Notify.new() } }
 
 // Every change wakes this.
 pub fn OpenCalls.changes(self) -> tasks.Notify { @changed }
 
-pub fn OpenCalls.is_open(self, id: CallId) -> Bool { @ids.has(id) }
-pub fn OpenCalls.is_full(self) -> Bool { @ids.size >= max_open_calls }
-pub fn OpenCalls.is_idle(self) -> Bool { @ids.is_empty() and @output.is_empty() }
+pub fn OpenCalls.is_open(self, id: CallId) -> Bool { @stages.has(id) }
+pub fn OpenCalls.is_full(self) -> Bool { @stages.size >= max_open_calls }
+pub fn OpenCalls.is_idle(self) -> Bool { @stages.is_empty() and @output.is_empty() }
 pub fn OpenCalls.has_output(self) -> Bool { not @output.is_empty() }
 pub fn OpenCalls.has_room(self) -> Bool { @output.size < max_output_size }
 
+// The id mustn't be that of an open call.
 pub fn OpenCalls.open(edit self, take job: Job) {
-  @ids.add(job.id)
+  if @is_open(job.id) { panic("the connection refuses an id that's in use") }
+  @stages[job.id] = if job.work is :index(_) { :indexing } else { :reading }
   @waiting.push_back(job)
   @changed.wake_all()
 }
 
 pub fn OpenCalls.next_job(edit self) -> Job? { @waiting.pop_front() }
 
-pub fn OpenCalls.add_notice(edit self, line: Str) {
+pub fn OpenCalls.add_notice(edit self, id: CallId, line: Str) {
+  if @is_canceled(id) { return }
   @output.add(line)
   @changed.wake_all()
 }
 
 // Adds a call's last reply. A call that's answered at once needn't have been opened.
 pub fn OpenCalls.finish(edit self, id: CallId, line: Str) {
-  @ids.swap_remove(id)
-  @output.add(line)
+  was_canceled = @stages.swap_remove(id) is some(:canceled)
+  @output.add(if was_canceled { Reply.error(refusal.canceled()).to_line(id) } else { line })
   @changed.wake_all()
 }
 
 pub fn OpenCalls.take_output(edit self) -> Text {
   @changed.wake_all()
   replace(edit @output, "")
+}
+
+// ## Canceling
+
+pub fn OpenCalls.is_canceled(self, id: CallId) -> Bool { @stages.get(id) is some(:canceled) }
+
+// Returns false if it's too late, or there's no such call.
+pub fn OpenCalls.cancel(edit self, id: CallId) -> Bool {
+  claim result == ((old @stages).get(id) is some(stage) and stage != :publishing)
+  claim result == @is_canceled(id)
+
+  if @stages.get(id) is none | some(:publishing) { return false }
+  @stages[id] = :canceled
+  @changed.wake_all()
+  true
+}
+
+pub fn OpenCalls.cancel_indexing(edit self) {
+  for id in @stages.keys() {
+    if @stages.get(id) is some(:indexing) { _ = @cancel(id) }
+  }
+}
+
+// The point of no return. It returns false if the call was canceled first.
+pub fn OpenCalls.start_publishing(edit self, id: CallId) -> Bool {
+  claim result == ((old @stages).get(id) is some(:indexing))
+  claim if result { @stages.get(id) is some(:publishing) }
+
+  if @stages.get(id) is not some(:indexing) { return false }
+  @stages[id] = :publishing
+  true
 }

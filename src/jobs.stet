@@ -12,16 +12,20 @@ import ./state { database }
 
 // Runs a connection's jobs as they arrive, until it's canceled.
 pub fn run_all() {
-  tasks.workers(
-    () => Calls.changes().wait_for_item(() => Calls.next_job()),
-    job => {
-      line = tasks.isolated(() => last_reply(job).to_line(job.id)) catch tasks.StopReport(_) {
-        Reply.error(Refusal(:internal, "the call was stopped")).to_line(job.id)
-      }
+  tasks.workers(() => Calls.changes().wait_for_item(() => Calls.next_job()), job => run(job))
+}
 
-      Calls.finish(job.id, line)
+fn run(job: Job) {
+  line = tasks.cancel_when(
+    () => tasks.isolated(() => last_reply(job).to_line(job.id)),
+    () => {
+      _ = Calls.changes().wait_until(forever, () => Calls.is_canceled(job.id))
     },
-  )
+  ) catch tasks.StopReport(_) {
+    Reply.error(Refusal(:internal, "the call was stopped")).to_line(job.id)
+  }
+
+  Calls.finish(job.id, line)
 }
 
 fn last_reply(job: Job) -> Reply {
@@ -37,7 +41,7 @@ fn last_reply(job: Job) -> Reply {
 // Sends a hit or a progress notice, as soon as the client has kept up with the earlier ones.
 fn notify(id: CallId, notice: Reply) fails Refusal {
   if not Calls.changes().wait_until(forever, () => Calls.has_room()) { fail refusal.interrupted() }
-  Calls.add_notice(notice.to_line(id))
+  Calls.add_notice(id, notice.to_line(id))
 }
 
 fn run_search(id: CallId, args: Search) -> Result fails Refusal {
@@ -79,9 +83,22 @@ fn run_excerpt(args: GetExcerpt) -> Result fails Refusal {
 }
 
 fn run_index(id: CallId, manuscript: Manuscript) -> Result fails Refusal {
+  // Only a call that's past canceling changes the library, and only to a whole revision.
+  claim before state.publish(published) {
+    Calls.start_publishing(id: id) returned true
+      and published.heading == manuscript.heading
+      and published.segments.map(segment => segment.passages) == manuscript.batches
+  }
+
   total = manuscript.heading.passage_count
-  revision =
-    revisions.index(manuscript, indexed => notify(id, :progress(Progress { indexed, total })))
+  revision = revisions.index(manuscript, indexed => {
+    notify(id, :progress(Progress { indexed, total }))
+
+    // Give the connection a turn, so that a cancel that has already arrived is read in time.
+    if not tasks.yield_now() { fail refusal.interrupted() }
+  })
+
+  if not Calls.start_publishing(id) { fail refusal.canceled() }
   state.publish(Frozen.of(revision))
   :published(manuscript.heading)
 }

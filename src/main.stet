@@ -8,8 +8,12 @@ import tasks
 import server/config
 import server/listener
 import server/saved_state
+import ./jobs
 import ./state { database }
 import ./talk
+
+// A revision is only ever published by `index`, which checks that it wasn't canceled.
+claim never uses state.publish except [jobs.run_index]
 
 data Options is cli.Cli {
   listen: net.Address,  // where clients connect

@@ -1,5 +1,6 @@
 // These tests run the real main on a simulated network, disk and clock.
 import json
+import sim
 import tasks
 import server/scenarios {
   checkpoint, close, power_loss, send_sigterm, set_disk_fault, start, wait, write_bytes,
@@ -401,6 +402,71 @@ test "whatever fails, a manual is wholly its old revision or its new one, and a 
       "unavailable" => expect ids == long_ids(2, 6)
       else => expect ids == long_ids(2, 6) or ids == long_ids(3, 7)
     }
+  })
+}
+
+// ## Canceling
+
+const index_call = `{"id":1,"call":"index"}` + "\n"
+const cancel_call = `{"id":2,"call":"cancel","args":{"id":1}}` + "\n"
+const in_time = `{"id":2,"result":{"canceled":true}}`
+const too_late = `{"id":2,"result":{"canceled":false}}`
+
+test "canceled indexing leaves the old revision whole, and can be done again" {
+  with_revision_pending(() => {
+    lines = send("editor", index_call + cancel_call)
+    expect replies_to(2, lines) == [in_time] and outcome(replies_to(1, lines)) == "canceled"
+    expect hit_ids(send("mechanic", search_for_brakes(1))) == long_ids(2, 6)
+
+    lose_power_and_restart()
+    expect hit_ids(send("mechanic", search_for_brakes(1))) == long_ids(2, 6)
+
+    close("editor")
+    sign_in("editor")
+    publish(3, long_passages(3, 1))
+  })
+}
+
+test "it's too late to cancel a revision that's being saved" {
+  with_revision_pending(() => {
+    set_disk_fault(:slow(5s))
+    expect outcome(send("editor", index_call)) == "silence"
+    expect send("editor", cancel_call) == [too_late]
+    expect outcome(send("editor", "")) == "ok"
+    expect listed_revisions() == [3]
+  })
+}
+
+test "however a cancel races with indexing, both replies tell the truth" {
+  with_revision_pending(() => {
+    lines = simulate(only: [], () => {
+      first = write_bytes("editor", index_call, Duration.from_ms(Sim.below(4))).bytes()
+      first.utf8_lossy().lines().map(it => copy it)
+        + send("editor", cancel_call)
+        + send("editor", "")
+    })
+
+    ids = hit_ids(send("mechanic", search_for_brakes(1)))
+    if replies_to(2, lines) == [in_time] {
+      expect outcome(replies_to(1, lines)) == "canceled" and ids == long_ids(2, 6)
+    } else {
+      expect replies_to(2, lines) == [too_late]
+      expect outcome(replies_to(1, lines)) == "ok" and ids == long_ids(3, 7)
+    }
+  })
+}
+
+test "a canceled search sends no more hits, and a client can only cancel its own calls" {
+  with_server(() => {
+    expect set_aircraft("C-FAAA", modified) == "ok"
+    publish(1, List.filled_by(3000, i => passage("{i}".pad_start(64, '0'), "brake")))
+    start_of_stream = write_bytes("slow", search_for_brakes(1), 0s).bytes().utf8_lossy()
+    wait(1s)
+    expect send("mechanic", cancel_call) == [too_late]
+
+    lines = (start_of_stream + send("slow", cancel_call).join("\n")).lines().map(it => copy it)
+    expect 0 < hit_ids(lines).size < 3000
+    expect lines[lines.size - 2] == in_time and outcome(lines) == "canceled"
   })
 }
 

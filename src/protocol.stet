@@ -19,6 +19,7 @@ pub data SetAircraft is Json { name: Name, aircraft: Aircraft }
 pub data GetAircraft is Json { name: Name }
 pub data ListManuals is Json { model: Name }
 pub data Load is Json { passages: List<Passage> }
+pub data Cancel is Json { id: CallId }
 data NoArgs is Json {}
 
 pub type HitLimit = Int where 0 <= it <= 10_000
@@ -44,11 +45,13 @@ pub type Call =
   | index(NoArgs)
   | search(Search)
   | excerpt(GetExcerpt)
+  | cancel(Cancel)
 
 pub fn Call.needs_editor(self) -> Bool {
   match self {
     :set_aircraft(_) | :begin(_) | :load(_) | :index(_) => true
-    :sign_in(_) | :get_aircraft(_) | :list_manuals(_) | :search(_) | :excerpt(_) => false
+    :sign_in(_) | :get_aircraft(_) | :list_manuals(_) | :search(_) | :excerpt(_) | :cancel(_) =>
+      false
   }
 }
 
@@ -68,6 +71,7 @@ pub fn Envelope.parse_call(self) -> Call fails Refusal {
     "index" => :index(decode<NoArgs>(args))
     "search" => :search(decode<Search>(args))
     "excerpt" => :excerpt(decode<GetExcerpt>(args))
+    "cancel" => :cancel(decode<Cancel>(args))
     else => fail Refusal(:bad_request, "there's no such call")
   }
 }
@@ -94,6 +98,7 @@ pub type Result =
   | published(Heading)
   | searched(Summary)
   | fragments(List<Fragment>)
+  | canceled(Bool)
 
 fn Result.to_json(self) -> Text {
   match self {
@@ -104,6 +109,7 @@ fn Result.to_json(self) -> Text {
     :published(heading) => json.encode(heading)
     :searched(summary) => json.encode(summary)
     :fragments(fragments) => json.object().put("fragments", fragments).finish()
+    :canceled(was_in_time) => json.object().put("canceled", was_in_time).finish()
   }
 }
 

@@ -13,6 +13,7 @@ pub type Code =
   | no_draft         // The call has to follow `begin`.
   | not_newer        // The manual already has this revision, or a later one.
   | incomplete       // Some of the revision's passages haven't been loaded.
+  | canceled         // The call was canceled, and changed nothing.
   | unavailable      // The server is short of memory, disk or connections. Nothing was changed.
   | outcome_unknown  // A save was cut short, so the change may or may not have been made.
   | internal         // A bug or a lack of memory stopped the call, at some unknown point.
@@ -27,3 +28,5 @@ pub fn out_of_memory() -> Refusal { Refusal(:unavailable, "the server is short o
 pub fn interrupted() -> Refusal {
   Refusal(:unavailable, "the server is overloaded or stopping")
 }
+
+pub fn canceled() -> Refusal { Refusal(:canceled, "the call was canceled") }

@@ -3,7 +3,7 @@
 import net
 import server/auth_throttle
 import server/config
-import ./calls { Work }
+import ./calls { Calls, Work }
 import ./drafts { Draft }
 import ./protocol { Call, Result }
 import ./refusal { Refusal }
@@ -56,6 +56,7 @@ pub fn Session.answer(edit self, take call: Call) -> Answer fails Refusal {
     }
     :search(args) => :later(:search(args))
     :excerpt(args) => :later(:excerpt(args))
+    :cancel(args) => :now(:canceled(Calls.cancel(args.id)))
   }
 }
 

@@ -51,8 +51,10 @@ fn converse(edit connection: listener.Connection, editors: config.Tokens) {
   }
 }
 
-// A client may close its sending side and go on reading.
+// A client may close its sending side and go on reading, so its searches are answered. But it may
+// also have been interrupted, so nothing more is published for it.
 fn finish_open_calls(edit connection: listener.Connection) {
+  Calls.cancel_indexing()
   while not Calls.is_idle() {
     wait_for_output(edit connection)
     connection.send(Calls.take_output())
