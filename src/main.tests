@@ -121,14 +121,18 @@ fn listed_revisions() -> List<Int> {
   listing.at("result").at("manuals").list(f: manual => manual.at("revision").int())
 }
 
-// Passages that say "brake" and their revision, and are long enough that five fill a segment.
-fn long_passages(revision: Int, count: Size) -> List<Text> {
-  List.filled_by(count, i => passage("R{revision}-{i}", "brake r{revision}".pad_end(55_000)))
+// Five long passages fill a segment. Short ones let a simulation try more orders of its tasks.
+const long = 55_000
+const short = 10
+
+// Passages that say "brake", and have their revision in their ids.
+fn numbered(revision: Int, count: Size, text_size: Size) -> List<Text> {
+  List.filled_by(count, i => passage("R{revision}-{i}", "brake".pad_end(text_size)))
 }
 
 test "indexing reports its progress, and the revision is kept through a power failure" {
   with_server(() => {
-    prepare("editor", 3, long_passages(3, 6))
+    prepare("editor", 3, numbered(3, 6, long))
     expect listed_revisions() == []
     expect call("editor", "index", "\{}") == [
       `{"id":1,"progress":{"indexed":5,"total":6}}`,
@@ -262,7 +266,7 @@ test "a search covers the manuals of the aircraft's own model, or the one that i
 
 test "a new revision leaves nothing of the old one, and an empty one withdraws the manual" {
   with_brake_manual(() => {
-    publish(2, long_passages(2, 6))
+    publish(2, numbered(2, 6, long))
     publish(3, [passage("NEW", "brake")])
     expect search("C-FAAA", `{"words":"brake"}`) == "NEW"
     publish(4, [])
@@ -311,8 +315,8 @@ fn replies_to(id: Int, lines: [Text]) -> List<Text> {
   lines.filter(line => json.parse(line).at("id").opt_int() == id)
 }
 
-// The ids of `long_passages`.
-fn long_ids(revision: Int, count: Size) -> List<Text> {
+// The ids of `numbered`.
+fn numbered_ids(revision: Int, count: Size) -> List<Text> {
   List.filled_by(count, i => "R{revision}-{i}")
 }
 
@@ -320,12 +324,12 @@ fn search_for_brakes(id: Int) -> Text {
   request(id, "search", search_args("C-FAAA", `{"words":"brake"}`))
 }
 
-// Revision 2 is current, and the editor has loaded revision 3. Each has two segments.
-fn with_revision_pending(scenario: fn()) {
+// Revision 2 is current, and the editor has loaded revision 3.
+fn with_revision_pending(text_size: Size, scenario: fn()) {
   with_server(() => {
     expect set_aircraft("C-FAAA", modified) == "ok"
-    publish(2, long_passages(2, 6))
-    prepare("editor", 3, long_passages(3, 7))
+    publish(2, numbered(2, 6, text_size))
+    prepare("editor", 3, numbered(3, 7, text_size))
     scenario()
   })
 }
@@ -341,23 +345,23 @@ test "a client may send more calls than can be open, and each gets its own repli
 }
 
 test "searches see the old revision until the new one is on disk, even on the editor's connection" {
-  with_revision_pending(() => {
+  with_revision_pending(long, () => {
     set_disk_fault(:slow(5s))
     expect outcome(call("editor", "index", "\{}")) == "silence"
     for connection in ["mechanic", "editor"] {
       lines = send(connection, search_for_brakes(2))
-      expect hit_ids(lines) == long_ids(2, 6) and outcome(lines) == "ok"
+      expect hit_ids(lines) == numbered_ids(2, 6) and outcome(lines) == "ok"
     }
 
     expect send("editor", "") == ["\{\"id\":1,\"result\":{heading(3, 7)}}"]
-    expect hit_ids(send("mechanic", search_for_brakes(2))) == long_ids(3, 7)
+    expect hit_ids(send("mechanic", search_for_brakes(2))) == numbered_ids(3, 7)
   })
 }
 
 test "searches that race with two editors each see one whole revision" {
-  with_revision_pending(() => {
+  with_revision_pending(short, () => {
     sign_in("other editor")
-    prepare("other editor", 4, long_passages(4, 1))
+    prepare("other editor", 4, numbered(4, 1, short))
     (_, newest, results) = simulate(
       only: [],
       () => tasks.all(
@@ -368,7 +372,7 @@ test "searches that race with two editors each see one whole revision" {
     )
 
     for ids in results {
-      expect [long_ids(2, 6), long_ids(3, 7), long_ids(4, 1)].has(ids)
+      expect [numbered_ids(2, 6), numbered_ids(3, 7), numbered_ids(4, 1)].has(ids)
     }
 
     expect outcome(newest) == "ok" and listed_revisions() == [4]
@@ -393,14 +397,14 @@ test "a slow reader holds nobody up, and its stream stays on the revision that i
 }
 
 test "whatever fails, a manual is wholly its old revision or its new one, and a confirmed one stays" {
-  with_revision_pending(() => {
+  with_revision_pending(long, () => {
     lines = simulate(() => call("editor", "index", "\{}"))
 
     ids = hit_ids(send("mechanic", search_for_brakes(1)))
     match outcome(lines) {
-      "ok" => expect ids == long_ids(3, 7)
-      "unavailable" => expect ids == long_ids(2, 6)
-      else => expect ids == long_ids(2, 6) or ids == long_ids(3, 7)
+      "ok" => expect ids == numbered_ids(3, 7)
+      "unavailable" => expect ids == numbered_ids(2, 6)
+      else => expect ids == numbered_ids(2, 6) or ids == numbered_ids(3, 7)
     }
   })
 }
@@ -413,22 +417,22 @@ const in_time = `{"id":2,"result":{"canceled":true}}`
 const too_late = `{"id":2,"result":{"canceled":false}}`
 
 test "canceled indexing leaves the old revision whole, and can be done again" {
-  with_revision_pending(() => {
+  with_revision_pending(long, () => {
     lines = send("editor", index_call + cancel_call)
     expect replies_to(2, lines) == [in_time] and outcome(replies_to(1, lines)) == "canceled"
-    expect hit_ids(send("mechanic", search_for_brakes(1))) == long_ids(2, 6)
+    expect hit_ids(send("mechanic", search_for_brakes(1))) == numbered_ids(2, 6)
 
     lose_power_and_restart()
-    expect hit_ids(send("mechanic", search_for_brakes(1))) == long_ids(2, 6)
+    expect hit_ids(send("mechanic", search_for_brakes(1))) == numbered_ids(2, 6)
 
     close("editor")
     sign_in("editor")
-    publish(3, long_passages(3, 1))
+    publish(3, numbered(3, 1, long))
   })
 }
 
 test "it's too late to cancel a revision that's being saved" {
-  with_revision_pending(() => {
+  with_revision_pending(long, () => {
     set_disk_fault(:slow(5s))
     expect outcome(send("editor", index_call)) == "silence"
     expect send("editor", cancel_call) == [too_late]
@@ -438,7 +442,7 @@ test "it's too late to cancel a revision that's being saved" {
 }
 
 test "however a cancel races with indexing, both replies tell the truth" {
-  with_revision_pending(() => {
+  with_revision_pending(short, () => {
     lines = simulate(only: [], () => {
       first = write_bytes("editor", index_call, Duration.from_ms(Sim.below(4))).bytes()
       first.utf8_lossy().lines().map(it => copy it)
@@ -448,10 +452,10 @@ test "however a cancel races with indexing, both replies tell the truth" {
 
     ids = hit_ids(send("mechanic", search_for_brakes(1)))
     if replies_to(2, lines) == [in_time] {
-      expect outcome(replies_to(1, lines)) == "canceled" and ids == long_ids(2, 6)
+      expect outcome(replies_to(1, lines)) == "canceled" and ids == numbered_ids(2, 6)
     } else {
       expect replies_to(2, lines) == [too_late]
-      expect outcome(replies_to(1, lines)) == "ok" and ids == long_ids(3, 7)
+      expect outcome(replies_to(1, lines)) == "ok" and ids == numbered_ids(3, 7)
     }
   })
 }
@@ -473,7 +477,7 @@ test "a canceled search sends no more hits, and a client can only cancel its own
 // ## Connections
 
 test "using the id of an open call closes the connection" {
-  with_revision_pending(() => {
+  with_revision_pending(long, () => {
     reply = write_bytes("editor", request(1, "index", "\{}") + search_for_brakes(1), 10s)
     expect reply.bytes().utf8_lossy().contains(`{"id":null,"error":{"code":"bad_request"`)
     expect reply.is_closed()
@@ -481,7 +485,7 @@ test "using the id of an open call closes the connection" {
 }
 
 test "a shutdown waits for a revision that's being saved" {
-  with_revision_pending(() => {
+  with_revision_pending(long, () => {
     set_disk_fault(:slow(1s))
     expect outcome(call("editor", "index", "\{}")) == "silence"
     send_sigterm()
