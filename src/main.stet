@@ -9,6 +9,7 @@ import server/config
 import server/listener
 import server/saved_state
 import ./jobs
+import ./restored { Restored }
 import ./state { database }
 import ./talk
 
@@ -38,7 +39,8 @@ fn main() {
   editors = config.tokens_from_env("EDITOR_TOKENS")
   folder: Path = options.data?.path() else "data"
   with saved_state.Store = database.open_in(folder, state.options) {
-    state.index_saved_manuals()
-    database.upkeep().run(() => serve(options.listen, editors))
+    with Restored = state.index_saved_manuals() {
+      database.upkeep().run(() => serve(options.listen, editors))
+    }
   }
 }

@@ -147,6 +147,17 @@ test "indexing reports its progress, and the revision is kept through a power fa
   })
 }
 
+test "with a full disk, the old revision stays, and the server can still start" {
+  with_revision_pending(long, () => {
+    set_disk_fault(:full)
+    expect outcome(call("editor", "index", "\{}")) == "unavailable"
+    expect hit_ids(send("mechanic", search_for_brakes(1))) == numbered_ids(2, 6)
+
+    lose_power_and_restart()
+    expect hit_ids(send("mechanic", search_for_brakes(1))) == numbered_ids(2, 6)
+  })
+}
+
 test "a revision with a passage missing can't be indexed" {
   with_server(() => {
     expect outcome(call("editor", "index", "\{}")) == "no_draft"
@@ -267,6 +278,11 @@ test "a search covers the manuals of the aircraft's own model, or the one that i
 test "a new revision leaves nothing of the old one, and an empty one withdraws the manual" {
   with_brake_manual(() => {
     publish(2, numbered(2, 6, long))
+    expect listed_revisions() == [2]
+    lose_power_and_restart()
+
+    close("editor")
+    sign_in("editor")
     publish(3, [passage("NEW", "brake")])
     expect search("C-FAAA", `{"words":"brake"}`) == "NEW"
     publish(4, [])

@@ -1,7 +1,6 @@
 // A revision that's ready to search. It never changes once it's built, so a search that holds one
 // is unaffected by whatever is published meanwhile.
 import cores
-import server/config
 import ./drafts { Heading, Manuscript }
 import ./passages { Passage }
 import ./refusal { Refusal }
@@ -25,7 +24,6 @@ pub fn index(manuscript: Manuscript, report: fn(Int) fails Refusal) -> Revision 
 
   var indexed = List<Frozen<Segment>>(), passage_count = 0
   for batch in manuscript.batches {
-    if not config.has_memory_for_growth() { fail refusal.out_of_memory() }
     segment = cores.compute(() => Frozen.of(segments.index(batch))) else fail refusal.interrupted()
     indexed.push(segment)
     passage_count += batch.size

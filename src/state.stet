@@ -6,18 +6,16 @@ import server/store
 import ./drafts { Heading, Manuscript, PassageCount, RevisionNumber }
 import ./fleet { Aircraft, Name }
 import ./refusal { Refusal }
+import ./restored { ManualKey, Restored }
 import ./revisions { Revision }
 import ./segments { Batch }
-
-// A model and one of its manuals.
-type ManualKey = (Name, Name)
 
 data SavedManual { revision: RevisionNumber, passage_count: PassageCount }
 data SavedBatch { passages: Batch }
 
 // The indexes aren't saved. They're built again at each start, so they can't disagree with a later
-// release about what a word is. They're kept in the State all the same, so that one change swaps a
-// manual's passages and its index together.
+// release about what a word is. A new revision's index is kept in the State all the same, so that
+// one change swaps a manual's passages and its index together.
 pub type State {
   fleet: store.Table<Name, Aircraft> = store.Table(),
   manuals: store.Table<ManualKey, SavedManual> = store.Table(),
@@ -56,9 +54,12 @@ pub fn set_aircraft(name: Name, aircraft: Aircraft) fails Refusal {
 
 // ## Manuals
 
-// Returns the current revision of each of a model's manuals, in order of name.
+// Returns the current revision of each of a model's manuals, in order of name. Don't wait
+// between getting the State and calling this, or an index that it needs may have been forgotten.
 pub fn State.revisions_for(self, model: Name) -> List<Frozen<Revision>> {
-  @indexed.all().under(model).values()
+  @manuals.all().under(model).keys().map(key => {
+    @indexed.get(key) else Restored.get(key) else panic("every saved manual has an index")
+  })
 }
 
 // Returns the named aircraft and its model's manuals, or only the one that's named.
@@ -105,6 +106,8 @@ pub fn publish(revision: Frozen<Revision>) fails Refusal {
   ) catch error.Error(e) {
     fail refusal_for(e)
   }
+
+  Restored.forget((revision.heading.model, revision.heading.manual))
 }
 
 fn State.saved_manuscript(self, key: ManualKey, saved: SavedManual) -> Manuscript fails Refusal {
@@ -119,12 +122,15 @@ fn State.saved_manuscript(self, key: ManualKey, saved: SavedManual) -> Manuscrip
   )
 }
 
-// Call this before serving anyone, or a search would miss the manuals that aren't indexed yet.
-pub fn index_saved_manuals() {
+// Returns what `Restored` starts with.
+pub fn index_saved_manuals() -> restored.Indexes fails Refusal {
+  var indexes = restored.Indexes {}
   for (key, saved) in database.state().manuals.all().to_list() {
-    revision = Frozen.of(revisions.index(database.state().saved_manuscript(key, saved), _ => {}))
-    database.change(rules.no_caller(), (state, _) => state.indexed.put(key, revision))
+    manuscript = database.state().saved_manuscript(key, saved)
+    indexes.revisions[key] = Frozen.of(revisions.index(manuscript, _ => {}))
   }
+
+  indexes
 }
 
 // ## Failures
