@@ -21,3 +21,31 @@ SPEC.md is a short brief. These are the decisions that its owner is most likely 
 5. A highlight covers exactly the characters that matched.
 6. My searches are answered while a revision is being indexed.
 7. A revision or an aircraft that the server has confirmed is still there after a crash.
+
+## Other rules
+- Names of aircraft, models, modifications, manuals and passages are 1 to 64 of `A-Z0-9-./_`. Lower
+  case is refused, so that no modification has two spellings.
+- A field that the server doesn't know is refused, since it may be a misspelled condition.
+- A passage is refused if its id is already in the revision, if it has no groups, or if no aircraft
+  could be in one of its groups.
+- Each model has its own manuals. A search covers all of them unless it names one, and fails with
+  `unknown_manual` if there are none.
+- A revision replaces the whole manual, and needs a higher number than the current one. An empty
+  revision withdraws a manual. Nothing removes a manual's name or an aircraft.
+- `begin` drops the connection's earlier draft, even if it's refused. `index` uses the draft up,
+  even if it's canceled, unless it fails as `incomplete`.
+- A client can only cancel calls on its own connection. Closing it, or just its sending side,
+  cancels indexing that hasn't begun to save. Searches are still answered after a half close.
+- A search keeps to the aircraft's record and the revisions as they were when it began. An excerpt
+  looks at both again, and is refused unless a search would now return its passage.
+- Ranking is BM25 over all the passages of the manuals searched, whether or not they apply. Ties are
+  in order of manual name, and then in the order loaded.
+- A word is a run of letters and digits, and a number keeps its point and commas, so "5 psi" isn't
+  found in "2.5 psi". There's no stemming, and text without spaces, as in Chinese, isn't split.
+- In `words`, something typed without a space, such as "O-ring", is a phrase. In `near`, it's two
+  words, and all the words have to differ.
+- A part number needs a digit. A hyphen, a slash or a dot in it only counts between two digits, so
+  AN3-4A isn't AN34A. Two part numbers with only a slash between them are read as one.
+- A phrase or a part number is highlighted whole, with its spaces and punctuation. Nearby words are
+  highlighted one by one. Highlights that overlap are merged.
+- A connection that sends nothing for ten minutes is closed.
