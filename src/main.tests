@@ -161,6 +161,7 @@ test "with a full disk, the old revision stays, and the server can still start" 
 test "a revision with a passage missing can't be indexed" {
   with_server(() => {
     expect outcome(call("editor", "index", "\{}")) == "no_draft"
+    expect load("editor", [passage("A", "brake")]) == "no_draft"
     expect outcome(call("editor", "begin", heading(1, 2))) == "ok"
     expect load("editor", [passage("A", "brake")]) == "ok"
     misspelled = passage("B", "brake", `{"first_serial":1,"instaled":["SB-1"]}`)
@@ -369,6 +370,9 @@ test "searches see the old revision until the new one is on disk, even on the ed
       expect hit_ids(lines) == numbered_ids(2, 6) and outcome(lines) == "ok"
     }
 
+    old_hit = `{"aircraft":"C-FAAA","manual":"AMM","revision":2,"passage":"R2-5","query":{"words":"brake"},"context":0}`
+    expect outcome(call("mechanic", "excerpt", old_hit)) == "ok"
+
     expect send("editor", "") == ["\{\"id\":1,\"result\":{heading(3, 7)}}"]
     expect hit_ids(send("mechanic", search_for_brakes(2))) == numbered_ids(3, 7)
   })
@@ -497,6 +501,15 @@ test "using the id of an open call closes the connection" {
     reply = write_bytes("editor", request(1, "index", "\{}") + search_for_brakes(1), 10s)
     expect reply.bytes().utf8_lossy().contains(`{"id":null,"error":{"code":"bad_request"`)
     expect reply.is_closed()
+  })
+}
+
+test "only an editor may send a long line" {
+  with_server(() => {
+    padded = `{"model":"DHC8"}`.pad_end(70_000)
+    expect outcome(call("editor", "list_manuals", padded)) == "ok"
+    expect call("mechanic", "list_manuals", padded)
+      == [`{"id":null,"error":{"code":"bad_request","message":"the line is too long"}}`]
   })
 }
 

@@ -8,6 +8,7 @@ test terms {
   "Step 1. See fig.2, page...3"   => "step 1 see fig 2 page 3"
   "VÉRIN ve\u{301}rin Verschleiß" => "verin verin verschleiss"
   "\u{fb01}lter hy\u{ad}draulic"  => "filter hydraulic"
+  "Ø½ 5 in²"                      => "o½ 5 in²"
   "a \u{ad} \u{301} b\u{a0}c 🔧d" => "a b c d"
 }
 

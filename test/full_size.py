@@ -139,7 +139,7 @@ def check_searches_during_indexing(editor):
 def check_canceling():
     for how in ["cancel", "close"]:
         editor = Client(is_editor=True)
-        load_revision(editor, 3, prose(3)[: PASSAGE_COUNT // 2])
+        load_revision(editor, 3, prose(3))
         editor.send(1, "index")
         assert "progress" in editor.receive()
         if how == "cancel":
@@ -155,6 +155,18 @@ def check_search_after_half_close():
     client.send(1, "search", aircraft=AIRCRAFT, query={"words": "brake"}, limit=10_000)
     client.socket.shutdown(socket.SHUT_WR)
     assert len(client.replies(1)) == 10_001 and client.lines.readline() == b""
+
+
+def check_more_calls_than_can_be_open():
+    client, hit_counts = Client(), [0] * 40
+    for call_id in range(40):
+        client.send(call_id, "search", aircraft=AIRCRAFT, query={"words": "brake"}, limit=1000)
+    for _ in range(40 * 1001):
+        reply = client.receive()
+        if "hit" in reply:
+            hit_counts[reply["id"]] += 1
+        else:
+            assert "result" in reply and hit_counts[reply["id"]] == 1000, reply
 
 
 def check_last_passage():
@@ -177,6 +189,7 @@ try:
     check_searches_during_indexing(editor)
     check_canceling()
     check_search_after_half_close()
+    check_more_calls_than_can_be_open()
 
     server.kill()
     server.wait()
