@@ -80,7 +80,7 @@ passage, and a highlight's are in its fragment's `text`.
 **An error** has a `message` and a `code`, which [src/refusal.stet](src/refusal.stet) lists. After
 `outcome_unknown`, `internal` or a lost connection, a change may or may not have been made, so check
 with `list_manuals` or `get_aircraft`. An error whose id is null ends the connection, as does
-`forbidden`.
+`forbidden`. For any other call that's still open, that counts as a lost connection.
 
 **Limits.** A line is up to 64 KiB, or 1 MiB for an editor. A passage's text is up to 60,000 bytes,
 and a revision 250,000 passages and 64 MiB. A query has up to 64 words, `limit` is up to 10,000 and

@@ -421,7 +421,7 @@ test "whatever fails, a manual is wholly its old revision or its new one, and a 
     lines = simulate(() => call("editor", "index", "\{}"))
 
     ids = hit_ids(send("mechanic", search_for_brakes(1)))
-    match outcome(lines) {
+    match outcome(replies_to(1, lines)) {
       "ok" => expect ids == numbered_ids(3, 7)
       "unavailable" => expect ids == numbered_ids(2, 6)
       else => expect ids == numbered_ids(2, 6) or ids == numbered_ids(3, 7)
@@ -518,7 +518,10 @@ test "a shutdown waits for a revision that's being saved" {
     set_disk_fault(:slow(1s))
     expect outcome(call("editor", "index", "\{}")) == "silence"
     send_sigterm()
-    expect outcome(replies_to(1, send("editor", ""))) == "ok"
+    expect send("editor", "") == [
+      "\{\"id\":1,\"result\":{heading(3, 7)}}",
+      `{"id":null,"error":{"code":"unavailable","message":"the server is shutting down"}}`,
+    ]
   })
 }
 
