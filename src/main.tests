@@ -185,6 +185,34 @@ test "an older revision can't replace a newer one, even if it was begun first" {
   })
 }
 
+test "a refused begin drops the earlier draft, so the loads that follow can't end up in it" {
+  with_server(() => {
+    publish(1, [passage("A", "brake")])
+    expect outcome(call("editor", "begin", heading(2, 1))) == "ok"
+    (args, refusal) = each(
+      (heading(1, 1), "not_newer"),
+      (heading(2, 1).replace("AMM", "ipc"), "bad_request"),
+      (heading(2, 250_001), "bad_request"),
+      ("[]", "bad_request"),
+    )
+    expect outcome(call("editor", "begin", args)) == refusal
+    expect load("editor", [passage("B", "seal")]) == "no_draft"
+    expect outcome(call("editor", "index", "\{}")) == "no_draft"
+    expect listed_revisions() == [1]
+  })
+}
+
+test "index uses its draft up, whether it succeeds or is refused" {
+  with_server(() => {
+    prepare("editor", 1, [passage("A", "brake")])
+    ending = each("ok", "bad_request", "unavailable")
+    if ending == "unavailable" { set_disk_fault(:full) }
+    args = if ending == "bad_request" { `{"force":true}` } else { "\{}" }
+    expect outcome(call("editor", "index", args)) == ending
+    expect outcome(call("editor", "index", "\{}")) == "no_draft"
+  })
+}
+
 // ## Searches
 
 fn search_args(aircraft: Str, query: Str) -> Text {
@@ -448,6 +476,15 @@ test "canceled indexing leaves the old revision whole, and can be done again" {
     close("editor")
     sign_in("editor")
     publish(3, numbered(3, 1, long))
+  })
+}
+
+test "canceled indexing uses its draft up" {
+  with_revision_pending(long, () => {
+    expect outcome(replies_to(1, send("editor", index_call + cancel_call))) == "canceled"
+    expect outcome(send("editor", index_call)) == "no_draft"
+    expect load("editor", []) == "no_draft"
+    expect listed_revisions() == [2]
   })
 }
 

@@ -5,7 +5,7 @@ import server/auth_throttle
 import server/config
 import ./calls { Calls, Work }
 import ./drafts { Draft }
-import ./protocol { Call, Result }
+import ./protocol { Envelope, Result }
 import ./refusal { Refusal }
 import ./state { database }
 
@@ -15,6 +15,7 @@ pub type Session {
   pub readonly is_editor: Bool = false,
   draft: Draft? = none,
 }
+  claim @is_editor or @draft is none
 
 pub fn Session.new(socket: net.ConnId, editors: config.Tokens) -> Session {
   Session { socket, editors }
@@ -22,7 +23,16 @@ pub fn Session.new(socket: net.ConnId, editors: config.Tokens) -> Session {
 
 pub type Answer = now(Result) | later(Work)
 
-pub fn Session.answer(edit self, take call: Call) -> Answer fails Refusal {
+pub fn Session.answer(edit self, envelope: Envelope) -> Answer fails Refusal {
+  // After a refused `begin`, the loads that follow mustn't go to an earlier draft.
+  claim if envelope.call == "begin" and fails { @draft is none }
+  claim if envelope.call == "index" { @draft is none or fails Refusal { code: :incomplete, .. } }
+
+  call = envelope.parse_call() catch e {
+    if envelope.call is "begin" | "index" { @draft = none }
+    fail e
+  }
+
   if call.needs_editor() and not @is_editor { fail Refusal(:forbidden, "sign in first") }
 
   match take call {
@@ -38,7 +48,7 @@ pub fn Session.answer(edit self, take call: Call) -> Answer fails Refusal {
     :list_manuals(args) =>
       :now(:manuals(database.state().revisions_for(args.model).map(revision => revision.heading)))
     :begin(heading) => {
-      @draft = none  // If this is refused, the loads that follow mustn't go to an earlier draft.
+      @draft = none
       database.state().check_is_newer(heading)
       @draft = Draft(heading)
       :now(:done)

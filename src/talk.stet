@@ -80,7 +80,7 @@ fn handle_line(edit client: Session, line: [u8]) -> Next {
     return :hang_up(Reply.error(Refusal(:bad_request, "call {id} is still open")).to_line(none))
   }
 
-  answer = client.answer(envelope.parse_call()) catch e {
+  answer = client.answer(envelope) catch e {
     if e.code is :forbidden { return :hang_up(Reply.error(e).to_line(id)) }
     Calls.finish(id, Reply.error(e).to_line(id))
     return :carry_on
