@@ -1,10 +1,10 @@
 // The calls that may take a while. Their heavy work runs on helper threads.
 import cores
 import tasks
-import server/config
 import ./calls { Calls, Job }
 import ./drafts { Manuscript }
 import ./excerpts
+import ./memory
 import ./protocol { CallId, Found, GetExcerpt, Progress, Reply, Result, Search, Summary }
 import ./refusal { Refusal }
 import ./revisions
@@ -93,7 +93,7 @@ fn run_index(id: CallId, manuscript: Manuscript) -> Result fails Refusal {
 
   total = manuscript.heading.passage_count
   revision = revisions.index(manuscript, indexed => {
-    if not config.has_memory_for_growth() { fail refusal.out_of_memory() }
+    memory.check_room_to_grow()
     notify(id, :progress(Progress { indexed, total }))
 
     // Give the connection a turn, so that a cancel that has already arrived is read in time.

@@ -22,8 +22,6 @@ pub data Refusal is Json { code: Code, message: Text }
 
 pub fn Refusal.new(code: Code, take message: Text) -> Refusal { Refusal { code, message } }
 
-pub fn out_of_memory() -> Refusal { Refusal(:unavailable, "the server is short of memory") }
-
 // For when a wait or a helper thread gives no answer.
 pub fn interrupted() -> Refusal {
   Refusal(:unavailable, "the server is overloaded or stopping")

@@ -5,6 +5,7 @@ import server/auth_throttle
 import server/config
 import ./calls { Calls, Work }
 import ./drafts { Draft }
+import ./memory
 import ./protocol { Envelope, Result }
 import ./refusal { Refusal }
 import ./state { database }
@@ -55,7 +56,7 @@ pub fn Session.answer(edit self, envelope: Envelope) -> Answer fails Refusal {
     }
     :load(args) => {
       edit draft = @draft else fail no_draft()
-      if not config.has_memory_for_growth() { fail refusal.out_of_memory() }
+      memory.check_room_to_grow()
       draft.add(args.passages)
       :now(:loaded(draft.passage_count()))
     }
