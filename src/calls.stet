@@ -46,6 +46,12 @@ pub type OpenCalls {
       if stage is :canceled | :publishing { (@stages.get(id) else stage) == stage }
     }
   }
+  // Only its last reply ends a call, so a cancel isn't forgotten before then.
+  claim every method except [finish] {
+    every id, _ in old @stages { @stages.has(id) }
+  }
+  // There's no other way to add a reply, or to lose one.
+  claim every method except [add_notice, finish, take_output] { @output == old @output }
 
 pub fn new() -> OpenCalls { OpenCalls { changed: tasks.Notify.new() } }
 
@@ -60,7 +66,7 @@ pub fn OpenCalls.has_room(self) -> Bool { @output.size < max_output_size }
 
 // The id mustn't be that of an open call.
 pub fn OpenCalls.open(edit self, take job: Job) {
-  if @is_open(job.id) { panic("the connection refuses an id that's in use") }
+  if @stages.has(job.id) { panic("the connection refuses an id that's in use") }
   @stages[job.id] = if job.work is :index(_) { :indexing } else { :reading }
   @waiting.push_back(job)
   @changed.wake_all()
@@ -69,6 +75,9 @@ pub fn OpenCalls.open(edit self, take job: Job) {
 pub fn OpenCalls.next_job(edit self) -> Job? { @waiting.pop_front() }
 
 pub fn OpenCalls.add_notice(edit self, id: CallId, line: Str) {
+  // No hit or progress notice follows a cancel, and no other is lost.
+  claim @output == if (old self).is_canceled(id) { old @output } else { old @output + line }
+
   if @is_canceled(id) { return }
   @output.add(line)
   @changed.wake_all()
@@ -76,12 +85,26 @@ pub fn OpenCalls.add_notice(edit self, id: CallId, line: Str) {
 
 // Adds a call's last reply. A call that's answered at once needn't have been opened.
 pub fn OpenCalls.finish(edit self, id: CallId, line: Str) {
+  // A canceled call ends with the error `canceled`, whatever its job came up with.
+  claim if (old self).is_canceled(id) {
+    @output == old @output + Reply.error(refusal.canceled()).to_line(id)
+  } else {
+    @output == old @output + line
+  }
+
+  claim not @is_open(id)
+  claim every other: CallId {
+    other == id or @stages.get(other) == (old @stages).get(other)
+  }
+
   was_canceled = @stages.swap_remove(id) is some(:canceled)
   @output.add(if was_canceled { Reply.error(refusal.canceled()).to_line(id) } else { line })
   @changed.wake_all()
 }
 
 pub fn OpenCalls.take_output(edit self) -> Text {
+  claim result == old @output and @output.is_empty()
+
   @changed.wake_all()
   replace(edit @output, "")
 }
@@ -94,6 +117,9 @@ pub fn OpenCalls.is_canceled(self, id: CallId) -> Bool { @stages.get(id) is some
 pub fn OpenCalls.cancel(edit self, id: CallId) -> Bool {
   claim result == ((old @stages).get(id) is some(stage) and stage != :publishing)
   claim result == @is_canceled(id)
+  claim every other: CallId {
+    other == id or @stages.get(other) == (old @stages).get(other)
+  }
 
   if @stages.get(id) is none | some(:publishing) { return false }
   @stages[id] = :canceled
@@ -102,7 +128,17 @@ pub fn OpenCalls.cancel(edit self, id: CallId) -> Bool {
 }
 
 pub fn OpenCalls.cancel_indexing(edit self) {
-  for id in @stages.keys() {
+  claim every id, stage in old @stages {
+    @stages.get(id) == if stage is :indexing { Stage.canceled } else { stage }
+  }
+
+  ids = @stages.keys()
+  for done, id in ids {
+    invariant every other, stage in old @stages {
+      is_due = stage is :indexing and ids[..done].has(other)
+      @stages.get(other) == if is_due { Stage.canceled } else { stage }
+    }
+
     if @stages.get(id) is some(:indexing) { _ = @cancel(id) }
   }
 }

@@ -17,6 +17,11 @@ pub fn run_all() {
 }
 
 fn run(job: Job) {
+  // A job's replies all go to its own call, and it sends nothing after the last.
+  claim before Calls.add_notice(id, _) { id == job.id and not Calls.finish called }
+  claim before Calls.finish(id, _) { id == job.id }
+  claim Calls.finish.calls.size == 1
+
   line = tasks.cancel_when(
     () => tasks.isolated(() => last_reply(job).to_line(job.id)),
     () => {

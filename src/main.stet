@@ -8,6 +8,7 @@ import tasks
 import server/config
 import server/listener
 import server/saved_state
+import ./calls { Calls }
 import ./jobs
 import ./restored { Restored }
 import ./state { database }
@@ -15,6 +16,10 @@ import ./talk
 
 // A revision is only ever published by `index`, which checks that it wasn't canceled.
 claim never uses state.publish except [jobs.run_index]
+
+// These are the only sources of replies.
+claim never uses Calls.add_notice except [jobs.notify]
+claim never uses Calls.finish except [jobs.run, talk.handle_line]
 
 data Options is cli.Cli {
   listen: net.Address,  // where clients connect

@@ -510,6 +510,7 @@ test "however a cancel races with indexing, both replies tell the truth" {
     ids = hit_ids(send("mechanic", search_for_brakes(1)))
     if replies_to(2, lines) == [in_time] {
       expect outcome(replies_to(1, lines)) == "canceled" and ids == numbered_ids(2, 6)
+      expect lines.find(in_time) == lines.size - 2  // No notice follows the cancel.
     } else {
       expect replies_to(2, lines) == [too_late]
       expect outcome(replies_to(1, lines)) == "ok" and ids == numbered_ids(3, 7)
@@ -531,7 +532,37 @@ test "a canceled search sends no more hits, and a client can only cancel its own
   })
 }
 
+test "a cancel ends only its own call, and that call's id can be used again" {
+  with_server(() => {
+    expect set_aircraft("C-FAAA", modified) == "ok"
+
+    // These are more hits than get through before the cancel is read.
+    ids: List<Text> = List.filled_by(7000, i => "{i}".pad_start(64, '0'))
+    publish(1, ids.map(id => passage(id, "brake")))
+    searches = search_for_brakes(1) + search_for_brakes(3)
+    start_of_streams = write_bytes("slow", searches, 0s).bytes().utf8_lossy()
+    wait(1s)
+
+    lines = (start_of_streams + send("slow", cancel_call).join("\n")).lines().map(it => copy it)
+    from_cancel = lines[(lines.find(in_time) else panic("the cancel was too late"))..]
+    expect replies_to(1, from_cancel).map(line => outcome([line])) == ["canceled"]
+    expect hit_ids(replies_to(3, lines)) == ids and outcome(replies_to(3, from_cancel)) == "ok"
+
+    expect send("slow", cancel_call) == [too_late]
+    expect outcome(call("slow", "search", search_args("C-FAAA", `{"words":"seal"}`))) == "ok"
+  })
+}
+
 // ## Connections
+
+test "a connection is closed after ten minutes of silence" {
+  with_server(() => {
+    wait(9m)
+    expect not write_bytes("editor", "", 1s).is_closed()
+    wait(1m)
+    expect write_bytes("editor", "", 1s).is_closed()
+  })
+}
 
 test "using the id of an open call closes the connection" {
   with_revision_pending(long, () => {

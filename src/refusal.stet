@@ -27,4 +27,8 @@ pub fn interrupted() -> Refusal {
   Refusal(:unavailable, "the server is overloaded or stopping")
 }
 
-pub fn canceled() -> Refusal { Refusal(:canceled, "the call was canceled") }
+pub fn canceled() -> Refusal {
+  claim result.code is :canceled
+
+  Refusal(:canceled, "the call was canceled")
+}

@@ -23,7 +23,11 @@ pub fn index(manuscript: Manuscript, report: fn(Int) fails Refusal) -> Revision 
   }
 
   var indexed = List<Frozen<Segment>>(), passage_count = 0
-  for batch in manuscript.batches {
+  for done, batch in manuscript.batches {
+    invariant indexed.map(segment => segment.passages) == manuscript.batches[..done]
+    invariant indexed.sum(segment => segment.passages.size)
+      == manuscript.batches[..done].sum(earlier => earlier.size)
+
     segment = cores.compute(() => Frozen.of(segments.index(batch))) else fail refusal.interrupted()
     indexed.push(segment)
     passage_count += batch.size

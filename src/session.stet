@@ -29,6 +29,11 @@ pub fn Session.answer(edit self, envelope: Envelope) -> Answer fails Refusal {
   claim if envelope.call == "begin" and fails { @draft is none }
   claim if envelope.call == "index" { @draft is none or fails Refusal { code: :incomplete, .. } }
 
+  // A client is only told that it has canceled a call if it has.
+  claim if succeeds and result is :now(:canceled(was_in_time)) {
+    envelope.parse_call() returns :cancel(args) and Calls.cancel(id: args.id) returned was_in_time
+  }
+
   call = envelope.parse_call() catch e {
     if envelope.call is "begin" | "index" { @draft = none }
     fail e

@@ -71,6 +71,9 @@ fn wait_for_output(edit connection: listener.Connection) {
 type Next = carry_on | hang_up(last_line: Text)
 
 fn handle_line(edit client: Session, line: [u8]) -> Next {
+  // A call that's answered at once never ends one that's still open.
+  claim before Calls.finish(id, _) { last Calls.is_open(id) returned false }
+
   // The client may be speaking another protocol, so its later lines mustn't run as calls.
   envelope = protocol.parse_envelope(line) catch e { return :hang_up(Reply.error(e).to_line(none)) }
 
