@@ -20,11 +20,19 @@ pub data Heading is Json {
   passage_count: PassageCount,
 }
 
+// The passages of some batches, in order.
+pub spec fn passages_in(batches: [Batch]) -> [Passage] {
+  batches.flat_map(batch => batch.map(passage => passage.value))
+}
+
 // All of a revision's passages, in the batches that they're indexed and saved in.
 pub type Manuscript { pub readonly heading: Heading, pub readonly batches: List<Batch> }
   claim @batches.sum(batch => batch.size) == @heading.passage_count
 
 pub fn Manuscript.new(heading: Heading, take batches: List<Batch>) -> Manuscript fails Refusal {
+  claim succeeds == (batches.sum(batch => batch.size) == heading.passage_count)
+  claim if succeeds { result.heading == heading and result.batches == batches }
+
   count = batches.sum(batch => batch.size)
   if count != heading.passage_count {
     fail Refusal(:incomplete, "{count} of {heading.passage_count} passages have been loaded")
@@ -34,20 +42,38 @@ pub fn Manuscript.new(heading: Heading, take batches: List<Batch>) -> Manuscript
 }
 
 pub type Draft {
-  heading: Heading,
+  pub readonly heading: Heading,
   batches: List<Batch> = [],
   ids: Set<Name> = Set(),
   size: Int = 0,
   last_batch_size: Int = 0,
 }
+  claim @ids.size == @passages().size
+  claim every passage in @passages() { @ids.has(passage.id) }
+  claim have_different_ids(@passages())
 
-pub fn Draft.new(heading: Heading) -> Draft { Draft { heading } }
+spec fn have_different_ids(contents: [Passage]) -> Bool {
+  every j in 0..contents.size {
+    every i in 0..j { contents[i].id != contents[j].id }
+  }
+}
+
+pub spec fn Draft.passages(self) -> [Passage] { passages_in(@batches) }
+
+pub fn Draft.new(heading: Heading) -> Draft {
+  claim result.heading == heading and result.passages().is_empty()
+
+  Draft { heading }
+}
 
 pub fn Draft.passage_count(self) -> Size { @ids.size }
 
 // Adds all of the passages, or none of them.
 pub fn Draft.add(edit self, take more: List<Passage>) fails Refusal {
   claim if fails { identical(self, old self) }
+  claim if succeeds {
+    @heading == old @heading and @passages() == (old self).passages() + more
+  }
 
   @check_passages(more)
   sizes = more.map(passage => json.encode(passage).size)
@@ -55,16 +81,28 @@ pub fn Draft.add(edit self, take more: List<Passage>) fails Refusal {
     fail Refusal(:bad_request, "a revision can't be over {max_revision_size >> 20} MiB")
   }
 
-  for at, passage in take more { @push(passage, sizes[at]) }
+  for at, passage in take more {
+    invariant @passages() == (old self).passages() + (old more)[..at]
+    invariant every i in at..(old more).size { not @ids.has((old more)[i].id) }
+
+    @push(passage, sizes[at])
+  }
 }
 
 fn Draft.check_passages(self, more: [Passage]) fails Refusal {
+  claim if succeeds {
+    have_different_ids(more) and more.all(passage => not @ids.has(passage.id))
+  }
+
   if @passage_count() + more.size > @heading.passage_count {
     fail Refusal(:bad_request, "the revision was begun with {@heading.passage_count} passages")
   }
 
   var new_ids = Set<Name>()
-  for passage in more {
+  for at, passage in more {
+    invariant every i in 0..at { new_ids.has(more[i].id) and not @ids.has(more[i].id) }
+    invariant have_different_ids(more[..at])
+
     if passage.mistake() is some(mistake) { fail Refusal(:bad_request, "{passage.id}: {mistake}") }
     if @ids.has(passage.id) or not new_ids.add(passage.id) {
       fail Refusal(:bad_request, "{passage.id}: another passage has this id")
@@ -73,6 +111,10 @@ fn Draft.check_passages(self, more: [Passage]) fails Refusal {
 }
 
 fn Draft.push(edit self, take passage: Passage, size: Size) {
+  proved require not @ids.has(passage.id)
+  claim every id: Name { @ids.has(id) == (id == passage.id or (old @ids).has(id)) }
+  claim @passages() == (old self).passages() + [passage]
+
   has_room = @batches.last() is some(last)
     and last.size < segments.max_passages
     and @last_batch_size < batch_size
@@ -87,4 +129,11 @@ fn Draft.push(edit self, take passage: Passage, size: Size) {
   @batches[@batches.size - 1].push(Frozen.of(passage))
 }
 
-pub fn Draft.manuscript(self) -> Manuscript fails Refusal { Manuscript(@heading, @batches) }
+pub fn Draft.manuscript(self) -> Manuscript fails Refusal {
+  claim succeeds == (@passages().size == @heading.passage_count)
+  claim if succeeds {
+    result.heading == @heading and passages_in(result.batches) == @passages()
+  }
+
+  Manuscript(@heading, @batches)
+}

@@ -4,7 +4,7 @@ import net
 import server/auth_throttle
 import server/config
 import ./calls { Calls, Work }
-import ./drafts { Draft }
+import ./drafts { Draft, passages_in }
 import ./memory
 import ./protocol { Envelope, Result }
 import ./refusal { Refusal }
@@ -28,6 +28,25 @@ pub fn Session.answer(edit self, envelope: Envelope) -> Answer fails Refusal {
   // After a refused `begin`, the loads that follow mustn't go to an earlier draft.
   claim if envelope.call == "begin" and fails { @draft is none }
   claim if envelope.call == "index" { @draft is none or fails Refusal { code: :incomplete, .. } }
+
+  // A draft starts empty, only a load adds to it, and `index` gets just what was loaded.
+  claim if succeeds and envelope.parse_call() returns asked {
+    match asked {
+      :begin(heading) =>
+        @draft is some(draft) and draft.heading == heading and draft.passages().is_empty()
+      :load(args) => old @draft is some(earlier)
+        and @draft is some(draft)
+        and draft.heading == earlier.heading
+        and draft.passages() == earlier.passages() + args.passages
+      :index(_) => old @draft is some(draft)
+        and result is :later(:index(manuscript))
+        and manuscript.heading == draft.heading
+        and passages_in(manuscript.batches) == draft.passages()
+      else => identical(@draft, old @draft)
+    }
+  }
+
+  claim if fails and envelope.call is not "begin" | "index" { identical(@draft, old @draft) }
 
   // A client is only told that it has canceled a call if it has.
   claim if succeeds and result is :now(:canceled(was_in_time)) {
