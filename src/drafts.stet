@@ -20,6 +20,9 @@ pub data Heading is Json {
   passage_count: PassageCount,
 }
 
+// Says which manual this is a revision of.
+pub fn Heading.key(self) -> (Name, Name) { (@model, @manual) }
+
 // The passages of some batches, in order.
 pub spec fn passages_in(batches: [Batch]) -> [Passage] {
   batches.flat_map(batch => batch.map(passage => passage.value))

@@ -91,9 +91,12 @@ fn run_excerpt(args: GetExcerpt) -> Result fails Refusal {
 fn run_index(id: CallId, manuscript: Manuscript) -> Result fails Refusal {
   // Only a call that's past canceling changes the library, and only to a whole revision.
   claim before state.publish(published) {
-    Calls.start_publishing(id: id) returned true
-      and published.heading == manuscript.heading
-      and published.segments.map(segment => segment.passages) == manuscript.batches
+    Calls.start_publishing(id: id) returned true and published.is_index_of(manuscript)
+  }
+
+  // An editor is only told that a revision is published once it's on disk.
+  claim if succeeds {
+    state.publish returned _ and result is :published(heading) and heading == manuscript.heading
   }
 
   total = manuscript.heading.passage_count

@@ -16,6 +16,7 @@ import ./talk
 
 // A revision is only ever published by `index`, which checks that it wasn't canceled.
 claim never uses state.publish except [jobs.run_index]
+claim never uses saved_state.Database.change except [state.publish, state.set_aircraft]
 
 // These are the only sources of replies.
 claim never uses Calls.add_notice except [jobs.notify]

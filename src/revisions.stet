@@ -4,11 +4,17 @@ import cores
 import ./drafts { Heading, Manuscript }
 import ./passages { Passage }
 import ./refusal { Refusal }
-import ./segments { Segment }
+import ./segments { Batch, Segment }
 
 pub type Revision { pub readonly heading: Heading, pub readonly segments: List<Frozen<Segment>> }
   // No revision exists with only some of its passages.
   claim @segments.sum(segment => segment.passages.size) == @heading.passage_count
+
+pub spec fn Revision.batches(self) -> [Batch] { @segments.map(segment => segment.passages) }
+
+pub spec fn Revision.is_index_of(self, manuscript: Manuscript) -> Bool {
+  @heading == manuscript.heading and @batches() == manuscript.batches
+}
 
 pub spec fn Revision.holds(self, passage: Frozen<Passage>) -> Bool {
   any segment in @segments { segment.passages.has(passage) }
@@ -17,10 +23,7 @@ pub spec fn Revision.holds(self, passage: Frozen<Passage>) -> Bool {
 // Builds the index on a helper thread, so that other calls go on. After each segment it gives
 // `report` the number of passages done so far, and `report` can stop it by failing.
 pub fn index(manuscript: Manuscript, report: fn(Int) fails Refusal) -> Revision fails Refusal {
-  claim if succeeds {
-    result.heading == manuscript.heading
-      and result.segments.map(segment => segment.passages) == manuscript.batches
-  }
+  claim if succeeds { result.is_index_of(manuscript) }
 
   var indexed = List<Frozen<Segment>>(), passage_count = 0
   for done, batch in manuscript.batches {

@@ -31,8 +31,54 @@ pub State is saved_state.Stored {
       before.manuals,
       (_, earlier, later) => later is some(new) and new.revision > (earlier?.revision else -1),
     )
-    tx.guard_rule("a manual never goes back to an earlier revision", only_forward)
+    kept_only_forward =
+      tx.keeps_rule("a manual never goes back to an earlier revision", only_forward)
+    proved require kept_only_forward
+
+    if not tx.skips_proof {
+      proved require if before.indexes_are_saved() { after.indexes_are_saved() }
+      proved require after.only_revises(before)
+    }
   }
+}
+
+spec fn State.saved_heading(self, key: ManualKey) -> Heading? {
+  @manuals.row(key).map(saved => Heading {
+    model: key.0,
+    manual: key.1,
+    revision: saved.revision,
+    passage_count: saved.passage_count,
+  })
+}
+
+spec fn State.saved_batch(self, key: ManualKey, at: Int) -> Batch? {
+  @batches.row((key.0, key.1, at))?.passages
+}
+
+// Whether a manual is saved with this heading and these batches, and no others.
+spec fn State.has_saved(self, key: ManualKey, heading: Heading, batches: [Batch]) -> Bool {
+  @saved_heading(key) == heading and every at: Int { @saved_batch(key, at) == batches.get(at) }
+}
+
+// What's searched now is what a restart would read back.
+spec fn State.indexes_are_saved(self) -> Bool {
+  every key: ManualKey {
+    if @indexed.row(key) is some(revision) { @has_saved(key, revision.heading, revision.batches()) }
+  }
+}
+
+pub proof fn new_state_has_no_unsaved_index() { claim State {}.indexes_are_saved() }
+
+// A manual's passages only change along with its revision, and no aircraft is removed.
+spec fn State.only_revises(self, before: State) -> Bool {
+  every key: ManualKey {
+    if @saved_heading(key) == before.saved_heading(key) {
+      every at: Int { @saved_batch(key, at) == before.saved_batch(key, at) }
+    }
+  }
+    and every name: Name {
+      before.fleet.row(name) is none or @fleet.row(name) is not none
+    }
 }
 
 pub const database = saved_state.Database<State>.new()
@@ -46,8 +92,17 @@ pub fn State.aircraft(self, name: Name) -> Aircraft fails Refusal {
   @fleet.get(name) else fail Refusal(:unknown_aircraft, "there's no aircraft named {name}")
 }
 
+fn State.put_aircraft(edit self, name: Name, aircraft: Aircraft) {
+  claim @fleet.row(name) == aircraft and @fleet.differs_only_at(old @fleet, name)
+
+  @fleet.put(name, aircraft)
+}
+
 pub fn set_aircraft(name: Name, aircraft: Aircraft) fails Refusal {
-  database.change(rules.no_caller(), (state, _) => state.fleet.put(name, aircraft)) catch e {
+  claim if succeeds { saved_state.Database.change returned _ }
+  claim if succeeds { State.put_aircraft(name: name, aircraft: aircraft) called }
+
+  database.change(rules.no_caller(), (state, _) => state.put_aircraft(name, aircraft)) catch e {
     fail refusal_for(e)
   }
 }
@@ -79,18 +134,53 @@ pub fn State.library_for(
 }
 
 pub fn State.check_is_newer(self, heading: Heading) fails Refusal {
-  current = @manuals.get((heading.model, heading.manual)) else return
+  current = @manuals.get(heading.key()) else return
   if heading.revision <= current.revision {
     fail Refusal(:not_newer, "{heading.manual} is already at revision {current.revision}")
   }
 }
 
 fn State.replace_manual(edit self, revision: Frozen<Revision>) fails Refusal {
+  spec key = revision.heading.key()
+  claim succeeds == (revision.heading.revision > ((old @manuals).row(key)?.revision else -1))
+  claim if succeeds {
+    @has_saved(key, revision.heading, revision.batches())
+      and identical(@indexed.row(key), some(revision))
+  }
+
+  // Nothing else changes, and a refusal changes nothing at all.
+  claim identical(@fleet, old @fleet)
+  claim every other: ManualKey {
+    if other != key or fails {
+      @manuals.row(other) == (old @manuals).row(other)
+        and identical(@indexed.row(other), (old @indexed).row(other))
+        and every at: Int { @saved_batch(other, at) == (old self).saved_batch(other, at) }
+    }
+  }
+
   @check_is_newer(revision.heading)
 
   Heading { model, manual, revision: number, passage_count } = revision.heading
-  for key in @batches.all().under((model, manual)).keys() { @batches.remove(key) }
+  outdated = @batches.all().under((model, manual)).keys()
+  for done, batch_key in outdated {
+    invariant every other: (Name, Name, Int) {
+      @batches.row(other)
+        == if outdated[..done].has(other) { none } else { (old @batches).row(other) }
+    }
+
+    @batches.remove(batch_key)
+  }
+
   for at, segment in revision.segments {
+    invariant every other: (Name, Name, Int) {
+      @batches.row(other)?.passages
+        == if (other.0, other.1) == key {
+          revision.batches()[..at].get(other.2)
+        } else {
+          (old @batches).row(other)?.passages
+        }
+    }
+
     @batches.insert((model, manual, at), SavedBatch { passages: segment.passages })
   }
 
@@ -100,6 +190,10 @@ fn State.replace_manual(edit self, revision: Frozen<Revision>) fails Refusal {
 
 // Saves a revision in place of the manual's current one. Searches see it once it's on disk.
 pub fn publish(revision: Frozen<Revision>) fails Refusal {
+  claim saved_state.Database.change.calls.size <= 1
+  claim if succeeds { saved_state.Database.change returned _ }
+  claim if succeeds { State.replace_manual(revision: revision) returned _ }
+
   database.change(
     rules.no_caller(),
     (state, _) => state.replace_manual(revision),
@@ -107,7 +201,7 @@ pub fn publish(revision: Frozen<Revision>) fails Refusal {
     fail refusal_for(e)
   }
 
-  Restored.forget((revision.heading.model, revision.heading.manual))
+  Restored.forget(revision.heading.key())
 }
 
 fn State.saved_manuscript(self, key: ManualKey, saved: SavedManual) -> Manuscript fails Refusal {
