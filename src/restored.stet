@@ -13,6 +13,16 @@ pub shared port Restored = Indexes { get, forget }
 
 pub data Indexes { revisions: Map<ManualKey, Frozen<Revision>> = Map() }
 
-pub fn Indexes.get(self, key: ManualKey) -> Frozen<Revision>? { @revisions.get(key) }
+pub fn Indexes.get(self, key: ManualKey) -> Frozen<Revision>? {
+  claim identical(result, @revisions.get(key))
 
-pub fn Indexes.forget(edit self, key: ManualKey) { _ = @revisions.swap_remove(key) }
+  @revisions.get(key)
+}
+
+pub fn Indexes.forget(edit self, key: ManualKey) {
+  claim every other: ManualKey {
+    other == key or identical(@revisions.get(other), (old @revisions).get(other))
+  }
+
+  _ = @revisions.swap_remove(key)
+}

@@ -13,6 +13,10 @@ import ./segments { Batch }
 data SavedManual { revision: RevisionNumber, passage_count: PassageCount }
 data SavedBatch { passages: Batch }
 
+fn SavedManual.heading(self, key: ManualKey) -> Heading {
+  Heading { model: key.0, manual: key.1, revision: @revision, passage_count: @passage_count }
+}
+
 // The indexes aren't saved. They're built again at each start, so they can't disagree with a later
 // release about what a word is. A new revision's index is kept in the State all the same, so that
 // one change swaps a manual's passages and its index together.
@@ -43,12 +47,7 @@ pub State is saved_state.Stored {
 }
 
 spec fn State.saved_heading(self, key: ManualKey) -> Heading? {
-  @manuals.row(key).map(saved => Heading {
-    model: key.0,
-    manual: key.1,
-    revision: saved.revision,
-    passage_count: saved.passage_count,
-  })
+  @manuals.row(key).map(saved => saved.heading(key))
 }
 
 spec fn State.saved_batch(self, key: ManualKey, at: Int) -> Batch? {
@@ -56,14 +55,17 @@ spec fn State.saved_batch(self, key: ManualKey, at: Int) -> Batch? {
 }
 
 // Whether a manual is saved with this heading and these batches, and no others.
-spec fn State.has_saved(self, key: ManualKey, heading: Heading, batches: [Batch]) -> Bool {
+spec fn State.has_saved(self, heading: Heading, batches: [Batch]) -> Bool {
+  key = heading.key()
   @saved_heading(key) == heading and every at: Int { @saved_batch(key, at) == batches.get(at) }
 }
 
 // What's searched now is what a restart would read back.
 spec fn State.indexes_are_saved(self) -> Bool {
   every key: ManualKey {
-    if @indexed.row(key) is some(revision) { @has_saved(key, revision.heading, revision.batches()) }
+    if @indexed.row(key) is some(revision) {
+      revision.heading.key() == key and @has_saved(revision.heading, revision.batches())
+    }
   }
 }
 
@@ -144,7 +146,7 @@ fn State.replace_manual(edit self, revision: Frozen<Revision>) fails Refusal {
   spec key = revision.heading.key()
   claim succeeds == (revision.heading.revision > ((old @manuals).row(key)?.revision else -1))
   claim if succeeds {
-    @has_saved(key, revision.heading, revision.batches())
+    @has_saved(revision.heading, revision.batches())
       and identical(@indexed.row(key), some(revision))
   }
 
@@ -204,24 +206,59 @@ pub fn publish(revision: Frozen<Revision>) fails Refusal {
   Restored.forget(revision.heading.key())
 }
 
-fn State.saved_manuscript(self, key: ManualKey, saved: SavedManual) -> Manuscript fails Refusal {
-  Manuscript(
-    Heading {
-      model: key.0,
-      manual: key.1,
-      revision: saved.revision,
-      passage_count: saved.passage_count,
-    },
-    @batches.all().under(key).values().map(batch => batch.passages),
-  )
+// ## Starting again
+
+fn State.saved_manuscript(self, heading: Heading) -> Manuscript fails Refusal {
+  // What was saved is read back unchanged.
+  claim every saved: Manuscript {
+    if @has_saved(heading, saved.batches) and saved.heading == heading {
+      succeeds and result == saved
+    }
+  }
+
+  claim if succeeds { result.heading == heading }
+
+  var batches = List<Batch>()
+  while @batches.get((heading.model, heading.manual, batches.size)) is some(batch) {
+    invariant every at, earlier in batches { @saved_batch(heading.key(), at) == earlier }
+
+    batches.push(batch.passages)
+  }
+
+  Manuscript(heading, batches)
+}
+
+fn State.saved_manuscripts(self) -> List<Manuscript> fails Refusal {
+  claim if succeeds {
+    every saved: Manuscript {
+      if @has_saved(saved.heading, saved.batches) { result.has(saved) }
+    }
+  }
+
+  claim if succeeds { result.all_distinct(manuscript => manuscript.heading.key()) }
+
+  @manuals.all().to_list().map(((key, saved)) => @saved_manuscript(saved.heading(key)))
 }
 
 // Returns what `Restored` starts with.
 pub fn index_saved_manuals() -> restored.Indexes fails Refusal {
+  // Each manual is indexed with just the passages that were saved.
+  claim if succeeds {
+    any State.saved_manuscripts returned manuscripts {
+      every saved in manuscripts {
+        result.revisions.get(saved.heading.key()) is some(revision) and revision.is_index_of(saved)
+      }
+    }
+  }
+
+  manuscripts = database.state().saved_manuscripts()
   var indexes = restored.Indexes {}
-  for (key, saved) in database.state().manuals.all().to_list() {
-    manuscript = database.state().saved_manuscript(key, saved)
-    indexes.revisions[key] = Frozen.of(revisions.index(manuscript, _ => {}))
+  for done, manuscript in manuscripts {
+    invariant every saved in manuscripts[..done] {
+      indexes.revisions.get(saved.heading.key()) is some(revision) and revision.is_index_of(saved)
+    }
+
+    indexes.revisions[manuscript.heading.key()] = Frozen.of(revisions.index(manuscript, _ => {}))
   }
 
   indexes
