@@ -1,15 +1,18 @@
 // The calls that may take a while. Their heavy work runs on helper threads.
 import cores
 import tasks
+import server/saved_state
 import ./calls { Calls, Job }
 import ./drafts { Manuscript }
 import ./excerpts
+import ./fleet { Aircraft, Name }
 import ./memory
 import ./protocol { CallId, Found, GetExcerpt, Progress, Reply, Result, Search, Summary }
+import ./queries { Clauses }
 import ./refusal { Refusal }
-import ./revisions
-import ./search
-import ./state { database }
+import ./revisions { Revision }
+import ./search { Ranking }
+import ./state { State, database }
 
 // Runs a connection's jobs as they arrive, until it's canceled.
 pub fn run_all() {
@@ -46,18 +49,81 @@ fn last_reply(job: Job) -> Reply {
 
 // Sends a hit or a progress notice, as soon as the client has kept up with the earlier ones.
 fn notify(id: CallId, notice: Reply) fails Refusal {
+  claim before Calls.add_notice(to, line) { to == id and line == notice.to_line(id) }
+  claim Calls.add_notice.calls.size == if succeeds { 1 } else { 0 }
+
   if not Calls.changes().wait_until(forever, () => Calls.has_room()) { fail refusal.interrupted() }
   Calls.add_notice(id, notice.to_line(id))
 }
 
+spec fn has_looked_up(
+  aircraft_name: Name,
+  manual: Name?,
+  aircraft: Aircraft,
+  library: [Frozen<Revision>],
+) -> Bool {
+  any saved_state.Database<State>.state(_) returned saved {
+    saved.is_library_for(aircraft_name, manual, aircraft, library)
+  }
+}
+
 fn run_search(id: CallId, args: Search) -> Result fails Refusal {
+  // Its hits are the ranking for the named aircraft's own record, in the current revisions of its
+  // model's manuals, and so are its total and the revisions that it names.
+  claim before send_hits(to, library, ranking) {
+    to == id
+      and any State.library_for returned found {
+        has_looked_up(args.aircraft, args.manual, found.0, library)
+          and ranking.only_applies_to(found.0, library)
+      }
+  }
+
+  claim if succeeds {
+    any send_hits returned summary { result is :searched(sent) and sent == summary }
+  }
+
+  claim saved_state.Database.state.calls.size <= 1 and send_hits.calls.size <= 1
+  claim never uses notify except [send_hits]
+
   clauses = args.query.clauses()
 
   // This is the search's only look at the state, so the aircraft and all the revisions are from
   // one moment, however long its hits take to send.
   (aircraft, library) = database.state().library_for(args.aircraft, args.manual)
-  ranking = cores.compute(() => search.rank(library, aircraft, clauses, args.limit))
+  :searched(send_hits(id, library, rank_on_helper(library, aircraft, clauses, args.limit)))
+}
+
+fn rank_on_helper(
+  library: [Frozen<Revision>],
+  aircraft: Aircraft,
+  clauses: Clauses,
+  limit: Size,
+) -> Ranking fails Refusal {
+  claim if succeeds { result.only_applies_to(aircraft, library) }
+
+  cores.compute(() => search.rank(library, aircraft, clauses, limit))
     else fail refusal.interrupted()
+}
+
+fn send_hits(id: CallId, library: [Frozen<Revision>], ranking: Ranking) -> Summary fails Refusal {
+  // It sends the hits in order, each under its own manual and revision, and no others.
+  claim before notify(to, notice) {
+    to == id
+      and ranking.hits.get(notify.calls.size) is some(hit)
+      and library.get(hit.manual) is some(revision)
+      and notice is :hit(found)
+      and found.manual == revision.heading.manual
+      and found.revision == revision.heading.revision
+      and found.passage == hit.passage.id
+      and identical(found.score, hit.score)
+  }
+
+  claim if succeeds {
+    notify.calls.size == ranking.hits.size
+      and notify never failed
+      and result.total == ranking.total
+      and result.searched == library.map(revision => revision.heading)
+  }
 
   searched = library.map(revision => revision.heading)
   for hit in ranking.hits {
@@ -70,10 +136,29 @@ fn run_search(id: CallId, args: Search) -> Result fails Refusal {
     }))
   }
 
-  :searched(Summary { total: ranking.total, searched })
+  Summary { total: ranking.total, searched }
 }
 
 fn run_excerpt(args: GetExcerpt) -> Result fails Refusal {
+  // It's cut for the named aircraft's own record, from the named revision while that's current.
+  claim before excerpts.excerpt(revision, aircraft, passage, asked, context) {
+    args.query.clauses() returns asked
+      and passage == args.passage
+      and context == args.context
+      and revision.heading.revision == args.revision
+      and any State.library_for returned found {
+        has_looked_up(args.aircraft, args.manual, aircraft, found.1)
+          and found.1.first() is some(current)
+          and identical(current.value, revision)
+      }
+  }
+
+  claim if succeeds {
+    any excerpts.excerpt returned excerpt {
+      result is :fragments(sent) and sent == excerpt.fragments
+    }
+  }
+
   clauses = args.query.clauses()
   (aircraft, library) = database.state().library_for(args.aircraft, args.manual)
   revision = library[0]

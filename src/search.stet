@@ -15,6 +15,15 @@ pub data Hit { manual: Size, passage: Frozen<Passage>, score: F64 }
 // that were over the limit.
 pub data Ranking { hits: List<Hit>, total: Size }
 
+// Each hit is for this aircraft, and is in the revision that it names.
+pub spec fn Ranking.only_applies_to(self, aircraft: Aircraft, library: [Frozen<Revision>]) -> Bool {
+  every hit in @hits {
+    is_meant_for(hit.passage, aircraft)
+      and hit.manual < library.size
+      and library[hit.manual].holds(hit.passage)
+  }
+}
+
 pub fn rank(
   library: [Frozen<Revision>],
   aircraft: Aircraft,
@@ -22,10 +31,7 @@ pub fn rank(
   limit: Size,
 ) -> Ranking {
   require library.all(revision => revision.heading.model == aircraft.model)
-  claim every hit in result.hits { is_meant_for(hit.passage, aircraft) }
-  claim every hit in result.hits {
-    hit.manual < library.size and library[hit.manual].holds(hit.passage)
-  }
+  claim result.only_applies_to(aircraft, library)
 
   scores = score_passages(library, clauses)
   var hits = List<Hit>(), at = 0

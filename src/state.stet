@@ -91,6 +91,8 @@ pub const options = saved_state.Options { max_change_bytes: 2 * drafts.max_revis
 // ## Aircraft
 
 pub fn State.aircraft(self, name: Name) -> Aircraft fails Refusal {
+  claim if succeeds { identical(@fleet.row(name), some(result)) } else { @fleet.row(name) is none }
+
   @fleet.get(name) else fail Refusal(:unknown_aircraft, "there's no aircraft named {name}")
 }
 
@@ -114,9 +116,45 @@ pub fn set_aircraft(name: Name, aircraft: Aircraft) fails Refusal {
 // Returns the current revision of each of a model's manuals, in order of name. Don't wait
 // between getting the State and calling this, or an index that it needs may have been forgotten.
 pub fn State.revisions_for(self, model: Name) -> List<Frozen<Revision>> {
-  @manuals.all().under(model).keys().map(key => {
-    @indexed.get(key) else Restored.get(key) else panic("every saved manual has an index")
-  })
+  claim @is_library(result, model, none)
+
+  @manuals.all().under(model).to_list().map(((key, saved)) => @index_for(saved.heading(key)))
+}
+
+fn State.index_for(self, heading: Heading) -> Frozen<Revision> {
+  claim result.heading == heading
+  claim if @indexed.row(heading.key()) is some(published) { identical(result, published) }
+
+  revision = @indexed.get(heading.key())
+    else Restored.get(heading.key())
+    else panic("every saved manual has an index")
+  if revision.heading != heading { panic("a manual's index is of its current revision") }
+  revision
+}
+
+// Whether `library` has the current revision of each of a model's manuals once, and nothing else.
+// With a `manual`, it has only that one.
+spec fn State.is_library(self, library: [Frozen<Revision>], model: Name, manual: Name?) -> Bool {
+  every revision in library {
+    revision.heading.model == model and @saved_heading(revision.heading.key()) == revision.heading
+  }
+    and every name: Name {
+      library.any(revision => revision.heading.manual == name)
+        == (@manuals.row((model, name)) is not none and (manual else name) == name)
+    }
+    and library.all_distinct(revision => revision.heading.manual)
+}
+
+// Whether this is the named aircraft's own record, along with the revisions to search for it.
+pub spec fn State.is_library_for(
+  self,
+  aircraft_name: Name,
+  manual: Name?,
+  aircraft: Aircraft,
+  library: [Frozen<Revision>],
+) -> Bool {
+  identical(@fleet.row(aircraft_name), some(aircraft))
+    and @is_library(library, aircraft.model, manual)
 }
 
 // Returns the named aircraft and its model's manuals, or only the one that's named.
@@ -125,6 +163,14 @@ pub fn State.library_for(
   aircraft_name: Name,
   manual: Name?,
 ) -> (Aircraft, List<Frozen<Revision>>) fails Refusal {
+  claim if succeeds { @is_library_for(aircraft_name, manual, result.0, result.1) }
+
+  // It's only refused if there's no such aircraft, or nothing to search.
+  claim succeeds
+    == (@fleet.row(aircraft_name) is some(record) and any name: Name {
+      @manuals.row((record.model, name)) is not none and (manual else name) == name
+    })
+
   aircraft = @aircraft(aircraft_name)
   library = @revisions_for(aircraft.model)
     .filter(revision => manual is none or revision.heading.manual == manual)
