@@ -11,12 +11,16 @@ import server/saved_state
 import ./calls { Calls }
 import ./jobs
 import ./restored { Restored }
+import ./revisions
 import ./state { database }
 import ./talk
 
 // A revision is only ever published by `index`, which checks that it wasn't canceled.
 claim never uses state.publish except [jobs.run_index]
 claim never uses saved_state.Database.change except [state.publish, state.set_aircraft]
+
+// A revision that can be searched comes from a call of `index`, or from what one saved.
+claim never uses revisions.index except [jobs.run_index, state.index_saved_manuals]
 
 // These are the only sources of replies.
 claim never uses Calls.add_notice except [jobs.notify]

@@ -1,8 +1,11 @@
 // The word-position index. A revision is indexed in segments of a few hundred passages, so that
 // there's a place between any two to report progress or to stop.
+part segments/postings, segments/phrases, segments/nearby, segments/nearby_proofs
+
+import ./matching { has_all, has_term, is_match, is_near, is_part, is_phrase, parts_in, words_in }
 import ./passages { Passage }
 import ./queries { Clause, Terms }
-import ./words
+import ./words { PartNumber, Word }
 
 pub const max_passages = 2048
 
@@ -13,37 +16,53 @@ pub type Batch = List<Frozen<Passage>> where it.size <= max_passages
 // of passage and then of first word.
 pub data Occurrence { passage: u16, first: u16, last: u16 }
 
+fn Occurrence.order(self) -> Int { (Int(@passage) << 16) + @first }
+
 pub type Segment {
   pub readonly passages: Batch,
   pub readonly word_counts: List<u16>,
   terms: Map<Text, List<Occurrence>>,
   parts: Map<Text, List<Occurrence>>,
 }
+  claim @word_counts.size == @passages.size
+  claim every number, count in @word_counts { count == words_in(@passages[number].text).size }
+  // The index lists every word and part number of every passage, and nothing else.
+  claim lists_words_of(@terms, @passages) and is_in_order(@terms)
+  claim lists_parts_of(@parts, @passages)
 
 pub fn index(batch: Batch) -> Segment {
   claim result.passages == batch
 
-  var word_counts = List<u16>()
-  var terms = Map<Text, List<Occurrence>>(), parts = Map<Text, List<Occurrence>>()
+  var word_counts = List<u16>(), terms = Postings(), parts = Postings()
   for number, passage in batch {
+    invariant word_counts.size == number
+    invariant every i, count in word_counts { count == words_in(batch[i].text).size }
+    invariant lists_words_of(terms, batch[..number]) and is_in_order(terms)
+    invariant lists_parts_of(parts, batch[..number])
+
     chars = passage.text.char_list()
     passage_words = words.split(chars)
+    part_numbers = words.part_numbers(chars, passage_words)
+    prove passage_words == words_in(passage.text)
+    prove part_numbers == parts_in(passage.text)
     word_counts.push(u16(passage_words.size))
-    for at, word in passage_words {
-      terms.get_or_insert(word.term, [])
-        .push(Occurrence { passage: u16(number), first: u16(at), last: u16(at) })
-    }
-
-    for part in words.part_numbers(chars, passage_words) {
-      parts.get_or_insert(part.key, [])
-        .push(Occurrence { passage: u16(number), first: u16(part.first), last: u16(part.last) })
-    }
+    add_words(edit terms, u16(number), passage_words)
+    add_parts(edit parts, u16(number), part_numbers)
   }
 
   Segment { passages: batch, word_counts, terms, parts }
 }
 
+// ## Finding
+
 pub fn Segment.find(self, clause: Clause) -> List<Occurrence> {
+  // It finds every match in the segment's passages, and nothing else.
+  claim every found: Occurrence {
+    result.has(found)
+      == (found.passage < @passages.size
+        and is_match(@passages[found.passage].text, clause, found.first, found.last))
+  }
+
   match clause {
     :phrase(terms) => @find_phrase(terms)
     :near(terms, within) => @find_near(terms, within)
@@ -51,65 +70,16 @@ pub fn Segment.find(self, clause: Clause) -> List<Occurrence> {
   }
 }
 
-fn Segment.find_phrase(self, terms: Terms) -> List<Occurrence> {
-  var found = copy @terms.get(terms[0]) else return []
-  for term in terms[1..] { found = followed_by(found, @terms.get(term) else return []) }
+fn Segment.find_word(self, term: Text) -> [Occurrence] {
+  claim result == listed(@terms, term)
 
-  found
-}
-
-// Keeps the phrases that one of `next_words` comes straight after, and makes them a word longer.
-fn followed_by(phrases: [Occurrence], next_words: [Occurrence]) -> List<Occurrence> {
-  var longer = List<Occurrence>(), at: Size = 0
-  for phrase in phrases {
-    wanted = Occurrence { passage: phrase.passage, first: phrase.last + 1, last: phrase.last + 1 }
-    while at < next_words.size and next_words[at].order() < wanted.order() { at += 1 }
-
-    if next_words.get(at) == wanted { longer.push(Occurrence { ..phrase, last: wanted.last }) }
-  }
-
-  longer
-}
-
-// An occurrence of a clause's term number `term`.
-data Sighting { occurrence: Occurrence, term: Size }
-
-// Returns each single word that's part of a close enough group of all the terms.
-fn Segment.find_near(self, terms: Terms, within: Size) -> List<Occurrence> {
-  var sightings = List<Sighting>()
-  for number, term in terms {
-    for occurrence in @terms.get(term) else return [] {
-      sightings.push(Sighting { occurrence, term: number })
+  // This follows from the Segment's claims, but the proofs that start from a word need it said.
+  claim every number, passage in @passages {
+    every at in 0..words_in(passage.text).size {
+      word = Occurrence { passage: u16(number), first: u16(at), last: u16(at) }
+      result.has(word) == has_term(passage.text, at, term)
     }
   }
 
-  sightings.sort_by_int(sighting => sighting.occurrence.order())
-
-  // The window `start..end` slides over the sightings, and is always as wide as `within` allows.
-  var found = List<Occurrence>(), end: Size = 0, found_up_to: Size = 0
-  var counts = List.filled(terms.size, 0), missing_terms: Int = terms.size
-  for start, leftmost in sightings {
-    while sightings.get(end) is some(next)
-        and next.occurrence.is_within(within, leftmost.occurrence) {
-      if counts[next.term] == 0 { missing_terms -= 1 }
-      counts[next.term] += 1
-      end += 1
-    }
-
-    if missing_terms == 0 {
-      for at in max(start, found_up_to)..end { found.push(sightings[at].occurrence) }
-      found_up_to = end
-    }
-
-    counts[leftmost.term] -= 1
-    if counts[leftmost.term] == 0 { missing_terms += 1 }
-  }
-
-  found
+  if @terms.get(term) is some(found) { found } else { [] }
 }
-
-fn Occurrence.is_within(self, distance: Size, earlier: Occurrence) -> Bool {
-  @passage == earlier.passage and Int(@first) - earlier.first <= distance
-}
-
-fn Occurrence.order(self) -> Int { (Int(@passage) << 16) + @first }

@@ -1,0 +1,57 @@
+// What it means for a text to match a query, for claims to refer to. Nothing here uses an index.
+import ./queries { Clause }
+import ./words { PartNumber, Word }
+
+pub spec fn words_in(text: Str) -> [Word] {
+  opaque
+  try_words(text) else []
+}
+
+pub spec fn parts_in(text: Str) -> [PartNumber] {
+  opaque
+  try_parts(text) else []
+}
+
+// To a proof, these are none if the splitting panics or runs out of memory.
+fn try_words(text: Str) -> List<Word>? { words.split(text.char_list()) }
+
+fn try_parts(text: Str) -> List<PartNumber>? {
+  chars = text.char_list()
+  words.part_numbers(chars, words.split(chars))
+}
+
+// Whether the text's word number `at` is this term.
+pub spec fn has_term(text: Str, at: Int, term: Text) -> Bool {
+  0 <= at < words_in(text).size and words_in(text)[at].term == term
+}
+
+// Whether the text's words `first` through `last` are a match for the clause.
+pub spec fn is_match(text: Str, clause: Clause, first: Int, last: Int) -> Bool {
+  match clause {
+    :phrase(terms) => is_phrase(text, terms, first, last)
+    :near(terms, within) => first == last and is_near(text, terms, within, first)
+    :part(key) => is_part(text, key, first, last)
+  }
+}
+
+pub spec fn is_phrase(text: Str, terms: [Text], first: Int, last: Int) -> Bool {
+  last == first + terms.size - 1 and every i, term in terms { has_term(text, first + i, term) }
+}
+
+// Whether word `at` is one of the terms, and lies in a short enough stretch that has them all.
+pub spec fn is_near(text: Str, terms: [Text], within: Int, at: Int) -> Bool {
+  any term in terms { has_term(text, at, term) }
+    and any start in at - within..=at { has_all(text, terms, start, start + within) }
+}
+
+pub spec fn has_all(text: Str, terms: [Text], first: Int, last: Int) -> Bool {
+  every term in terms {
+    any at in first..=last { has_term(text, at, term) }
+  }
+}
+
+pub spec fn is_part(text: Str, key: Text, first: Int, last: Int) -> Bool {
+  any part in parts_in(text) {
+    part.key == key and part.first == first and part.last == last
+  }
+}
