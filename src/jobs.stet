@@ -11,7 +11,7 @@ import ./protocol { CallId, Found, GetExcerpt, Progress, Reply, Result, Search, 
 import ./queries { Clauses }
 import ./refusal { Refusal }
 import ./revisions { Revision }
-import ./search { Ranking }
+import ./search { Ranking, wanted_from }
 import ./state { State, database }
 
 // Runs a connection's jobs as they arrive, until it's canceled.
@@ -75,6 +75,7 @@ fn run_search(id: CallId, args: Search) -> Result fails Refusal {
       and any State.library_for returned found {
         has_looked_up(args.aircraft, args.manual, found.0, library)
           and ranking.only_applies_to(found.0, library)
+          and ranking.is_complete(wanted_from(library, found.0, args.query.clauses()), args.limit)
       }
   }
 
@@ -100,6 +101,9 @@ fn rank_on_helper(
   limit: Size,
 ) -> Ranking fails Refusal {
   claim if succeeds { result.only_applies_to(aircraft, library) }
+  claim if succeeds {
+    result.is_complete(wanted_from(library, aircraft, clauses), limit)
+  }
 
   cores.compute(() => search.rank(library, aircraft, clauses, limit))
     else fail refusal.interrupted()

@@ -20,6 +20,17 @@ fn try_parts(text: Str) -> List<PartNumber>? {
   words.part_numbers(chars, words.split(chars))
 }
 
+pub spec fn matches_all(text: Str, clauses: [Clause]) -> Bool {
+  every clause in clauses { matches(text, clause) }
+}
+
+// A passage has no more words than bytes, so their numbers fit in a u16.
+pub spec fn matches(text: Str, clause: Clause) -> Bool {
+  any first: u16 {
+    any last: u16 { is_match(text, clause, first, last) }
+  }
+}
+
 // Whether the text's word number `at` is this term.
 pub spec fn has_term(text: Str, at: Int, term: Text) -> Bool {
   0 <= at < words_in(text).size and words_in(text)[at].term == term

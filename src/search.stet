@@ -1,12 +1,12 @@
 // Finds the passages that apply to an aircraft and match a query, and ranks them by BM25.
+part search/scores
+
 import ./fleet { Aircraft }
+import ./matching { matches, matches_all }
 import ./passages { Passage, is_meant_for }
 import ./queries { Clause, Clauses }
 import ./revisions { Revision }
-
-// BM25's usual settings, which it calls k1 and b.
-const saturation = 1.2
-const length_penalty = 0.75
+import ./segments { Segment, is_in_passage }
 
 // `manual` is a position in the list of revisions that was searched.
 pub data Hit { manual: Size, passage: Frozen<Passage>, score: F64 }
@@ -14,6 +14,80 @@ pub data Hit { manual: Size, passage: Frozen<Passage>, score: F64 }
 // The best hits come first, and ties stay in the manuals' own order. `total` also counts the hits
 // that were over the limit.
 pub data Ranking { hits: List<Hit>, total: Size }
+
+pub fn rank(
+  library: [Frozen<Revision>],
+  aircraft: Aircraft,
+  clauses: Clauses,
+  limit: Size,
+) -> Ranking {
+  require library.all(revision => revision.heading.model == aircraft.model)
+  claim result.only_applies_to(aircraft, library)
+  claim result.is_complete(wanted_from(library, aircraft, clauses), limit)
+
+  var hits = find_hits(library, aircraft, clauses)
+  spec unsorted = hits
+  total = hits.size
+  hits.sort_by(hit => -hit.score)
+  prove is_permutation(entries_of(hits), entries_of(unsorted))
+  spec sorted = hits
+  hits.truncate(limit)
+  prove entries_of(sorted) == entries_of(hits) + entries_of(sorted[hits.size..])
+  Ranking { hits, total }
+}
+
+fn find_hits(library: [Frozen<Revision>], aircraft: Aircraft, clauses: Clauses) -> List<Hit> {
+  claim entries_of(result) == wanted_from(library, aircraft, clauses)
+  claim Ranking { hits: result, total: 0 }.only_applies_to(aircraft, library)
+
+  scores = score_passages(library, clauses)
+  var hits = List<Hit>(), at = 0
+  for manual, revision in library {
+    invariant at == all_passages(library[..manual]).size
+    invariant entries_of(hits) == wanted_from(library[..manual], aircraft, clauses)
+    invariant Ranking { hits, total: 0 }.only_applies_to(aircraft, library)
+
+    spec earlier = entries_of(hits)
+    spec first = at
+    prove all_passages(library)
+      == all_passages(library[..manual])
+        + passages_of(revision.segments)
+        + all_passages(library[manual + 1..])
+    for done, segment in revision.segments {
+      invariant at == first + passages_of(revision.segments[..done]).size
+      invariant entries_of(hits)
+        == earlier + wanted_in(passages_of(revision.segments[..done]), manual, aircraft, clauses)
+      invariant Ranking { hits, total: 0 }.only_applies_to(aircraft, library)
+
+      spec before = entries_of(hits)
+      spec start = at
+      prove passages_of(revision.segments)
+        == passages_of(revision.segments[..done])
+          + segment.passages
+          + passages_of(revision.segments[done + 1..])
+      prove every number, passage in segment.passages {
+        all_passages(library).get(start + number) == passage
+      }
+
+      for number, passage in segment.passages {
+        invariant at == start + number
+        invariant entries_of(hits)
+          == before + wanted_in(segment.passages[..number], manual, aircraft, clauses)
+        invariant Ranking { hits, total: 0 }.only_applies_to(aircraft, library)
+
+        if scores[at] is some(score) and passage.is_applicable(aircraft) {
+          hits.push(Hit { manual, passage, score })
+        }
+
+        at += 1
+      }
+    }
+  }
+
+  hits
+}
+
+// ## What a ranking has to be
 
 // Each hit is for this aircraft, and is in the revision that it names.
 pub spec fn Ranking.only_applies_to(self, aircraft: Aircraft, library: [Frozen<Revision>]) -> Bool {
@@ -24,78 +98,50 @@ pub spec fn Ranking.only_applies_to(self, aircraft: Aircraft, library: [Frozen<R
   }
 }
 
-pub fn rank(
+// It counts all of the wanted passages, and has as many of them as the limit allows, none twice.
+pub spec fn Ranking.is_complete(self, wanted: [Entry], limit: Int) -> Bool {
+  @total == wanted.size
+    and @hits.size == min(limit, wanted.size)
+    and every entry in entries_of(@hits) {
+      entries_of(@hits).count_of(entry) <= wanted.count_of(entry)
+    }
+    and (wanted.size > limit or is_permutation(entries_of(@hits), wanted))
+}
+
+// A passage, and which of the revisions it's from.
+pub spec data Entry { manual: Int, passage: Frozen<Passage> }
+
+pub spec fn entries_of(hits: [Hit]) -> [Entry] {
+  hits.map(hit => Entry { manual: hit.manual, passage: hit.passage })
+}
+
+// The passages that apply to the aircraft and match all of the clauses.
+pub spec fn wanted_from(
   library: [Frozen<Revision>],
   aircraft: Aircraft,
-  clauses: Clauses,
-  limit: Size,
-) -> Ranking {
-  require library.all(revision => revision.heading.model == aircraft.model)
-  claim result.only_applies_to(aircraft, library)
-
-  scores = score_passages(library, clauses)
-  var hits = List<Hit>(), at = 0
-  for manual, revision in library {
-    for segment in revision.segments {
-      for passage in segment.passages {
-        if scores[at] is some(score) and passage.is_applicable(aircraft) {
-          hits.push(Hit { manual, passage, score })
-        }
-
-        at += 1
-      }
-    }
-  }
-
-  total = hits.size
-  hits.sort_by(hit => -hit.score)
-  hits.truncate(limit)
-  Ranking { hits, total }
+  clauses: [Clause],
+) -> [Entry] {
+  revision = library.last() else return []
+  manual = library.size - 1
+  wanted_from(library[..manual], aircraft, clauses)
+    + wanted_in(passages_of(revision.segments), manual, aircraft, clauses)
 }
 
-// Returns a score for each of the library's passages in order, or none if it misses a clause.
-fn score_passages(library: [Frozen<Revision>], clauses: Clauses) -> List<F64?> {
-  var lengths = List<u16>()
-  for revision in library {
-    for segment in revision.segments { lengths.extend(segment.word_counts) }
-  }
-
-  mean_length = F64(lengths.sum(length => Int(length))) / F64(lengths.size)
-  var scores = List<F64?>.filled(lengths.size, 0.0)
-  for clause in clauses {
-    counts = count_occurrences(library, clause)
-    weight = rarity(counts.count(count => count > 0), counts.size)
-    for at, count in counts {
-      scores[at] = if count > 0 and scores[at] is some(score) {
-        score + weight * strength(count, F64(lengths[at]) / mean_length)
-      } else {
-        none
-      }
-    }
-  }
-
-  scores
+spec fn wanted_in(
+  contents: [Frozen<Passage>],
+  manual: Int,
+  aircraft: Aircraft,
+  clauses: [Clause],
+) -> [Entry] {
+  contents
+    .filter(passage => is_meant_for(passage, aircraft) and matches_all(passage.text, clauses))
+    .map(passage => Entry { manual, passage })
 }
 
-fn count_occurrences(library: [Frozen<Revision>], clause: Clause) -> List<u16> {
-  var counts = List<u16>()
-  for revision in library {
-    for segment in revision.segments {
-      first = counts.size
-      counts.grow_by(segment.passages.size, 0)
-      for occurrence in segment.find(clause) { counts[first + occurrence.passage] += 1 }
-    }
-  }
-
-  counts
+spec fn passages_of(parts: [Frozen<Segment>]) -> [Frozen<Passage>] {
+  parts.flat_map(segment => segment.passages)
 }
 
-fn rarity(matching: Int, passage_count: Int) -> F64 {
-  (1.0 + (F64(passage_count - matching) + 0.5) / (F64(matching) + 0.5)).ln()
-}
-
-// Each further occurrence adds less, and counts for less in a long passage.
-fn strength(occurrences: u16, relative_length: F64) -> F64 {
-  damping = saturation * (1.0 - length_penalty + length_penalty * relative_length)
-  F64(occurrences) * (saturation + 1.0) / (F64(occurrences) + damping)
+spec fn all_passages(library: [Frozen<Revision>]) -> [Frozen<Passage>] {
+  library.flat_map(revision => passages_of(revision.segments))
 }

@@ -70,6 +70,32 @@ pub fn Segment.find(self, clause: Clause) -> List<Occurrence> {
   }
 }
 
+// Whether the passage numbered `number` has one of these occurrences.
+pub spec fn is_in_passage(occurrences: [Occurrence], number: Int) -> Bool {
+  any found in occurrences { found.passage == number }
+}
+
+pub proof fn found_where_matched(
+  occurrences: [Occurrence],
+  text: Str,
+  number: u16,
+  clause: Clause,
+) {
+  require every found: Occurrence {
+    found.passage != number
+      or occurrences.has(found) == is_match(text, clause, found.first, found.last)
+  }
+
+  claim matching.matches(text, clause) == is_in_passage(occurrences, number)
+
+  prove every first: u16 {
+    every last: u16 {
+      is_match(text, clause, first, last)
+        == occurrences.has(Occurrence { passage: number, first, last })
+    }
+  }
+}
+
 fn Segment.find_word(self, term: Text) -> [Occurrence] {
   claim result == listed(@terms, term)
 
