@@ -1,11 +1,12 @@
 // Cuts out the parts of a passage around a query's matches, and highlights them.
 import json { Json }
 import ./fleet { Aircraft, Name }
+import ./matching { is_around_match, is_in_words, is_match_of_any, matches_all, words_in }
 import ./passages { Passage, is_meant_for }
-import ./queries { Clauses }
+import ./queries { Clause, Clauses }
 import ./refusal { Refusal }
 import ./revisions { Revision }
-import ./segments { Occurrence }
+import ./segments { Occurrence, Segment }
 import ./spans { Span, is_covered }
 import ./words { Word }
 
@@ -28,6 +29,21 @@ pub fn excerpt(
   require revision.heading.model == aircraft.model
   claim if succeeds { is_meant_for(result.passage, aircraft) }
   claim if succeeds { result.passage.id == id and revision.holds(result.passage) }
+  claim if succeeds { matches_all(result.passage.text, clauses) }
+  claim if succeeds {
+    are_fragments_of(result.fragments, result.passage.text, clauses, context)
+  }
+
+  // It's only refused if there's no such passage, or a search wouldn't return it.
+  claim if fails {
+    every segment in revision.segments { not segment.passages.any(passage => passage.id == id) }
+      or any segment in revision.segments {
+        any passage in segment.passages {
+          passage.id == id
+            and not (is_meant_for(passage, aircraft) and matches_all(passage.text, clauses))
+        }
+      }
+  }
 
   for segment in revision.segments {
     number = segment.passages.find_where(passage => passage.id == id) else continue
@@ -36,31 +52,131 @@ pub fn excerpt(
       fail Refusal(:not_applicable, "{id} doesn't apply to this aircraft")
     }
 
-    var matches = List<Occurrence>()
-    for clause in clauses {
-      found = segment.find(clause).filter(occurrence => occurrence.passage == number)
-      if found.is_empty() { fail Refusal(:no_match, "{id} doesn't match the query") }
-      matches.append(found)
+    matches = find_matches(segment.value, u16(number), clauses)
+      else fail Refusal(:no_match, "{id} doesn't match the query")
+    return Excerpt {
+      passage,
+      fragments: fragments_around(passage.text, matches, context, proof_only(clauses)),
     }
-
-    return Excerpt { passage, fragments: fragments_around(passage.text, matches, context) }
   }
 
   fail Refusal(:unknown_passage, "this revision has no passage {id}")
 }
 
-fn fragments_around(text: Str, matches: [Occurrence], context: Context?) -> List<Fragment> {
+spec fn are_fragments_of(
+  fragments: [Fragment],
+  text: Str,
+  clauses: [Clause],
+  context: Context?,
+) -> Bool {
+  chars = text.char_list()
+
+  // They show the matches with their context, or else the whole text, and nothing more.
+  every at in 0..chars.size {
+    is_shown(fragments, at)
+      == (context is none or is_around_match(text, clauses, context else 0, at))
+  }
+    // Their text is unaltered, and a character is highlighted exactly when it's part of a match.
+    and every fragment in fragments {
+      fragment.start <= fragment.end <= chars.size
+        and fragment.text.char_list() == chars[fragment.start..fragment.end]
+        and every span in fragment.highlights {
+          span.start < span.end <= fragment.end - fragment.start
+        }
+        and every at in 0..fragment.end - fragment.start {
+          is_covered(fragment.highlights, at)
+            == is_around_match(text, clauses, 0, fragment.start + at)
+        }
+    }
+    // No match is cut short or left out.
+    and every at in 0..chars.size {
+      is_shown(fragments, at) or not is_around_match(text, clauses, 0, at)
+    }
+}
+
+spec fn is_shown(fragments: [Fragment], at: Int) -> Bool {
+  any fragment in fragments { fragment.start <= at < fragment.end }
+}
+
+// Returns all of the matches in one passage, or none if it misses a clause.
+fn find_matches(segment: Segment, number: u16, clauses: Clauses) -> List<Occurrence>? {
+  proved require number < segment.passages.size
+  spec text = segment.passages[number].text
+  claim (result is not none) == matches_all(text, clauses)
+  claim if result is some(all) { are_matches(all, text, clauses) }
+
+  var matches = List<Occurrence>()
+  for done, clause in clauses {
+    invariant matches_all(text, clauses[..done]) and are_matches(matches, text, clauses[..done])
+
+    occurrences = segment.find(clause)
+    proof segments.found_where_matched(occurrences, text, number, clause)
+    found = occurrences.filter(occurrence => occurrence.passage == number)
+    if found.is_empty() { return none }
+    prove every first: u16 {
+      every last: u16 {
+        matching.is_match(text, clause, first, last)
+          == found.has(Occurrence { passage: number, first, last })
+      }
+    }
+
+    matches.append(found)
+  }
+
+  matches
+}
+
+spec fn are_matches(matches: [Occurrence], text: Str, clauses: [Clause]) -> Bool {
+  every first: u16 {
+    every last: u16 {
+      is_match_of_any(text, clauses, first, last)
+        == any it in matches { it.first == first and it.last == last }
+    }
+  }
+}
+
+fn fragments_around(
+  text: Str,
+  matches: [Occurrence],
+  context: Context?,
+  clauses: ProofOnly<List<Clause>>,
+) -> List<Fragment> {
+  proved require are_matches(matches, text, clauses)
+  claim are_fragments_of(result, text, clauses, context)
+
   chars = text.char_list()
   text_words = words.split(chars)
+  prove text_words == words_in(text)
   matched = matches.map(it => Span {
     start: text_words[it.first].span.start,
     end: text_words[it.last].span.end,
   })
 
+  prove every at in 0..chars.size {
+    is_covered(matched, at) == any it in matches { is_in_words(text, it.first, it.last, at) }
+  }
+
+  prove every at in 0..chars.size {
+    is_covered(matched, at) == is_around_match(text, clauses, 0, at)
+  }
+
   shown: List<Span> = match context {
     none => [Span { start: 0, end: chars.size }]
     some(count) => matches.map(it => with_context(it, count, text_words, chars.size))
   }
+
+  spec width = context else 0
+  prove every at in 0..chars.size {
+    is_covered(shown, at)
+      == (context is none
+        or any it in matches { is_in_words(text, it.first - width, it.last + width, at) })
+  }
+
+  prove every at in 0..chars.size {
+    is_covered(shown, at) == (context is none or is_around_match(text, clauses, width, at))
+  }
+
+  prove every at in 0..chars.size { is_covered(shown, at) or not is_covered(matched, at) }
 
   cut(chars, matched, shown)
 }
@@ -76,12 +192,11 @@ fn with_context(found: Occurrence, count: Context, text_words: [Word], text_size
 // Spans that overlap are merged, both as fragments and as highlights.
 fn cut(chars: [Char], matched: [Span], shown: [Span]) -> List<Fragment> {
   // The fragments are just what's to be shown, unaltered.
-  claim every at in 0..chars.size {
-    is_covered(shown, at) == any fragment in result { fragment.start <= at < fragment.end }
-  }
+  claim every at in 0..chars.size { is_covered(shown, at) == is_shown(result, at) }
 
   claim every fragment in result {
-    fragment.text.char_list() == chars[fragment.start..fragment.end]
+    fragment.start <= fragment.end <= chars.size
+      and fragment.text.char_list() == chars[fragment.start..fragment.end]
   }
 
   // A character of a fragment is highlighted exactly when it's part of a match.

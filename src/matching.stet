@@ -31,6 +31,27 @@ pub spec fn matches(text: Str, clause: Clause) -> Bool {
   }
 }
 
+// Whether the text's character number `at` is part of a match for one of the clauses, or is in or
+// between the `context` words on each side of one.
+pub spec fn is_around_match(text: Str, clauses: [Clause], context: Int, at: Int) -> Bool {
+  any first: u16 {
+    any last: u16 {
+      is_match_of_any(text, clauses, first, last)
+        and is_in_words(text, first - context, last + context, at)
+    }
+  }
+}
+
+pub spec fn is_match_of_any(text: Str, clauses: [Clause], first: Int, last: Int) -> Bool {
+  any clause in clauses { is_match(text, clause, first, last) }
+}
+
+// Where there's no such word, the stretch runs on to that end of the text.
+pub spec fn is_in_words(text: Str, first: Int, last: Int, at: Int) -> Bool {
+  (words_in(text).get(first)?.span.start else 0) <= at
+    and at < (words_in(text).get(last)?.span.end else text.char_list().size)
+}
+
 // Whether the text's word number `at` is this term.
 pub spec fn has_term(text: Str, at: Int, term: Text) -> Bool {
   0 <= at < words_in(text).size and words_in(text)[at].term == term

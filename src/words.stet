@@ -9,7 +9,17 @@ const soft_hyphen = '\u{ad}'
 // A word's `term` is what it's looked up by.
 pub data Word { span: Span, term: Text }
 
+// Whether the words are all within a text of this size, and each ends before the next begins.
+pub spec fn are_in_order(words: [Word], size: Int) -> Bool {
+  every word in words { word.span.start < word.span.end <= size } and every j in 0..words.size {
+    every i in 0..j { words[i].span.end < words[j].span.start }
+  }
+}
+
 pub fn split(chars: [Char]) -> List<Word> {
+  claim are_in_order(result, chars.size)
+  claim every word in result { word.term == term_for(chars[word.span.start..word.span.end]) }
+
   var is_in_word = List<Bool>()
   for at in 0..chars.size {
     is_in_word.push(is_word_character(chars, at, follows_word: is_in_word.last() == true))
