@@ -1,4 +1,5 @@
 import ./passages { Effectivity }
+import ./plain_parts { Symbol, scan, text_of }
 import ./queries { Nearby, Query }
 import ./samples { aircraft, for_all, revision_of }
 
@@ -57,6 +58,28 @@ test "fragments have the words around each match, and join where they overlap" {
 test "a highlight falls on the word, whatever is around it" (before: Text, after: Text) {
   word = "Q{(before + after).size}{"z".repeat((before + after).size)}"  // It's too long for either.
   expect drawn("{before} {word} {after}", Query { words: word }) == "{before} [{word}] {after}"
+}
+
+test "a part number is highlighted wherever a scan finds it, in any spelling" (
+  pieces: List<(Symbol, Symbol?)>,
+) {
+  // Each piece has a digit, so that most of the text is part numbers.
+  var symbols = List<Symbol>()
+  for (before, after) in pieces.first_items(12) {
+    symbols.extend([before, :digit, after else :space])
+  }
+
+  parts = scan(symbols)
+  for wanted in parts {
+    var expected = symbols.map(symbol => copy symbol.text)
+    for part in parts.filter(part => part.key == wanted.key) {
+      expected[part.span.start].insert(0, "[")
+      expected[part.span.end - 1].add("]")
+    }
+
+    spelling = text_of(symbols[wanted.span.start..wanted.span.end])
+    expect drawn(text_of(symbols), Query { parts: [spelling] }) == expected.join("")
+  }
 }
 
 test "there's no excerpt of a passage that a search wouldn't return" {

@@ -69,7 +69,10 @@ pub fn part_numbers(chars: [Char], words: [Word]) -> List<PartNumber> {
     key.add(word.term)
     end = word.span.end
     if words.get(at + 1)?.span.start == end + 1 and as_joiner(chars[end]) is some(joiner) {
-      if chars[end - 1].is_digit() and chars[end + 1].is_digit() { key.push_char(joiner) }
+      // This looks at the terms, since the text may have a soft hyphen before the joiner.
+      is_between_digits = word.term.bytes.last()?.is_digit() == true
+        and words[at + 1].term.bytes.first()?.is_digit() == true
+      if is_between_digits { key.push_char(joiner) }
       continue
     }
 

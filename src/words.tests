@@ -1,3 +1,5 @@
+import ./plain_parts { Part, Symbol, scan, text_of }
+
 fn terms(text: Str) -> Text { split(text.char_list()).map(word => word.term).join(" ") }
 
 test terms {
@@ -29,11 +31,29 @@ test keys {
   "65-1234-1 65-123-41"                     => "65-1234-1 65-123-41"
   "M83248/1\u{2011}012 M83248/1\u{2013}012" => "m83248/1-012 m83248/1-012"
   "AN3 - 4, AN3--4, AN3\u{2014}4"           => "an3 4 an3 4 an3 4"
+  "AN3\u{ad}-4A AN3\u{301}-4A"              => "an3-4a an3-4a"
 }
 
 test "a part number knows its words" {
   chars = "Fit washer AN960-10-L here".char_list()
   expect part_numbers(chars, split(chars)) == [PartNumber { first: 2, last: 4, key: "an960-10l" }]
+}
+
+fn parts_of(symbols: [Symbol]) -> List<Part> {
+  chars = text_of(symbols).char_list()
+  found = split(chars)
+  part_numbers(chars, found).map(part => Part {
+    span: Span { start: found[part.first].span.start, end: found[part.last].span.end },
+    key: part.key,
+  })
+}
+
+test "every text of up to five characters has the same part numbers as a scan finds" {
+  var texts: List<List<Symbol>> = [[]]
+  for _ in 0..5 {
+    texts = texts.flat_map(text => Symbol.all.map(symbol => text + [symbol]))
+    for text in texts { expect parts_of(text) == scan(text) }
+  }
 }
 
 test "a word that's copied out of any text finds itself" (text: Text) {

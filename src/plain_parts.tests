@@ -1,0 +1,58 @@
+// Finds part numbers one character at a time, by the rules in NOTES.md and with no notion of a
+// word.
+import ./spans { Span }
+
+// With so few characters, a text often has one part number in two spellings.
+pub table Symbol | text: Str {
+  lower          | "a"
+  upper          | "A"
+  digit          | "1"
+  hyphen         | "-"
+  en_dash        | "\u{2013}"
+  slash          | "/"
+  dot            | "."
+  comma          | ","
+  space          | " "
+}
+
+pub fn text_of(symbols: [Symbol]) -> Text { symbols.map(symbol => symbol.text).join("") }
+
+pub data Part { span: Span, key: Text }
+
+fn is_between_digits(symbols: [Symbol], at: Int) -> Bool {
+  symbols.get(at - 1) is some(:digit) and symbols.get(at + 1) is some(:digit)
+}
+
+// A letter, a digit, or the comma or point of a number.
+fn is_solid(symbols: [Symbol], at: Int) -> Bool {
+  match symbols.get(at) {
+    some(:lower | :upper | :digit) => true
+    some(:comma) => is_between_digits(symbols, at)
+    some(:dot) => symbols.get(at + 1) is some(:digit)
+      and symbols.get(at - 1) is not some(:lower | :upper | :dot)
+    else => false
+  }
+}
+
+fn is_joiner(symbols: [Symbol], at: Int) -> Bool {
+  symbols.get(at) is some(:hyphen | :en_dash | :slash | :dot)
+    and is_solid(symbols, at - 1)
+    and is_solid(symbols, at + 1)
+}
+
+pub fn scan(symbols: [Symbol]) -> List<Part> {
+  var found = List<Part>(), start: Size = 0, key = ""
+  for at in 0..=symbols.size {
+    if is_solid(symbols, at) {
+      key.add(symbols[at].text.lower_ascii())
+    } else if is_joiner(symbols, at) {
+      if is_between_digits(symbols, at) { key.add(symbols[at].text.replace("\u{2013}", "-")) }
+    } else {
+      if key.contains("1") { found.push(Part { span: Span { start, end: at }, key }) }
+      start = at + 1
+      key = ""
+    }
+  }
+
+  found
+}
