@@ -457,6 +457,165 @@ test "whatever fails, a manual is wholly its old revision or its new one, and a 
   })
 }
 
+test "whatever fails, an aircraft has its old record or its new one, and a confirmed one stays" {
+  with_server(() => {
+    expect set_aircraft("C-FAAA", unmodified) == "ok"
+    change = "\{\"name\":\"C-FAAA\",\"aircraft\":{modified}}"
+    lines = simulate(() => call("editor", "set_aircraft", change))
+
+    power_loss()
+    start([])
+    record = call("mechanic", "get_aircraft", `{"name":"C-FAAA"}`)
+    is_old = record == ["\{\"id\":1,\"result\":{unmodified}}"]
+    is_new = record == ["\{\"id\":1,\"result\":{modified}}"]
+    match outcome(replies_to(1, lines)) {
+      "ok" => expect is_new
+      "unavailable" => expect is_old
+      else => expect is_old or is_new
+    }
+  })
+}
+
+// ## Against a plain library
+
+// There are two of each, and one name is the start of the other.
+table Model | title: Str {
+  small     | "DHC8"
+  large     | "DHC8-400"
+}
+
+table Manual | title: Str {
+  main       | "AMM"
+  supplement | "AMM-2"
+}
+
+table Plane | title: Str {
+  first     | "C-FAA"
+  second    | "C-FAAA"
+}
+
+data Record { model: Model, is_late: Bool, is_modified: Bool }
+
+table Group | json: Str {
+  whole     | `{"first_serial":1}`
+  early     | `{"first_serial":1,"last_serial":7}`
+  late      | `{"first_serial":8}`
+  before    | `{"first_serial":1,"not_installed":["SB-1"]}`
+  after     | `{"first_serial":1,"installed":["SB-1"]}`
+}
+
+table is_in(group: Group, is_late: Bool, is_modified: Bool) -> Bool {
+  :whole  | _     | _     => true
+  :early  | false | _     => true
+  :late   | true  | _     => true
+  :before | _     | false => true
+  :after  | _     | true  => true
+  _       | _     | _     => false
+}
+
+data Edition { number: Int, groups: List<Group> }
+type Groups = List<Group> where it.size <= 4
+type Action = set(Plane, Record) | revise(Model, Manual, Groups) | abandon(Model, Manual) | crash
+type Actions = List<Action> where it.size <= 6
+
+type PlainLibrary {
+  records: Map<Plane, Record> = Map(),
+  editions: Map<(Model, Manual), Edition> = Map(),
+  last_number: Int = 0,
+}
+
+// Every manual uses the same ids, so only its text tells which one a passage is from.
+fn text_in(model: Model, manual: Manual, number: Int, at: Int) -> Text {
+  "Brake {at} in {model.title} {manual.title} {number}"
+}
+
+fn load_edition(model: Model, manual: Manual, edition: Edition) {
+  names = json.object().put("model", model.title).put("manual", manual.title)
+  args = names.put("revision", edition.number).put("passage_count", edition.groups.size).finish()
+  expect outcome(call("editor", "begin", args)) == "ok"
+  for at, group in edition.groups {
+    text = text_in(model, manual, edition.number, at)
+    expect load("editor", [passage("P{at}", text, group.json)]) == "ok"
+  }
+}
+
+// Takes the action on the server too.
+fn PlainLibrary.act(edit self, action: Action) {
+  @last_number += 1
+  match action {
+    :set(plane, record) => {
+      aircraft = (if record.is_modified { modified } else { unmodified })
+        .replace("7", if record.is_late { "8" } else { "7" })
+        .replace("DHC8", record.model.title)
+      expect set_aircraft(plane.title, aircraft) == "ok"
+      @records[plane] = record
+    }
+    :revise(model, manual, groups) => {
+      edition = Edition { number: @last_number, groups }
+      load_edition(model, manual, edition)
+      expect outcome(call("editor", "index", "\{}")) == "ok"
+      @editions[(model, manual)] = edition
+    }
+    :abandon(model, manual) => load_edition(model, manual, Edition { number: 99, groups: [:whole] })
+    :crash => {
+      lose_power_and_restart()
+      close("editor")
+      sign_in("editor")
+    }
+  }
+}
+
+// Returns the text of each passage that applies to a plane.
+fn PlainLibrary.texts_for(self, record: Record) -> List<Text> {
+  var texts = List<Text>()
+  for manual in Manual.all {
+    edition = @editions.get((record.model, manual)) else continue
+    for at, group in edition.groups {
+      if is_in(group, record.is_late, record.is_modified) {
+        texts.push(text_in(record.model, manual, edition.number, at))
+      }
+    }
+  }
+
+  texts
+}
+
+// Searches for brakes, and returns the text of each hit's excerpt.
+fn texts_found_for(plane: Plane) -> List<Text> {
+  lines = call("mechanic", "search", search_args(plane.title, `{"words":"brake"}`))
+  expect json.parse(lines[lines.size - 1]).at("result").at("total").int() == lines.size - 1
+  lines[..lines.size - 1].map(line => {
+    reply = json.parse(line)
+    args = json.object()
+      .put("aircraft", plane.title)
+      .put("manual", reply.at("hit").at("manual").text())
+      .put("revision", reply.at("hit").at("revision").int())
+      .put("passage", reply.at("hit").at("passage").text())
+      .object("query", json.object().put("words", "brake"))
+    excerpt = json.parse(call("mechanic", "excerpt", args.finish())[0])
+    excerpt.at("result").at("fragments").list(f: fragment => fragment.at("text").text()).join("|")
+  })
+}
+
+test "searches and excerpts agree with a plain library after every change" (actions: Actions) {
+  set_time_limit(120s)
+  with_server(() => {
+    var library = PlainLibrary {}
+    library.act(:revise(:small, :main, copy Group.all[1..]))
+    library.act(:revise(:large, :supplement, [:after, :early]))
+    library.act(:set(:first, Record { model: :small, is_late: false, is_modified: false }))
+    library.act(:set(:second, Record { model: :large, is_late: true, is_modified: true }))
+    expect listed_revisions() == [1]
+
+    for action in actions + [:crash] {
+      library.act(action)
+      for plane, record in library.records {
+        expect texts_found_for(plane).sorted() == library.texts_for(record).sorted()
+      }
+    }
+  })
+}
+
 // ## Canceling
 
 const index_call = `{"id":1,"call":"index"}` + "\n"
