@@ -12,11 +12,13 @@ import ./calls { Calls }
 import ./jobs
 import ./restored { Restored }
 import ./revisions
+import ./session
 import ./state { database }
 import ./talk
 
 // A revision is only ever published by `index`, which checks that it wasn't canceled.
 claim never uses state.publish except [jobs.run_index]
+claim never uses state.set_aircraft except [session.Session.answer]
 claim never uses saved_state.Database.change except [state.publish, state.set_aircraft]
 
 // A revision that can be searched comes from a call of `index`, or from what one saved.

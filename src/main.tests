@@ -3,7 +3,8 @@ import json
 import sim
 import tasks
 import server/scenarios {
-  checkpoint, close, power_loss, send_sigterm, set_disk_fault, start, wait, write_bytes,
+  checkpoint, close, count_writes_containing, power_loss, send_sigterm, set_disk_fault, start, wait,
+  write_bytes,
 }
 
 with scenarios
@@ -761,6 +762,25 @@ test "only an editor can change the library, and anyone else who tries is discon
     expect reply.bytes().utf8_lossy().lines().map(line => outcome([line])) == ["forbidden"]
     expect reply.is_closed()
     expect outcome(call("mechanic", "get_aircraft", `{"name":"C-FAAA"}`)) == "unknown_aircraft"
+  })
+}
+
+test "a token is never repeated in a reply, the log or the saved data" {
+  with_server(() => {
+    since = checkpoint()
+    sign_in("other editor")
+    expect set_aircraft("C-FAAA", modified) == "ok"
+    for (args, refusal) in [
+      (`"TOKEN"`, "bad_request"),
+      (`{"token":["TOKEN"]}`, "bad_request"),
+      (`{"token":"TOKEN-mistyped"}`, "forbidden"),
+    ] {
+      lines = call("stranger", "sign_in", args.replace("TOKEN", token))
+      expect outcome(lines) == refusal and not lines[0].contains(token)
+    }
+
+    expect since.places_reached(token) == [] and count_writes_containing(token) == 0
+    expect count_writes_containing("SB-1") > 0
   })
 }
 

@@ -48,6 +48,27 @@ pub fn Session.answer(edit self, envelope: Envelope) -> Answer fails Refusal {
 
   claim if fails and envelope.call is not "begin" | "index" { identical(@draft, old @draft) }
 
+  // Only an editor changes an aircraft or gets a draft indexed, and only a token makes an editor.
+  claim before state.set_aircraft(name, aircraft) {
+    old @is_editor
+      and envelope.parse_call() returns :set_aircraft(args)
+      and name == args.name
+      and aircraft == args.aircraft
+  }
+
+  claim old @is_editor or not @is_editor or auth_throttle.verify_token_text returned :valid(_)
+  claim if succeeds and result is :later(:index(_)) { old @is_editor }
+
+  // A record is saved before it's confirmed, and a job gets the arguments that were sent.
+  claim if succeeds and envelope.parse_call() returns asked {
+    match asked {
+      :set_aircraft(_) => state.set_aircraft returned _
+      :search(args) => result is :later(:search(passed)) and passed == args
+      :excerpt(args) => result is :later(:excerpt(passed)) and passed == args
+      else => true
+    }
+  }
+
   // A client is only told that it has canceled a call if it has.
   claim if succeeds and result is :now(:canceled(was_in_time)) {
     envelope.parse_call() returns :cancel(args) and Calls.cancel(id: args.id) returned was_in_time
