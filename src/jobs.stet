@@ -188,6 +188,9 @@ fn run_index(id: CallId, manuscript: Manuscript) -> Result fails Refusal {
     state.publish returned _ and result is :published(heading) and heading == manuscript.heading
   }
 
+  // A refusal never follows a save that worked.
+  claim succeeds or not state.publish returned _
+
   total = manuscript.heading.passage_count
   revision = revisions.index(manuscript, indexed => {
     memory.check_room_to_grow()
