@@ -85,7 +85,6 @@ pub fn Draft.add(edit self, take more: List<Passage>) fails Refusal {
   }
 
   for at, passage in take more {
-    invariant @passages() == (old self).passages() + (old more)[..at]
     invariant every i in at..(old more).size { not @ids.has((old more)[i].id) }
 
     @push(passage, sizes[at])

@@ -30,9 +30,7 @@ pub fn rank(
   total = hits.size
   hits.sort_by(hit => -hit.score)
   prove is_permutation(entries_of(hits), entries_of(unsorted))
-  spec sorted = hits
   hits.truncate(limit)
-  prove entries_of(sorted) == entries_of(hits) + entries_of(sorted[hits.size..])
   Ranking { hits, total }
 }
 

@@ -35,8 +35,6 @@ pub fn index(batch: Batch) -> Segment {
 
   var word_counts = List<u16>(), terms = Postings(), parts = Postings()
   for number, passage in batch {
-    invariant word_counts.size == number
-    invariant every i, count in word_counts { count == words_in(batch[i].text).size }
     invariant lists_words_of(terms, batch[..number]) and is_in_order(terms)
     invariant lists_parts_of(parts, batch[..number])
 

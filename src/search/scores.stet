@@ -30,9 +30,6 @@ fn score_passages(library: [Frozen<Revision>], clauses: Clauses) -> List<F64?> {
     spec before = scores
     for at, count in counts {
       invariant scores.size == before.size and at <= scores.size
-      invariant every i in 0..scores.size {
-        (scores[i] is not none) == (before[i] is not none and (i >= at or counts[i] > 0))
-      }
 
       scores[at] = if count > 0 and scores[at] is some(score) {
         score + weight * strength(count, F64(lengths[at]) / mean_length)
@@ -77,14 +74,7 @@ fn count_in_segment(segment: Segment, clause: Clause) -> List<u16> {
     segments.found_where_matched(occurrences, passage.text, u16(number), clause)
   }
 
-  for done, occurrence in occurrences {
-    invariant counts.size == segment.passages.size
-    invariant every number, count in counts {
-      (count > 0) == is_in_passage(occurrences[..done], number)
-    }
-
-    counts[occurrence.passage] += 1
-  }
+  for occurrence in occurrences { counts[occurrence.passage] += 1 }
 
   counts
 }

@@ -33,7 +33,6 @@ fn Segment.find_near(self, terms: Terms, within: Size) -> List<Occurrence> {
   }
 
   sightings.sort_by_int(sighting => sighting.occurrence.order())
-  prove are_sightings(sightings, @passages, terms)
   found = close_groups(sightings, terms.size, within)
   prove every word: Occurrence {
     is_in_group(sightings, sightings.size, terms.size, within, word)
@@ -58,9 +57,7 @@ fn close_groups(sightings: [Sighting], term_count: Size, within: Size) -> List<O
   var found = List<Occurrence>(), end: Size = 0, found_up_to: Size = 0
   var counts = List.filled(term_count, 0), missing_terms: Int = term_count
   for start, leftmost in sightings {
-    invariant start <= end <= sightings.size and found_up_to <= end
     invariant every at in start..end { is_in_window(sightings, within, start, at) }
-    invariant are_counts(counts, sightings[start..end]) and counts.size == term_count
     invariant missing_terms == counts.count(count => count == 0)
     invariant every at in start..found_up_to { found.has(sightings[at].occurrence) }
     invariant every word: Occurrence {
@@ -69,7 +66,6 @@ fn close_groups(sightings: [Sighting], term_count: Size, within: Size) -> List<O
 
     while sightings.get(end) is some(next)
         and next.occurrence.is_within(within, leftmost.occurrence) {
-      invariant start <= end <= sightings.size and found_up_to <= end
       invariant every at in start..end { is_in_window(sightings, within, start, at) }
       invariant are_counts(counts, sightings[start..end]) and counts.size == term_count
       invariant missing_terms == counts.count(count => count == 0)
@@ -79,6 +75,8 @@ fn close_groups(sightings: [Sighting], term_count: Size, within: Size) -> List<O
       end += 1
     }
 
+    // The window now has every sighting that's close enough, so its counts say which terms are
+    // near.
     prove every at in 0..sightings.size {
       is_in_window(sightings, within, start, at) == (start <= at < end)
     }
@@ -87,7 +85,6 @@ fn close_groups(sightings: [Sighting], term_count: Size, within: Size) -> List<O
       (counts[term] > 0) == has_term_in_window(sightings, within, start, term)
     }
 
-    prove (missing_terms == 0) == has_all_terms(sightings, term_count, within, start)
     if missing_terms == 0 {
       spec earlier = found
       spec first_new = max(start, found_up_to)

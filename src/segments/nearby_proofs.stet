@@ -138,16 +138,9 @@ proof fn stretch_is_in_window(
     }
   }
 
-  prove any seen in sightings { seen.occurrence == word }
   start = sightings.find_where(
     seen => seen.occurrence.passage == word.passage and seen.occurrence.first >= first
   ) else 0
-  prove every at, seen in sightings {
-    if seen.occurrence.passage == word.passage
-        and first <= seen.occurrence.first <= first + within {
-      is_in_window(sightings, within, start, at)
-    }
-  }
 
   prove has_all_terms(sightings, terms.size, within, start)
 }

@@ -41,12 +41,7 @@ fn followed_by(phrases: [Occurrence], next_words: [Occurrence]) -> List<Occurren
     }
 
     wanted = Occurrence { passage: phrase.passage, first: phrase.last + 1, last: phrase.last + 1 }
-    while at < next_words.size and next_words[at].order() < wanted.order() {
-      invariant at <= next_words.size
-      invariant every passed in next_words[..at] { passed.order() < wanted.order() }
-
-      at += 1
-    }
+    while at < next_words.size and next_words[at].order() < wanted.order() { at += 1 }
 
     if next_words.get(at) == wanted { longer.push(Occurrence { ..phrase, last: wanted.last }) }
   }

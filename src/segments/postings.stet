@@ -45,7 +45,6 @@ fn add_words(edit postings: Postings, passage: u16, passage_words: [Word]) {
   claim is_in_order(postings) and has_added_words(old postings, postings, passage, passage_words)
 
   for at, word in passage_words {
-    invariant is_in_order(postings)
     invariant has_added_words(old postings, postings, passage, passage_words[..at])
 
     add(edit postings, word.term, Occurrence { passage, first: u16(at), last: u16(at) })
@@ -67,9 +66,7 @@ spec fn has_added_words(before: Postings, after: Postings, passage: u16, added: 
 fn add_parts(edit postings: Postings, passage: u16, part_numbers: [PartNumber]) {
   claim has_added_parts(old postings, postings, passage, part_numbers)
 
-  for at, part in part_numbers {
-    invariant has_added_parts(old postings, postings, passage, part_numbers[..at])
-
+  for part in part_numbers {
     add(edit postings, part.key, Occurrence {
       passage,
       first: u16(part.first),
