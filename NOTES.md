@@ -32,8 +32,8 @@ SPEC.md is a short brief. These are the decisions that its owner is most likely 
   `unknown_manual` if there are none.
 - A revision replaces the whole manual, and needs a higher number than the current one. An empty
   revision withdraws a manual. Nothing removes a manual's name or an aircraft.
-- `begin` drops the connection's earlier draft, even if it's refused. `index` uses the draft up,
-  even if it's canceled, unless it fails as `incomplete`.
+- `begin` drops the connection's earlier draft, even if it's refused or its arguments are wrong.
+  `index` uses the draft up, even if it's canceled, unless it fails as `incomplete`.
 - A client can only cancel calls on its own connection. Closing it, or just its sending side,
   cancels indexing that hasn't begun to save. Searches are still answered after a half close.
 - A search keeps to the aircraft's record and the revisions as they were when it began. An excerpt

@@ -90,22 +90,48 @@ There's no TLS, so run it on a network that you trust. The library is held in me
 again at each start. A 64 MiB revision of prose takes about 370 MB, and about 1 GB while it's being
 replaced. On four cores it's indexed in 2 s, and a search of it meanwhile takes about 10 ms.
 
+`STET_MEMORY`, as in `STET_MEMORY=2G`, limits the server's memory. A `load` or an `index` is refused
+as `unavailable` once the library and the drafts come within 32 MiB of 70% of that.
+
 ## What's proved
-- The search and excerpt functions only return passages whose serial numbers and modifications fit
-  the aircraft that they're given, and that belong to the revision that they name.
-- The test of whether a passage applies is exactly the rule above for groups. No aircraft passes it
-  for both a passage that's only for before a modification and one that's only for after it.
-- Every revision that can be searched has as many passages as it was begun with. A load that the
-  draft refuses leaves it as it was.
-- Indexing only publishes the whole of the passages that it was handed, and only after passing a
-  point that a canceled call can't pass. From then on, a cancel is told that it's too late.
-- Given where the matches are, a character of a fragment is highlighted exactly when it's part of
-  one, and a fragment's text is the passage's own. Finding the matches is only tested.
+The numbers are those of the rules in NOTES.md. The proofs start from a call that has been parsed,
+and end at the replies that it hands to its connection. They're about calls that finish, and take the
+store's word for what its tables and saves do.
 
-It's checked on every call that a manual is for the aircraft's model, and on every save that a
-manual never goes back to an earlier revision.
+1. **Only what applies is shown.** A search or an excerpt uses the saved record of the aircraft that
+   was named, and the manuals of that record's model. Each passage that it returns fits that record
+   by the rule above for groups. The hits that are sent are those that were ranked, in that order,
+   each under its own manual and revision. No aircraft gets both a passage that's only for before a
+   modification and one that's only for after it.
+2. **Nothing is missed.** `total` counts just the passages that apply and match. The hits are as many
+   of those as `limit` allows, and none is repeated. The index finds just the phrases, nearby words
+   and part numbers that [src/matching.stet](src/matching.stet) describes. That starts from the words
+   and part numbers of a text and the clauses of a query, and splitting those up is only tested. So
+   are the scores, and that the best hits come first.
+3. **A revision is whole.** A draft holds just the passages that were loaded since its `begin`,
+   unaltered, in order and with no id twice. Indexing keeps them all, and they're as many as it was
+   begun with. One change saves them in place of the manual's old ones, and touches no other manual.
+   A search looks at the library once, and gets each manual once.
+4. **A cancel leaves the old revision.** Indexing only saves after passing a point that a canceled
+   call can't pass, and from then on a cancel is told that it's too late. A canceled call gets no
+   more hits or notices, and its last reply is `canceled`. A revision that isn't newer changes
+   nothing. That a failed save or a lack of memory leaves the old revision is only tested.
+5. **Highlights are exact.** A character of a fragment is highlighted exactly when it's part of a
+   match, and a fragment's text is the passage's own. The fragments show every match with its
+   `context`, and nothing else. This also starts from the words and part numbers of the text.
+6. **That searches go on during indexing** is only tested.
+7. **What's confirmed is kept.** A revision or an aircraft is only confirmed after the store has
+   saved it. No change removes an aircraft, takes a manual back to an earlier revision or leaves one
+   partly saved. A restart indexes just the passages that the store gives back. That the store keeps
+   them through a crash is only tested.
 
-The rest is only tested. That includes finding all of the matching passages (against a plain scan),
-splitting words and part numbers, ranking, looking up the named aircraft, writing replies and
-signing in. It also includes that a search sees one revision during races, that a crash or a bad
-disk leaves a whole revision, and that searches are answered during indexing.
+It's also proved that only a connection whose token was accepted can change an aircraft or have a
+draft indexed, and that a refused `begin` leaves no draft.
+
+**Checked as it runs.** A proof doesn't follow an index from where it's stored to the search that
+uses it. So each call checks that the index has the heading of the manual's saved revision.
+
+**Also only tested** are reading and writing JSON, passing a call to its job and its replies to the
+socket, checking a token, and that a valid call isn't refused. The tests compare the server with a
+plain library through changes and restarts, and the index with a plain scan. They simulate races,
+crashes and bad disks, and run the built server at full size and short of memory.
