@@ -64,11 +64,30 @@ spec fn State.has_saved(self, heading: Heading, batches: [Batch]) -> Bool {
 spec fn State.has_whole_manuals(self) -> Bool {
   every key: ManualKey {
     if @saved_heading(key) is some(heading) {
-      any batches: List<Batch> {
-        @has_saved(heading, batches) and batches.sum(batch => batch.size) == heading.passage_count
-      }
+      any batches: List<Batch> { @has_all_of(heading, batches) }
     }
   }
+}
+
+spec fn State.has_all_of(self, heading: Heading, batches: [Batch]) -> Bool {
+  @has_saved(heading, batches) and batches.sum(batch => batch.size) == heading.passage_count
+}
+
+spec fn State.agrees_on(self, before: State, key: ManualKey) -> Bool {
+  @manuals.row(key) == before.manuals.row(key)
+    and every at: Int { @saved_batch(key, at) == before.saved_batch(key, at) }
+}
+
+proof fn saving_keeps_manuals_whole(before: State, after: State, revision: Revision) {
+  require after.has_saved(revision.heading, revision.batches())
+  require every other: ManualKey {
+    other == revision.heading.key() or after.agrees_on(before, other)
+  }
+
+  claim if before.has_whole_manuals() { after.has_whole_manuals() }
+
+  // This is where the new revision's batches come from. The search is very slow without it.
+  prove after.has_all_of(revision.heading, revision.batches())
 }
 
 pub proof fn new_state_has_whole_manuals() { claim State {}.has_whole_manuals() }
@@ -200,10 +219,7 @@ fn State.replace_manual(edit self, revision: Frozen<Revision>) fails Refusal {
   // Nothing else changes, and a refusal changes nothing at all.
   claim identical(@fleet, old @fleet) and (succeeds or identical(@indexed, old @indexed))
   claim every other: ManualKey {
-    if other != key or fails {
-      @manuals.row(other) == (old @manuals).row(other)
-        and every at: Int { @saved_batch(other, at) == (old self).saved_batch(other, at) }
-    }
+    if other != key or fails { @agrees_on(old self, other) }
   }
 
   @check_is_newer(revision.heading)
@@ -234,6 +250,9 @@ fn State.replace_manual(edit self, revision: Frozen<Revision>) fails Refusal {
 
   @manuals.put((model, manual), SavedManual { revision: number, passage_count })
   @indexed.put((model, manual), revision)
+
+  // Without this, the proof takes minutes.
+  proof saving_keeps_manuals_whole(old self, self, revision)
 }
 
 // Saves a revision in place of the manual's current one. Searches see it once it's on disk.
