@@ -118,7 +118,8 @@ store's word for what its tables and saves do.
    nothing. That a failed save or a lack of memory leaves the old revision is only tested.
 5. **Highlights are exact.** A character of a fragment is highlighted exactly when it's part of a
    match, and a fragment's text is the passage's own. The fragments show every match with its
-   `context`, and nothing else. This also starts from the words and part numbers of the text.
+   `context` and nothing else, or without one the whole passage. This also starts from the words and
+   part numbers of the text.
 6. **That searches go on during indexing** is only tested.
 7. **What's confirmed is kept.** A revision or an aircraft is only confirmed after the store has
    saved it. No change removes an aircraft, takes a manual back to an earlier revision or leaves one
