@@ -86,7 +86,7 @@ proof fn saving_keeps_manuals_whole(before: State, after: State, revision: Revis
 
   claim if before.has_whole_manuals() { after.has_whole_manuals() }
 
-  // This is where the new revision's batches come from. The search is very slow without it.
+  // The revision's own batches are the ones that make its manual whole.
   prove after.has_all_of(revision.heading, revision.batches())
 }
 
@@ -251,7 +251,7 @@ fn State.replace_manual(edit self, revision: Frozen<Revision>) fails Refusal {
   @manuals.put((model, manual), SavedManual { revision: number, passage_count })
   @indexed.put((model, manual), revision)
 
-  // Without this, the proof takes minutes.
+  // The manual that was just saved is whole, and the others are untouched.
   proof saving_keeps_manuals_whole(old self, self, revision)
 }
 
