@@ -42,6 +42,13 @@ test "highlights stay in place after characters of any size" {
     == "🔧 Ø5 ±1° [\u{fb01}lter] İ [cafe\u{301}]!"
 }
 
+test "a character that can't be seen doesn't cut a part number or a number short" {
+  expect drawn("AN3-4A-\u{ad}1 or AN3-\u{200b}4A", Query { parts: ["AN3-4A"] })
+    == "AN3-4A-\u{ad}1 or [AN3-\u{200b}4A]"
+  expect drawn("2\u{2060}.\u{2060}5 psi or 5 psi", Query { phrases: ["5 psi"] })
+    == "2\u{2060}.\u{2060}5 psi or [5 psi]"
+}
+
 test "matches that overlap make one highlight" {
   expect drawn("main gear door, door", Query { words: "gear", phrases: ["main gear", "gear door"] })
     == "[main gear door], door"
