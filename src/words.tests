@@ -56,6 +56,50 @@ test "every text of up to five characters has the same part numbers as a scan fi
   }
 }
 
+// A soft hyphen, a zero-width space and joiner, a left-to-right mark, a word joiner, a variation
+// selector and a byte order mark.
+const invisibles = "\u{ad}\u{200b}\u{200d}\u{200e}\u{2060}\u{fe0f}\u{feff}"
+
+// Puts `hidden(at)` before each character and after the last. That has to leave the same words and
+// part numbers, each from the same first character to the same last one.
+fn expect_same_reading(plain: [Char], hidden: fn(Int) -> Text) {
+  var chars = hidden(0).char_list(), places = List<Size>()
+  for at, char in plain {
+    places.push(chars.size)
+    chars.push(char)
+    chars.append(hidden(at + 1).char_list())
+  }
+
+  expect split(chars) == split(plain).map(word => Word {
+    span: Span { start: places[word.span.start], end: places[word.span.end - 1] + 1 },
+    term: word.term,
+  })
+
+  expect part_numbers(chars, split(chars)) == part_numbers(plain, split(plain))
+}
+
+test "invisible characters change nothing, wherever they are among any three others" {
+  invisible = each(invisibles.char_list())
+  for a in Symbol.all {
+    for b in Symbol.all {
+      for c in Symbol.all {
+        for gaps in 0..16 {
+          expect_same_reading(
+            text_of([a, b, c]).char_list(),
+            at => "{invisible}".repeat((gaps >> at) & 1),
+          )
+        }
+      }
+    }
+  }
+}
+
+test "runs of invisible characters change nothing in any text" (symbols: List<Symbol>, more: Text) {
+  plain =
+    (text_of(symbols) + more).char_list().filter(char => not unicode.is_default_ignorable(char))
+  expect_same_reading(plain, _ => invisibles)
+}
+
 test "a word that's copied out of any text finds itself" (text: Text) {
   chars = text.char_list()
   for word in split(chars) {
