@@ -42,6 +42,8 @@ SPEC.md is a short brief. These are the decisions that its owner is most likely 
   in order of manual name, and then in the order loaded.
 - A word is a run of letters and digits, and a number keeps its point and commas, so "5 psi" isn't
   found in "2.5 psi". There's no stemming, and text without spaces, as in Chinese, isn't split.
+- Text is read as if its invisible characters, such as soft hyphens and zero-width spaces, weren't
+  there.
 - In `words`, something typed without a space, such as "O-ring", is a phrase. In `near`, it's two
   words, and all the words have to differ.
 - A part number needs a digit. A hyphen, a slash or a dot in it only counts between two digits, so

@@ -4,7 +4,12 @@ import text_search
 import unicode
 import ./spans { Span }
 
-const soft_hyphen = '\u{ad}'
+// Typesetting leaves soft hyphens, zero-width spaces and the like in a text. A mechanic can't see
+// them, so the text is read as if they weren't there.
+fn is_visible(char: Char) -> Bool { Int(char) < 128 or not unicode.is_default_ignorable(char) }
+
+fn visible_before(chars: [Char], at: Size) -> Char? { chars[..at].last_where(is_visible) }
+fn visible_after(chars: [Char], at: Size) -> Char? { chars[at + 1..].first_where(is_visible) }
 
 // A word's `term` is what it's looked up by.
 pub data Word { span: Span, term: Text }
@@ -25,31 +30,44 @@ pub fn split(chars: [Char]) -> List<Word> {
     is_in_word.push(is_word_character(chars, at, follows_word: is_in_word.last() == true))
   }
 
-  spans.runs(is_in_word).map(span => Word { span, term: term_for(chars[span.start..span.end]) })
+  spans.runs(is_in_word).map(run => word_in(chars, run))
+}
+
+// Leaves out any invisible characters at the end of the run.
+fn word_in(chars: [Char], run: Span) -> Word {
+  claim run.start == result.span.start < result.span.end <= run.end
+  claim result.term == term_for(chars[result.span.start..result.span.end])
+
+  last = chars[run.start..run.end].find_last_where(is_visible)
+    else panic("a word begins with a visible character")
+  span = Span { start: run.start, end: run.start + last + 1 }
+  Word { span, term: term_for(chars[span.start..span.end]) }
 }
 
 // A number keeps its point and its commas, so that "5 psi" isn't found in "2.5 psi" or ".5 psi".
 fn is_word_character(chars: [Char], at: Size, follows_word: Bool) -> Bool {
-  follows_digit = chars.get(at - 1)?.is_digit() == true
-  precedes_digit = chars.get(at + 1)?.is_digit() == true
   match chars[at] {
     'a'..='z' | 'A'..='Z' | '0'..='9' => true
     ' ' => false
-    ',' => follows_digit and precedes_digit
-    '.' => precedes_digit and (follows_digit or (not follows_word and chars.get(at - 1) != '.'))
+    ',' | '.' => {
+      before = visible_before(chars, at)
+      starts_number = chars[at] == '.' and not follows_word and before != '.'
+      visible_after(chars, at)?.is_digit() == true and (before?.is_digit() == true or starts_number)
+    }
+    char if not is_visible(char) => follows_word
     else => match unicode.category(chars[at]) {
       :decimal_number | :letter_number | :other_number => true
       :nonspacing_mark | :spacing_mark | :enclosing_mark => follows_word
-      else => unicode.is_letter(chars[at]) or (chars[at] == soft_hyphen and follows_word)
+      else => unicode.is_letter(chars[at])
     }
   }
 }
 
-// Drops case and accents, and the ligatures and soft hyphens that text from a PDF has.
+// Drops case and accents, and the ligatures and invisible characters that text from a PDF has.
 fn term_for(word: [Char]) -> Text {
   var term = ""
   for char in word {
-    if char != soft_hyphen { term.push_char(char.lower_ascii()) }
+    if is_visible(char) { term.push_char(char.lower_ascii()) }
   }
 
   if term.is_ascii() { term } else { text_search.fold(unicode.fold_full(term)) }
@@ -67,11 +85,11 @@ pub fn part_numbers(chars: [Char], words: [Word]) -> List<PartNumber> {
   var found = List<PartNumber>(), first: Size = 0, key = ""
   for at, word in words {
     key.add(word.term)
-    end = word.span.end
-    if words.get(at + 1)?.span.start == end + 1 and as_joiner(chars[end]) is some(joiner) {
-      // This looks at the terms, since the text may have a soft hyphen before the joiner.
-      is_between_digits = word.term.bytes.last()?.is_digit() == true
-        and words[at + 1].term.bytes.first()?.is_digit() == true
+    if words.get(at + 1) is some(next)
+        and joiner_in(chars[word.span.end..next.span.start]) is some(joiner) {
+      // This looks at the terms, since a digit in the text may have an accent after it.
+      is_between_digits =
+        word.term.bytes.last()?.is_digit() == true and next.term.bytes.first()?.is_digit() == true
       if is_between_digits { key.push_char(joiner) }
       continue
     }
@@ -82,6 +100,12 @@ pub fn part_numbers(chars: [Char], words: [Word]) -> List<PartNumber> {
   }
 
   found
+}
+
+// Returns the joiner, if that's all there is to see between two words.
+fn joiner_in(gap: [Char]) -> Char? {
+  if gap.count(is_visible) != 1 { return none }
+  as_joiner(try gap.first_where(is_visible))
 }
 
 // Typesetting turns a hyphen into any of several dashes, up to an en dash, or into a minus sign.
