@@ -14,6 +14,12 @@ test terms {
   "a \u{ad} \u{301} b\u{a0}c 🔧d" => "a b c d"
 }
 
+test "a word is the same whether its letters are stored whole or in pieces" (text: Text) {
+  for sample in ["ガイド", "밸브", "тормозной", "vérin", text] {
+    expect terms(unicode.nfd(sample)) == terms(unicode.nfc(sample))
+  }
+}
+
 test "a word's place is counted in characters, however folding changes its size" {
   expect split("🔧 \u{fb01}t e\u{301}, ß".char_list()).map(word => (word.span.start, word.span.end))
     == [(2, 4), (5, 7), (9, 10)]
