@@ -70,7 +70,7 @@ fn term_for(word: [Char]) -> Text {
     if is_visible(char) { term.push_char(char.lower_ascii()) }
   }
 
-  if term.is_ascii() { term } else { text_search.fold(unicode.fold_full(term)) }
+  if term.is_ascii() { term } else { text_search.fold(unicode.fold_full(unicode.nfc(term))) }
 }
 
 // ## Part numbers
