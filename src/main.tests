@@ -648,6 +648,30 @@ test "canceled indexing uses its draft up" {
   })
 }
 
+// Leaves this many calls open on the editor's connection, each waiting for a slow disk.
+fn open_slow_calls(count: Size) {
+  set_disk_fault(:slow(5s))
+  for i in 0..count {
+    expect outcome(call("editor", "begin", heading(1, 0).replace("DHC8", "OTHER-{i}"))) == "ok"
+    expect write_bytes("editor", request(10 + i, "index", "\{}"), 10ms).bytes().is_empty()
+  }
+}
+
+test "the last of eight open calls can be canceled" {
+  with_revision_pending(long, () => {
+    open_slow_calls(7)
+    prepare("editor", 3, numbered(3, 7, long))
+    expect replies_to(2, send("editor", index_call + cancel_call)) == [in_time]
+  })
+}
+
+test "withdrawing a manual can be canceled" {
+  with_revision_pending(short, () => {
+    prepare("editor", 3, [])
+    expect replies_to(2, send("editor", index_call + cancel_call)) == [in_time]
+  })
+}
+
 test "it's too late to cancel a revision that's being saved" {
   with_revision_pending(long, () => {
     set_disk_fault(:slow(5s))
