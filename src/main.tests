@@ -657,18 +657,17 @@ fn open_slow_calls(count: Size) {
   }
 }
 
-test "the last of eight open calls can be canceled" {
-  with_revision_pending(long, () => {
-    open_slow_calls(7)
-    prepare("editor", 3, numbered(3, 7, long))
-    expect replies_to(2, send("editor", index_call + cancel_call)) == [in_time]
-  })
-}
-
-test "withdrawing a manual can be canceled" {
+test "a cancel that's straight behind `index` is in time, with up to eight calls open" {
+  other_calls = each(0..8)
+  passage_count = each(0, 1, 7)
   with_revision_pending(short, () => {
-    prepare("editor", 3, [])
-    expect replies_to(2, send("editor", index_call + cancel_call)) == [in_time]
+    open_slow_calls(other_calls)
+    prepare("editor", 3, numbered(3, passage_count, short))
+    lines = send("editor", index_call + cancel_call)
+    expect replies_to(2, lines) == [in_time] and outcome(replies_to(1, lines)) == "canceled"
+
+    wait(5m)
+    expect hit_ids(send("mechanic", search_for_brakes(1))) == numbered_ids(2, 6)
   })
 }
 

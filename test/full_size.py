@@ -4,13 +4,20 @@
 It checks what a simulation can't: that searches go on while indexing takes real time, and what
 happens when a client closes half of its connection.
 """
+import collections
+import json
 import socket
 import threading
 import time
 
 from harness import (
-    AIRCRAFT, PASSAGE_COUNT, Client, add_aircraft, load_revision, prose, searched_revision, start_server,
+    AIRCRAFT, FILLER, PASSAGE_COUNT, Client, add_aircraft, load_revision, prose, searched_revision,
+    start_server,
 )
+
+# This is about as much work as one query can ask for.
+COMMON_WORDS = [word for word, _ in collections.Counter(" ".join(FILLER).split()).most_common(2)]
+HEAVY_QUERY = {"near": [{"words": " ".join(COMMON_WORDS), "within": 200}] * 32}
 
 
 def check_searches_during_indexing(editor):
@@ -62,6 +69,19 @@ def check_canceling():
         assert searched_revision(Client()) == 2
 
 
+def check_closing_with_eight_calls_open():
+    editor = Client(is_editor=True)
+    load_revision(editor, 3, prose(3, 5000))
+    for call_id in range(2, 9):
+        editor.send(call_id, "search", aircraft=AIRCRAFT, query=HEAVY_QUERY, limit=0)
+    editor.send(1, "index")
+    editor.socket.shutdown(socket.SHUT_WR)
+    last_replies = {reply["id"]: reply for reply in map(json.loads, editor.lines)}
+    assert last_replies[1]["error"]["code"] == "canceled"
+    assert all("result" in last_replies[call_id] for call_id in range(2, 9))
+    assert searched_revision(Client()) == 2
+
+
 def check_search_after_half_close():
     client = Client()
     client.send(1, "search", aircraft=AIRCRAFT, query={"words": "brake"}, limit=10_000)
@@ -99,6 +119,7 @@ try:
 
     check_searches_during_indexing(editor)
     check_canceling()
+    check_closing_with_eight_calls_open()
     check_search_after_half_close()
     check_more_calls_than_can_be_open()
 
