@@ -36,6 +36,8 @@ SPEC.md is a short brief. These are the decisions that its owner is most likely 
   `index` uses the draft up, even if it's canceled, unless it fails as `incomplete`.
 - A client can only cancel calls on its own connection. Closing it, or just its sending side,
   cancels indexing that hasn't begun to save. Searches are still answered after a half close.
+- A cancel or a close takes effect when it's read. It waits behind the lines before it, and while
+  the client isn't reading its replies.
 - A search keeps to the aircraft's record and the revisions as they were when it began. An excerpt
   looks at both again, and is refused unless a search would now return its passage.
 - Ranking is BM25 over all the passages of the manuals searched, whether or not they apply. Ties are

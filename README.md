@@ -84,7 +84,8 @@ with `list_manuals` or `get_aircraft`. An error whose id is null ends the connec
 
 **Limits.** A line is up to 64 KiB, or 1 MiB for an editor. A passage's text is up to 60,000 bytes,
 and a revision 250,000 passages and 64 MiB. A query has up to 64 words, `limit` is up to 10,000 and
-`context` up to 100. With eight calls open, a connection isn't read until one ends.
+`context` up to 100. Keep to eight open calls. After a ninth, the connection isn't read until one
+ends, so even a cancel has to wait.
 
 There's no TLS, so run it on a network that you trust. The library is held in memory and indexed
 again at each start. A 64 MiB revision of prose takes about 370 MB, and about 1 GB while it's being

@@ -19,7 +19,7 @@ type Stage = reading | indexing | publishing | canceled
 pub shared port Calls = OpenCalls {
   changes,
   is_open,
-  is_full,
+  is_over_limit,
   is_idle,
   has_output,
   has_room,
@@ -59,7 +59,7 @@ pub fn new() -> OpenCalls { OpenCalls { changed: tasks.Notify.new() } }
 pub fn OpenCalls.changes(self) -> tasks.Notify { @changed }
 
 pub fn OpenCalls.is_open(self, id: CallId) -> Bool { @stages.has(id) }
-pub fn OpenCalls.is_full(self) -> Bool { @stages.size >= max_open_calls }
+pub fn OpenCalls.is_over_limit(self) -> Bool { @stages.size > max_open_calls }
 pub fn OpenCalls.is_idle(self) -> Bool { @stages.is_empty() and @output.is_empty() }
 pub fn OpenCalls.has_output(self) -> Bool { not @output.is_empty() }
 pub fn OpenCalls.has_room(self) -> Bool { @output.size < max_output_size }

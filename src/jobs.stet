@@ -195,11 +195,11 @@ fn run_index(id: CallId, manuscript: Manuscript) -> Result fails Refusal {
   revision = revisions.index(manuscript, indexed => {
     memory.check_room_to_grow()
     notify(id, :progress(Progress { indexed, total }))
-
-    // Give the connection a turn, so that a cancel that has already arrived is read in time.
-    if not tasks.yield_now() { fail refusal.interrupted() }
   })
 
+  // Give the connection a turn, so that a cancel that has already arrived is read in time. A
+  // yield isn't enough, since the connection lets other tasks go first between two lines.
+  if tasks.sleep(1ms) is not :woke { fail refusal.interrupted() }
   if not Calls.start_publishing(id) { fail refusal.canceled() }
   state.publish(Frozen.of(revision))
   :published(manuscript.heading)

@@ -31,7 +31,9 @@ fn converse(edit connection: listener.Connection, editors: config.Tokens) {
   loop {
     connection.send(Calls.take_output())
     if Calls.is_idle() { connection.mark_idle() }  // A shutdown only waits for open calls.
-    if Calls.is_full() {
+
+    // A client that's only at the limit is still read, since its next line may be a cancel.
+    if Calls.is_over_limit() {
       wait_for_output(edit connection)
       continue
     }
