@@ -75,7 +75,8 @@ ignored.
 | `"parts":["MS20995-C32"]` | That whole part number, or MS20995C32, but not MS20995-C320 or MS20995-C32-1 |
 
 **Positions** count Unicode code points from 0, and leave out the `end`. A fragment's are in its
-passage, and a highlight's are in its fragment's `text`.
+passage, and a highlight's are in its fragment's `text`. With a `context`, a fragment may be cut at
+any word, even inside a part number, so show the whole passage before anyone works from it.
 
 **An error** has a `message` and a `code`, which [src/refusal.stet](src/refusal.stet) lists. After
 `outcome_unknown`, `internal` or a lost connection, a change may or may not have been made, so check
@@ -83,9 +84,10 @@ with `list_manuals` or `get_aircraft`. An error whose id is null ends the connec
 `forbidden`. For any other call that's still open, that counts as a lost connection.
 
 **Limits.** A line is up to 64 KiB, or 1 MiB for an editor. A passage's text is up to 60,000 bytes,
-and a revision 250,000 passages and 64 MiB. A query has up to 64 words, `limit` is up to 10,000 and
-`context` up to 100. Keep to eight open calls. After a ninth, the connection isn't read until one
-ends, so even a cancel has to wait.
+and a revision 250,000 passages and 64 MiB. That size is of its passages as JSON with every optional
+field written out, which adds up to about 50 bytes for each group. A query has up to 64 words,
+`limit` is up to 10,000 and `context` up to 100. Keep to eight open calls. After a ninth, the
+connection isn't read until one ends, so even a cancel has to wait.
 
 There's no TLS, so run it on a network that you trust. The library is held in memory and indexed
 again at each start. A 64 MiB revision of prose takes about 370 MB, and about 1 GB while it's being
@@ -96,8 +98,8 @@ as `unavailable` once the library and the drafts come within 32 MiB of 70% of th
 
 ## What's proved
 The numbers are those of the rules in NOTES.md. The proofs start from a call that has been parsed,
-and end at the replies that it hands to its connection. They're about calls that finish, and take the
-store's word for what its tables and saves do.
+and end at the hits and the result that it comes up with. They're about calls that finish, and take
+the store's word for what its tables and saves do.
 
 1. **Only what applies is shown.** A search or an excerpt uses the saved record of the aircraft that
    was named, and the manuals of that record's model. Each passage that it returns fits that record
@@ -116,7 +118,8 @@ store's word for what its tables and saves do.
 4. **A cancel leaves the old revision.** Indexing only saves after passing a point that a canceled
    call can't pass, and from then on a cancel is told that it's too late. A canceled call gets no
    more hits or notices, and its last reply is `canceled`. A revision that isn't newer changes
-   nothing. That a failed save or a lack of memory leaves the old revision is only tested.
+   nothing. It's only tested that a cancel is read in time, that closing the connection cancels
+   indexing, and that a failed save or a lack of memory leaves the old revision.
 5. **Highlights are exact.** A character of a fragment is highlighted exactly when it's part of a
    match, and a fragment's text is the passage's own. The fragments show every match with its
    `context` and nothing else, or without one the whole passage. This also starts from the words and
