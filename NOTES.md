@@ -5,12 +5,29 @@ SPEC.md is a short brief. These are the decisions that its owner is most likely 
 
 - **Is a modification that an aircraft's record doesn't list "not installed", or "unknown"?** It's
   taken as not installed. So a record that is out of date shows the passages for before the
-  modification.
+  modification. So does one that has SB32-1 where the manual has SB-32-1. A list of each model's
+  modifications would let the server refuse such a slip.
+- **May an excerpt's context end inside a part number or a value?** It's counted in words, so
+  "Install bolt AN3-4A-1" can be shown as "Install bolt AN3-4A", and "-40 °C" as "40 °C". It could
+  run on to the next space instead, and be a little longer than was asked for.
+- **Where does a part number end?** "AN3-4A/AN3-5A", "65-1234-1,65-1234-2" and "AN3-4A¹" are each
+  read as one, so `parts` misses the real ones in them. Indexing the pieces too would find those, but
+  would also find M83248 in M83248/1-012. A part number that's broken over two lines is missed too,
+  and a soft hyphen in place of its hyphen makes AN3-4A into AN34A.
+- **Are signs and fractions part of a number?** They aren't, so "+40 °C" finds "-40 °C", "2 inch"
+  finds "1/2 inch", and "500 psi" finds "1 500 psi". A point after a letter is dropped, as in "fig.2",
+  so ".250" misses "Ø.250". Keeping them would be more exact, but "40" would then miss "-40".
 - **What should an excerpt show if the manual was revised after the search?** It's refused as
   `superseded`, and the mechanic searches again. Showing the old text would be smoother, but it
   could be an instruction that has just been withdrawn.
 - **Who may do what?** The brief names no users. Anyone who can connect may search, and changing an
   aircraft or a manual takes an editor's token.
+- **Should one client's searches be limited?** Only each connection's are. On a 64 MiB manual, ten
+  connections with eight of the costliest queries each can hold up another search for 20 s. Near
+  `STET_MEMORY`, sixty that don't read their hits can make it fail. A limit for each address would
+  stop that, but would also hold up mechanics who share a gateway.
+- **Should a mistyped revision number be undoable?** It isn't. If 420 is published in place of 42,
+  every later revision of that manual needs a number over 420.
 
 ## Rules that must always hold
 1. I'm never shown a passage that doesn't apply to the aircraft that I named, in a search or in an
