@@ -3,8 +3,7 @@ import ./plain_parts { Symbol, scan, text_of }
 import ./queries { Nearby, Query }
 import ./samples { aircraft, for_all, revision_of }
 
-// Returns the fragments as a client would draw them, with brackets around each highlight.
-fn drawn(text: Str, query: Query, context: Context? = none) -> Text {
+fn fragments_of(text: Str, query: Query, context: Context?) -> List<Fragment> {
   revision = revision_of([
     for_all("A", "brake"),
     for_all("B", "x"),
@@ -12,6 +11,11 @@ fn drawn(text: Str, query: Query, context: Context? = none) -> Text {
     for_all("D", text),
   ])
   excerpt(revision.value, aircraft(1), "D", query.clauses(), context).fragments
+}
+
+// Returns the fragments as a client would draw them, with brackets around each highlight.
+fn drawn(text: Str, query: Query, context: Context? = none) -> Text {
+  fragments_of(text, query, context)
     .map(fragment => {
       var chars = fragment.text.char_list()
       expect chars == text.char_list()[fragment.start..fragment.end]
@@ -23,6 +27,17 @@ fn drawn(text: Str, query: Query, context: Context? = none) -> Text {
       chars.map(char => "{char}").join("")
     })
     .join(" | ")
+}
+
+// Returns each fragment's place in the passage, its text, and the places of its highlights.
+fn placed(text: Str, query: Query, context: Context? = none) -> List<(Text, Text, Text)> {
+  fragments_of(text, query, context).map(
+    fragment => (
+      "{fragment.start}-{fragment.end}",
+      fragment.text,
+      fragment.highlights.map(span => "{span.start}-{span.end}").join(" "),
+    )
+  )
 }
 
 test "only what matched is highlighted, and not the same word elsewhere" {
@@ -60,6 +75,25 @@ test "fragments have the words around each match, and join where they overlap" {
   expect drawn(text, Query { words: "pump" }, 1) == "([Pump] one | four [pump] five [pump].)"
   expect drawn(text, Query { words: "pump" }, 3)
     == "([Pump] one two three four [pump] five [pump].)"
+}
+
+test "a fragment shows the whole of a part number" {
+  text = "Install bolt AN3-4A-1 with a washer."
+  expect placed(text, Query { words: "bolt" }, each(1, 2))
+    == [("0-21", "Install bolt AN3-4A-1", "8-12")]
+  expect placed(text, Query { words: "AN3-4A" }, 0) == [("13-21", "AN3-4A-1", "0-6")]
+}
+
+test "a fragment shows a value with its sign, and a fraction with its whole number" {
+  expect placed("Do not operate below -40 °C.", Query { words: "C" }, 1)
+    == [("21-28", "-40 °C.", "5-6")]
+  expect placed("Use a 1 1/2 inch socket.", Query { words: "socket" }, 2)
+    == [("6-24", "1 1/2 inch socket.", "11-17")]
+}
+
+test "fragments that run on into each other are merged, and their highlights don't grow" {
+  expect placed("Fit nut/bolt/nut, then the nut.", Query { words: "nut" }, 0)
+    == [("4-17", "nut/bolt/nut,", "0-3 9-12"), ("27-31", "nut.", "0-3")]
 }
 
 test "a highlight falls on the word, whatever is around it" (before: Text, after: Text) {
