@@ -1,7 +1,9 @@
 // Cuts out the parts of a passage around a query's matches, and highlights them.
 import json { Json }
 import ./fleet { Aircraft, Name }
-import ./matching { is_around_match, is_in_words, is_match_of_any, matches_all, words_in }
+import ./matching {
+  cuts_part, is_around_match, is_in_words, is_match_of_any, matches_all, words_in,
+}
 import ./passages { Passage, is_meant_for }
 import ./queries { Clause, Clauses }
 import ./refusal { Refusal }
@@ -33,6 +35,8 @@ pub fn excerpt(
   claim if succeeds {
     are_fragments_of(result.fragments, result.passage.text, clauses, context)
   }
+
+  claim if succeeds { show_values_whole(result.fragments, result.passage.text) }
 
   // It's only refused if there's no such passage, or a search wouldn't return it.
   claim if fails {
@@ -92,6 +96,17 @@ spec fn are_fragments_of(
     and every at in 0..chars.size {
       is_shown(fragments, at) or not is_around_match(text, clauses, 0, at)
     }
+}
+
+// No fragment leaves out a character that touches it, such as the sign of -40, or begins or ends
+// inside a part number.
+spec fn show_values_whole(fragments: [Fragment], text: Str) -> Bool {
+  every fragment in fragments {
+    (text.char_list().get(fragment.start - 1) else ' ').is_space()
+      and (text.char_list().get(fragment.end) else ' ').is_space()
+      and not cuts_part(text, fragment.start)
+      and not cuts_part(text, fragment.end)
+  }
 }
 
 spec fn is_shown(fragments: [Fragment], at: Int) -> Bool {

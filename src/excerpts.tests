@@ -96,6 +96,42 @@ test "fragments that run on into each other are merged, and their highlights don
     == [("4-17", "nut/bolt/nut,", "0-3 9-12"), ("27-31", "nut.", "0-3")]
 }
 
+// Each of these would say something else if only a part of it were shown.
+table Value   | text: Str {
+  plain       | "bolt"
+  signed      | "-40"
+  typeset     | "\u{2212}\u{2060}40°C"
+  tolerance   | "(±.005)"
+  fraction    | "1 1/2"
+  thousands   | "1\u{202f}500"
+  hidden_mark | "3\u{200e} \u{200b}3/4"
+  part        | "AN3-4A-1"
+  slash_sheet | "M83248/1\u{2011}012,"
+}
+
+type FewWords = Int where 0 <= it <= 4
+
+test "whatever is searched for, fragments are made of whole values" (
+  values: List<Value>,
+  context: FewWords,
+) {
+  var text = "", places = List<Span>()
+  for at, value in values.first_items(8) {
+    start = text.char_count()
+    places.push(Span { start, end: start + value.text.char_count() })
+    text.add(value.text + [" ", "\n", " \t"][at % 3])
+  }
+
+  for word in words.split(text.char_list()) {
+    for fragment in fragments_of(text, Query { words: word.term }, context) {
+      for place in places {
+        expect not place.start < fragment.start < place.end
+        expect not place.start < fragment.end < place.end
+      }
+    }
+  }
+}
+
 test "a highlight falls on the word, whatever is around it" (before: Text, after: Text) {
   word = "Q{(before + after).size}{"z".repeat((before + after).size)}"  // It's too long for either.
   expect drawn("{before} {word} {after}", Query { words: word }) == "{before} [{word}] {after}"

@@ -52,6 +52,13 @@ pub spec fn is_in_words(text: Str, first: Int, last: Int, at: Int) -> Bool {
     and at < (words_in(text).get(last)?.span.end else text.char_list().size)
 }
 
+// Whether one part number has both the character `at` and the one before it.
+pub spec fn cuts_part(text: Str, at: Int) -> Bool {
+  any part in parts_in(text) {
+    is_in_words(text, part.first, part.last, at - 1) and is_in_words(text, part.first, part.last, at)
+  }
+}
+
 // Whether the text's word number `at` is this term.
 pub spec fn has_term(text: Str, at: Int, term: Text) -> Bool {
   0 <= at < words_in(text).size and words_in(text)[at].term == term
