@@ -7,9 +7,8 @@ SPEC.md is a short brief. These are the decisions that its owner is most likely 
   taken as not installed. So a record that is out of date shows the passages for before the
   modification. So does one that has SB32-1 where the manual has SB-32-1. A list of each model's
   modifications would let the server refuse such a slip.
-- **May an excerpt's context end inside a part number or a value?** It's counted in words, so
-  "Install bolt AN3-4A-1" can be shown as "Install bolt AN3-4A", and "-40 °C" as "40 °C". It could
-  run on to the next space instead, and be a little longer than was asked for.
+- **Should a fragment run on past the space in "1 ½ inch"?** It only passes a space between two
+  decimal digits, and neither ½ nor a raised digit is one. So that can still be shown as "½ inch".
 - **Where does a part number end?** "AN3-4A/AN3-5A", "65-1234-1,65-1234-2" and "AN3-4A¹" are each
   read as one, so `parts` misses the real ones in them. Indexing the pieces too would find those, but
   would also find M83248 in M83248/1-012. A part number that's broken over two lines is missed too,
@@ -38,6 +37,7 @@ SPEC.md is a short brief. These are the decisions that its owner is most likely 
 5. A highlight covers exactly the characters that matched.
 6. My searches are answered while a revision is being indexed.
 7. A revision or an aircraft that the server has confirmed is still there after a crash.
+8. A fragment never begins or ends inside a part number, or cuts the sign off a value like -40.
 
 ## Other rules
 - Names of aircraft, models, modifications, manuals and passages are 1 to 64 of `A-Z0-9-./_`. Lower

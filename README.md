@@ -75,8 +75,13 @@ ignored.
 | `"parts":["MS20995-C32"]` | That whole part number, or MS20995C32, but not MS20995-C320 or MS20995-C32-1 |
 
 **Positions** count Unicode code points from 0, and leave out the `end`. A fragment's are in its
-passage, and a highlight's are in its fragment's `text`. With a `context`, a fragment may be cut at
-any word, even inside a part number, so show the whole passage before anyone works from it.
+passage, and a highlight's are in its fragment's `text`.
+
+**A fragment** runs on from its `context` to the nearest white space, so it shows "-40" and
+"AN3-4A-1" whole. It passes white space inside a part number, and a single white space character
+between two digits, as in "1 1/2". Fragments that then overlap are merged. A fragment can still leave
+out words such as "Do not", a unit, or a sign that has a space after it, so show the whole passage
+before anyone works from it.
 
 **An error** has a `message` and a `code`, which [src/refusal.stet](src/refusal.stet) lists. After
 `outcome_unknown`, `internal` or a lost connection, a change may or may not have been made, so check
@@ -122,13 +127,16 @@ the store's word for what its tables and saves do.
    indexing, and that a failed save or a lack of memory leaves the old revision.
 5. **Highlights are exact.** A character of a fragment is highlighted exactly when it's part of a
    match, and a fragment's text is the passage's own. The fragments show every match with its
-   `context` and nothing else, or without one the whole passage. This also starts from the words and
-   part numbers of the text.
+   `context`, run on as described above, and nothing else. Without a `context` they show the whole
+   passage. This also starts from the words and part numbers of the text.
 6. **That searches go on during indexing** is only tested.
 7. **What's confirmed is kept.** A revision or an aircraft is only confirmed after the store has
    saved it. No change removes an aircraft, takes a manual back to an earlier revision or leaves one
    partly saved. A restart indexes just the passages that the store gives back. That the store keeps
    them through a crash is only tested.
+8. **Values are shown whole.** A fragment has white space or an end of the passage on each side, and
+   never begins or ends inside one of the text's part numbers. Telling that a space is between two
+   digits is only tested.
 
 It's also proved that only a connection whose token was accepted can change an aircraft or have a
 draft indexed, and that a refused `begin` leaves no draft.

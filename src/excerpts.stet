@@ -2,7 +2,8 @@
 import json { Json }
 import ./fleet { Aircraft, Name }
 import ./matching {
-  cuts_part, is_around_match, is_in_words, is_match_of_any, matches_all, words_in,
+  cuts_part, has_no_break, is_around_match, is_break, is_in_fragment, is_in_words, is_match_of_any,
+  matches_all, parts_in, words_in,
 }
 import ./passages { Passage, is_meant_for }
 import ./queries { Clause, Clauses }
@@ -75,10 +76,10 @@ spec fn are_fragments_of(
 ) -> Bool {
   chars = text.char_list()
 
-  // They show the matches with their context, or else the whole text, and nothing more.
+  // They show the matches with their context up to a break, or else the whole text, and no more.
   every at in 0..chars.size {
     is_shown(fragments, at)
-      == (context is none or is_around_match(text, clauses, context else 0, at))
+      == (context is none or is_in_fragment(text, clauses, context else 0, at))
   }
     // Their text is unaltered, and a character is highlighted exactly when it's part of a match.
     and every fragment in fragments {
@@ -158,6 +159,7 @@ fn fragments_around(
 ) -> List<Fragment> {
   proved require are_matches(matches, text, clauses)
   claim are_fragments_of(result, text, clauses, context)
+  claim show_values_whole(result, text)
 
   chars = text.char_list()
   text_words = words.split(chars)
@@ -193,7 +195,59 @@ fn fragments_around(
 
   prove every at in 0..chars.size { is_covered(shown, at) or not is_covered(matched, at) }
 
-  cut(chars, matched, shown)
+  is_wanted = run_on_to_breaks(chars, text_words, shown, proof_only(text))
+  prove every at in 0..chars.size {
+    is_wanted[at] == (context is none or is_in_fragment(text, clauses, width, at))
+  }
+
+  prove every at in 0..chars.size { is_wanted[at] or not is_covered(matched, at) }
+
+  cut(chars, matched, is_wanted)
+}
+
+// Returns whether each character is in one of the spans, once those have run on to a break.
+fn run_on_to_breaks(
+  chars: [Char],
+  text_words: [Word],
+  shown: [Span],
+  text: ProofOnly<Text>,
+) -> List<Bool> {
+  proved require chars == text.char_list() and text_words == words_in(text)
+  claim result.size == chars.size
+  claim every at in 0..chars.size {
+    result[at]
+      == any from in 0..chars.size { is_covered(shown, from) and has_no_break(text, from, at) }
+  }
+
+  claim every at in 0..chars.size { result[at] or not is_covered(shown, at) }
+  claim every at in 1..chars.size {
+    if result[at - 1] and not result[at] { chars[at].is_space() and not cuts_part(text, at) }
+  }
+
+  claim every at in 1..chars.size {
+    if result[at] and not result[at - 1] { chars[at - 1].is_space() and not cuts_part(text, at) }
+  }
+
+  part_numbers = words.part_numbers(chars, text_words)
+  prove part_numbers == parts_in(text)
+  is_in_part = spans.mark(chars.size, part_numbers.map(part => Span {
+    start: text_words[part.first].span.start,
+    end: text_words[part.last].span.end,
+  }))
+
+  breaks = List.filled_by(
+    chars.size,
+    at => chars[at].is_space() and not is_in_part[at] and not words.is_between_digits(chars, at),
+  )
+
+  prove every at in 0..chars.size { breaks[at] == is_break(text, at) }
+  prove every from in 0..chars.size {
+    every to in 0..chars.size {
+      spans.has_no_stop(breaks, from, to) == has_no_break(text, from, to)
+    }
+  }
+
+  spans.run_on(spans.mark(chars.size, shown), breaks)
 }
 
 // If there are fewer than `count` words on a side, this runs on to that end of the text.
@@ -205,13 +259,22 @@ fn with_context(found: Occurrence, count: Context, text_words: [Word], text_size
 }
 
 // Spans that overlap are merged, both as fragments and as highlights.
-fn cut(chars: [Char], matched: [Span], shown: [Span]) -> List<Fragment> {
+fn cut(chars: [Char], matched: [Span], is_wanted: [Bool]) -> List<Fragment> {
+  require is_wanted.size == chars.size
+
   // The fragments are just what's to be shown, unaltered.
-  claim every at in 0..chars.size { is_covered(shown, at) == is_shown(result, at) }
+  claim every at in 0..chars.size { is_wanted[at] == is_shown(result, at) }
 
   claim every fragment in result {
     fragment.start <= fragment.end <= chars.size
       and fragment.text.char_list() == chars[fragment.start..fragment.end]
+  }
+
+  // Each has all of its stretch.
+  claim every fragment in result {
+    fragment.start < fragment.end
+      and is_wanted.get(fragment.start - 1) != true
+      and is_wanted.get(fragment.end) != true
   }
 
   // A character of a fragment is highlighted exactly when it's part of a match.
@@ -226,7 +289,7 @@ fn cut(chars: [Char], matched: [Span], shown: [Span]) -> List<Fragment> {
   }
 
   is_matched = spans.mark(chars.size, matched)
-  spans.runs(spans.mark(chars.size, shown)).map(run => Fragment {
+  spans.runs(is_wanted).map(run => Fragment {
     start: run.start,
     end: run.end,
     text: Text.from_chars(chars[run.start..run.end]),

@@ -71,7 +71,7 @@ test "matches that overlap make one highlight" {
 
 test "fragments have the words around each match, and join where they overlap" {
   text = "(Pump one two three four pump five pump.)"
-  expect drawn(text, Query { words: "pump" }, 0) == "[Pump] | [pump] | [pump]"
+  expect drawn(text, Query { words: "pump" }, 0) == "([Pump] | [pump] | [pump].)"
   expect drawn(text, Query { words: "pump" }, 1) == "([Pump] one | four [pump] five [pump].)"
   expect drawn(text, Query { words: "pump" }, 3)
     == "([Pump] one two three four [pump] five [pump].)"
@@ -94,6 +94,16 @@ test "a fragment shows a value with its sign, and a fraction with its whole numb
 test "fragments that run on into each other are merged, and their highlights don't grow" {
   expect placed("Fit nut/bolt/nut, then the nut.", Query { words: "nut" }, 0)
     == [("4-17", "nut/bolt/nut,", "0-3 9-12"), ("27-31", "nut.", "0-3")]
+}
+
+test "a fragment stops at any other white space, and leaves it out" {
+  query = Query { words: "2" }
+  expect drawn("1 1\t2\u{a0}3\n4 in", query, 0) == "1 1\t[2]\u{a0}3\n4"
+  expect drawn("１ ２ ３ in", query, 0) == "１ [２] ３"
+  expect drawn("1  2\r\n3", query, 0) == "[2]"
+  expect drawn("1, 2\u{a0}in", query, 0) == "[2]"
+  expect drawn("1 -2° 3", query, 0) == "-[2]°"
+  expect drawn(" 2 ", query, 0) == "[2]"
 }
 
 // Each of these would say something else if only a part of it were shown.

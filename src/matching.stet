@@ -42,6 +42,29 @@ pub spec fn is_around_match(text: Str, clauses: [Clause], context: Int, at: Int)
   }
 }
 
+// Whether character `at` is around a match, or can be reached from there without meeting a break.
+pub spec fn is_in_fragment(text: Str, clauses: [Clause], context: Int, at: Int) -> Bool {
+  any from in 0..text.char_list().size {
+    is_around_match(text, clauses, context, from) and has_no_break(text, from, at)
+  }
+}
+
+// This is about the way from one character to another, not counting the first.
+pub spec fn has_no_break(text: Str, from: Int, to: Int) -> Bool {
+  every at in 0..text.char_list().size {
+    if from < at <= to or to <= at < from { not is_break(text, at) }
+  }
+}
+
+// A break is white space, unless it's inside a part number or is all that parts two digits.
+pub spec fn is_break(text: Str, at: Int) -> Bool {
+  chars = text.char_list()
+  0 <= at < chars.size
+    and chars[at].is_space()
+    and not any part in parts_in(text) { is_in_words(text, part.first, part.last, at) }
+    and not words.is_between_digits(chars, at)
+}
+
 pub spec fn is_match_of_any(text: Str, clauses: [Clause], first: Int, last: Int) -> Bool {
   any clause in clauses { is_match(text, clause, first, last) }
 }
@@ -55,7 +78,8 @@ pub spec fn is_in_words(text: Str, first: Int, last: Int, at: Int) -> Bool {
 // Whether one part number has both the character `at` and the one before it.
 pub spec fn cuts_part(text: Str, at: Int) -> Bool {
   any part in parts_in(text) {
-    is_in_words(text, part.first, part.last, at - 1) and is_in_words(text, part.first, part.last, at)
+    is_in_words(text, part.first, part.last, at - 1)
+      and is_in_words(text, part.first, part.last, at)
   }
 }
 

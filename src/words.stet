@@ -11,6 +11,14 @@ fn is_visible(char: Char) -> Bool { Int(char) < 128 or not unicode.is_default_ig
 fn visible_before(chars: [Char], at: Size) -> Char? { chars[..at].last_where(is_visible) }
 fn visible_after(chars: [Char], at: Size) -> Char? { chars[at + 1..].first_where(is_visible) }
 
+// Whether character `at` is all there is to see between two digits, as the space in "1 1/2" is.
+pub fn is_between_digits(chars: [Char], at: Size) -> Bool {
+  visible_before(chars, at) is some(before)
+    and visible_after(chars, at) is some(after)
+    and unicode.is_digit(before)
+    and unicode.is_digit(after)
+}
+
 // A word's `term` is what it's looked up by.
 pub data Word { span: Span, term: Text }
 
@@ -88,9 +96,9 @@ pub fn part_numbers(chars: [Char], words: [Word]) -> List<PartNumber> {
     if words.get(at + 1) is some(next)
         and joiner_in(chars[word.span.end..next.span.start]) is some(joiner) {
       // This looks at the terms, since a digit in the text may have an accent after it.
-      is_between_digits =
+      joins_digits =
         word.term.bytes.last()?.is_digit() == true and next.term.bytes.first()?.is_digit() == true
-      if is_between_digits { key.push_char(joiner) }
+      if joins_digits { key.push_char(joiner) }
       continue
     }
 
