@@ -6,6 +6,8 @@ import server/scenarios {
   checkpoint, close, count_writes_containing, power_loss, send_sigterm, set_disk_fault, start, wait,
   write_bytes,
 }
+import ./passages { Effectivity, Passage }
+import ./samples
 
 with scenarios
 
@@ -351,6 +353,88 @@ test "an excerpt is refused if the manual was revised after the search" {
 test "an excerpt is refused for an aircraft of another model" {
   with_brake_manual(() => {
     expect set_aircraft("C-FBBB", unmodified.replace("DHC8", "ATR72")) == "ok"
+    expect outcome(call("mechanic", "excerpt", bolt_excerpt)) == "unknown_manual"
+  })
+}
+
+// ## Spellings of a modification
+
+fn aircraft_with(modifications: Str) -> Text { unmodified.replace("[]", modifications) }
+
+test "a modification is known by either spelling, and a record keeps the one that was sent" {
+  with_server(() => {
+    expect set_aircraft("C-FAAA", aircraft_with(`["SB32-1"]`)) == "ok"
+    expect set_aircraft("C-FBBB", aircraft_with(`["SB-3-21","SB-321","SB-32.1"]`)) == "ok"
+    publish(1, [
+      passage("PRE", "Torque the bolt.", `{"first_serial":1,"not_installed":["SB-32-1"]}`),
+      passage("POST", "Torque the bolt.", `{"first_serial":1,"installed":["SB_32-1"]}`),
+    ])
+
+    pre =
+      `{"aircraft":"C-FAAA","manual":"AMM","revision":1,"passage":"PRE","query":{"words":"bolt"}}`
+    for _ in 0..2 {
+      expect search("C-FAAA", `{"words":"bolt"}`) == "POST"
+      expect outcome(call("mechanic", "excerpt", pre)) == "not_applicable"
+      expect outcome(call("mechanic", "excerpt", pre.replace("PRE", "POST"))) == "ok"
+      expect call("mechanic", "get_aircraft", `{"name":"C-FAAA"}`)
+        == ["\{\"id\":1,\"result\":{aircraft_with(`["SB32-1"]`)}}"]
+      expect search("C-FBBB", `{"words":"bolt"}`) == "PRE"
+      lose_power_and_restart()
+    }
+  })
+}
+
+test "a group can't have one spelling installed and another not installed" {
+  with_server(() => {
+    expect outcome(call("editor", "begin", heading(1, 1))) == "ok"
+    group = `{"first_serial":1,"installed":["SB32-1"],"not_installed":["SB-32-1"]}`
+    expect load("editor", [passage("A", "Torque the bolt.", group)]) == "bad_request"
+  })
+}
+
+// Saves such a group as an earlier release could, with no `load` to refuse it.
+fn save_both_spellings() {
+  both = Effectivity { first_serial: 1, installed: ["SB32-1"], not_installed: ["SB-32-1"] }
+  revision = samples.revision_of([
+    Passage { id: "BOTH", text: "bolt", applies_to: [both] },
+    Passage { id: "LATE", text: "bolt", applies_to: [both, Effectivity { first_serial: 8 }] },
+    samples.for_all("ALL", "bolt"),
+  ])
+
+  with saved_state.Store = database.open_in("data", state.options) {
+    with Restored = restored.Indexes {} { state.publish(revision) }
+  }
+}
+
+fn main_after_saving_both_spellings() -> u8 {
+  save_both_spellings() catch e { panic("couldn't save the earlier data: {e}") }
+  main()
+}
+
+test "such a group that was saved earlier includes no aircraft, and its manual is still searched" {
+  settings = ["--listen", "127.0.0.1:8090", "EDITOR_TOKENS=eve:{token}"]
+  scenarios.run(main_after_saving_both_spellings, settings: settings, () => {
+    sign_in("editor")
+    for modifications in [`[]`, `["SB32-1"]`, `["SB-32-1"]`, `["SB32-1","SB-32-1"]`] {
+      expect set_aircraft("C-FAAA", aircraft_with(modifications)) == "ok"
+      expect search("C-FAAA", `{"words":"bolt"}`) == "ALL"
+      expect set_aircraft("C-FAAA", aircraft_with(modifications).replace("7", "8")) == "ok"
+      expect search("C-FAAA", `{"words":"bolt"}`) == "LATE ALL"
+    }
+  })
+}
+
+test "no other kind of name has two spellings" {
+  with_brake_manual(() => {
+    expect outcome(call("mechanic", "get_aircraft", `{"name":"CFAAA"}`)) == "unknown_aircraft"
+    for (args, refusal) in [
+      (bolt_excerpt.replace("AMM", "A-MM"), "unknown_manual"),
+      (bolt_excerpt.replace("BEFORE", "BE-FORE"), "unknown_passage"),
+    ] {
+      expect outcome(call("mechanic", "excerpt", args)) == refusal
+    }
+
+    expect set_aircraft("C-FBBB", unmodified.replace("DHC8", "DHC-8")) == "ok"
     expect outcome(call("mechanic", "excerpt", bolt_excerpt)) == "unknown_manual"
   })
 }
