@@ -14,3 +14,35 @@ pub type Serial = Int where it >= 0
 // A serial number only identifies an aircraft within its model. A modification that isn't listed
 // isn't installed.
 pub data Aircraft is Json { model: Name, serial: Serial, modifications: Set<Name> }
+
+// Two names are the same modification if they have the same key, which leaves out each of `-./_`
+// that's next to a letter. No other kind of name has more than one spelling.
+pub fn modification_key(name: Name) -> Text {
+  var key = ""
+  for at, byte in name.bytes {
+    is_by_letter = name.get(at - 1)?.is_letter() == true or name.get(at + 1)?.is_letter() == true
+    if byte.is_letter() or byte.is_digit() or not is_by_letter { key.push(byte) }
+  }
+
+  key
+}
+
+test modification_key {
+  "SB32-1"     => "SB32-1"
+  "SB-32-1"    => "SB32-1"
+  "SB_32-1"    => "SB32-1"
+  "S.B./32-1A" => "SB/32-1A"
+  "_MOD/8-A."  => "MOD8A"
+  "SB-3-21"    => "SB3-21"
+  "SB-321"     => "SB321"
+  "SB-32.1"    => "SB32.1"
+  "-1_2/"      => "-1_2/"
+}
+
+pub spec fn is_listed(modification: Name, names: [Name]) -> Bool {
+  any name in names { modification_key(name) == modification_key(modification) }
+}
+
+pub spec fn Aircraft.has_installed(self, modification: Name) -> Bool {
+  any name in @modifications { modification_key(name) == modification_key(modification) }
+}

@@ -1,6 +1,6 @@
 // A passage of a manual, and the rule for which aircraft it applies to.
 import json { Json }
-import ./fleet { Aircraft, Name, Serial }
+import ./fleet { Aircraft, Name, Serial, is_listed }
 
 pub const max_text_size = 60_000
 
@@ -29,8 +29,8 @@ fn Effectivity.includes(self, aircraft: Aircraft) -> Bool {
 pub spec fn is_meant_for(passage: Passage, aircraft: Aircraft) -> Bool {
   any group in passage.applies_to {
     group.first_serial <= aircraft.serial <= (group.last_serial else aircraft.serial)
-      and every name in group.installed { aircraft.modifications.has(name) }
-      and every name in group.not_installed { not aircraft.modifications.has(name) }
+      and every name in group.installed { aircraft.has_installed(name) }
+      and every name in group.not_installed { not aircraft.has_installed(name) }
   }
 }
 
@@ -41,16 +41,44 @@ pub fn Passage.is_applicable(self, aircraft: Aircraft) -> Bool {
   @applies_to.any(group => group.includes(aircraft))
 }
 
-// No mechanic gets both the instruction for before a modification and the one for after it.
+// No mechanic gets both the instruction for before a modification and the one for after it,
+// however each of them spells it.
 pub proof fn before_and_after_never_meet(
   before: Passage,
   after: Passage,
   modification: Name,
   aircraft: Aircraft,
 ) {
-  require every group in before.applies_to { group.not_installed.has(modification) }
-  require every group in after.applies_to { group.installed.has(modification) }
+  require every group in before.applies_to { is_listed(modification, group.not_installed) }
+  require every group in after.applies_to { is_listed(modification, group.installed) }
   claim not (before.is_applicable(aircraft) and after.is_applicable(aircraft))
+}
+
+// Spelling modifications another way, in a record or in a passage, never changes who gets it.
+pub proof fn spelling_never_matters(
+  passage: Passage,
+  aircraft: Aircraft,
+  respelled_passage: Passage,
+  respelled_aircraft: Aircraft,
+) {
+  require respelled_aircraft.serial == aircraft.serial
+  require every name: Name {
+    respelled_aircraft.has_installed(name) == aircraft.has_installed(name)
+  }
+
+  require respelled_passage.applies_to.size == passage.applies_to.size
+  require every at, group in passage.applies_to {
+    is_same_group(group, respelled_passage.applies_to[at])
+  }
+
+  claim respelled_passage.is_applicable(respelled_aircraft) == passage.is_applicable(aircraft)
+}
+
+spec fn is_same_group(a: Effectivity, b: Effectivity) -> Bool {
+  a.first_serial == b.first_serial and a.last_serial == b.last_serial and every name: Name {
+    is_listed(name, a.installed) == is_listed(name, b.installed)
+      and is_listed(name, a.not_installed) == is_listed(name, b.not_installed)
+  }
 }
 
 // An instruction for early aircraft never reaches a later one, however that has been modified.

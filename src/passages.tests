@@ -1,3 +1,4 @@
+import arrays
 import ./samples { aircraft }
 
 fn passage_for(take groups: List<Effectivity>) -> Passage {
@@ -34,4 +35,34 @@ test "conditions that no aircraft could meet are a mistake" {
     Effectivity { first_serial: 1, installed: ["A", "B"], not_installed: ["B"] },
   )
   expect passage_for([Effectivity { first_serial: 1 }, impossible]).mistake() is not none
+}
+
+// ## Spellings
+
+table Separator | text: Str {
+  nothing       | ""
+  hyphen        | "-"
+  dot           | "."
+  slash         | "/"
+  underscore    | "_"
+}
+
+// The modification is "SB", 32, `inner`, 1 and "A". The other separators only change its spelling.
+data Spelling { inner: Separator, others: [Separator; 5] }
+
+fn Spelling.name(self) -> Name {
+  [a, b, c, d, e] = arrays.map(@others, separator => separator.text)
+  "{a}S{b}B{c}32{@inner.text}1{d}A{e}"
+}
+
+test "only a separator between two digits tells modifications apart" (a: Spelling, b: Spelling) {
+  is_same = a.inner == b.inner
+  plane = aircraft(1, [a.name()])
+  after = Effectivity { first_serial: 1, installed: [b.name()] }
+  before = Effectivity { first_serial: 1, not_installed: [b.name()] }
+  expect passage_for([after]).is_applicable(plane) == is_same
+  expect passage_for([before]).is_applicable(plane) == not is_same
+
+  both = Effectivity { ..before, installed: [a.name()] }
+  expect (passage_for([both]).mistake() is not none) == is_same
 }
