@@ -5,8 +5,7 @@ SPEC.md is a short brief. These are the decisions that its owner is most likely 
 
 - **Is a modification that an aircraft's record doesn't list "not installed", or "unknown"?** It's
   taken as not installed. So a record that is out of date shows the passages for before the
-  modification. So does one that has SB32-1 where the manual has SB-32-1. A list of each model's
-  modifications would let the server refuse such a slip.
+  modification.
 - **Should a fragment run on past the space in "1 ½ inch"?** It only passes a space between two
   decimal digits, and neither ½ nor a raised digit is one. So that can still be shown as "½ inch".
 - **Where does a part number end?** "AN3-4A/AN3-5A", "65-1234-1,65-1234-2" and "AN3-4A¹" are each
@@ -38,13 +37,17 @@ SPEC.md is a short brief. These are the decisions that its owner is most likely 
 6. My searches are answered while a revision is being indexed.
 7. A revision or an aircraft that the server has confirmed is still there after a crash.
 8. A fragment never begins or ends inside a part number, or cuts the sign off a value like -40.
+9. Spelling a modification another way, within README.md's rule, never changes which passages I get.
 
 ## Other rules
 - Names of aircraft, models, modifications, manuals and passages are 1 to 64 of `A-Z0-9-./_`. Lower
-  case is refused, so that no modification has two spellings.
+  case is refused. Only a modification can be spelled in more than one way.
+- A separator is only left out of a modification's name if it touches a letter as it was written, so
+  SB--32 isn't SB-32.
 - A field that the server doesn't know is refused, since it may be a misspelled condition.
 - A passage is refused if its id is already in the revision, if it has no groups, or if no aircraft
-  could be in one of its groups.
+  could be in one of its groups, as when one spelling is in `installed` and another in
+  `not_installed`. Such a group that was saved earlier includes no aircraft.
 - Each model has its own manuals. A search covers all of them unless it names one, and fails with
   `unknown_manual` if there are none.
 - A revision replaces the whole manual, and needs a higher number than the current one. An empty

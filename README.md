@@ -64,6 +64,11 @@ so their replies can interleave. The other calls take effect in the order that t
 A group includes the serial numbers from `first_serial` through `last_serial`, or from there on if
 it has none, that have all of `installed` and none of `not_installed`.
 
+**Two names are the same modification** if they agree once every `-`, `.`, `/` or `_` that's next to
+a letter is left out. So SB32-1, SB-32-1 and SB_32-1 are one, and SB-3-21, SB-321 and SB-32.1 are
+three others. Any other slip in a name goes unnoticed, and is taken for another modification.
+`get_aircraft` returns the spellings that were sent.
+
 **A query** has any of these, and a passage has to match all that it has. Case and accents are
 ignored.
 
@@ -110,7 +115,7 @@ the store's word for what its tables and saves do.
    was named, and the manuals of that record's model. Each passage that it returns fits that record
    by the rule above for groups. The hits that are sent are those that were ranked, in that order,
    each under its own manual and revision. No aircraft gets both a passage that's only for before a
-   modification and one that's only for after it.
+   modification and one that's only for after it, however they spell it.
 2. **Nothing is missed.** `total` counts just the passages that apply and match. The hits are as many
    of those as `limit` allows, and none is repeated. The index finds just the phrases, nearby words
    and part numbers that [src/matching.stet](src/matching.stet) describes. That starts from the words
@@ -137,6 +142,9 @@ the store's word for what its tables and saves do.
 8. **Values are shown whole.** A fragment has white space or an end of the passage on each side, and
    never begins or ends inside one of the text's part numbers. Telling that a space is between two
    digits is only tested.
+9. **A modification's spelling doesn't matter.** Putting another name for the same modification in a
+   record or a group never changes whether a passage applies. Working out which names are the same is
+   only tested, and so is refusing a group that has both.
 
 It's also proved that only a connection whose token was accepted can change an aircraft or have a
 draft indexed, and that a refused `begin` leaves no draft.

@@ -1,6 +1,6 @@
 // Cuts out the parts of a passage around a query's matches, and highlights them.
 import json { Json }
-import ./fleet { Aircraft, Name }
+import ./fleet { Aircraft, Configuration, Name }
 import ./matching {
   cuts_part, has_no_break, is_around_match, is_break, is_in_fragment, is_in_words, is_match_of_any,
   matches_all, parts_in, words_in,
@@ -53,7 +53,7 @@ pub fn excerpt(
   for segment in revision.segments {
     number = segment.passages.find_where(passage => passage.id == id) else continue
     passage = segment.passages[number]
-    if not passage.is_applicable(aircraft) {
+    if not passage.is_applicable(Configuration(aircraft)) {
       fail Refusal(:not_applicable, "{id} doesn't apply to this aircraft")
     }
 

@@ -46,3 +46,24 @@ pub spec fn is_listed(modification: Name, names: [Name]) -> Bool {
 pub spec fn Aircraft.has_installed(self, modification: Name) -> Bool {
   any name in @modifications { modification_key(name) == modification_key(modification) }
 }
+
+// An aircraft that's ready to be compared with many passages, since its keys are worked out once.
+pub type Configuration { pub readonly aircraft: read Aircraft, keys: Set<Text> }
+  claim every key: Text {
+    @keys.has(key) == any name in @aircraft.modifications { modification_key(name) == key }
+  }
+
+pub fn Configuration.new(aircraft: Aircraft) -> Configuration {
+  claim identical(result.aircraft, aircraft)
+
+  Configuration {
+    aircraft,
+    keys: Set.of(aircraft.modifications.map(name => modification_key(name))),
+  }
+}
+
+pub fn Configuration.has(self, modification: Name) -> Bool {
+  claim result == @aircraft.has_installed(modification)
+
+  @keys.has(modification_key(modification))
+}

@@ -1,6 +1,6 @@
 // A passage of a manual, and the rule for which aircraft it applies to.
 import json { Json }
-import ./fleet { Aircraft, Name, Serial, is_listed }
+import ./fleet { Aircraft, Configuration, Name, Serial, is_listed, modification_key }
 
 pub const max_text_size = 60_000
 
@@ -17,12 +17,13 @@ pub data Effectivity is Json {
 
 pub data Passage is Json { id: Name, text: PassageText, applies_to: List<Effectivity> }
 
-fn Effectivity.includes(self, aircraft: Aircraft) -> Bool {
-  if aircraft.serial < @first_serial { return false }
-  if @last_serial is some(last) and aircraft.serial > last { return false }
+fn Effectivity.includes(self, configuration: Configuration) -> Bool {
+  serial = configuration.aircraft.serial
+  if serial < @first_serial { return false }
+  if @last_serial is some(last) and serial > last { return false }
 
-  @installed.all(name => aircraft.modifications.has(name))
-    and not @not_installed.any(name => aircraft.modifications.has(name))
+  @installed.all(name => configuration.has(name))
+    and not @not_installed.any(name => configuration.has(name))
 }
 
 // The rule in the words of the requirements, for claims to refer to.
@@ -35,10 +36,10 @@ pub spec fn is_meant_for(passage: Passage, aircraft: Aircraft) -> Bool {
 }
 
 // The aircraft has to be of the model that the passage's manual is for.
-pub fn Passage.is_applicable(self, aircraft: Aircraft) -> Bool {
-  claim result == is_meant_for(self, aircraft)
+pub fn Passage.is_applicable(self, configuration: Configuration) -> Bool {
+  claim result == is_meant_for(self, configuration.aircraft)
 
-  @applies_to.any(group => group.includes(aircraft))
+  @applies_to.any(group => group.includes(configuration))
 }
 
 // No mechanic gets both the instruction for before a modification and the one for after it,
@@ -51,7 +52,8 @@ pub proof fn before_and_after_never_meet(
 ) {
   require every group in before.applies_to { is_listed(modification, group.not_installed) }
   require every group in after.applies_to { is_listed(modification, group.installed) }
-  claim not (before.is_applicable(aircraft) and after.is_applicable(aircraft))
+  claim not (before.is_applicable(Configuration(aircraft))
+    and after.is_applicable(Configuration(aircraft)))
 }
 
 // Spelling modifications another way, in a record or in a passage, never changes who gets it.
@@ -71,14 +73,23 @@ pub proof fn spelling_never_matters(
     is_same_group(group, respelled_passage.applies_to[at])
   }
 
-  claim respelled_passage.is_applicable(respelled_aircraft) == passage.is_applicable(aircraft)
+  claim respelled_passage.is_applicable(Configuration(respelled_aircraft))
+    == passage.is_applicable(Configuration(aircraft))
+
+  prove is_meant_for(respelled_passage, respelled_aircraft)
+    == is_meant_for(respelled_passage, aircraft)
+  prove is_meant_for(respelled_passage, aircraft) == is_meant_for(passage, aircraft)
 }
 
 spec fn is_same_group(a: Effectivity, b: Effectivity) -> Bool {
-  a.first_serial == b.first_serial and a.last_serial == b.last_serial and every name: Name {
-    is_listed(name, a.installed) == is_listed(name, b.installed)
-      and is_listed(name, a.not_installed) == is_listed(name, b.not_installed)
-  }
+  a.first_serial == b.first_serial
+    and a.last_serial == b.last_serial
+    and are_same_modifications(a.installed, b.installed)
+    and are_same_modifications(a.not_installed, b.not_installed)
+}
+
+spec fn are_same_modifications(a: [Name], b: [Name]) -> Bool {
+  every name in a { is_listed(name, b) } and every name in b { is_listed(name, a) }
 }
 
 // An instruction for early aircraft never reaches a later one, however that has been modified.
@@ -87,7 +98,7 @@ pub proof fn later_aircraft_are_left_out(passage: Passage, aircraft: Aircraft) {
     group.last_serial is some(last) and last < aircraft.serial
   }
 
-  claim not passage.is_applicable(aircraft)
+  claim not passage.is_applicable(Configuration(aircraft))
 }
 
 // Returns what's wrong with a passage's conditions. Each of these would hide it from aircraft that
@@ -99,8 +110,8 @@ pub fn Passage.mistake(self) -> Str? {
       return "a range of serial numbers ends before it begins"
     }
 
-    installed = Set.of(group.installed)
-    if group.not_installed.any(name => installed.has(name)) {
+    installed = Set.of(group.installed.map(name => modification_key(name)))
+    if group.not_installed.any(name => installed.has(modification_key(name))) {
       return "a modification has to be both installed and not installed"
     }
   }

@@ -9,7 +9,7 @@ test "a range includes both of its ends, and may have no upper one" {
   passage =
     passage_for([Effectivity { first_serial: 9 }, Effectivity { first_serial: 3, last_serial: 5 }])
   serials: List<Serial> = [0, 2, 3, 5, 6, 8, 9, Int.max_value()]
-  expect serials.filter(serial => passage.is_applicable(aircraft(serial)))
+  expect serials.filter(serial => passage.is_applicable(Configuration(aircraft(serial))))
     == [3, 5, 9, Int.max_value()]
 }
 
@@ -18,12 +18,12 @@ test "a group's conditions all have to hold, and only within its own range" {
     Effectivity { first_serial: 1, last_serial: 9, installed: ["A", "B"], not_installed: ["C"] },
     Effectivity { first_serial: 10 },
   ])
-  expect passage.is_applicable(aircraft(5, ["A", "B"]))
-  expect passage.is_applicable(aircraft(5, ["D", "B", "A"]))
-  expect not passage.is_applicable(aircraft(5, ["A"]))
-  expect not passage.is_applicable(aircraft(5, ["A", "B", "C"]))
-  expect not passage.is_applicable(aircraft(0, ["A", "B"]))
-  expect passage.is_applicable(aircraft(10, ["C"]))
+  expect passage.is_applicable(Configuration(aircraft(5, ["A", "B"])))
+  expect passage.is_applicable(Configuration(aircraft(5, ["D", "B", "A"])))
+  expect not passage.is_applicable(Configuration(aircraft(5, ["A"])))
+  expect not passage.is_applicable(Configuration(aircraft(5, ["A", "B", "C"])))
+  expect not passage.is_applicable(Configuration(aircraft(0, ["A", "B"])))
+  expect passage.is_applicable(Configuration(aircraft(10, ["C"])))
 }
 
 test "conditions that no aircraft could meet are a mistake" {
@@ -60,8 +60,8 @@ test "only a separator between two digits tells modifications apart" (a: Spellin
   plane = aircraft(1, [a.name()])
   after = Effectivity { first_serial: 1, installed: [b.name()] }
   before = Effectivity { first_serial: 1, not_installed: [b.name()] }
-  expect passage_for([after]).is_applicable(plane) == is_same
-  expect passage_for([before]).is_applicable(plane) == not is_same
+  expect passage_for([after]).is_applicable(Configuration(plane)) == is_same
+  expect passage_for([before]).is_applicable(Configuration(plane)) == not is_same
 
   both = Effectivity { ..before, installed: [a.name()] }
   expect (passage_for([both]).mistake() is not none) == is_same

@@ -1,7 +1,7 @@
 // Finds the passages that apply to an aircraft and match a query, and ranks them by BM25.
 part search/scores
 
-import ./fleet { Aircraft }
+import ./fleet { Aircraft, Configuration }
 import ./matching { matches, matches_all }
 import ./passages { Passage, is_meant_for }
 import ./queries { Clause, Clauses }
@@ -39,6 +39,7 @@ fn find_hits(library: [Frozen<Revision>], aircraft: Aircraft, clauses: Clauses) 
   claim Ranking { hits: result, total: 0 }.only_applies_to(aircraft, library)
 
   scores = score_passages(library, clauses)
+  configuration = Configuration(aircraft)
   var hits = List<Hit>(), at = 0
   for manual, revision in library {
     invariant at == all_passages(library[..manual]).size
@@ -73,7 +74,7 @@ fn find_hits(library: [Frozen<Revision>], aircraft: Aircraft, clauses: Clauses) 
           == before + wanted_in(segment.passages[..number], manual, aircraft, clauses)
         invariant Ranking { hits, total: 0 }.only_applies_to(aircraft, library)
 
-        if scores[at] is some(score) and passage.is_applicable(aircraft) {
+        if scores[at] is some(score) and passage.is_applicable(configuration) {
           hits.push(Hit { manual, passage, score })
         }
 
