@@ -169,6 +169,23 @@ test "a part number is highlighted wherever a scan finds it, in any spelling" (
   }
 }
 
+test "part numbers that are listed with a slash are each found, and others keep theirs" {
+  text = "Install AN3-4A/AN3-5A with M83248/1-012 and AN4-6/B."
+  for (part, highlight) in [
+    ("AN3-4A", "8-14"),
+    ("AN3-5A", "15-21"),
+    ("M83248/1-012", "27-39"),
+    ("AN4-6/B", "44-51"),
+  ] {
+    expect placed(text, Query { parts: [part] }) == [("0-52", text, highlight)]
+  }
+
+  expect placed(text, Query { parts: [each("M83248", "AN4-6")] }) fails Refusal {
+    code: :no_match,
+    ..,
+  }
+}
+
 test "there's no excerpt of a passage that a search wouldn't return" {
   late = Passage { ..for_all("LATE", "brake"), applies_to: [Effectivity { first_serial: 2 }] }
   revision = revision_of([late, for_all("OTHER", "brake")])

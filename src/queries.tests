@@ -17,6 +17,7 @@ test "a query that asks for nothing, or for too much, is refused" {
     Query { parts: ["O-ring"] },
     Query { parts: ["MS 20995"] },
     Query { parts: ["AN3-4A AN3-5A"] },
+    Query { parts: ["AN3-4A/AN3-5A"] },
   )
   expect query.clauses() fails Refusal { code: :bad_request, .. }
 }
