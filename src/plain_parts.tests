@@ -1,5 +1,5 @@
-// Finds part numbers one character at a time, by the rules in NOTES.md and with no notion of a
-// word.
+// Finds part numbers one character at a time, by the rules in README.md and NOTES.md, and with no
+// notion of a word.
 import ./spans { Span }
 
 // With so few characters, a text often has one part number in two spellings.
@@ -40,12 +40,21 @@ fn is_joiner(symbols: [Symbol], at: Int) -> Bool {
     and is_solid(symbols, at + 1)
 }
 
+// Whether this is a slash, and what follows up to the next slash or the end of the number begins
+// with a letter and has a digit.
+fn is_before_another(symbols: [Symbol], at: Size) -> Bool {
+  var end = at + 1
+  while is_solid(symbols, end) or (is_joiner(symbols, end) and symbols[end] is not :slash) { end += 1 }
+
+  symbols[at..end] is [:slash, :lower | :upper, ..] and symbols[at..end].has(:digit)
+}
+
 pub fn scan(symbols: [Symbol]) -> List<Part> {
   var found = List<Part>(), start: Size = 0, key = ""
   for at in 0..=symbols.size {
     if is_solid(symbols, at) {
       key.add(symbols[at].text.lower_ascii())
-    } else if is_joiner(symbols, at) {
+    } else if is_joiner(symbols, at) and not (key.contains("1") and is_before_another(symbols, at)) {
       if is_between_digits(symbols, at) { key.add(symbols[at].text.replace("\u{2013}", "-")) }
     } else {
       if key.contains("1") { found.push(Part { span: Span { start, end: at }, key }) }

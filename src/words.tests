@@ -62,6 +62,16 @@ test "every text of up to five characters has the same part numbers as a scan fi
   }
 }
 
+// Each piece is a letter or a digit and what follows it, so most of the text is part numbers.
+test "longer texts have the same part numbers as a scan finds" (pieces: List<(Bool, Symbol?)>) {
+  var symbols = List<Symbol>()
+  for (is_digit, after) in pieces {
+    symbols.extend([if is_digit { :digit } else { :upper }, after else :slash])
+  }
+
+  expect parts_of(symbols) == scan(symbols)
+}
+
 // A soft hyphen, a zero-width space and joiner, a left-to-right mark, a word joiner, a variation
 // selector and a byte order mark.
 const invisibles = "\u{ad}\u{200b}\u{200d}\u{200e}\u{2060}\u{fe0f}\u{feff}"
