@@ -79,6 +79,11 @@ ignored.
 | `"near":[{"words":"brake wear","within":3}]` | The words in any order, with the last at most 3 words after the first |
 | `"parts":["MS20995-C32"]` | That whole part number, or MS20995C32, but not MS20995-C320 or MS20995-C32-1 |
 
+**A part number** is words that are joined by single hyphens, slashes or dots, with a digit among
+them. A slash ends one that already has a digit, if what follows, up to the next slash or the end of
+the number, begins with a letter and has a digit. So "AN3-4A/AN3-5A" is two, which `parts` takes one
+at a time, but M83248/1-012 and AN3-4A/B stay whole.
+
 **Positions** count Unicode code points from 0, and leave out the `end`. A fragment's are in its
 passage, and a highlight's are in its fragment's `text`.
 

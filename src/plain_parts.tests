@@ -44,7 +44,9 @@ fn is_joiner(symbols: [Symbol], at: Int) -> Bool {
 // with a letter and has a digit.
 fn is_before_another(symbols: [Symbol], at: Size) -> Bool {
   var end = at + 1
-  while is_solid(symbols, end) or (is_joiner(symbols, end) and symbols[end] is not :slash) { end += 1 }
+  while is_solid(symbols, end) or (is_joiner(symbols, end) and symbols[end] is not :slash) {
+    end += 1
+  }
 
   symbols[at..end] is [:slash, :lower | :upper, ..] and symbols[at..end].has(:digit)
 }
@@ -54,7 +56,8 @@ pub fn scan(symbols: [Symbol]) -> List<Part> {
   for at in 0..=symbols.size {
     if is_solid(symbols, at) {
       key.add(symbols[at].text.lower_ascii())
-    } else if is_joiner(symbols, at) and not (key.contains("1") and is_before_another(symbols, at)) {
+    } else if is_joiner(symbols, at)
+        and not (key.contains("1") and is_before_another(symbols, at)) {
       if is_between_digits(symbols, at) { key.add(symbols[at].text.replace("\u{2013}", "-")) }
     } else {
       if key.contains("1") { found.push(Part { span: Span { start, end: at }, key }) }

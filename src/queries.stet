@@ -75,7 +75,10 @@ fn part_clause(text: Str) -> Clause fails Refusal {
     return :part(part.key)
   }
 
-  fail Refusal(:bad_request, "a part number has to have a digit and no spaces")
+  fail Refusal(
+    :bad_request,
+    "each of the parts has to be one part number, with a digit and no spaces",
+  )
 }
 
 fn terms_of(text: Str) -> List<Text> { words.split(text.char_list()).map(word => word.term) }

@@ -90,24 +90,45 @@ pub data PartNumber { first: Size, last: Size, key: Text }
 // digit among them. A key keeps a joiner only between two digits: MS20995-C32 and MS20995C32 are
 // one part, but AN3-4A and AN34A are two.
 pub fn part_numbers(chars: [Char], words: [Word]) -> List<PartNumber> {
-  var found = List<PartNumber>(), first: Size = 0, key = ""
+  var found = List<PartNumber>(), first: Size = 0, key = "", has_digit = false
   for at, word in words {
     key.add(word.term)
-    if words.get(at + 1) is some(next)
-        and joiner_in(chars[word.span.end..next.span.start]) is some(joiner) {
+    has_digit = has_digit or word.has_digit()
+    if joiner_after(chars, words, at) is some(joiner)
+        and not (joiner == '/' and has_digit and begins_another(chars, words, at + 1)) {
       // This looks at the terms, since a digit in the text may have an accent after it.
-      joins_digits =
-        word.term.bytes.last()?.is_digit() == true and next.term.bytes.first()?.is_digit() == true
+      joins_digits = word.term.bytes.last()?.is_digit() == true
+        and words[at + 1].term.bytes.first()?.is_digit() == true
       if joins_digits { key.push_char(joiner) }
       continue
     }
 
-    if key.bytes.any(byte => byte.is_digit()) { found.push(PartNumber { first, last: at, key }) }
+    if has_digit { found.push(PartNumber { first, last: at, key }) }
     first = at + 1
     key.clear()
+    has_digit = false
   }
 
   found
+}
+
+fn Word.has_digit(self) -> Bool { @term.bytes.any(byte => byte.is_digit()) }
+
+// Whether what follows a slash, up to the next slash or the end of the number, begins with a letter
+// and has a digit. So AN3-4A/AN3-5A is two part numbers, but M83248/1-012 and AN3-4A/B are one
+// each.
+fn begins_another(chars: [Char], words: [Word], first: Size) -> Bool {
+  var last = first
+  while joiner_after(chars, words, last) is some('-' | '.') { last += 1 }
+
+  unicode.is_letter(chars[words[first].span.start])
+    and words[first..last + 1].any(word => word.has_digit())
+}
+
+// Returns what joins word `at` to the next one.
+fn joiner_after(chars: [Char], words: [Word], at: Size) -> Char? {
+  next = try words.get(at + 1)
+  joiner_in(chars[words[at].span.end..next.span.start])
 }
 
 // Returns the joiner, if that's all there is to see between two words.

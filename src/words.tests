@@ -37,6 +37,8 @@ test keys {
   "65-1234-1 65-123-41"                     => "65-1234-1 65-123-41"
   "M83248/1\u{2011}012 M83248/1\u{2013}012" => "m83248/1-012 m83248/1-012"
   "AN3 - 4, AN3--4, AN3\u{2014}4"           => "an3 4 an3 4 an3 4"
+  "AN3/AN4/B AN3/B/C-4 P/N3 AN3/4A"         => "an3 an4b an3b c4 pn3 an3/4a"
+  "AN3/B C4, AN3/B.4, AN3/Ø4"               => "an3b c4 an3 b4 an3 o4"
   "AN3\u{ad}-4A AN3\u{301}-4A"              => "an3-4a an3-4a"
 }
 
