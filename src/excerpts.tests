@@ -186,6 +186,14 @@ test "part numbers that are listed with a slash are each found, and others keep 
   }
 }
 
+test "a footnote's mark doesn't hide a part number, and a unit's power is still found" {
+  text = "Install bolt AN4-5¹ over 5 m² of tape."
+  query = each(Query { parts: ["AN4-5"] }, Query { words: "AN4-5" })
+  expect placed(text, query) == [("0-38", text, "13-18")]
+  expect placed(text, Query { parts: ["AN4-51"] }) fails Refusal { code: :no_match, .. }
+  expect placed(text, Query { words: "m²" }) == [("0-38", text, "27-29")]
+}
+
 test "there's no excerpt of a passage that a search wouldn't return" {
   late = Passage { ..for_all("LATE", "brake"), applies_to: [Effectivity { first_serial: 2 }] }
   revision = revision_of([late, for_all("OTHER", "brake")])
