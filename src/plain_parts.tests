@@ -7,6 +7,7 @@ pub table Symbol | text: Str {
   lower          | "a"
   upper          | "A"
   digit          | "1"
+  raised         | "¹"
   hyphen         | "-"
   en_dash        | "\u{2013}"
   slash          | "/"
@@ -23,13 +24,13 @@ fn is_between_digits(symbols: [Symbol], at: Int) -> Bool {
   symbols.get(at - 1) is some(:digit) and symbols.get(at + 1) is some(:digit)
 }
 
-// A letter, a digit, or the comma or point of a number.
+// A letter, a digit that isn't raised, or the comma or point of a number.
 fn is_solid(symbols: [Symbol], at: Int) -> Bool {
   match symbols.get(at) {
     some(:lower | :upper | :digit) => true
     some(:comma) => is_between_digits(symbols, at)
     some(:dot) => symbols.get(at + 1) is some(:digit)
-      and symbols.get(at - 1) is not some(:lower | :upper | :dot)
+      and symbols.get(at - 1) is not some(:lower | :upper | :raised | :dot)
     else => false
   }
 }

@@ -25,6 +25,14 @@ test "a word's place is counted in characters, however folding changes its size"
     == [(2, 4), (5, 7), (9, 10)]
 }
 
+test "a run of raised digits is a word of its own after any text" (before: Text, after: Symbol) {
+  digit = each("⁰¹²³⁴⁵⁶⁷⁸⁹".char_list())
+  for letters in ["a", "5", "é", "½", "-"] {
+    expect terms("{before}{letters}{digit}{digit}{letters}{after.text}")
+      == "{terms(before + letters)} {digit}{digit} {terms(letters + after.text)}".trim()
+  }
+}
+
 fn keys(text: Str) -> Text {
   chars = text.char_list()
   part_numbers(chars, split(chars)).map(part => part.key).join(" ")
