@@ -8,8 +8,8 @@ SPEC.md is a short brief. These are the decisions that its owner is most likely 
   modification.
 - **Should a fragment run on past the space in "1 ½ inch"?** It only passes a space between two
   decimal digits, and neither ½ nor a raised digit is one. So that can still be shown as "½ inch".
-- **Where does a part number end?** "65-1234-1,65-1234-2" and "AN3-4A¹" are each
-  read as one, so `parts` misses the real ones in them. Indexing the pieces too would find those, but
+- **Where does a part number end?** "65-1234-1,65-1234-2" is
+  read as one, so `parts` misses the real ones in it. Indexing the pieces too would find those, but
   would also find M83248 in M83248/1-012. A part number that's broken over two lines is missed too,
   and a soft hyphen in place of its hyphen makes AN3-4A into AN34A.
 - **Are signs and fractions part of a number?** They aren't, so "+40 °C" finds "-40 °C", "2 inch"
@@ -69,7 +69,7 @@ SPEC.md is a short brief. These are the decisions that its owner is most likely 
 - In `words`, something typed without a space, such as "O-ring", is a phrase. In `near`, it's two
   words, and all the words have to differ.
 - A part number needs a digit. A hyphen, a slash or a dot in it only counts between two digits, so
-  AN3-4A isn't AN34A.
+  AN3-4A isn't AN34A. One with a raised digit, such as "AN4-5¹", is refused in `parts`.
 - A phrase or a part number is highlighted whole, with its spaces and punctuation. Nearby words are
   highlighted one by one. Highlights that overlap are merged.
 - A connection that sends nothing for ten minutes is closed.

@@ -82,7 +82,8 @@ ignored.
 **A part number** is words that are joined by single hyphens, slashes or dots, with a digit among
 them. A slash ends one that already has a digit, if what follows, up to the next slash or the end of
 the number, begins with a letter and has a digit. So "AN3-4A/AN3-5A" is two, which `parts` takes one
-at a time, but M83248/1-012 and AN3-4A/B stay whole.
+at a time, but M83248/1-012 and AN3-4A/B stay whole. A run of raised digits, ⁰ to ⁹, is a word of its
+own in texts and queries, and is never part of a part number.
 
 **Positions** count Unicode code points from 0, and leave out the `end`. A fragment's are in its
 passage, and a highlight's are in its fragment's `text`.

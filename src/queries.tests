@@ -18,6 +18,7 @@ test "a query that asks for nothing, or for too much, is refused" {
     Query { parts: ["MS 20995"] },
     Query { parts: ["AN3-4A AN3-5A"] },
     Query { parts: ["AN3-4A/AN3-5A"] },
+    Query { parts: ["AN4-5¹"] },
   )
   expect query.clauses() fails Refusal { code: :bad_request, .. }
 }

@@ -22,23 +22,41 @@ pub fn is_between_digits(chars: [Char], at: Size) -> Bool {
 // A word's `term` is what it's looked up by.
 pub data Word { span: Span, term: Text }
 
-// Whether the words are all within a text of this size, and each ends before the next begins.
-pub spec fn are_in_order(words: [Word], size: Int) -> Bool {
-  every word in words { word.span.start < word.span.end <= size } and every j in 0..words.size {
-    every i in 0..j { words[i].span.end < words[j].span.start }
-  }
+// Whether the words are all within the text, and each ends before the next begins. Two can only
+// touch if one of them is raised.
+pub spec fn are_in_order(words: [Word], chars: [Char]) -> Bool {
+  every word in words { word.span.start < word.span.end <= chars.size }
+    and every j in 0..words.size {
+      every i in 0..j {
+        words[i].span.end < words[j].span.start
+          or (words[i].span.end == words[j].span.start
+            and (is_raised(words[i], chars) or is_raised(words[j], chars)))
+      }
+    }
 }
 
+// A word is a run of characters of one kind, so "m²" is two words.
+type Kind = gap | ordinary | raised
+
+fn is_raised_digit(char: Char) -> Bool { char is '⁰' | '¹' | '²' | '³' | '⁴'..='⁹' }
+
+fn is_raised(word: Word, chars: [Char]) -> Bool { is_raised_digit(chars[word.span.start]) }
+
 pub fn split(chars: [Char]) -> List<Word> {
-  claim are_in_order(result, chars.size)
+  claim are_in_order(result, chars)
   claim every word in result { word.term == term_for(chars[word.span.start..word.span.end]) }
 
-  var is_in_word = List<Bool>()
+  var found = List<Word>(), start: Size = 0, kind: Kind = :gap
   for at in 0..chars.size {
-    is_in_word.push(is_word_character(chars, at, follows_word: is_in_word.last() == true))
+    next = kind_of(chars, at, previous: kind)
+    if next == kind { continue }
+    if kind != :gap { found.push(word_in(chars, Span { start, end: at })) }
+    start = at
+    kind = next
   }
 
-  spans.runs(is_in_word).map(run => word_in(chars, run))
+  if kind != :gap { found.push(word_in(chars, Span { start, end: chars.size })) }
+  found
 }
 
 // Leaves out any invisible characters at the end of the run.
@@ -53,20 +71,23 @@ fn word_in(chars: [Char], run: Span) -> Word {
 }
 
 // A number keeps its point and its commas, so that "5 psi" isn't found in "2.5 psi" or ".5 psi".
-fn is_word_character(chars: [Char], at: Size, follows_word: Bool) -> Bool {
+fn kind_of(chars: [Char], at: Size, previous: Kind) -> Kind {
   match chars[at] {
-    'a'..='z' | 'A'..='Z' | '0'..='9' => true
-    ' ' => false
+    'a'..='z' | 'A'..='Z' | '0'..='9' => :ordinary
+    ' ' => :gap
     ',' | '.' => {
       before = visible_before(chars, at)
-      starts_number = chars[at] == '.' and not follows_word and before != '.'
-      visible_after(chars, at)?.is_digit() == true and (before?.is_digit() == true or starts_number)
+      starts_number = chars[at] == '.' and previous == :gap and before != '.'
+      is_in_number = visible_after(chars, at)?.is_digit() == true
+        and (before?.is_digit() == true or starts_number)
+      if is_in_number { :ordinary } else { :gap }
     }
-    char if not is_visible(char) => follows_word
+    char if not is_visible(char) => previous
+    char if is_raised_digit(char) => :raised
     else => match unicode.category(chars[at]) {
-      :decimal_number | :letter_number | :other_number => true
-      :nonspacing_mark | :spacing_mark | :enclosing_mark => follows_word
-      else => unicode.is_letter(chars[at])
+      :decimal_number | :letter_number | :other_number => :ordinary
+      :nonspacing_mark | :spacing_mark | :enclosing_mark => previous
+      else => if unicode.is_letter(chars[at]) { :ordinary } else { :gap }
     }
   }
 }
@@ -125,10 +146,12 @@ fn begins_another(chars: [Char], words: [Word], first: Size) -> Bool {
     and words[first..last + 1].any(word => word.has_digit())
 }
 
-// Returns what joins word `at` to the next one.
+// Returns what joins word `at` to the next one. Nothing joins a raised one, such as a footnote's
+// mark.
 fn joiner_after(chars: [Char], words: [Word], at: Size) -> Char? {
   next = try words.get(at + 1)
-  joiner_in(chars[words[at].span.end..next.span.start])
+  joiner = try joiner_in(chars[words[at].span.end..next.span.start])
+  if is_raised(words[at], chars) or is_raised(next, chars) { none } else { joiner }
 }
 
 // Returns the joiner, if that's all there is to see between two words.

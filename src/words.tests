@@ -10,7 +10,8 @@ test terms {
   "Step 1. See fig.2, page...3"   => "step 1 see fig 2 page 3"
   "VÉRIN ve\u{301}rin Verschleiß" => "verin verin verschleiss"
   "\u{fb01}lter hy\u{ad}draulic"  => "filter hydraulic"
-  "Ø½ 5 in²"                      => "o½ 5 in²"
+  "Ø½ 5 in²"                      => "o½ 5 in ²"
+  "10¹\u{ad}²x xⁱ H₂O"            => "10 ¹² x xⁱ h₂o"
   "a \u{ad} \u{301} b\u{a0}c 🔧d" => "a b c d"
 }
 
@@ -47,6 +48,7 @@ test keys {
   "AN3 - 4, AN3--4, AN3\u{2014}4"           => "an3 4 an3 4 an3 4"
   "AN3/AN4/B AN3/B/C-4 P/N3 AN3/4A"         => "an3 an4b an3b c4 pn3 an3/4a"
   "AN3/B C4, AN3/B.4, AN3/Ø4"               => "an3b c4 an3 b4 an3 o4"
+  "AN3¹ ²AN4 AN5-³ ⁴-AN6 AN7/B⁵ m²"         => "an3 an4 an5 an6 an7b"
   "AN3\u{ad}-4A AN3\u{301}-4A"              => "an3-4a an3-4a"
 }
 
