@@ -194,6 +194,21 @@ test "a footnote's mark doesn't hide a part number, and a unit's power is still 
   expect placed(text, Query { words: "m²" }) == [("0-38", text, "27-29")]
 }
 
+test "a part number goes on over a line break straight after its hyphen" {
+  (line_break, end) = each(("\n", 20), ("\r\n", 21))
+  text = "Install bolt AN5-{line_break}6A now."
+  expect placed(text, Query { parts: ["AN5-6A"] }) == [("0-{end + 5}", text, "13-{end}")]
+  expect placed(text, Query { parts: ["AN5"] }) fails Refusal { code: :no_match, .. }
+  expect placed(text, Query { words: "bolt" }, 1)
+    == [("0-{end}", "Install bolt AN5-{line_break}6A", "8-12")]
+}
+
+test "a part number ends at a blank line, or at a space after its hyphen" {
+  text = "Install bolt AN5-{each("\n\n", " \n")}6A now."
+  expect placed(text, Query { parts: ["AN5"] }) == [("0-26", text, "13-16")]
+  expect placed(text, Query { parts: ["AN5-6A"] }) fails Refusal { code: :no_match, .. }
+}
+
 test "there's no excerpt of a passage that a search wouldn't return" {
   late = Passage { ..for_all("LATE", "brake"), applies_to: [Effectivity { first_serial: 2 }] }
   revision = revision_of([late, for_all("OTHER", "brake")])
