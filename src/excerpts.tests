@@ -107,16 +107,18 @@ test "a fragment stops at any other white space, and leaves it out" {
 }
 
 // Each of these would say something else if only a part of it were shown.
-table Value   | text: Str {
-  plain       | "bolt"
-  signed      | "-40"
-  typeset     | "\u{2212}\u{2060}40°C"
-  tolerance   | "(±.005)"
-  fraction    | "1 1/2"
-  thousands   | "1\u{202f}500"
-  hidden_mark | "3\u{200e} \u{200b}3/4"
-  part        | "AN3-4A-1"
-  slash_sheet | "M83248/1\u{2011}012,"
+table Value     | text: Str {
+  plain         | "bolt"
+  signed        | "-40"
+  typeset       | "\u{2212}\u{2060}40°C"
+  tolerance     | "(±.005)"
+  fraction      | "1 1/2"
+  thousands     | "1\u{202f}500"
+  hidden_mark   | "3\u{200e} \u{200b}3/4"
+  part          | "AN3-4A-1"
+  wrapped       | "AN5-\n6A"
+  wrapped_twice | "MS20995-\r\nC32-\n1"
+  slash_sheet   | "M83248/1\u{2011}012,"
 }
 
 type FewWords = Int where 0 <= it <= 4
