@@ -8,10 +8,6 @@ SPEC.md is a short brief. These are the decisions that its owner is most likely 
   modification.
 - **Should a fragment run on past the space in "1 ½ inch"?** It only passes a space between two
   decimal digits, and neither ½ nor a raised digit is one. So that can still be shown as "½ inch".
-- **Where does a part number end?** "65-1234-1,65-1234-2" is
-  read as one, so `parts` misses the real ones in it. Indexing the pieces too would find those, but
-  would also find M83248 in M83248/1-012. A part number that's broken over two lines is missed too,
-  and a soft hyphen in place of its hyphen makes AN3-4A into AN34A.
 - **Are signs and fractions part of a number?** They aren't, so "+40 °C" finds "-40 °C", "2 inch"
   finds "1/2 inch", and "500 psi" finds "1 500 psi". A point after a letter is dropped, as in "fig.2",
   so ".250" misses "Ø.250". Keeping them would be more exact, but "40" would then miss "-40".
@@ -70,6 +66,8 @@ SPEC.md is a short brief. These are the decisions that its owner is most likely 
   words, and all the words have to differ.
 - A part number needs a digit. A hyphen, a slash or a dot in it only counts between two digits, so
   AN3-4A isn't AN34A. One with a raised digit, such as "AN4-5¹", is refused in `parts`.
+- A part number may have a line break after each of its hyphens. A dash up to an en dash, or a minus
+  sign, counts as a hyphen.
 - A phrase or a part number is highlighted whole, with its spaces and punctuation. Nearby words are
   highlighted one by one. Highlights that overlap are merged.
 - A connection that sends nothing for ten minutes is closed.

@@ -83,7 +83,13 @@ ignored.
 them. A slash ends one that already has a digit, if what follows, up to the next slash or the end of
 the number, begins with a letter and has a digit. So "AN3-4A/AN3-5A" is two, which `parts` takes one
 at a time, but M83248/1-012 and AN3-4A/B stay whole. A run of raised digits, ⁰ to ⁹, is a word of its
-own in texts and queries, and is never part of a part number.
+own in texts and queries, and is never part of a part number. A part number goes on over one line
+break, LF or CR LF, straight after its hyphen.
+
+**What's still missed.** `parts` reads "65-1234-1,65-1234-2" as one number, and finds neither. It
+misses one that's broken over two lines in any other way, such as with the second line indented, and
+finds the two pieces instead. A soft hyphen in place of its hyphen makes AN3-4A into AN34A. A point
+after a letter is dropped, as in "fig.2", so ".250" misses "Ø.250".
 
 **Positions** count Unicode code points from 0, and leave out the `end`. A fragment's are in its
 passage, and a highlight's are in its fragment's `text`.

@@ -3,18 +3,18 @@
 import ./spans { Span }
 
 // With so few characters, a text often has one part number in two spellings.
-pub table Symbol | text: Str {
-  lower          | "a"
-  upper          | "A"
-  digit          | "1"
-  raised         | "¹"
-  hyphen         | "-"
-  en_dash        | "\u{2013}"
-  slash          | "/"
-  dot            | "."
-  comma          | ","
-  space          | " "
-  line_feed      | "\n"
+pub table Symbol  | text: Str {
+  lower           | "a"
+  upper           | "A"
+  digit           | "1"
+  raised          | "¹"
+  hyphen          | "-"
+  en_dash         | "\u{2013}"
+  slash           | "/"
+  dot             | "."
+  comma           | ","
+  space           | " "
+  line_feed       | "\n"
   carriage_return | "\r"
 }
 

@@ -154,10 +154,15 @@ fn joiner_after(chars: [Char], words: [Word], at: Size) -> Char? {
   if is_raised(words[at], chars) or is_raised(next, chars) { none } else { joiner }
 }
 
-// Returns the joiner, if that's all there is to see between two words.
+// Returns the joiner, if that's all there is to see between two words. A hyphen may also have one
+// line break after it.
 fn joiner_in(gap: [Char]) -> Char? {
-  if gap.count(is_visible) != 1 { return none }
-  as_joiner(try gap.first_where(is_visible))
+  joiner = try as_joiner(try gap.first_where(is_visible))
+  match gap.filter(is_visible) {
+    [_] => joiner
+    [_, '\n'] | [_, '\r', '\n'] if joiner == '-' => joiner
+    else => none
+  }
 }
 
 // Typesetting turns a hyphen into any of several dashes, up to an en dash, or into a minus sign.
