@@ -48,6 +48,14 @@ pub fn split(chars: [Char]) -> List<Word> {
 
   var found = List<Word>(), start: Size = 0, kind: Kind = :gap
   for at in 0..chars.size {
+    invariant are_in_order(found, chars)
+      and (start < at or (at == 0 and start == 0 and kind == :gap))
+    invariant kind != :raised or is_raised_digit(chars[start])
+    invariant every word in found {
+      word.span.end < start
+        or (word.span.end == start and (kind != :ordinary or is_raised(word, chars)))
+    }
+
     next = kind_of(chars, at, previous: kind)
     if next == kind { continue }
     if kind != :gap { found.push(word_in(chars, Span { start, end: at })) }
