@@ -1,27 +1,9 @@
 # Notes
 
 ## Open questions
-SPEC.md is a short brief. These are the decisions that its owner is most likely to want a say in.
-
-- **Is a modification that an aircraft's record doesn't list "not installed", or "unknown"?** It's
-  taken as not installed. So a record that is out of date shows the passages for before the
-  modification.
-- **Should a fragment run on past the space in "1 ½ inch"?** It only passes a space between two
-  decimal digits, and neither ½ nor a raised digit is one. So that can still be shown as "½ inch".
-- **Are signs and fractions part of a number?** They aren't, so "+40 °C" finds "-40 °C", "2 inch"
-  finds "1/2 inch", and "500 psi" finds "1 500 psi". A point after a letter is dropped, as in "fig.2",
-  so ".250" misses "Ø.250". Keeping them would be more exact, but "40" would then miss "-40".
-- **What should an excerpt show if the manual was revised after the search?** It's refused as
-  `superseded`, and the mechanic searches again. Showing the old text would be smoother, but it
-  could be an instruction that has just been withdrawn.
-- **Who may do what?** The brief names no users. Anyone who can connect may search, and changing an
-  aircraft or a manual takes an editor's token.
-- **Should one client's searches be limited?** Only each connection's are. On a 64 MiB manual, ten
-  connections with eight of the costliest queries each can hold up another search for 20 s. Near
-  `STET_MEMORY`, sixty that don't read their hits can make it fail. A limit for each address would
-  stop that, but would also hold up mechanics who share a gateway.
-- **Should a mistyped revision number be undoable?** It isn't. If 420 is published in place of 42,
-  every later revision of that manual needs a number over 420.
+- **Should a fragment run on past the white space in "1 ½ inch", or in a "-40" whose line breaks after
+  the sign?** It doesn't, since neither is inside a part number or between two decimal digits. So
+  they can be shown as "½ inch" and "40".
 
 ## Rules that must always hold
 1. I'm never shown a passage that doesn't apply to the aircraft that I named, in a search or in an
@@ -31,7 +13,8 @@ SPEC.md is a short brief. These are the decisions that its owner is most likely 
 4. If indexing is canceled or refused, the old revision is still there, whole.
 5. A highlight covers exactly the characters that matched.
 6. My searches are answered while a revision is being indexed.
-7. A revision or an aircraft that the server has confirmed is still there after a crash.
+7. A revision or an aircraft that the server has confirmed is still there after a crash, so long as
+   the data file isn't cut short.
 8. A fragment never begins or ends inside a part number, or cuts the sign off a value like -40.
 9. Spelling a modification another way, within README.md's rule, never changes which passages I get.
 
@@ -46,8 +29,8 @@ SPEC.md is a short brief. These are the decisions that its owner is most likely 
   `not_installed`. Such a group that was saved earlier includes no aircraft.
 - Each model has its own manuals. A search covers all of them unless it names one, and fails with
   `unknown_manual` if there are none.
-- A revision replaces the whole manual, and needs a higher number than the current one. An empty
-  revision withdraws a manual. Nothing removes a manual's name or an aircraft.
+- A revision replaces the whole manual. An empty revision withdraws a manual. Nothing removes a
+  manual's name or an aircraft.
 - `begin` drops the connection's earlier draft, even if it's refused or its arguments are wrong.
   `index` uses the draft up, even if it's canceled, unless it fails as `incomplete`.
 - A client can only cancel calls on its own connection. Closing it, or just its sending side,

@@ -46,6 +46,7 @@ A call is one line, `{"id":1,"call":"search","args":{…}}`, with an integer id 
 the connection has. Each reply carries that id. A call gets any number of `hit` or `progress`
 replies, and then exactly one `result` or `error`. `search`, `excerpt` and `index` run side by side,
 so their replies can interleave. The other calls take effect in the order that they were sent.
+Anyone who can connect may search, and a change takes a token.
 
 | Call | Arguments (`?` is optional) | Result |
 |-|-|-|
@@ -60,9 +61,14 @@ so their replies can interleave. The other calls take effect in the order that t
 | `load` | `passages` | Adds all of them to the draft, or none. `loaded` is the count so far |
 | `index` | | `progress` notices. Then the draft replaces the manual, once it's on disk |
 
+**A revision's number** has to go up, even after a slip. If 420 is published in place of 42, the
+next has to be over 420. An excerpt of a revision that has been replaced is refused as `superseded`,
+so search again.
+
 **A passage applies** to an aircraft of its manual's model if any group in `applies_to` includes it.
 A group includes the serial numbers from `first_serial` through `last_serial`, or from there on if
-it has none, that have all of `installed` and none of `not_installed`.
+it has none, that have all of `installed` and none of `not_installed`. A modification that a record
+doesn't list is not installed, so a record that's out of date gets the passages for before it.
 
 **Two names are the same modification** if they agree once every `-`, `.`, `/` or `_` that's next to
 a letter is left out. So SB32-1, SB-32-1 and SB_32-1 are one, and SB-3-21, SB-321 and SB-32.1 are
@@ -78,6 +84,9 @@ ignored.
 | `"phrases":["brake bolt"]` | The words in order, with only spaces or punctuation between them |
 | `"near":[{"words":"brake wear","within":3}]` | The words in any order, with the last at most 3 words after the first |
 | `"parts":["MS20995-C32"]` | That whole part number, or MS20995C32, but not MS20995-C320 or MS20995-C32-1 |
+
+Signs and fractions aren't part of a number when matching. So "+40 °C" finds "-40 °C", "2 inch"
+finds "1/2 inch", and "500 psi" finds "1 500 psi".
 
 **A part number** is words that are joined by single hyphens, slashes or dots, with a digit among
 them. A slash ends one that already has a digit, if what follows, up to the next slash or the end of
@@ -96,9 +105,9 @@ passage, and a highlight's are in its fragment's `text`.
 
 **A fragment** runs on from its `context` to the nearest white space, so it shows "-40" and
 "AN3-4A-1" whole. It passes white space inside a part number, and a single white space character
-between two digits, as in "1 1/2". Fragments that then overlap are merged. A fragment can still leave
-out words such as "Do not", a unit, or a sign that has a space after it, so show the whole passage
-before anyone works from it.
+between two digits, as in "1 1/2". Fragments that then overlap are merged. A fragment can still
+leave out words such as "Do not", a unit, or a sign that has white space after it, so show the whole
+passage before anyone works from it.
 
 **An error** has a `message` and a `code`, which [src/refusal.stet](src/refusal.stet) lists. After
 `outcome_unknown`, `internal` or a lost connection, a change may or may not have been made, so check
@@ -111,9 +120,16 @@ field written out, which adds up to about 50 bytes for each group. A query has u
 `limit` is up to 10,000 and `context` up to 100. Keep to eight open calls. After a ninth, the
 connection isn't read until one ends, so even a cancel has to wait.
 
-There's no TLS, so run it on a network that you trust. The library is held in memory and indexed
-again at each start. A 64 MiB revision of prose takes about 370 MB, and about 1 GB while it's being
-replaced. On four cores it's indexed in 2 s, and a search of it meanwhile takes about 10 ms.
+Run it on a network that you trust. There's no TLS, and no limit for each client across its
+connections. On a 64 MiB manual, ten connections with eight of the costliest queries each can hold
+up another search for 20 s. Near `STET_MEMORY`, sixty that don't read their hits can make it fail.
+
+A data file that's cut short after a crash can lose the latest changes. The server starts without
+them, and only its log says so.
+
+The library is held in memory and indexed again at each start. A 64 MiB revision of prose takes
+about 370 MB, and about 1 GB while it's being replaced. On four cores it's indexed in 2 s, and a
+search of it meanwhile takes about 10 ms.
 
 `STET_MEMORY`, as in `STET_MEMORY=2G`, limits the server's memory. A `load` or an `index` is refused
 as `unavailable` once the library and the drafts come within 32 MiB of 70% of that.
