@@ -110,6 +110,36 @@ def check_last_passage():
     assert fragment["text"][span["start"] : span["end"]] == f"AN{number}-4A"
 
 
+def check_longest_passages_without_a_space():
+    """Each of their thousands of matches runs on to both ends, and the first has the most words."""
+    texts = ["a²" * 20_000, "a/" * 29_999 + "a1", "a1/" * 20_000, "a-\n" * 19_999 + "a-1"]
+    editor = Client(is_editor=True)
+    groups = [{"first_serial": 1}]
+    passages = [{"id": f"P{i}", "text": text, "applies_to": groups} for i, text in enumerate(texts)]
+    load_revision(editor, 1, passages, manual="IPC")
+    editor.result("index")
+
+    queries = [{"words": "² " * 64}, {"words": "a " * 64}, {"parts": ["a1"] * 64}, {"words": "a"}]
+    for passage, query, count in zip(passages, queries, [20_000, 29_999, 20_000, 20_000]):
+        where = {"manual": "IPC", "revision": 1, "passage": passage["id"]}
+        excerpt = editor.result("excerpt", aircraft=AIRCRAFT, query=query, context=0, **where)
+        [fragment] = excerpt["fragments"]
+        assert fragment["text"] == passage["text"] and len(fragment["highlights"]) == count
+
+
+def check_longest_record():
+    """A record that fills a line is compared with 50,000 passages that spell its names otherwise."""
+    editor, count = Client(is_editor=True), 65_000
+    record = {"model": "DHC8", "serial": 7, "modifications": [f"SB-32-{i}" for i in range(count)]}
+    editor.result("set_aircraft", name="C-FBBB", aircraft=record)
+    groups = [[{"first_serial": 1, "installed": [f"SB32-{2 * i}"]}] for i in range(50_000)]
+    passages = [{"id": f"P{i}", "text": "seal", "applies_to": it} for i, it in enumerate(groups)]
+    load_revision(editor, 1, passages, manual="SRM")
+    editor.result("index")
+    found = editor.result("search", aircraft="C-FBBB", manual="SRM", query={"words": "seal"})
+    assert found["total"] == count // 2
+
+
 server = start_server()
 try:
     editor = Client(is_editor=True)
@@ -128,6 +158,8 @@ try:
     server = start_server()
     assert searched_revision(Client(), limit=10_000) == 2
     check_last_passage()
+    check_longest_passages_without_a_space()
+    check_longest_record()
 
     server.terminate()
     assert server.wait(30) == 0
