@@ -93,6 +93,8 @@ spec fn are_fragments_of(
             == is_around_match(text, clauses, 0, fragment.start + at)
         }
     }
+    // They're in order, and any that would overlap are merged.
+    and every i in 1..fragments.size { fragments[i - 1].end < fragments[i].start }
     // No match is cut short or left out.
     and every at in 0..chars.size {
       is_shown(fragments, at) or not is_around_match(text, clauses, 0, at)
@@ -270,7 +272,8 @@ fn cut(chars: [Char], matched: [Span], is_wanted: [Bool]) -> List<Fragment> {
       and fragment.text.char_list() == chars[fragment.start..fragment.end]
   }
 
-  // Each has all of its stretch.
+  // They're in order, and each has all of its stretch.
+  claim every i in 1..result.size { result[i - 1].end < result[i].start }
   claim every fragment in result {
     fragment.start < fragment.end
       and is_wanted.get(fragment.start - 1) != true

@@ -81,6 +81,12 @@ pub fn runs(is_marked: [Bool]) -> List<Span> {
 
   var found = List<Span>(), start: Size = 0
   for at in 0..is_marked.size {
+    invariant start <= at
+      and is_marked.get(start - 1) != true
+      and every i in start..at { is_marked[i] }
+    invariant every span in found { span.start < span.end < start }
+    invariant every i in 0..start { is_covered(found, i) == is_marked[i] }
+
     if is_marked[at] { continue }
     if start < at { found.push(Span { start, end: at }) }
     start = at + 1
