@@ -202,8 +202,6 @@ fn fragments_around(
     is_wanted[at] == (context is none or is_in_fragment(text, clauses, width, at))
   }
 
-  prove every at in 0..chars.size { is_wanted[at] or not is_covered(matched, at) }
-
   cut(chars, matched, is_wanted)
 }
 

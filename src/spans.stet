@@ -37,6 +37,7 @@ pub fn run_on(is_marked: [Bool], is_stop: [Bool]) -> List<Bool> {
 
   var longer = copy is_marked
   for next in 1..longer.size {
+    // This pass adds what's reached from the left, and the next what's reached from the right.
     invariant longer.size == size and every at in 0..size {
       longer[at]
         == if at < next { is_reached(is_marked, is_stop, at + 1, at) } else { is_marked[at] }
