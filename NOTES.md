@@ -1,9 +1,9 @@
 # Notes
 
 ## Open questions
-- **Should a fragment run on past the white space in "1 ½ inch", or in a "-40" whose line breaks after
-  the sign?** It doesn't, since neither is inside a part number or between two decimal digits. So
-  they can be shown as "½ inch" and "40".
+- **Should a fragment run on past the white space in "1 ½ inch", or in a "-40" whose line breaks
+  after the sign?** It doesn't, since neither is inside a part number or between two decimal digits.
+  So they can be shown as "½ inch" and "40".
 
 ## Rules that must always hold
 1. I'm never shown a passage that doesn't apply to the aircraft that I named, in a search or in an

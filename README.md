@@ -167,9 +167,9 @@ the store's word for what its tables and saves do.
    saved it. No change removes an aircraft, takes a manual back to an earlier revision or leaves one
    partly saved. A restart indexes just the passages that the store gives back. That the store keeps
    them through a crash is only tested.
-8. **No sign or part number is cut off.** A fragment has white space or an end of the passage on each side, and
-   never begins or ends inside one of the text's part numbers. Telling that a space is between two
-   digits is only tested.
+8. **No sign or part number is cut off.** A fragment has white space or an end of the passage on
+   each side, and never begins or ends inside one of the text's part numbers. Telling that a space
+   is between two digits is only tested.
 9. **A modification's spelling doesn't matter.** Putting another name for the same modification in a
    record or a group never changes whether a passage applies. Working out which names are the same is
    only tested, and so is refusing a group that has both.

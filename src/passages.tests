@@ -1,4 +1,3 @@
-import arrays
 import ./samples { aircraft }
 
 fn passage_for(take groups: List<Effectivity>) -> Passage {
@@ -51,8 +50,8 @@ table Separator | text: Str {
 data Spelling { inner: Separator, others: [Separator; 5] }
 
 fn Spelling.name(self) -> Name {
-  [a, b, c, d, e] = arrays.map(@others, separator => separator.text)
-  "{a}S{b}B{c}32{@inner.text}1{d}A{e}"
+  [a, b, c, d, e] = @others
+  "{a.text}S{b.text}B{c.text}32{@inner.text}1{d.text}A{e.text}"
 }
 
 test "only a separator between two digits tells modifications apart" (a: Spelling, b: Spelling) {
