@@ -1,9 +1,7 @@
 # Notes
 
 ## Open questions
-- **Should a fragment run on past the white space in "1 ½ inch", or in a "-40" whose line breaks
-  after the sign?** It doesn't, since neither is inside a part number or between two decimal digits.
-  So they can be shown as "½ inch" and "40".
+None.
 
 ## Rules that must always hold
 1. I'm never shown a passage that doesn't apply to the aircraft that I named, in a search or in an
@@ -17,16 +15,25 @@
    the data file isn't cut short.
 8. A fragment never begins or ends inside a part number, or cuts the sign off a value like -40.
 9. Spelling a modification another way, within README.md's rule, never changes which passages I get.
+10. A step's text never reaches me without every earlier warning of its task that applies to my
+    aircraft, whole.
+11. I'm never shown a title, a warning or a step that doesn't apply to my aircraft.
+12. A task that I read to its result is all from one revision, in order, and lacks nothing that
+    applies.
 
 ## Other rules
-- Names of aircraft, models, modifications, manuals and passages are 1 to 64 of `A-Z0-9-./_`. Lower
-  case is refused. Only a modification can be spelled in more than one way.
+- Names of aircraft, models, modifications, manuals, tasks and passages are 1 to 64 of `A-Z0-9-./_`.
+  Lower case is refused. Only a modification can be spelled in more than one way.
 - A separator is only left out of a modification's name if it touches a letter as it was written, so
   SB--32 isn't SB-32.
 - A field that the server doesn't know is refused, since it may be a misspelled condition.
 - A passage is refused if its id is already in the revision, if it has no groups, or if no aircraft
   could be in one of its groups, as when one spelling is in `installed` and another in
   `not_installed`. Such a group that was saved earlier includes no aircraft.
+- A task's limit of 250 warnings counts all of them, whichever aircraft they're for.
+- A task needn't have a title or a step, and its title may be loaded after its steps. Tasks of one
+  name in two manuals have nothing to do with each other, and a warning of 32-41 doesn't cover
+  32-41-01.
 - Each model has its own manuals. A search covers all of them unless it names one, and fails with
   `unknown_manual` if there are none.
 - A revision replaces the whole manual. An empty revision withdraws a manual. Nothing removes a
@@ -34,11 +41,13 @@
 - `begin` drops the connection's earlier draft, even if it's refused or its arguments are wrong.
   `index` uses the draft up, even if it's canceled, unless it fails as `incomplete`.
 - A client can only cancel calls on its own connection. Closing it, or just its sending side,
-  cancels indexing that hasn't begun to save. Searches are still answered after a half close.
+  cancels indexing that hasn't begun to save. Searches and `read_task` are still answered after a
+  half close.
 - A cancel or a close takes effect when it's read. It waits behind the lines before it, and while
   the client isn't reading its replies.
-- A search keeps to the aircraft's record and the revisions as they were when it began. An excerpt
-  looks at both again, and is refused unless a search would now return its passage.
+- A search or a `read_task` keeps to the aircraft's record and the revisions as they were when it
+  began. An excerpt looks at both again, and is refused unless a search would now return its passage.
+- `read_task` refuses a `query` with no words, as a search does. Leave it out to get no highlights.
 - Ranking is BM25 over all the passages of the manuals searched, whether or not they apply. Ties are
   in order of manual name, and then in the order loaded.
 - A word is a run of letters and digits, and a number keeps its point and commas, so "5 psi" isn't

@@ -105,9 +105,10 @@ passage, and a highlight's are in its fragment's `text`.
 
 **A fragment** runs on from its `context` to the nearest white space, so it shows "-40" and
 "AN3-4A-1" whole. It passes white space inside a part number, and a single white space character
-between two digits, as in "1 1/2". Fragments that then overlap are merged. A fragment can still
-leave out words such as "Do not", a unit, or a sign that has white space after it, so show the whole
-passage before anyone works from it.
+between two digits, as in "1 1/2". Fragments that then overlap are merged. It stops at any other
+white space, so "1 ½ inch" can be shown as "½ inch", and a "-40" with a space or a line break after
+its sign as "40". It can also leave out a unit, or words such as "Do not", so show the whole passage
+before anyone works from it.
 
 **An error** has a `message` and a `code`, which [src/refusal.stet](src/refusal.stet) lists. After
 `outcome_unknown`, `internal` or a lost connection, a change may or may not have been made, so check
