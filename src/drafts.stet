@@ -9,6 +9,8 @@ import ./segments { Batch }
 pub const max_revision_size = 64 << 20
 const batch_size = 256 << 10
 
+const max_warnings_per_task = 250
+
 pub type RevisionNumber = Int where it >= 0
 pub type PassageCount = Int where 0 <= it <= 250_000
 
@@ -48,6 +50,7 @@ pub type Draft {
   pub readonly heading: Heading,
   batches: List<Batch> = [],
   ids: Set<Name> = Set(),
+  warning_counts: Map<Name, Int> = Map(),  // by task
   size: Int = 0,
   last_batch_size: Int = 0,
 }
@@ -79,6 +82,7 @@ pub fn Draft.add(edit self, take more: List<Passage>) fails Refusal {
   }
 
   @check_passages(more)
+  @check_warning_counts(more)
   sizes = more.map(passage => json.encode(passage).size)
   if @size + sizes.sum() > max_revision_size {
     fail Refusal(:bad_request, "a revision can't be over {max_revision_size >> 20} MiB")
@@ -112,6 +116,22 @@ fn Draft.check_passages(self, more: [Passage]) fails Refusal {
   }
 }
 
+fn Draft.check_warning_counts(self, more: [Passage]) fails Refusal {
+  var counts = Map<Name, Int>()
+  for passage in more {
+    if passage.kind == :warning and passage.task is some(task) {
+      edit count = counts.get_or_insert(task, @warning_counts.get(task) else 0)
+      count += 1
+      if count > max_warnings_per_task {
+        fail Refusal(
+          :bad_request,
+          "{passage.id}: a task can't have over {max_warnings_per_task} warnings",
+        )
+      }
+    }
+  }
+}
+
 fn Draft.push(edit self, take passage: Passage, size: Size) {
   proved require not @ids.has(passage.id)
   claim every id: Name { @ids.has(id) == (id == passage.id or (old @ids).has(id)) }
@@ -126,6 +146,7 @@ fn Draft.push(edit self, take passage: Passage, size: Size) {
   }
 
   @ids.add(passage.id)
+  if passage.kind == :warning and passage.task is some(task) { @warning_counts.increment(task) }
   @size += size
   @last_batch_size += size
   @batches[@batches.size - 1].push(Frozen.of(passage))

@@ -46,3 +46,29 @@ test "a revision can't grow past its limit" {
   draft.add([passage("A")])
   expect draft.add([passage("B")]) fails Refusal { code: :bad_request, .. }
 }
+
+test "a passage without a task counts for as much as it did before there were tasks" {
+  var draft = draft_of(1)
+  draft.add([passage("A", "x")])
+  expect draft.size
+    == `{"id":"A","text":"x","applies_to":[{"first_serial":1,"installed":[],"not_installed":[]}]}`.size
+}
+
+fn warnings(task: Name, from: Size, count: Size) -> List<Passage> {
+  List.filled_by(count, i => Passage { ..passage("{task}/{from + i}"), task, kind: :warning })
+}
+
+test "a task's 251st warning is refused however they're loaded, and a refused load isn't counted" {
+  var draft = draft_of(600)
+  loaded = each(0, 1, 249, 250)
+  draft.add(warnings("A", 0, loaded))
+  expect draft.add(warnings("B", 0, 1) + warnings("A", loaded, 251 - loaded)) fails Refusal {
+    code: :bad_request,
+    ..,
+  }
+
+  draft.add(warnings("A", loaded, 250 - loaded) + warnings("B", 0, 250))
+  draft.add([Passage { ..passage("T"), task: "A", kind: :title }])
+  draft.add([Passage { ..passage("S"), task: "A" }])
+  expect draft.passage_count() == 502
+}

@@ -439,6 +439,48 @@ test "no other kind of name has two spellings" {
   })
 }
 
+// ## Tasks
+
+const for_all = `{"first_serial":1}`
+
+// With an empty `kind`, that field is left out.
+fn in_task(task: Str, kind: Str, id: Str, text: Str, applies_to: Str = for_all) -> Text {
+  fields = "\"task\":\"{task}\"," + if kind.is_empty() { "" } else { "\"kind\":\"{kind}\"," }
+  "\{" + fields + passage(id, text, applies_to).trim_prefix("\{")
+}
+
+test "a load adds nothing if a kind has no task or is unknown, or a title or warning is too long" {
+  with_server(() => {
+    expect outcome(call("editor", "begin", heading(1, 3))) == "ok"
+    title = in_task("32-41-01", "title", "T", "é".repeat(100))
+    warning = in_task("32-41-01", "warning", "W", "é".repeat(2000))
+    step = in_task("32-41-01", "step", "S", "x".repeat(60_000))
+    for wrong in [
+      warning.replace(`"task":"32-41-01",`, ""),
+      step.replace(`"task":"32-41-01",`, ""),
+      in_task("32-41-01", "note", "N", "Brakes wear."),
+      in_task("32-41-a", "", "S", "Fit the brake."),
+      in_task("32-41-01", "title", "T", "é".repeat(100) + "."),
+      in_task("32-41-01", "warning", "W", "é".repeat(2000) + "."),
+    ] {
+      expect load("editor", [passage("X", "Brake wear limits."), wrong]) == "bad_request"
+    }
+
+    expect load("editor", [title, warning, step]) == "ok"
+    expect outcome(call("editor", "index", "\{}")) == "ok"
+  })
+}
+
+test "after 250 warnings of one task, only another task can have more" {
+  with_server(() => {
+    expect outcome(call("editor", "begin", heading(1, 251))) == "ok"
+    warnings = List.filled_by(251, i => in_task("32-41-01", "warning", "W{i}", "Keep clear."))
+    expect load("editor", warnings[..250]) == "ok"
+    expect load("editor", warnings[250..]) == "bad_request"
+    expect load("editor", [warnings[250].replace("32-41-01", "32-41-02")]) == "ok"
+  })
+}
+
 // ## Calls at the same time
 
 fn replies_to(id: Int, lines: [Text]) -> List<Text> {

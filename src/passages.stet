@@ -3,6 +3,8 @@ import json { Json }
 import ./fleet { Aircraft, Configuration, Name, Serial, is_listed, modification_key }
 
 pub const max_text_size = 60_000
+const max_title_size = 200
+const max_warning_size = 4000
 
 pub type PassageText = Text where it.size <= max_text_size, "can't be over 60,000 bytes"
 
@@ -15,7 +17,17 @@ pub data Effectivity is Json {
   not_installed: List<Name> = [],
 }
 
-pub data Passage is Json { id: Name, text: PassageText, applies_to: List<Effectivity> }
+pub type Kind = title | warning | step
+
+// `kind` is as it was loaded, so a step may have none. Giving it a default would add to the size of
+// every passage, and hide a `kind` that came without a `task`.
+pub data Passage is Json {
+  id: Name,
+  text: PassageText,
+  applies_to: List<Effectivity>,
+  task: Name? = none,
+  kind: Kind? = none,
+}
 
 fn Effectivity.includes(self, configuration: Configuration) -> Bool {
   serial = configuration.aircraft.serial
@@ -101,9 +113,15 @@ pub proof fn later_aircraft_are_left_out(passage: Passage, aircraft: Aircraft) {
   claim not passage.is_applicable(Configuration(aircraft))
 }
 
-// Returns what's wrong with a passage's conditions. Each of these would hide it from aircraft that
-// its author must have meant it for.
+// Returns what's wrong with a passage.
 pub fn Passage.mistake(self) -> Str? {
+  if @kind is not none and @task is none { return "it has a kind but no task" }
+  if @kind == :title and @text.size > max_title_size { return "a title can't be over 200 bytes" }
+  if @kind == :warning and @text.size > max_warning_size {
+    return "a warning can't be over 4,000 bytes"
+  }
+
+  // Each of these would hide it from aircraft that its author must have meant it for.
   if @applies_to.is_empty() { return "it applies to no aircraft" }
   for group in @applies_to {
     if group.last_serial is some(last) and last < group.first_serial {
