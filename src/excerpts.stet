@@ -1,6 +1,7 @@
 // Cuts out the parts of a passage around a query's matches, and highlights them.
 import json { Json }
 import ./fleet { Aircraft, Configuration, Name }
+import ./manual_tasks { Warning, warnings_in }
 import ./matching {
   cuts_part, has_no_break, is_around_match, is_break, is_in_fragment, is_in_words, is_match_of_any,
   matches_all, parts_in, words_in,
@@ -8,7 +9,7 @@ import ./matching {
 import ./passages { Passage, is_meant_for }
 import ./queries { Clause, Clauses }
 import ./refusal { Refusal }
-import ./revisions { Revision }
+import ./revisions { Revision, passages_of }
 import ./segments { Occurrence, Segment }
 import ./spans { Span, is_covered }
 import ./words { Word }
@@ -19,9 +20,11 @@ pub type Context = Int where 0 <= it <= 100
 // `start` and `end` place the fragment in its passage. Its highlights count from its own start.
 pub data Fragment is Json { start: Size, end: Size, text: Text, highlights: List<Span> }
 
-pub data Excerpt { passage: Frozen<Passage>, fragments: List<Fragment> }
+// Only a passage in a task has `warnings`.
+pub data Excerpt { passage: Frozen<Passage>, fragments: List<Fragment>, warnings: List<Warning>? }
 
-// With no `context`, the whole passage is one fragment.
+// With no `context`, the whole passage is one fragment. So is a warning, which could otherwise lose
+// its "Do not".
 pub fn excerpt(
   revision: Revision,
   aircraft: Aircraft,
@@ -34,10 +37,18 @@ pub fn excerpt(
   claim if succeeds { result.passage.id == id and revision.holds(result.passage) }
   claim if succeeds { matches_all(result.passage.text, clauses) }
   claim if succeeds {
-    are_fragments_of(result.fragments, result.passage.text, clauses, context)
+    are_fragments_of(
+      result.fragments,
+      result.passage.text,
+      clauses,
+      if result.passage.kind == :warning { none } else { context },
+    )
   }
 
   claim if succeeds { show_values_whole(result.fragments, result.passage.text) }
+  claim if succeeds {
+    result.has_its_warnings(passages_of(revision.segments), aircraft)
+  }
 
   // It's only refused if there's no such passage, or a search wouldn't return it.
   claim if fails {
@@ -50,7 +61,7 @@ pub fn excerpt(
       }
   }
 
-  for segment in revision.segments {
+  for at, segment in revision.segments {
     number = segment.passages.find_where(passage => passage.id == id) else continue
     passage = segment.passages[number]
     if not passage.is_applicable(Configuration(aircraft)) {
@@ -59,13 +70,25 @@ pub fn excerpt(
 
     matches = find_matches(segment.value, u16(number), clauses)
       else fail Refusal(:no_match, "{id} doesn't match the query")
+    shown_context = if passage.kind == :warning { none } else { context }
     return Excerpt {
       passage,
-      fragments: fragments_around(passage.text, matches, context, proof_only(clauses)),
+      fragments: fragments_around(passage.text, matches, shown_context, proof_only(clauses)),
+      warnings: passage.task.map(
+        task => manual_tasks.warnings_before(revision, at, number, task, aircraft)
+      ),
     }
   }
 
   fail Refusal(:unknown_passage, "this revision has no passage {id}")
+}
+
+// Whether it has just those warnings of its passage's task that come before it and apply.
+spec fn Excerpt.has_its_warnings(self, contents: [Frozen<Passage>], aircraft: Aircraft) -> Bool {
+  task = @passage.task else return @warnings is none
+  @warnings is some(warnings) and any at in 0..contents.size {
+    contents[at] == @passage and warnings == warnings_in(contents[..at], task, aircraft)
+  }
 }
 
 spec fn are_fragments_of(

@@ -1,7 +1,7 @@
 import ./passages { Effectivity }
 import ./plain_parts { Symbol, scan, text_of }
 import ./queries { Nearby, Query }
-import ./samples { aircraft, for_all, revision_of }
+import ./samples { Drawn, aircraft, drawn_revision, for_all, revision_of }
 
 fn fragments_of(text: Str, query: Query, context: Context?) -> List<Fragment> {
   revision = revision_of([
@@ -228,5 +228,32 @@ test "there's no excerpt of a passage that a search wouldn't return" {
   expect excerpt(revision.value, aircraft(1), "MISSING", clauses, none) fails Refusal {
     code: :unknown_passage,
     ..,
+  }
+}
+
+test "an excerpt has the warnings that a scan finds, however tasks are mixed" (
+  contents: List<Drawn>,
+  is_late: Bool,
+) {
+  revision = drawn_revision(contents)
+  plane = aircraft(if is_late { 2 } else { 1 })
+  for at, passage in contents {
+    if passage.is_late and not is_late { continue }
+    found = excerpt(revision.value, plane, "{at}", Query { words: "the" }.clauses(), 0)
+    expect found.fragments.map(fragment => fragment.text)
+      == [if passage.is_a(:warning) { passage.text(at) } else { "The" }]
+
+    expected = passage.place.map(((task, _)) => {
+      var warnings = List<Warning>()
+      for i, earlier in contents[..at] {
+        if earlier.is_in(task) and earlier.is_a(:warning) and (is_late or not earlier.is_late) {
+          warnings.push(Warning { id: "{i}", text: earlier.text(i) })
+        }
+      }
+
+      warnings
+    })
+
+    expect found.warnings == expected
   }
 }

@@ -7,7 +7,7 @@ import ./drafts { Manuscript }
 import ./excerpts
 import ./fleet { Aircraft, Name }
 import ./memory
-import ./protocol { CallId, Found, GetExcerpt, Progress, Reply, Result, Search, Summary }
+import ./protocol { CallId, Extract, Found, GetExcerpt, Progress, Reply, Result, Search, Summary }
 import ./queries { Clauses }
 import ./refusal { Refusal }
 import ./revisions { Revision }
@@ -159,7 +159,9 @@ fn run_excerpt(args: GetExcerpt) -> Result fails Refusal {
 
   claim if succeeds {
     any excerpts.excerpt returned excerpt {
-      result is :fragments(sent) and sent == excerpt.fragments
+      result is :excerpt(sent)
+        and sent.fragments == excerpt.fragments
+        and sent.warnings == excerpt.warnings
     }
   }
 
@@ -174,7 +176,7 @@ fn run_excerpt(args: GetExcerpt) -> Result fails Refusal {
     () => excerpts.excerpt(revision.value, aircraft, args.passage, clauses, args.context)
   ) else fail refusal.interrupted()
 
-  :fragments(excerpt.fragments)
+  :excerpt(Extract { fragments: excerpt.fragments, warnings: excerpt.warnings })
 }
 
 fn run_index(id: CallId, manuscript: Manuscript) -> Result fails Refusal {

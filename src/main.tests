@@ -110,8 +110,13 @@ fn load(connection: Str, passages: [Text]) -> Text {
 
 // Begins a revision of the DHC8's AMM and loads it, ready to be indexed.
 fn prepare(connection: Str, revision: Int, passages: [Text]) {
-  expect outcome(call(connection, "begin", heading(revision, passages.size))) == "ok"
-  expect load(connection, passages) == "ok"
+  prepare_in_loads(connection, revision, [copy passages])
+}
+
+fn prepare_in_loads(connection: Str, revision: Int, loads: [List<Text>]) {
+  count = loads.sum(passages => passages.size)
+  expect outcome(call(connection, "begin", heading(revision, count))) == "ok"
+  for passages in loads { expect load(connection, passages) == "ok" }
 }
 
 fn publish(revision: Int, passages: [Text]) {
@@ -478,6 +483,75 @@ test "after 250 warnings of one task, only another task can have more" {
     expect load("editor", warnings[..250]) == "ok"
     expect load("editor", warnings[250..]) == "bad_request"
     expect load("editor", [warnings[250].replace("32-41-01", "32-41-02")]) == "ok"
+  })
+}
+
+const before_sb = `{"first_serial":1,"not_installed":["SB-32-1"]}`
+const after_sb = `{"first_serial":1,"installed":["SB-32-1"]}`
+
+// POST has had SB-32-1, PRE hasn't, and LATE was built later.
+fn with_brake_task(scenario: fn()) {
+  with_server(() => {
+    expect set_aircraft("PRE", unmodified) == "ok"
+    expect set_aircraft("POST", aircraft_with(`["SB32-1"]`)) == "ok"
+    expect set_aircraft("LATE", unmodified.replace("7", "200")) == "ok"
+    prepare_in_loads("editor", 1, [
+      [
+        in_task("32-41-01", "title", "T1", "Steel brake installation", before_sb),
+        in_task("32-41-01", "title", "T2", "Carbon brake installation", after_sb),
+        in_task("32-41-01", "warning", "W1", "Do not work on the brake under pressure."),
+        in_task("32-41-01", "", "S1", "Fit the brake on the axle."),
+        passage("X", "Brake wear limits."),
+      ],
+      [
+        in_task("32-41-01", "warning", "W2", "Do not breathe carbon dust.", after_sb),
+        in_task("32-41-01", "step", "S2", "Torque the bolt to 40 Nm.", before_sb),
+        in_task("32-41-01", "step", "S3", "Torque the bolt to 55 Nm.", after_sb),
+        in_task("32-41-01", "warning", "W3", "Keep clear of the wheel."),
+        in_task("32-410", "step", "S4", "Torque the valve cap.", `{"first_serial":100}`),
+      ],
+    ])
+    expect outcome(call("editor", "index", "\{}")) == "ok"
+    scenario()
+  })
+}
+
+// Returns the result of an excerpt of revision 1 with no words of context, as JSON.
+fn excerpt_of(aircraft: Str, id: Str, words: Str) -> Text {
+  args = json.object()
+    .put("aircraft", aircraft)
+    .put("manual", "AMM")
+    .put("revision", 1)
+    .put("passage", id)
+    .object("query", json.object().put("words", words))
+    .put("context", 0)
+  json.parse(call("mechanic", "excerpt", args.finish())[0]).at("result").json()
+}
+
+const first_warning = `{"id":"W1","text":"Do not work on the brake under pressure."}`
+const second_warning = `{"id":"W2","text":"Do not breathe carbon dust."}`
+
+test "an excerpt in a task has the earlier warnings that apply, and any other has no such field" {
+  with_brake_task(() => {
+    bolt = `{"fragments":[{"start":11,"end":15,"text":"bolt","highlights":[{"start":0,"end":4}]}]`
+    for _ in 0..2 {
+      expect excerpt_of("POST", "S3", "bolt")
+        == "{bolt},\"warnings\":[{first_warning},{second_warning}]}"
+      expect excerpt_of("PRE", "S2", "bolt") == "{bolt},\"warnings\":[{first_warning}]}"
+      expect excerpt_of("POST", "T2", "brake").ends_with(`}]}],"warnings":[]}`)
+      expect excerpt_of("LATE", "S4", "valve").ends_with(`}]}],"warnings":[]}`)
+      expect excerpt_of("POST", "X", "brake")
+        == `{"fragments":[{"start":0,"end":5,"text":"Brake","highlights":[{"start":0,"end":5}]}]}`
+      lose_power_and_restart()
+    }
+  })
+}
+
+test "a warning's own excerpt is the whole of it" {
+  with_brake_task(() => {
+    whole = `{"start":0,"end":27,"text":"Do not breathe carbon dust.","highlights":[{"start":22,"end":26}]}`
+    expect excerpt_of("POST", "W2", "dust")
+      == "\{\"fragments\":[{whole}],\"warnings\":[{first_warning}]}"
   })
 }
 

@@ -3,6 +3,7 @@ import json { Json }
 import ./drafts { Heading, RevisionNumber }
 import ./excerpts { Context, Fragment }
 import ./fleet { Aircraft, Name }
+import ./manual_tasks { Warning }
 import ./passages { Passage }
 import ./queries { Query }
 import ./refusal { Refusal }
@@ -89,6 +90,7 @@ pub type Reply = progress(Progress) | hit(Found) | result(Result) | error(Refusa
 pub data Progress is Json { indexed: Int, total: Int }
 pub data Found is Json { manual: Name, revision: RevisionNumber, passage: Name, score: F64 }
 pub data Summary is Json { total: Size, searched: List<Heading> }
+pub data Extract is Json { fragments: List<Fragment>, warnings: List<Warning>? }
 
 pub type Result =
   | done
@@ -97,7 +99,7 @@ pub type Result =
   | loaded(Size)
   | published(Heading)
   | searched(Summary)
-  | fragments(List<Fragment>)
+  | excerpt(Extract)
   | canceled(Bool)
 
 fn Result.to_json(self) -> Text {
@@ -108,7 +110,7 @@ fn Result.to_json(self) -> Text {
     :loaded(count) => json.object().put("loaded", count).finish()
     :published(heading) => json.encode(heading)
     :searched(summary) => json.encode(summary)
-    :fragments(fragments) => json.object().put("fragments", fragments).finish()
+    :excerpt(extract) => json.encode(extract)
     :canceled(was_in_time) => json.object().put("canceled", was_in_time).finish()
   }
 }

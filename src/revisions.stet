@@ -12,6 +12,10 @@ pub type Revision { pub readonly heading: Heading, pub readonly segments: List<F
 
 pub spec fn Revision.batches(self) -> [Batch] { @segments.map(segment => segment.passages) }
 
+pub spec fn passages_of(parts: [Frozen<Segment>]) -> [Frozen<Passage>] {
+  parts.flat_map(segment => segment.passages)
+}
+
 pub spec fn Revision.is_index_of(self, manuscript: Manuscript) -> Bool {
   @heading == manuscript.heading and @batches() == manuscript.batches
 }

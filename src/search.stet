@@ -5,7 +5,7 @@ import ./fleet { Aircraft, Configuration }
 import ./matching { matches, matches_all }
 import ./passages { Passage, is_meant_for }
 import ./queries { Clause, Clauses }
-import ./revisions { Revision }
+import ./revisions { Revision, passages_of }
 import ./segments { Segment, is_in_passage }
 
 // `manual` is a position in the list of revisions that was searched.
@@ -135,10 +135,6 @@ spec fn wanted_in(
   contents
     .filter(passage => is_meant_for(passage, aircraft) and matches_all(passage.text, clauses))
     .map(passage => Entry { manual, passage })
-}
-
-spec fn passages_of(parts: [Frozen<Segment>]) -> [Frozen<Passage>] {
-  parts.flat_map(segment => segment.passages)
 }
 
 spec fn all_passages(library: [Frozen<Revision>]) -> [Frozen<Passage>] {

@@ -1,0 +1,57 @@
+// A manual's tasks. Each is the passages of one revision that name it, in the order loaded.
+import json { Json }
+import ./fleet { Aircraft, Configuration, Name }
+import ./passages { Kind, Passage, is_meant_for }
+import ./revisions { Revision, passages_of }
+
+// Whether a passage is a title or a warning of this task, for this aircraft.
+spec fn is_given_as(kind: Kind, passage: Passage, task: Name, aircraft: Aircraft) -> Bool {
+  passage.task == task and passage.kind == kind and is_meant_for(passage, aircraft)
+}
+
+// ## Warnings
+
+pub data Warning is Json { id: Name, text: Text }
+
+// The task's warnings among these passages that apply to the aircraft, whole and in order.
+pub spec fn warnings_in(contents: [Frozen<Passage>], task: Name, aircraft: Aircraft) -> [Warning] {
+  contents
+    .filter(passage => is_given_as(:warning, passage, task, aircraft))
+    .map(passage => Warning { id: passage.id, text: passage.text })
+}
+
+// Returns the task's warnings that come before passage `number` of segment `at`.
+pub fn warnings_before(
+  revision: Revision,
+  at: Size,
+  number: Size,
+  task: Name,
+  aircraft: Aircraft,
+) -> List<Warning> {
+  require at < revision.segments.size and number < revision.segments[at].passages.size
+  claim result == warnings_in(
+    passages_of(revision.segments[..at]) + revision.segments[at].passages[..number],
+    task,
+    aircraft,
+  )
+
+  configuration = Configuration(aircraft)
+  var warnings = List<Warning>()
+  for segment in revision.segments[..at] {
+    warnings.append(find_warnings(segment.passages, task, configuration))
+  }
+
+  warnings + find_warnings(revision.segments[at].passages[..number], task, configuration)
+}
+
+fn find_warnings(
+  contents: [Frozen<Passage>],
+  task: Name,
+  configuration: Configuration,
+) -> List<Warning> {
+  claim result == warnings_in(contents, task, configuration.aircraft)
+
+  contents
+    .filter(it => it.kind == :warning and it.task == task and it.is_applicable(configuration))
+    .map(passage => Warning { id: passage.id, text: passage.text })
+}
