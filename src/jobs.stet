@@ -75,7 +75,10 @@ fn run_search(id: CallId, args: Search) -> Result fails Refusal {
       and any State.library_for returned found {
         has_looked_up(args.aircraft, args.manual, found.0, library)
           and ranking.only_applies_to(found.0, library)
-          and ranking.is_complete(wanted_from(library, found.0, args.query.clauses()), args.limit)
+          and ranking.is_complete(
+            wanted_from(library, found.0, args.query.clauses(), args.task),
+            args.limit,
+          )
       }
   }
 
@@ -91,7 +94,9 @@ fn run_search(id: CallId, args: Search) -> Result fails Refusal {
   // This is the search's only look at the state, so the aircraft and all the revisions are from
   // one moment, however long its hits take to send.
   (aircraft, library) = database.state().library_for(args.aircraft, args.manual)
-  :searched(send_hits(id, library, rank_on_helper(library, aircraft, clauses, args.limit)))
+  :searched(
+    send_hits(id, library, rank_on_helper(library, aircraft, clauses, args.limit, args.task))
+  )
 }
 
 fn rank_on_helper(
@@ -99,13 +104,14 @@ fn rank_on_helper(
   aircraft: Aircraft,
   clauses: Clauses,
   limit: Size,
+  task: Name?,
 ) -> Ranking fails Refusal {
   claim if succeeds { result.only_applies_to(aircraft, library) }
   claim if succeeds {
-    result.is_complete(wanted_from(library, aircraft, clauses), limit)
+    result.is_complete(wanted_from(library, aircraft, clauses, task), limit)
   }
 
-  cores.compute(() => search.rank(library, aircraft, clauses, limit))
+  cores.compute(() => search.rank(library, aircraft, clauses, limit, task))
     else fail refusal.interrupted()
 }
 

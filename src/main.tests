@@ -555,6 +555,35 @@ test "a warning's own excerpt is the whole of it" {
   })
 }
 
+fn search_in(task: Str, aircraft: Str, words: Str) -> List<Text> {
+  args = json.object().put("aircraft", aircraft).put("task", task)
+  call("mechanic", "search", args.object("query", json.object().put("words", words)).finish())
+}
+
+fn total_of(lines: [Text]) -> Int {
+  json.parse(lines[lines.size - 1]).at("result").at("total").int()
+}
+
+test "a search's task covers that name, and names that go on from it with a hyphen" {
+  with_brake_task(() => {
+    everywhere = call("mechanic", "search", search_args("LATE", `{"words":"torque"}`))
+    expect hit_ids(everywhere) == ["S4", "S2"]
+    for task in ["32-41", "32-41-01"] {
+      lines = search_in(task, "LATE", "torque")
+      expect lines.size == 2 and lines[0] == everywhere[1] and total_of(lines) == 1
+    }
+
+    for task in ["32-4", "32-41-", "32-41-01-1", "41"] {
+      lines = search_in(task, "LATE", "torque")
+      expect lines.size == 1 and total_of(lines) == 0
+    }
+
+    expect hit_ids(search_in("32", "LATE", "torque")) == ["S4", "S2"]
+    expect hit_ids(search_in("32", "POST", "brake")) == ["T2", "S1", "W1"]
+    expect outcome(search_in("", "LATE", "torque")) == "bad_request"
+  })
+}
+
 // ## Calls at the same time
 
 fn replies_to(id: Int, lines: [Text]) -> List<Text> {

@@ -113,6 +113,20 @@ pub proof fn later_aircraft_are_left_out(passage: Passage, aircraft: Aircraft) {
   claim not passage.is_applicable(Configuration(aircraft))
 }
 
+// Whether the passage's task has this name, or begins with it and a hyphen.
+pub spec fn is_covered_by(passage: Passage, name: Name) -> Bool {
+  passage.task is some(task)
+    and task.bytes.starts_with(name.bytes)
+    and (task.size == name.size or task.get(name.size) == '-')
+}
+
+pub fn Passage.is_under(self, name: Name) -> Bool {
+  claim result == is_covered_by(self, name)
+
+  task = @task else return false
+  task.strip_prefix(name) is some(rest) and (rest.is_empty() or rest.starts_with("-"))
+}
+
 // Returns what's wrong with a passage.
 pub fn Passage.mistake(self) -> Str? {
   if @kind is not none and @task is none { return "it has a kind but no task" }

@@ -24,7 +24,14 @@ pub data Cancel is Json { id: CallId }
 data NoArgs is Json {}
 
 pub type HitLimit = Int where 0 <= it <= 10_000
-pub data Search is Json { aircraft: Name, manual: Name?, query: Query, limit: HitLimit = 20 }
+
+pub data Search is Json {
+  aircraft: Name,
+  manual: Name?,
+  task: Name?,
+  query: Query,
+  limit: HitLimit = 20,
+}
 
 // `manual`, `revision` and `passage` come from a hit.
 pub data GetExcerpt is Json {

@@ -1,9 +1,9 @@
 // Finds the passages that apply to an aircraft and match a query, and ranks them by BM25.
 part search/scores
 
-import ./fleet { Aircraft, Configuration }
+import ./fleet { Aircraft, Configuration, Name }
 import ./matching { matches, matches_all }
-import ./passages { Passage, is_meant_for }
+import ./passages { Passage, is_covered_by, is_meant_for }
 import ./queries { Clause, Clauses }
 import ./revisions { Revision, passages_of }
 import ./segments { Segment, is_in_passage }
@@ -15,17 +15,19 @@ pub data Hit { manual: Size, passage: Frozen<Passage>, score: F64 }
 // that were over the limit.
 pub data Ranking { hits: List<Hit>, total: Size }
 
+// A `task` narrows what's found, and doesn't change a score.
 pub fn rank(
   library: [Frozen<Revision>],
   aircraft: Aircraft,
   clauses: Clauses,
   limit: Size,
+  task: Name? = none,
 ) -> Ranking {
   require library.all(revision => revision.heading.model == aircraft.model)
   claim result.only_applies_to(aircraft, library)
-  claim result.is_complete(wanted_from(library, aircraft, clauses), limit)
+  claim result.is_complete(wanted_from(library, aircraft, clauses, task), limit)
 
-  var hits = find_hits(library, aircraft, clauses)
+  var hits = find_hits(library, aircraft, clauses, task)
   spec unsorted = hits
   total = hits.size
   hits.sort_by(hit => -hit.score)
@@ -34,8 +36,13 @@ pub fn rank(
   Ranking { hits, total }
 }
 
-fn find_hits(library: [Frozen<Revision>], aircraft: Aircraft, clauses: Clauses) -> List<Hit> {
-  claim entries_of(result) == wanted_from(library, aircraft, clauses)
+fn find_hits(
+  library: [Frozen<Revision>],
+  aircraft: Aircraft,
+  clauses: Clauses,
+  task: Name?,
+) -> List<Hit> {
+  claim entries_of(result) == wanted_from(library, aircraft, clauses, task)
   claim Ranking { hits: result, total: 0 }.only_applies_to(aircraft, library)
 
   scores = score_passages(library, clauses)
@@ -43,7 +50,7 @@ fn find_hits(library: [Frozen<Revision>], aircraft: Aircraft, clauses: Clauses) 
   var hits = List<Hit>(), at = 0
   for manual, revision in library {
     invariant at == all_passages(library[..manual]).size
-    invariant entries_of(hits) == wanted_from(library[..manual], aircraft, clauses)
+    invariant entries_of(hits) == wanted_from(library[..manual], aircraft, clauses, task)
     invariant Ranking { hits, total: 0 }.only_applies_to(aircraft, library)
 
     spec earlier = entries_of(hits)
@@ -55,7 +62,8 @@ fn find_hits(library: [Frozen<Revision>], aircraft: Aircraft, clauses: Clauses) 
     for done, segment in revision.segments {
       invariant at == first + passages_of(revision.segments[..done]).size
       invariant entries_of(hits)
-        == earlier + wanted_in(passages_of(revision.segments[..done]), manual, aircraft, clauses)
+        == earlier
+          + wanted_in(passages_of(revision.segments[..done]), manual, aircraft, clauses, task)
       invariant Ranking { hits, total: 0 }.only_applies_to(aircraft, library)
 
       spec before = entries_of(hits)
@@ -71,10 +79,12 @@ fn find_hits(library: [Frozen<Revision>], aircraft: Aircraft, clauses: Clauses) 
       for number, passage in segment.passages {
         invariant at == start + number
         invariant entries_of(hits)
-          == before + wanted_in(segment.passages[..number], manual, aircraft, clauses)
+          == before + wanted_in(segment.passages[..number], manual, aircraft, clauses, task)
         invariant Ranking { hits, total: 0 }.only_applies_to(aircraft, library)
 
-        if scores[at] is some(score) and passage.is_applicable(configuration) {
+        if scores[at] is some(score)
+            and (task.map(name => passage.is_under(name)) else true)
+            and passage.is_applicable(configuration) {
           hits.push(Hit { manual, passage, score })
         }
 
@@ -114,16 +124,18 @@ pub spec fn entries_of(hits: [Hit]) -> [Entry] {
   hits.map(hit => Entry { manual: hit.manual, passage: hit.passage })
 }
 
-// The passages that apply to the aircraft and match all of the clauses.
+// The passages that apply to the aircraft and match all of the clauses, under `task` if there's
+// one.
 pub spec fn wanted_from(
   library: [Frozen<Revision>],
   aircraft: Aircraft,
   clauses: [Clause],
+  task: Name?,
 ) -> [Entry] {
   revision = library.last() else return []
   manual = library.size - 1
-  wanted_from(library[..manual], aircraft, clauses)
-    + wanted_in(passages_of(revision.segments), manual, aircraft, clauses)
+  wanted_from(library[..manual], aircraft, clauses, task)
+    + wanted_in(passages_of(revision.segments), manual, aircraft, clauses, task)
 }
 
 spec fn wanted_in(
@@ -131,9 +143,14 @@ spec fn wanted_in(
   manual: Int,
   aircraft: Aircraft,
   clauses: [Clause],
+  task: Name?,
 ) -> [Entry] {
   contents
-    .filter(passage => is_meant_for(passage, aircraft) and matches_all(passage.text, clauses))
+    .filter(
+      passage => is_meant_for(passage, aircraft)
+        and matches_all(passage.text, clauses)
+        and if task is some(name) { is_covered_by(passage, name) }
+    )
     .map(passage => Entry { manual, passage })
 }
 

@@ -1,7 +1,7 @@
 import ./fleet
 import ./passages { Effectivity }
 import ./queries { Query }
-import ./samples { aircraft, for_all, revision_of }
+import ./samples { Drawn, Task, aircraft, drawn_revision, for_all, revision_of }
 
 // Searches passages whose ids are their positions, and returns the ids in order of rank.
 fn ranked(texts: [Str], words: Str) -> Text {
@@ -73,4 +73,22 @@ test "a search finds just what a scan does, and a limit keeps the best" (
 
   best = rank(library, plane, clauses, 1)
   expect best.hits == all.hits.first_items(1) and best.total == expected.size
+}
+
+test "a task keeps just its own hits and those under it, with the same scores" (
+  contents: List<Drawn>,
+  task: Task,
+) {
+  library = [drawn_revision(contents)]
+  clauses = Query { words: "brake" }.clauses()
+  expected = rank(library, aircraft(1), clauses, contents.size).hits.filter(hit => {
+    passage = contents[hit.passage.id.to_int() else panic("an id is a position")]
+    passage.is_in(task) or (task is :chapter and passage.is_in(:inside))
+  })
+
+  found = rank(library, aircraft(1), clauses, contents.size, Name(task.number))
+  expect found.hits == expected and found.total == expected.size
+
+  best = rank(library, aircraft(1), clauses, 1, Name(task.number))
+  expect best.hits == expected.first_items(1) and best.total == expected.size
 }
