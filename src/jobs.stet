@@ -11,7 +11,7 @@ import ./protocol { CallId, Extract, Found, GetExcerpt, Progress, Reply, Result,
 import ./queries { Clauses }
 import ./refusal { Refusal }
 import ./revisions { Revision }
-import ./search { Ranking, wanted_from }
+import ./search { Ranking, have_their_titles, wanted_from }
 import ./state { State, database }
 
 // Runs a connection's jobs as they arrive, until it's canceled.
@@ -75,6 +75,7 @@ fn run_search(id: CallId, args: Search) -> Result fails Refusal {
       and any State.library_for returned found {
         has_looked_up(args.aircraft, args.manual, found.0, library)
           and ranking.only_applies_to(found.0, library)
+          and have_their_titles(ranking.hits, found.0, library)
           and ranking.is_complete(
             wanted_from(library, found.0, args.query.clauses(), args.task),
             args.limit,
@@ -107,6 +108,7 @@ fn rank_on_helper(
   task: Name?,
 ) -> Ranking fails Refusal {
   claim if succeeds { result.only_applies_to(aircraft, library) }
+  claim if succeeds { have_their_titles(result.hits, aircraft, library) }
   claim if succeeds {
     result.is_complete(wanted_from(library, aircraft, clauses, task), limit)
   }
@@ -126,6 +128,9 @@ fn send_hits(id: CallId, library: [Frozen<Revision>], ranking: Ranking) -> Summa
       and found.revision == revision.heading.revision
       and found.passage == hit.passage.id
       and identical(found.score, hit.score)
+      and found.task == hit.passage.task
+      and found.kind == hit.passage.kind_in_task()
+      and found.title == hit.title
   }
 
   claim if succeeds {
@@ -143,6 +148,9 @@ fn send_hits(id: CallId, library: [Frozen<Revision>], ranking: Ranking) -> Summa
       revision: heading.revision,
       passage: hit.passage.id,
       score: hit.score,
+      task: hit.passage.task,
+      kind: hit.passage.kind_in_task(),
+      title: hit.title,
     }))
   }
 

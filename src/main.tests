@@ -555,6 +555,32 @@ test "a warning's own excerpt is the whole of it" {
   })
 }
 
+// Returns each hit's id, and whatever follows its score.
+fn labeled_hits(aircraft: Str, query: Str) -> List<Text> {
+  lines = call("mechanic", "search", search_args(aircraft, query))
+  lines[..lines.size - 1].map(line => {
+    from_score = line.cut_text(`"score":`).1 else panic("a hit has a score")
+    "{hit_ids([line])[0]} {(from_score.cut(',').1 else "").trim_suffix("}}")}"
+  })
+}
+
+test "a hit in a task has the task, its kind, and the first title that applies" {
+  with_brake_task(() => {
+    steel = `"title":"Steel brake installation"`
+    carbon = `"title":"Carbon brake installation"`
+    expect labeled_hits("LATE", `{"words":"torque"}`)
+      == [`S4 "task":"32-410","kind":"step"`, `S2 "task":"32-41-01","kind":"step",` + steel]
+    expect labeled_hits("POST", `{"words":"torque"}`)
+      == [`S3 "task":"32-41-01","kind":"step",` + carbon]
+    expect labeled_hits("POST", `{"words":"brake"}`) == [
+      `T2 "task":"32-41-01","kind":"title",` + carbon,
+      "X ",
+      `S1 "task":"32-41-01","kind":"step",` + carbon,
+      `W1 "task":"32-41-01","kind":"warning",` + carbon,
+    ]
+  })
+}
+
 fn search_in(task: Str, aircraft: Str, words: Str) -> List<Text> {
   args = json.object().put("aircraft", aircraft).put("task", task)
   call("mechanic", "search", args.object("query", json.object().put("words", words)).finish())

@@ -9,6 +9,39 @@ spec fn is_given_as(kind: Kind, passage: Passage, task: Name, aircraft: Aircraft
   passage.task == task and passage.kind == kind and is_meant_for(passage, aircraft)
 }
 
+// ## Titles
+
+// The text of the task's first title among these passages that applies to the aircraft.
+pub spec fn title_in(contents: [Frozen<Passage>], task: Name, aircraft: Aircraft) -> Text? {
+  contents.filter(passage => is_given_as(:title, passage, task, aircraft)).first()?.text
+}
+
+// Returns the title of each of these tasks that has one. It goes through the revision only once,
+// since a task may have thousands of hits, and thousands of titles for other aircraft.
+pub fn titles(revision: Revision, wanted: Set<Name>, aircraft: Aircraft) -> Map<Name, Text> {
+  claim every task in wanted {
+    result.get(task) == title_in(passages_of(revision.segments), task, aircraft)
+  }
+
+  var found = Map<Name, Text>()
+  if wanted.is_empty() { return found }
+
+  configuration = Configuration(aircraft)
+  for segment in revision.segments {
+    for passage in segment.passages {
+      if passage.kind == :title
+          and passage.task is some(task)
+          and wanted.has(task)
+          and not found.has(task)
+          and passage.is_applicable(configuration) {
+        found[task] = passage.text
+      }
+    }
+  }
+
+  found
+}
+
 // ## Warnings
 
 pub data Warning is Json { id: Name, text: Text }

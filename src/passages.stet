@@ -29,6 +29,11 @@ pub data Passage is Json {
   kind: Kind? = none,
 }
 
+// A passage that's in no task has no kind.
+pub fn Passage.kind_in_task(self) -> Kind? {
+  if @task is none { none } else { @kind else :step }
+}
+
 fn Effectivity.includes(self, configuration: Configuration) -> Bool {
   serial = configuration.aircraft.serial
   if serial < @first_serial { return false }

@@ -4,7 +4,7 @@ import ./drafts { Heading, RevisionNumber }
 import ./excerpts { Context, Fragment }
 import ./fleet { Aircraft, Name }
 import ./manual_tasks { Warning }
-import ./passages { Passage }
+import ./passages { Kind, Passage }
 import ./queries { Query }
 import ./refusal { Refusal }
 
@@ -95,7 +95,17 @@ fn decode<T: Json + Owned>(source: [u8]) -> T fails Refusal {
 pub type Reply = progress(Progress) | hit(Found) | result(Result) | error(Refusal)
 
 pub data Progress is Json { indexed: Int, total: Int }
-pub data Found is Json { manual: Name, revision: RevisionNumber, passage: Name, score: F64 }
+
+pub data Found is Json {
+  manual: Name,
+  revision: RevisionNumber,
+  passage: Name,
+  score: F64,
+  task: Name?,
+  kind: Kind?,
+  title: Text?,
+}
+
 pub data Summary is Json { total: Size, searched: List<Heading> }
 pub data Extract is Json { fragments: List<Fragment>, warnings: List<Warning>? }
 

@@ -2,14 +2,16 @@
 part search/scores
 
 import ./fleet { Aircraft, Configuration, Name }
+import ./manual_tasks { title_in }
 import ./matching { matches, matches_all }
 import ./passages { Passage, is_covered_by, is_meant_for }
 import ./queries { Clause, Clauses }
 import ./revisions { Revision, passages_of }
 import ./segments { Segment, is_in_passage }
 
-// `manual` is a position in the list of revisions that was searched.
-pub data Hit { manual: Size, passage: Frozen<Passage>, score: F64 }
+// `manual` is a position in the list of revisions that was searched, and `title` is that of the
+// passage's task.
+pub data Hit { manual: Size, passage: Frozen<Passage>, score: F64, title: Text? = none }
 
 // The best hits come first, and ties stay in the manuals' own order. `total` also counts the hits
 // that were over the limit.
@@ -26,6 +28,7 @@ pub fn rank(
   require library.all(revision => revision.heading.model == aircraft.model)
   claim result.only_applies_to(aircraft, library)
   claim result.is_complete(wanted_from(library, aircraft, clauses, task), limit)
+  claim have_their_titles(result.hits, aircraft, library)
 
   var hits = find_hits(library, aircraft, clauses, task)
   spec unsorted = hits
@@ -33,7 +36,26 @@ pub fn rank(
   hits.sort_by(hit => -hit.score)
   prove is_permutation(entries_of(hits), entries_of(unsorted))
   hits.truncate(limit)
-  Ranking { hits, total }
+  Ranking { hits: with_titles(hits, library, aircraft), total }
+}
+
+fn with_titles(hits: [Hit], library: [Frozen<Revision>], aircraft: Aircraft) -> List<Hit> {
+  claim entries_of(result) == entries_of(hits) and have_their_titles(result, aircraft, library)
+
+  var wanted = List.filled(library.size, Set<Name>())
+  for hit in hits {
+    if hit.passage.task is some(task) { wanted[hit.manual].add(task) }
+  }
+
+  titles = List.filled_by(
+    library.size,
+    manual => manual_tasks.titles(library[manual].value, wanted[manual], aircraft),
+  )
+
+  hits.map(hit => Hit {
+    ..hit,
+    title: if hit.passage.task is some(task) { titles[hit.manual].get(task) } else { none },
+  })
 }
 
 fn find_hits(
@@ -104,6 +126,20 @@ pub spec fn Ranking.only_applies_to(self, aircraft: Aircraft, library: [Frozen<R
     is_meant_for(hit.passage, aircraft)
       and hit.manual < library.size
       and library[hit.manual].holds(hit.passage)
+  }
+}
+
+// A hit's title is the first in its own revision and task that's for this aircraft.
+pub spec fn have_their_titles(
+  hits: [Hit],
+  aircraft: Aircraft,
+  library: [Frozen<Revision>],
+) -> Bool {
+  every hit in hits {
+    library.get(hit.manual) is some(revision) and match hit.passage.task {
+      some(task) => hit.title == title_in(passages_of(revision.segments), task, aircraft)
+      none => hit.title is none
+    }
   }
 }
 

@@ -92,3 +92,23 @@ test "a task keeps just its own hits and those under it, with the same scores" (
   best = rank(library, aircraft(1), clauses, 1, Name(task.number))
   expect best.hits == expected.first_items(1) and best.total == expected.size
 }
+
+test "a hit has the title that a scan of its own manual finds" (
+  first: List<Drawn>,
+  second: List<Drawn>,
+  is_late: Bool,
+) {
+  library = [drawn_revision(first), drawn_revision(second)]
+  plane = aircraft(if is_late { 2 } else { 1 })
+  for hit in rank(library, plane, Query { words: "brake" }.clauses(), 10_000).hits {
+    contents = if hit.manual == 0 { first } else { second }
+    passage = contents[hit.passage.id.to_int() else panic("an id is a position")]
+    at = contents.find_where(
+      it => passage.place is some((task, _))
+        and it.is_in(task)
+        and it.is_a(:title)
+        and (is_late or not it.is_late)
+    )
+    expect hit.title == at.map(found => contents[found].text(found))
+  }
+}
