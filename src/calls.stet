@@ -4,13 +4,18 @@ must only panic explicitly  // A panic in a shared value would end the whole ser
 
 import tasks
 import ./drafts { Manuscript }
-import ./protocol { CallId, GetExcerpt, Reply, Search }
+import ./protocol { CallId, GetExcerpt, ReadTask, Reply, Search }
 import ./refusal
 
 const max_open_calls = 8
 const max_output_size = 64 << 10  // Past this, a stream waits for its client to catch up.
 
-pub type Work = search(Search) | excerpt(GetExcerpt) | index(Frozen<Manuscript>)
+pub type Work =
+  | search(Search)
+  | excerpt(GetExcerpt)
+  | read_task(ReadTask)
+  | index(Frozen<Manuscript>)
+
 pub data Job { id: CallId, work: Work }
 
 // Indexing ends in either `canceled` or `publishing`, whichever is asked for first.
@@ -75,7 +80,7 @@ pub fn OpenCalls.open(edit self, take job: Job) {
 pub fn OpenCalls.next_job(edit self) -> Job? { @waiting.pop_front() }
 
 pub fn OpenCalls.add_notice(edit self, id: CallId, line: Str) {
-  // No hit or progress notice follows a cancel, and no other is lost.
+  // No hit, passage or progress notice follows a cancel, and no other is lost.
   claim @output == if (old self).is_canceled(id) { old @output } else { old @output + line }
 
   if @is_canceled(id) { return }

@@ -3,15 +3,21 @@ import cores
 import tasks
 import server/saved_state
 import ./calls { Calls, Job }
-import ./drafts { Manuscript }
+import ./drafts { Manuscript, RevisionNumber }
 import ./excerpts
 import ./fleet { Aircraft, Name }
+import ./manual_tasks { joined, task_in }
 import ./memory
-import ./protocol { CallId, Extract, Found, GetExcerpt, Progress, Reply, Result, Search, Summary }
+import ./passages { Passage }
+import ./protocol {
+  CallId, Extract, Found, GetExcerpt, Progress, ReadTask, Reply, Result, Search, Summary,
+  TaskPassage, TaskSummary,
+}
 import ./queries { Clauses }
 import ./refusal { Refusal }
-import ./revisions { Revision }
+import ./revisions { Revision, passages_of }
 import ./search { Ranking, have_their_titles, wanted_from }
+import ./segments { Batch }
 import ./state { State, database }
 
 // Runs a connection's jobs as they arrive, until it's canceled.
@@ -41,13 +47,14 @@ fn last_reply(job: Job) -> Reply {
   Reply.result(match job.work {
     :search(args) => run_search(job.id, args)
     :excerpt(args) => run_excerpt(args)
+    :read_task(args) => run_read_task(job.id, args)
     :index(manuscript) => run_index(job.id, manuscript.value)
   }) catch e {
     Reply.error(e)
   }
 }
 
-// Sends a hit or a progress notice, as soon as the client has kept up with the earlier ones.
+// Sends a reply that isn't a call's last, as soon as the client has kept up with the earlier ones.
 fn notify(id: CallId, notice: Reply) fails Refusal {
   claim before Calls.add_notice(to, line) { to == id and line == notice.to_line(id) }
   claim Calls.add_notice.calls.size == if succeeds { 1 } else { 0 }
@@ -182,15 +189,93 @@ fn run_excerpt(args: GetExcerpt) -> Result fails Refusal {
   clauses = args.query.clauses()
   (aircraft, library) = database.state().library_for(args.aircraft, args.manual)
   revision = library[0]
-  if revision.heading.revision != args.revision {
-    fail Refusal(:superseded, "{args.manual} is at revision {revision.heading.revision}")
-  }
+  check_is_current(args.revision, revision.value)
 
   excerpt = cores.compute(
     () => excerpts.excerpt(revision.value, aircraft, args.passage, clauses, args.context)
   ) else fail refusal.interrupted()
 
   :excerpt(Extract { fragments: excerpt.fragments, warnings: excerpt.warnings })
+}
+
+fn check_is_current(asked: RevisionNumber, current: Revision) fails Refusal {
+  heading = current.heading
+  if heading.revision != asked {
+    fail Refusal(:superseded, "{heading.manual} is at revision {heading.revision}")
+  }
+}
+
+fn run_read_task(id: CallId, args: ReadTask) -> Result fails Refusal {
+  // It sends all of the task that applies to the named aircraft's own record, from the manual's
+  // current revision, and only if that's the one that was asked for.
+  claim before send_task(to, batches) {
+    to == id
+      and any State.library_for returned found {
+        has_looked_up(args.aircraft, args.manual, found.0, found.1)
+          and found.1.first() is some(current)
+          and (args.revision else current.heading.revision) == current.heading.revision
+          and joined(batches) == task_in(passages_of(current.segments), args.task, found.0)
+      }
+  }
+
+  // The result follows the whole task, and names that revision.
+  claim if succeeds {
+    result is :task(summary)
+      and any send_task returned total { summary.total == total }
+      and every State.library_for returned found {
+        found.1.first() is some(current) and summary.revision == current.heading.revision
+      }
+  }
+
+  claim saved_state.Database.state.calls.size <= 1 and send_task.calls.size <= 1
+  claim never uses notify except [send_task]
+
+  // As in a search, this is the only look at the state.
+  (aircraft, library) = database.state().library_for(args.aircraft, args.manual)
+  revision = library[0]
+  if args.revision is some(asked) { check_is_current(asked, revision.value) }
+
+  batches = cores.compute(() => manual_tasks.select(revision.value, args.task, aircraft))
+    else fail refusal.interrupted()
+  :task(TaskSummary { revision: revision.heading.revision, total: send_task(id, batches) })
+}
+
+// Returns how many passages it sent.
+fn send_task(id: CallId, batches: [Batch]) -> Size fails Refusal {
+  // It sends the passages whole and in order, and stops at the first that it can't. So however it
+  // ends, no step has gone ahead of a warning.
+  claim before notify(to, notice) {
+    to == id
+      and notify never failed
+      and joined(batches).get(notify.calls.size) is some(passage)
+      and notice is :passage(sent)
+      and is_reply_for(sent, passage)
+  }
+
+  claim if succeeds {
+    result == joined(batches).size and notify.calls.size == result and notify never failed
+  }
+
+  var total: Size = 0
+  for batch in batches {
+    replies = cores.compute(() => batch.map(passage => reply_for(passage.value)))
+      else fail refusal.interrupted()
+    for reply in take replies { notify(id, :passage(reply)) }
+    total += batch.size
+  }
+
+  total
+}
+
+spec fn is_reply_for(sent: TaskPassage, passage: Passage) -> Bool {
+  sent.id == passage.id and sent.kind == (passage.kind else :step) and sent.text == passage.text
+}
+
+fn reply_for(passage: Passage) -> TaskPassage {
+  claim is_reply_for(result, passage)
+
+  kind = passage.kind_in_task() else panic("only the passages of a task are read")
+  TaskPassage { id: passage.id, kind, text: passage.text, highlights: [] }
 }
 
 fn run_index(id: CallId, manuscript: Manuscript) -> Result fails Refusal {

@@ -610,6 +610,72 @@ test "a search's task covers that name, and names that go on from it with a hyph
   })
 }
 
+// `more` is any further arguments, each with a comma before it.
+fn read_args(aircraft: Str, task: Str, more: Str = "") -> Text {
+  "\{\"aircraft\":\"{aircraft}\",\"manual\":\"AMM\",\"task\":\"{task}\"{more}}"
+}
+
+fn read_task(aircraft: Str, task: Str, more: Str = "") -> List<Text> {
+  call("mechanic", "read_task", read_args(aircraft, task, more))
+}
+
+fn passage_ids(lines: [Text]) -> List<Text> {
+  lines.filter_map(line => json.parse(line).at("passage").at("id").opt_text())
+}
+
+fn read_result(revision: Int, total: Int) -> Text {
+  "\{\"id\":1,\"result\":\{\"revision\":{revision},\"total\":{total}}}"
+}
+
+test "a task is read in order, with just what applies, before and after a restart" {
+  with_brake_task(() => {
+    for _ in 0..2 {
+      expect read_task("POST", "32-41-01") == [
+        `{"id":1,"passage":{"id":"T2","kind":"title","text":"Carbon brake installation","highlights":[]}}`,
+        `{"id":1,"passage":{"id":"W1","kind":"warning","text":"Do not work on the brake under pressure.","highlights":[]}}`,
+        `{"id":1,"passage":{"id":"S1","kind":"step","text":"Fit the brake on the axle.","highlights":[]}}`,
+        `{"id":1,"passage":{"id":"W2","kind":"warning","text":"Do not breathe carbon dust.","highlights":[]}}`,
+        `{"id":1,"passage":{"id":"S3","kind":"step","text":"Torque the bolt to 55 Nm.","highlights":[]}}`,
+        `{"id":1,"passage":{"id":"W3","kind":"warning","text":"Keep clear of the wheel.","highlights":[]}}`,
+        `{"id":1,"result":{"revision":1,"total":6}}`,
+      ]
+
+      lines = read_task("PRE", "32-41-01", `,"revision":1`)
+      expect passage_ids(lines) == ["T1", "W1", "S1", "S2", "W3"]
+      expect lines[5..] == [read_result(1, 5)]
+      lose_power_and_restart()
+    }
+  })
+}
+
+test "a refused read sends no passage, and gives the first reason that holds" {
+  with_brake_task(() => {
+    other_manual = read_args("PRE", "32-41", `,"revision":2`).replace("AMM", "IPC")
+    for (args, refusal) in [
+      (other_manual.replace("PRE", "NONE").replace("32-41", "32 41"), "bad_request"),
+      (read_args("PRE", "32-41-01", `,"context":0`), "bad_request"),
+      (`{"aircraft":"PRE","task":"32-41-01"}`, "bad_request"),
+      (other_manual.replace("PRE", "NONE"), "unknown_aircraft"),
+      (other_manual, "unknown_manual"),
+      (read_args("PRE", "32-41", `,"revision":2`), "superseded"),
+      (read_args("PRE", "32-41"), "unknown_task"),
+      (read_args("PRE", "32-410"), "not_applicable"),
+    ] {
+      lines = call("mechanic", "read_task", args)
+      expect lines.size == 1 and outcome(lines) == refusal
+    }
+  })
+}
+
+test "a read with no revision gets the current one, and one that has been replaced is refused" {
+  with_brake_task(() => {
+    publish(2, [in_task("32-41-01", "", "S1", "Fit the brake on the axle.")])
+    expect outcome(read_task("PRE", "32-41-01", `,"revision":1`)) == "superseded"
+    lines = read_task("PRE", "32-41-01")
+    expect passage_ids(lines) == ["S1"] and lines[1..] == [read_result(2, 1)]
+  })
+}
+
 // ## Calls at the same time
 
 fn replies_to(id: Int, lines: [Text]) -> List<Text> {

@@ -2,7 +2,9 @@
 import json { Json }
 import ./fleet { Aircraft, Configuration, Name }
 import ./passages { Kind, Passage, is_meant_for }
+import ./refusal { Refusal }
 import ./revisions { Revision, passages_of }
+import ./segments { Batch }
 
 // Whether a passage is a title or a warning of this task, for this aircraft.
 spec fn is_given_as(kind: Kind, passage: Passage, task: Name, aircraft: Aircraft) -> Bool {
@@ -87,4 +89,40 @@ fn find_warnings(
   contents
     .filter(it => it.kind == :warning and it.task == task and it.is_applicable(configuration))
     .map(passage => Warning { id: passage.id, text: passage.text })
+}
+
+// ## Reading
+
+// The task's passages among these that apply to the aircraft, in order.
+pub spec fn task_in(
+  contents: [Frozen<Passage>],
+  task: Name,
+  aircraft: Aircraft,
+) -> [Frozen<Passage>] {
+  contents.filter(passage => passage.task == task and is_meant_for(passage, aircraft))
+}
+
+pub spec fn joined(batches: [Batch]) -> [Frozen<Passage>] { batches.flat_map(batch => batch) }
+
+// Returns the task's passages that apply. They stay in their segments' batches, so that a task of
+// any size can be sent a little at a time.
+pub fn select(revision: Revision, task: Name, aircraft: Aircraft) -> List<Batch> fails Refusal {
+  require revision.heading.model == aircraft.model
+  spec contents = passages_of(revision.segments)
+  claim succeeds == not task_in(contents, task, aircraft).is_empty()
+  claim if succeeds { joined(result) == task_in(contents, task, aircraft) }
+
+  configuration = Configuration(aircraft)
+  var batches = List<Batch>()
+  for segment in revision.segments {
+    batch = segment.passages.filter(it => it.task == task and it.is_applicable(configuration))
+    if not batch.is_empty() { batches.push(batch) }
+  }
+
+  if not batches.is_empty() { return batches }
+  if revision.segments.any(segment => segment.passages.any(passage => passage.task == task)) {
+    fail Refusal(:not_applicable, "nothing in {task} applies to this aircraft")
+  }
+
+  fail Refusal(:unknown_task, "this revision has no task {task}")
 }

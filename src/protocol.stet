@@ -7,6 +7,7 @@ import ./manual_tasks { Warning }
 import ./passages { Kind, Passage }
 import ./queries { Query }
 import ./refusal { Refusal }
+import ./spans { Span }
 
 // ## Calls
 
@@ -43,6 +44,9 @@ pub data GetExcerpt is Json {
   context: Context?,
 }
 
+// With no `revision`, it reads the current one.
+pub data ReadTask is Json { aircraft: Name, manual: Name, task: Name, revision: RevisionNumber? }
+
 pub type Call =
   | sign_in(SignIn)
   | set_aircraft(SetAircraft)
@@ -53,13 +57,14 @@ pub type Call =
   | index(NoArgs)
   | search(Search)
   | excerpt(GetExcerpt)
+  | read_task(ReadTask)
   | cancel(Cancel)
 
 pub fn Call.needs_editor(self) -> Bool {
   match self {
     :set_aircraft(_) | :begin(_) | :load(_) | :index(_) => true
-    :sign_in(_) | :get_aircraft(_) | :list_manuals(_) | :search(_) | :excerpt(_) | :cancel(_) =>
-      false
+    :sign_in(_) | :get_aircraft(_) | :list_manuals(_) | :cancel(_) => false
+    :search(_) | :excerpt(_) | :read_task(_) => false
   }
 }
 
@@ -79,6 +84,7 @@ pub fn Envelope.parse_call(self) -> Call fails Refusal {
     "index" => :index(decode<NoArgs>(args))
     "search" => :search(decode<Search>(args))
     "excerpt" => :excerpt(decode<GetExcerpt>(args))
+    "read_task" => :read_task(decode<ReadTask>(args))
     "cancel" => :cancel(decode<Cancel>(args))
     else => fail Refusal(:bad_request, "there's no such call")
   }
@@ -92,7 +98,12 @@ fn decode<T: Json + Owned>(source: [u8]) -> T fails Refusal {
 // ## Replies
 
 // A call ends with exactly one result or one error. Its other replies come before that.
-pub type Reply = progress(Progress) | hit(Found) | result(Result) | error(Refusal)
+pub type Reply =
+  | progress(Progress)
+  | hit(Found)
+  | passage(TaskPassage)
+  | result(Result)
+  | error(Refusal)
 
 pub data Progress is Json { indexed: Int, total: Int }
 
@@ -108,6 +119,8 @@ pub data Found is Json {
 
 pub data Summary is Json { total: Size, searched: List<Heading> }
 pub data Extract is Json { fragments: List<Fragment>, warnings: List<Warning>? }
+pub data TaskPassage is Json { id: Name, kind: Kind, text: Text, highlights: List<Span> }
+pub data TaskSummary is Json { revision: RevisionNumber, total: Size }
 
 pub type Result =
   | done
@@ -117,6 +130,7 @@ pub type Result =
   | published(Heading)
   | searched(Summary)
   | excerpt(Extract)
+  | task(TaskSummary)
   | canceled(Bool)
 
 fn Result.to_json(self) -> Text {
@@ -128,6 +142,7 @@ fn Result.to_json(self) -> Text {
     :published(heading) => json.encode(heading)
     :searched(summary) => json.encode(summary)
     :excerpt(extract) => json.encode(extract)
+    :task(summary) => json.encode(summary)
     :canceled(was_in_time) => json.object().put("canceled", was_in_time).finish()
   }
 }
@@ -137,6 +152,7 @@ pub fn Reply.to_line(self, id: CallId?) -> Text {
   (kind, body) = match self {
     :progress(progress) => ("progress", json.encode(progress))
     :hit(found) => ("hit", json.encode(found))
+    :passage(passage) => ("passage", json.encode(passage))
     :result(result) => ("result", result.to_json())
     :error(refusal) => ("error", json.encode(refusal))
   }

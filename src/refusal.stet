@@ -8,7 +8,8 @@ pub type Code =
   | unknown_manual
   | superseded  // The revision that was named isn't the manual's current one.
   | unknown_passage
-  | not_applicable   // The passage isn't for this aircraft.
+  | unknown_task
+  | not_applicable   // The passage, or the whole task, isn't for this aircraft.
   | no_match         // The passage doesn't match the query.
   | no_draft         // The call has to follow `begin`.
   | not_newer        // The manual already has this revision, or a later one.

@@ -65,6 +65,7 @@ pub fn Session.answer(edit self, envelope: Envelope) -> Answer fails Refusal {
       :set_aircraft(_) => state.set_aircraft returned _
       :search(args) => result is :later(:search(passed)) and passed == args
       :excerpt(args) => result is :later(:excerpt(passed)) and passed == args
+      :read_task(args) => result is :later(:read_task(passed)) and passed == args
       else => true
     }
   }
@@ -112,6 +113,7 @@ pub fn Session.answer(edit self, envelope: Envelope) -> Answer fails Refusal {
     }
     :search(args) => :later(:search(args))
     :excerpt(args) => :later(:excerpt(args))
+    :read_task(args) => :later(:read_task(args))
     :cancel(args) => :now(:canceled(Calls.cancel(args.id)))
   }
 }
