@@ -139,6 +139,31 @@ spec fn is_shown(fragments: [Fragment], at: Int) -> Bool {
   any fragment in fragments { fragment.start <= at < fragment.end }
 }
 
+// Returns the highlights of a whole passage, which has none unless it matches all of the clauses.
+pub fn highlights(passage: Frozen<Passage>, clauses: Clauses) -> List<Span> {
+  claim are_highlights_of(result, passage.text, clauses)
+
+  // The passage is indexed on its own. Its segment can only be searched as a whole, which would be
+  // done again for each of the segment's passages.
+  matches = find_matches(segments.index([passage]), 0, clauses) else return []
+  chars = passage.text.char_list()
+  matched = spans_of(matches, words.split(chars), proof_only(passage.text), proof_only(clauses))
+  spans.runs(spans.mark(chars.size, matched))
+}
+
+// They cover just the matches of a text that has them all, in order, and any that touch are merged.
+pub spec fn are_highlights_of(found: [Span], text: Str, clauses: [Clause]) -> Bool {
+  every span in found { span.start < span.end <= text.char_list().size }
+    and every i in 1..found.size { found[i - 1].end < found[i].start }
+    and if matches_all(text, clauses) {
+      every at in 0..text.char_list().size {
+        is_covered(found, at) == is_around_match(text, clauses, 0, at)
+      }
+    } else {
+      found.is_empty()
+    }
+}
+
 // Returns all of the matches in one passage, or none if it misses a clause.
 fn find_matches(segment: Segment, number: u16, clauses: Clauses) -> List<Occurrence>? {
   proved require number < segment.passages.size
@@ -189,19 +214,7 @@ fn fragments_around(
   chars = text.char_list()
   text_words = words.split(chars)
   prove text_words == words_in(text)
-  matched = matches.map(it => Span {
-    start: text_words[it.first].span.start,
-    end: text_words[it.last].span.end,
-  })
-
-  prove every at in 0..chars.size {
-    is_covered(matched, at) == any it in matches { is_in_words(text, it.first, it.last, at) }
-  }
-
-  prove every at in 0..chars.size {
-    is_covered(matched, at) == is_around_match(text, clauses, 0, at)
-  }
-
+  matched = spans_of(matches, text_words, proof_only(text), clauses)
   shown: List<Span> = match context {
     none => [Span { start: 0, end: chars.size }]
     some(count) => matches.map(it => with_context(it, count, text_words, chars.size))
@@ -226,6 +239,30 @@ fn fragments_around(
   }
 
   cut(chars, matched, is_wanted)
+}
+
+// Returns the characters of each match.
+fn spans_of(
+  matches: [Occurrence],
+  text_words: [Word],
+  text: ProofOnly<Text>,
+  clauses: ProofOnly<List<Clause>>,
+) -> List<Span> {
+  proved require text_words == words_in(text) and are_matches(matches, text, clauses)
+  claim every at in 0..text.char_list().size {
+    is_covered(result, at) == is_around_match(text, clauses, 0, at)
+  }
+
+  matched = matches.map(it => Span {
+    start: text_words[it.first].span.start,
+    end: text_words[it.last].span.end,
+  })
+
+  prove every at in 0..text.char_list().size {
+    is_covered(matched, at) == any it in matches { is_in_words(text, it.first, it.last, at) }
+  }
+
+  matched
 }
 
 // Returns whether each character is in one of the spans, once those have run on to a break.

@@ -257,3 +257,21 @@ test "an excerpt has the warnings that a scan finds, however tasks are mixed" (
     expect found.warnings == expected
   }
 }
+
+test "a whole passage's highlights are those of its excerpt, or none if it has no excerpt" (
+  values: List<Value>,
+) {
+  text = values.map(value => value.text).join(" ")
+  query = each(
+    Query { words: "bolt 40" },
+    Query { words: "1", phrases: ["1 2", "1 1"] },
+    Query { near: [Nearby { words: "bolt 1", within: 3 }] },
+    Query { words: "AN5", parts: ["AN5-6A"] },
+  )
+  expected = fragments_of(text, query, none).flat_map(fragment => fragment.highlights) catch e {
+    expect e.code is :no_match
+    []
+  }
+
+  expect highlights(Frozen.of(for_all("A", text)), query.clauses()) == expected
+}

@@ -4,7 +4,7 @@ import tasks
 import server/saved_state
 import ./calls { Calls, Job }
 import ./drafts { Manuscript, RevisionNumber }
-import ./excerpts
+import ./excerpts { are_highlights_of }
 import ./fleet { Aircraft, Name }
 import ./manual_tasks { joined, task_in }
 import ./memory
@@ -208,8 +208,12 @@ fn check_is_current(asked: RevisionNumber, current: Revision) fails Refusal {
 fn run_read_task(id: CallId, args: ReadTask) -> Result fails Refusal {
   // It sends all of the task that applies to the named aircraft's own record, from the manual's
   // current revision, and only if that's the one that was asked for.
-  claim before send_task(to, batches) {
+  claim before send_task(to, batches, asked) {
     to == id
+      and match args.query {
+        some(query) => asked is some(given) and query.clauses() returns given
+        none => asked is none
+      }
       and any State.library_for returned found {
         has_looked_up(args.aircraft, args.manual, found.0, found.1)
           and found.1.first() is some(current)
@@ -230,6 +234,8 @@ fn run_read_task(id: CallId, args: ReadTask) -> Result fails Refusal {
   claim saved_state.Database.state.calls.size <= 1 and send_task.calls.size <= 1
   claim never uses notify except [send_task]
 
+  clauses = args.query.map(query => query.clauses())
+
   // As in a search, this is the only look at the state.
   (aircraft, library) = database.state().library_for(args.aircraft, args.manual)
   revision = library[0]
@@ -237,11 +243,12 @@ fn run_read_task(id: CallId, args: ReadTask) -> Result fails Refusal {
 
   batches = cores.compute(() => manual_tasks.select(revision.value, args.task, aircraft))
     else fail refusal.interrupted()
-  :task(TaskSummary { revision: revision.heading.revision, total: send_task(id, batches) })
+  total = send_task(id, batches, clauses)
+  :task(TaskSummary { revision: revision.heading.revision, total })
 }
 
 // Returns how many passages it sent.
-fn send_task(id: CallId, batches: [Batch]) -> Size fails Refusal {
+fn send_task(id: CallId, batches: [Batch], clauses: Clauses?) -> Size fails Refusal {
   // It sends the passages whole and in order, and stops at the first that it can't. So however it
   // ends, no step has gone ahead of a warning.
   claim before notify(to, notice) {
@@ -249,7 +256,7 @@ fn send_task(id: CallId, batches: [Batch]) -> Size fails Refusal {
       and notify never failed
       and joined(batches).get(notify.calls.size) is some(passage)
       and notice is :passage(sent)
-      and is_reply_for(sent, passage)
+      and is_reply_for(sent, passage, clauses)
   }
 
   claim if succeeds {
@@ -258,7 +265,7 @@ fn send_task(id: CallId, batches: [Batch]) -> Size fails Refusal {
 
   var total: Size = 0
   for batch in batches {
-    replies = cores.compute(() => batch.map(passage => reply_for(passage.value)))
+    replies = cores.compute(() => batch.map(passage => reply_for(passage, clauses)))
       else fail refusal.interrupted()
     for reply in take replies { notify(id, :passage(reply)) }
     total += batch.size
@@ -267,15 +274,22 @@ fn send_task(id: CallId, batches: [Batch]) -> Size fails Refusal {
   total
 }
 
-spec fn is_reply_for(sent: TaskPassage, passage: Passage) -> Bool {
-  sent.id == passage.id and sent.kind == (passage.kind else :step) and sent.text == passage.text
+spec fn is_reply_for(sent: TaskPassage, passage: Passage, clauses: Clauses?) -> Bool {
+  sent.id == passage.id
+    and sent.kind == (passage.kind else :step)
+    and sent.text == passage.text
+    and match clauses {
+      some(asked) => are_highlights_of(sent.highlights, passage.text, asked)
+      none => sent.highlights.is_empty()
+    }
 }
 
-fn reply_for(passage: Passage) -> TaskPassage {
-  claim is_reply_for(result, passage)
+fn reply_for(passage: Frozen<Passage>, clauses: Clauses?) -> TaskPassage {
+  claim is_reply_for(result, passage, clauses)
 
   kind = passage.kind_in_task() else panic("only the passages of a task are read")
-  TaskPassage { id: passage.id, kind, text: passage.text, highlights: [] }
+  highlights = clauses.map(asked => excerpts.highlights(passage, asked)) else []
+  TaskPassage { id: passage.id, kind, text: passage.text, highlights }
 }
 
 fn run_index(id: CallId, manuscript: Manuscript) -> Result fails Refusal {

@@ -648,11 +648,22 @@ test "a task is read in order, with just what applies, before and after a restar
   })
 }
 
+test "a query highlights the passages that match all of it, and leaves none out" {
+  with_brake_task(() => {
+    var expected = read_task("POST", "32-41-01")
+    expect read_task("POST", "32-41-01", `,"query":{"words":"propeller"}`) == expected
+
+    expected[2] = expected[2].replace("[]", `[{"start":8,"end":13},{"start":21,"end":25}]`)
+    expect read_task("POST", "32-41-01", `,"query":{"words":"brake axle"}`) == expected
+  })
+}
+
 test "a refused read sends no passage, and gives the first reason that holds" {
   with_brake_task(() => {
     other_manual = read_args("PRE", "32-41", `,"revision":2`).replace("AMM", "IPC")
     for (args, refusal) in [
       (other_manual.replace("PRE", "NONE").replace("32-41", "32 41"), "bad_request"),
+      (read_args("NONE", "32-41-01", `,"query":{}`), "bad_request"),
       (read_args("PRE", "32-41-01", `,"context":0`), "bad_request"),
       (`{"aircraft":"PRE","task":"32-41-01"}`, "bad_request"),
       (other_manual.replace("PRE", "NONE"), "unknown_aircraft"),

@@ -45,7 +45,13 @@ pub data GetExcerpt is Json {
 }
 
 // With no `revision`, it reads the current one.
-pub data ReadTask is Json { aircraft: Name, manual: Name, task: Name, revision: RevisionNumber? }
+pub data ReadTask is Json {
+  aircraft: Name,
+  manual: Name,
+  task: Name,
+  revision: RevisionNumber?,
+  query: Query?,
+}
 
 pub type Call =
   | sign_in(SignIn)
