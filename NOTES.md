@@ -62,4 +62,5 @@ None.
   sign, counts as a hyphen.
 - A phrase or a part number is highlighted whole, with its spaces and punctuation. Nearby words are
   highlighted one by one. Highlights that overlap are merged.
-- A connection that sends nothing for ten minutes is closed.
+- A connection that sends nothing for ten minutes is closed, even in the middle of a long task. So is
+  one that reads nothing for a minute while replies are waiting.

@@ -809,6 +809,89 @@ test "whatever fails, an aircraft has its old record or its new one, and a confi
   })
 }
 
+// A warning and then steps, all for before SB-32-1, with the ids of `numbered`.
+fn numbered_task(revision: Int, count: Size, text_size: Size) -> List<Text> {
+  List.filled_by(
+    count,
+    i => in_task(
+      "32-41-01",
+      if i == 0 { "warning" } else { "step" },
+      "R{revision}-{i}",
+      "brake".pad_end(text_size),
+      before_sb,
+    ),
+  )
+}
+
+test "a slow reader of a task keeps its revision and its record, and can cancel" {
+  with_server(() => {
+    expect set_aircraft("PRE", unmodified) == "ok"
+    publish(1, numbered_task(1, 240, 4000))
+    reading = request(1, "read_task", read_args("PRE", "32-41-01"))
+    start_of_stream = write_bytes("slow", reading, 0s).bytes().utf8_lossy()
+    wait(1s)
+
+    publish(2, numbered_task(2, 1, short))
+    expect set_aircraft("PRE", aircraft_with(`["SB-32-1"]`)) == "ok"
+    expect outcome(read_task("PRE", "32-41-01")) == "not_applicable"
+
+    cancels = each(false, true)
+    rest = send("slow", if cancels { cancel_call } else { "" })
+    lines = (start_of_stream + rest.join("\n")).lines().map(it => copy it)
+    ids = passage_ids(lines)
+    expect ids == numbered_ids(1, ids.size)
+    if cancels {
+      expect 0 < ids.size < 240 and lines.size == ids.size + 2
+      expect lines[ids.size] == in_time and outcome(lines) == "canceled"
+    } else {
+      expect lines[240..] == [read_result(1, 240)]
+    }
+  })
+}
+
+test "a client that reads nothing for a minute is disconnected, and gets no result" {
+  with_server(() => {
+    expect set_aircraft("PRE", unmodified) == "ok"
+    publish(1, numbered_task(1, 240, 4000))
+    _ = write_bytes("slow", request(1, "read_task", read_args("PRE", "32-41-01")), 0s)
+    pause = each(55s, 70s)
+    wait(pause)
+
+    reply = write_bytes("slow", "", 10s)
+    expect reply.is_closed() == (pause > 1m)
+    expect reply.bytes().utf8_lossy().contains(read_result(1, 240)) == (pause < 1m)
+  })
+}
+
+test "reads that race with indexing and a modification each get one whole task, or none of it" {
+  with_server(() => {
+    expect set_aircraft("PRE", unmodified) == "ok"
+    publish(2, numbered_task(2, 3, short))
+    sign_in("other editor")
+    prepare("other editor", 3, numbered_task(3, 4, short))
+    (_, _, results) = simulate(
+      only: [],
+      () => tasks.all(
+        () => call("other editor", "index", "\{}"),
+        () => set_aircraft("PRE", aircraft_with(`["SB-32-1"]`)),
+        () => tasks.map_index(
+          3,
+          i => call("mechanic-{i}", "read_task", read_args("PRE", "32-41-01")),
+        ),
+      ),
+    )
+
+    for lines in results {
+      ids = passage_ids(lines)
+      match ids.size {
+        0 => expect outcome(lines) == "not_applicable"
+        3 => expect ids == numbered_ids(2, 3) and lines[3..] == [read_result(2, 3)]
+        else => expect ids == numbered_ids(3, 4) and lines[4..] == [read_result(3, 4)]
+      }
+    }
+  })
+}
+
 // ## Against a plain library
 
 // There are two of each, and one name is the start of the other.
