@@ -75,7 +75,7 @@ FILLER = filler_texts()
 
 def load_revision(editor, revision, passages, manual="AMM"):
     editor.result("begin", model="DHC8", manual=manual, revision=revision, passage_count=len(passages))
-    per_load = 900_000 // len(json.dumps(passages[-1]))
+    per_load = 900_000 // max(len(json.dumps(passages[at])) for at in [0, -1])
     for at in range(0, len(passages), per_load):
         editor.result("load", passages=passages[at : at + per_load])
 

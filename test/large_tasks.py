@@ -1,0 +1,136 @@
+#!/usr/bin/env python3
+"""Runs the built server on tasks that are as large as their revisions, and on readers who stall."""
+import socket
+import time
+
+from harness import AIRCRAFT, FILLER, Client, add_aircraft, load_revision, start_server
+
+TASK = "32-41-01"
+BEFORE = [{"first_serial": 1, "not_installed": ["SB-32-1"]}]
+AFTER = [{"first_serial": 1, "installed": ["SB-32-1"]}]
+
+
+def passage(name, kind, text, applies_to=BEFORE, task=TASK):
+    return {"id": name, "task": task, "kind": kind, "text": text, "applies_to": applies_to}
+
+
+def publish(revision, passages):
+    editor = Client(is_editor=True)
+    load_revision(editor, revision, passages)
+    editor.result("index")
+
+
+def begin_reading(**args):
+    client = Client()
+    client.send(1, "read_task", aircraft=AIRCRAFT, manual="AMM", task=TASK, **args)
+    return client
+
+
+def check_is_start_of(replies, passages):
+    for reply, loaded in zip(replies, passages[: len(replies)], strict=True):
+        assert all(reply["passage"][field] == loaded[field] for field in ["id", "kind", "text"])
+
+
+def timed(what, action):
+    start = time.monotonic()
+    result = action()
+    print(f"{what} took {time.monotonic() - start:.2f} s")
+    return result
+
+
+def check_search_is_quick(title_of):
+    """A look through the task for each hit's title would take many seconds."""
+    client, times = Client(), []
+    for _ in range(3):
+        start = time.monotonic()
+        client.send(1, "search", aircraft=AIRCRAFT, task="32", query={"words": "bolt"}, limit=10_000)
+        *hits, _ = client.replies(1)
+        times.append(time.monotonic() - start)
+    print(f"10,000 hits with their titles took {min(times):.2f} s")
+    assert len(hits) == 10_000 and min(times) < 1
+    assert all(reply["hit"].get("title") == title_of(reply["hit"]["task"]) for reply in hits)
+
+
+def check_readers_of_a_long_task():
+    steps = [f"Torque the bolt. {FILLER[i % len(FILLER)]}"[:300] for i in range(100_000)]
+    passages = [passage("T", "title", "Brake"), passage("W", "warning", "Keep clear.")]
+    passages += [passage(f"S{i}", "step", text) for i, text in enumerate(steps)]
+    publish(1, passages)
+    check_search_is_quick(lambda _: "Brake")
+
+    reader = begin_reading(query={"phrases": ["the bolt"]})
+    reader.socket.shutdown(socket.SHUT_WR)
+    *replies, last = timed("reading 100,002 passages with highlights", lambda: reader.replies(1))
+    assert last["result"] == {"revision": 1, "total": 100_002}
+    assert all(reply["passage"]["highlights"] == [{"start": 7, "end": 15}] for reply in replies[2:])
+
+    readers = [begin_reading() for _ in range(3)]
+    first_replies = [reader.receive() for reader in readers]
+    time.sleep(1)  # This lets their sockets fill up.
+    publish(2, [passage("NEW", "step", "Fit the brake.", AFTER)])
+    editor = Client(is_editor=True)
+    record = {"model": "DHC8", "serial": 7, "modifications": ["SB-32-1"]}
+    editor.result("set_aircraft", name=AIRCRAFT, aircraft=record)
+    assert begin_reading().replies(1)[-1]["result"] == {"revision": 2, "total": 1}
+    check_canceling(readers[1], first_replies[1], passages, pause=0)
+    check_canceling(readers[2], first_replies[2], passages, pause=0.005)
+
+    *replies, last = [first_replies[0], *readers[0].replies(1)]
+    check_is_start_of(replies, passages)
+    assert len(replies) == 100_002 and last["result"] == {"revision": 1, "total": 100_002}
+    add_aircraft(editor)
+
+
+def check_canceling(reader, first_reply, passages, pause):
+    """The cancel is read even if the client goes on so slowly that there's always more to send."""
+    reader.send(2, "cancel", id=1)
+    replies = [first_reply]
+    while "passage" in replies[-1]:
+        replies.append(reader.receive())
+        if len(replies) % 100 == 0:
+            time.sleep(pause)
+    print(f"a canceled reader got {len(replies) - 1} passages")
+    assert replies.pop() == {"id": 2, "result": {"canceled": True}}
+    assert reader.receive()["error"]["code"] == "canceled"
+    check_is_start_of(replies, passages)
+
+
+def check_titles_that_are_far_from_their_hits():
+    steps = [passage(f"S{i}", "step", "bolt") for i in range(125_000)]
+    other_titles = [passage(f"T{i}", "title", "Carbon", AFTER) for i in range(124_999)]
+    publish(3, steps + other_titles + [passage("T", "title", "Steel")])
+    check_search_is_quick(lambda _: "Steel")
+
+    tasks = [f"32-{i}" for i in range(125_000)]
+    steps = [passage(f"S{task}", "step", "bolt", task=task) for task in tasks]
+    publish(4, steps + [passage(f"T{task}", "title", task, task=task) for task in tasks])
+    check_search_is_quick(lambda task: task)
+
+
+def check_longest_warnings_and_steps():
+    """The task fills its revision, and each of its steps is 30,000 matches."""
+    warnings = [passage(f"W{i}", "warning", f"{i} ".ljust(4000, "\x01")) for i in range(250)]
+    steps = [passage(f"S{i}", "step", "a " * 30_000) for i in range(1015)]
+    publish(5, warnings + steps)
+    where = {"aircraft": AIRCRAFT, "manual": "AMM", "revision": 5, "passage": "S1014"}
+    excerpt = timed(
+        "an excerpt with 250 warnings",
+        lambda: Client().result("excerpt", query={"words": "a"}, **where),
+    )
+    assert excerpt["warnings"] == [{"id": it["id"], "text": it["text"]} for it in warnings]
+
+    reader = begin_reading(query={"phrases": ["a " * 64]})
+    *replies, last = timed("reading 64 MiB of matches", lambda: reader.replies(1))
+    check_is_start_of(replies, warnings + steps)
+    assert len(replies) == last["result"]["total"] == 1265
+    assert replies[-1]["passage"]["highlights"] == [{"start": 0, "end": 59_999}]
+
+
+server = start_server("--data", "tasks")
+try:
+    add_aircraft(Client(is_editor=True))
+    check_readers_of_a_long_task()
+    check_titles_that_are_far_from_their_hits()
+    check_longest_warnings_and_steps()
+finally:
+    server.kill()
