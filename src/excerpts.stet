@@ -147,7 +147,7 @@ pub fn highlights(passage: Frozen<Passage>, clauses: Clauses) -> List<Span> {
   // done again for each of the segment's passages.
   matches = find_matches(segments.index([passage]), 0, clauses) else return []
   chars = passage.text.char_list()
-  matched = spans_of(matches, words.split(chars), proof_only(passage.text), proof_only(clauses))
+  matched = spans_of(matches, passage.text, words.split(chars), proof_only(clauses))
   spans.runs(spans.mark(chars.size, matched))
 }
 
@@ -214,7 +214,7 @@ fn fragments_around(
   chars = text.char_list()
   text_words = words.split(chars)
   prove text_words == words_in(text)
-  matched = spans_of(matches, text_words, proof_only(text), clauses)
+  matched = spans_of(matches, text, text_words, clauses)
   shown: List<Span> = match context {
     none => [Span { start: 0, end: chars.size }]
     some(count) => matches.map(it => with_context(it, count, text_words, chars.size))
@@ -244,8 +244,8 @@ fn fragments_around(
 // Returns the characters of each match.
 fn spans_of(
   matches: [Occurrence],
+  text: Str,
   text_words: [Word],
-  text: ProofOnly<Text>,
   clauses: ProofOnly<List<Clause>>,
 ) -> List<Span> {
   proved require text_words == words_in(text) and are_matches(matches, text, clauses)

@@ -6,7 +6,7 @@ import ./calls { Calls, Job }
 import ./drafts { Manuscript, RevisionNumber }
 import ./excerpts { are_highlights_of }
 import ./fleet { Aircraft, Name }
-import ./manual_tasks { joined, task_in }
+import ./manual_tasks { is_whole_task, joined }
 import ./memory
 import ./passages { Passage }
 import ./protocol {
@@ -15,7 +15,7 @@ import ./protocol {
 }
 import ./queries { Clauses }
 import ./refusal { Refusal }
-import ./revisions { Revision, passages_of }
+import ./revisions { Revision }
 import ./search { Ranking, have_their_titles, wanted_from }
 import ./segments { Batch }
 import ./state { State, database }
@@ -208,18 +208,21 @@ fn check_is_current(asked: RevisionNumber, current: Revision) fails Refusal {
 fn run_read_task(id: CallId, args: ReadTask) -> Result fails Refusal {
   // It sends all of the task that applies to the named aircraft's own record, from the manual's
   // current revision, and only if that's the one that was asked for.
-  claim before send_task(to, batches, asked) {
+  claim before send_task(to, batches, _) {
     to == id
-      and match args.query {
-        some(query) => asked is some(given) and query.clauses() returns given
-        none => asked is none
-      }
       and any State.library_for returned found {
         has_looked_up(args.aircraft, args.manual, found.0, found.1)
           and found.1.first() is some(current)
           and (args.revision else current.heading.revision) == current.heading.revision
-          and joined(batches) == task_in(passages_of(current.segments), args.task, found.0)
+          and is_whole_task(batches, current.value, args.task, found.0)
       }
+  }
+
+  claim before send_task(_, _, asked) {
+    match args.query {
+      some(query) => query.clauses() returns parsed and asked == parsed
+      none => asked is none
+    }
   }
 
   // The result follows the whole task, and names that revision.
@@ -241,10 +244,16 @@ fn run_read_task(id: CallId, args: ReadTask) -> Result fails Refusal {
   revision = library[0]
   if args.revision is some(asked) { check_is_current(asked, revision.value) }
 
-  batches = cores.compute(() => manual_tasks.select(revision.value, args.task, aircraft))
-    else fail refusal.interrupted()
-  total = send_task(id, batches, clauses)
+  total = send_task(id, select_on_helper(revision, args.task, aircraft), clauses)
   :task(TaskSummary { revision: revision.heading.revision, total })
+}
+
+fn select_on_helper(revision: Frozen<Revision>, task: Name, aircraft: Aircraft) -> List<Batch>
+    fails Refusal {
+  claim if succeeds { is_whole_task(result, revision.value, task, aircraft) }
+
+  cores.compute(() => manual_tasks.select(revision.value, task, aircraft))
+    else fail refusal.interrupted()
 }
 
 // Returns how many passages it sent.

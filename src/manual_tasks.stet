@@ -29,8 +29,17 @@ pub fn titles(revision: Revision, wanted: Set<Name>, aircraft: Aircraft) -> Map<
   if wanted.is_empty() { return found }
 
   configuration = Configuration(aircraft)
-  for segment in revision.segments {
-    for passage in segment.passages {
+  for done, segment in revision.segments {
+    invariant every task in wanted {
+      found.get(task) == title_in(passages_of(revision.segments[..done]), task, aircraft)
+    }
+
+    spec earlier = passages_of(revision.segments[..done])
+    for number, passage in segment.passages {
+      invariant every task in wanted {
+        found.get(task) == title_in(earlier + segment.passages[..number], task, aircraft)
+      }
+
       if passage.kind == :title
           and passage.task is some(task)
           and wanted.has(task)
@@ -72,7 +81,9 @@ pub fn warnings_before(
 
   configuration = Configuration(aircraft)
   var warnings = List<Warning>()
-  for segment in revision.segments[..at] {
+  for done, segment in revision.segments[..at] {
+    invariant warnings == warnings_in(passages_of(revision.segments[..done]), task, aircraft)
+
     warnings.append(find_warnings(segment.passages, task, configuration))
   }
 
@@ -104,17 +115,28 @@ pub spec fn task_in(
 
 pub spec fn joined(batches: [Batch]) -> [Frozen<Passage>] { batches.flat_map(batch => batch) }
 
+pub spec fn is_whole_task(
+  batches: [Batch],
+  revision: Revision,
+  task: Name,
+  aircraft: Aircraft,
+) -> Bool {
+  joined(batches) == task_in(passages_of(revision.segments), task, aircraft)
+}
+
 // Returns the task's passages that apply. They stay in their segments' batches, so that a task of
 // any size can be sent a little at a time.
 pub fn select(revision: Revision, task: Name, aircraft: Aircraft) -> List<Batch> fails Refusal {
   require revision.heading.model == aircraft.model
-  spec contents = passages_of(revision.segments)
-  claim succeeds == not task_in(contents, task, aircraft).is_empty()
-  claim if succeeds { joined(result) == task_in(contents, task, aircraft) }
+  claim succeeds == not task_in(passages_of(revision.segments), task, aircraft).is_empty()
+  claim if succeeds { is_whole_task(result, revision, task, aircraft) }
 
   configuration = Configuration(aircraft)
   var batches = List<Batch>()
-  for segment in revision.segments {
+  for done, segment in revision.segments {
+    invariant joined(batches) == task_in(passages_of(revision.segments[..done]), task, aircraft)
+    invariant batches.is_empty() == joined(batches).is_empty()
+
     batch = segment.passages.filter(it => it.task == task and it.is_applicable(configuration))
     if not batch.is_empty() { batches.push(batch) }
   }
@@ -125,4 +147,29 @@ pub fn select(revision: Revision, task: Name, aircraft: Aircraft) -> List<Batch>
   }
 
   fail Refusal(:unknown_task, "this revision has no task {task}")
+}
+
+// Whoever gets a step has had each earlier warning that's meant for them: with it in an excerpt,
+// and ahead of it in a task that's read, even if the reading stops there.
+pub proof fn no_step_comes_without_a_warning(
+  contents: [Frozen<Passage>],
+  warning: Size,
+  step: Size,
+  task: Name,
+  aircraft: Aircraft,
+) {
+  require warning < step < contents.size
+  require contents[warning].task == task and contents[step].task == task
+  require contents[warning].kind == :warning
+  require is_meant_for(contents[warning], aircraft) and is_meant_for(contents[step], aircraft)
+  claim any shown in warnings_in(contents[..step], task, aircraft) {
+    shown.id == contents[warning].id and shown.text == contents[warning].text
+  }
+
+  spec ahead = task_in(contents[..step], task, aircraft)
+  claim ahead.has(contents[warning])
+  claim task_in(contents, task, aircraft)
+    == ahead + [contents[step]] + task_in(contents[step + 1..], task, aircraft)
+
+  prove contents == contents[..step] + [contents[step]] + contents[step + 1..]
 }

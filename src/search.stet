@@ -40,10 +40,15 @@ pub fn rank(
 }
 
 fn with_titles(hits: [Hit], library: [Frozen<Revision>], aircraft: Aircraft) -> List<Hit> {
+  proved require every hit in hits { hit.manual < library.size }
   claim entries_of(result) == entries_of(hits) and have_their_titles(result, aircraft, library)
 
   var wanted = List.filled(library.size, Set<Name>())
-  for hit in hits {
+  for done, hit in hits {
+    invariant wanted.size == library.size and every earlier in hits[..done] {
+      if earlier.passage.task is some(task) { wanted[earlier.manual].has(task) }
+    }
+
     if hit.passage.task is some(task) { wanted[hit.manual].add(task) }
   }
 
