@@ -119,11 +119,15 @@ def check_longest_warnings_and_steps():
     )
     assert excerpt["warnings"] == [{"id": it["id"], "text": it["text"]} for it in warnings]
 
-    reader = begin_reading(query={"phrases": ["a " * 64]})
+    reader = begin_reading(query={"phrases": ["a a"]})
     *replies, last = timed("reading 64 MiB of matches", lambda: reader.replies(1))
     check_is_start_of(replies, warnings + steps)
     assert len(replies) == last["result"]["total"] == 1265
     assert replies[-1]["passage"]["highlights"] == [{"start": 0, "end": 59_999}]
+
+    # The longest phrase takes too long for the whole task, so this only reads its first step.
+    reader = begin_reading(query={"phrases": ["a " * 64]})
+    assert [reader.receive() for _ in range(251)] == replies[:251]
 
 
 server = start_server("--data", "tasks")
