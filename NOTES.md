@@ -46,7 +46,8 @@ None.
 - A cancel or a close takes effect when it's read. It waits behind the lines before it, and while
   the client isn't reading its replies.
 - A search or a `read_task` keeps to the aircraft's record and the revisions as they were when it
-  began. An excerpt looks at both again, and is refused unless a search would now return its passage.
+  began. An excerpt looks at both again, and is refused unless a search would now return its
+  passage.
 - `read_task` refuses a `query` with no words, as a search does. Leave it out to get no highlights.
 - Ranking is BM25 over all the passages of the manuals searched, whether or not they apply. Ties are
   in order of manual name, and then in the order loaded.
@@ -62,5 +63,5 @@ None.
   sign, counts as a hyphen.
 - A phrase or a part number is highlighted whole, with its spaces and punctuation. Nearby words are
   highlighted one by one. Highlights that overlap are merged.
-- A connection that sends nothing for ten minutes is closed, even in the middle of a long task. So is
-  one that reads nothing for a minute while replies are waiting.
+- A connection that sends nothing for ten minutes is closed, even in the middle of a long task. So
+  is one that reads nothing for a minute while replies are waiting.

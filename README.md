@@ -1,8 +1,9 @@
 # Search the Right Manual
 
 A full-text search server for aircraft manuals. It streams ranked passages that apply to one
-aircraft, finds phrases, nearby words and part numbers, and cuts highlighted excerpts. Searches
-carry on while a new revision is indexed. Its protocol is lines of JSON over TCP.
+aircraft, finds phrases, nearby words and part numbers, cuts highlighted excerpts, and reads whole
+tasks with their warnings. Searches carry on while a new revision is indexed. Its protocol is lines
+of JSON over TCP.
 
 ## Try it
 
@@ -15,7 +16,7 @@ Then, in bash:
 exec 3<>/dev/tcp/127.0.0.1/7300
 call() {
   echo "{\"id\":1,\"call\":\"$1\",\"args\":${2//$'\n'/}}" >&3
-  while read -r line <&3; do echo "$line"; [[ $line =~ ^.\"id\":1,\"(hit|progress) ]] || break; done
+  while read -r line <&3; do echo "$line"; [[ $line =~ ^.\"id\":1,\"(result|error) ]] && break; done
 }
 
 call sign_in '{"token":"replace-with-a-random-token"}'
@@ -41,17 +42,41 @@ The last two calls print this. The aircraft has had SB-32-1, so it never sees 32
     {"id":1,"result":{"total":1,"searched":[{"model":"DHC8","manual":"AMM","revision":1,"passage_count":2}]}}
     {"id":1,"result":{"fragments":[{"start":0,"end":32,"text":"Torque the brake bolt NAS6606-12","highlights":[{"start":11,"end":21}]}]}}
 
+The next revision has a task, which is then read from start to end:
+
+```bash
+call begin '{"model":"DHC8","manual":"AMM","revision":2,"passage_count":4}'
+call load '{"passages":[
+  {"id":"T1","task":"32-41-01","kind":"title","text":"Brake installation",
+   "applies_to":[{"first_serial":1}]},
+  {"id":"W1","task":"32-41-01","kind":"warning","text":"Do not work on the brake under pressure.",
+   "applies_to":[{"first_serial":1}]},
+  {"id":"S1","task":"32-41-01","text":"Torque the bolt to 40 Nm.",
+   "applies_to":[{"first_serial":1,"not_installed":["SB-32-1"]}]},
+  {"id":"S2","task":"32-41-01","text":"Torque the bolt to 55 Nm.",
+   "applies_to":[{"first_serial":1,"installed":["SB-32-1"]}]}]}'
+call index '{}'
+
+call read_task '{"aircraft":"C-FAAA","manual":"AMM","task":"32-41-01","query":{"words":"bolt"}}'
+```
+
+    {"id":1,"passage":{"id":"T1","kind":"title","text":"Brake installation","highlights":[]}}
+    {"id":1,"passage":{"id":"W1","kind":"warning","text":"Do not work on the brake under pressure.","highlights":[]}}
+    {"id":1,"passage":{"id":"S2","kind":"step","text":"Torque the bolt to 55 Nm.","highlights":[{"start":11,"end":15}]}}
+    {"id":1,"result":{"revision":2,"total":3}}
+
 ## The protocol
 A call is one line, `{"id":1,"call":"search","args":{…}}`, with an integer id that no open call on
-the connection has. Each reply carries that id. A call gets any number of `hit` or `progress`
-replies, and then exactly one `result` or `error`. `search`, `excerpt` and `index` run side by side,
-so their replies can interleave. The other calls take effect in the order that they were sent.
-Anyone who can connect may search, and a change takes a token.
+the connection has. Each reply carries that id. A call gets any number of `hit`, `passage` or
+`progress` replies, and then exactly one `result` or `error`. `search`, `excerpt`, `read_task` and
+`index` run side by side, so their replies can interleave. The other calls take effect in the order
+that they were sent. Anyone who can connect may search and read, and a change takes a token.
 
 | Call | Arguments (`?` is optional) | Result |
 |-|-|-|
-| `search` | `aircraft`, `query`, `manual`?, `limit`? (20) | A `hit` for each passage, best first. Then the `total` that matched, and the revisions `searched` |
-| `excerpt` | `aircraft`, `query`, a hit's `manual`, `revision` and `passage`, `context`? | `fragments`, with `context` words on each side of each match, or the whole passage without it |
+| `search` | `aircraft`, `query`, `manual`?, `task`?, `limit`? (20) | A `hit` for each passage, best first. Then the `total` that matched, and the revisions `searched` |
+| `excerpt` | `aircraft`, `query`, a hit's `manual`, `revision` and `passage`, `context`? | `fragments`, with `context` words on each side of each match, or the whole passage without it. In a task, also `warnings` |
+| `read_task` | `aircraft`, `manual`, `task`, `revision`? (the current one), `query`? | A `passage` for each of the task's that applies, in order. Then the `revision` that was read, and the `total` sent |
 | `cancel` | `id` | `canceled`. If it's true, that call changes nothing, and ends with the error `canceled` |
 | `get_aircraft` | `name` | `model`, `serial`, `modifications` |
 | `list_manuals` | `model` | `manuals`, each at its current revision |
@@ -62,8 +87,8 @@ Anyone who can connect may search, and a change takes a token.
 | `index` | | `progress` notices. Then the draft replaces the manual, once it's on disk |
 
 **A revision's number** has to go up, even after a slip. If 420 is published in place of 42, the
-next has to be over 420. An excerpt of a revision that has been replaced is refused as `superseded`,
-so search again.
+next has to be over 420. An excerpt or a `read_task` that names a revision that has been replaced is
+refused as `superseded`, so search again.
 
 **A passage applies** to an aircraft of its manual's model if any group in `applies_to` includes it.
 A group includes the serial numbers from `first_serial` through `last_serial`, or from there on if
@@ -74,6 +99,23 @@ doesn't list is not installed, so a record that's out of date gets the passages 
 a letter is left out. So SB32-1, SB-32-1 and SB_32-1 are one, and SB-3-21, SB-321 and SB-32.1 are
 three others. Any other slip in a name goes unnoticed, and is taken for another modification.
 `get_aircraft` returns the spellings that were sent.
+
+**A task** is the passages of one revision that name it as their `task`, in the order loaded, even
+if others come between. Each has a `kind`, which is `title`, `warning` or `step` (the default).
+Titles and warnings have their own `applies_to`, and are searched like any passage. **A warning only
+covers what's loaded after it,** so load it before its steps.
+
+- A hit in a task also has `task`, `kind` and `title`. That's the text of the task's first title
+  that applies to the aircraft, and is left out if none does.
+- A search with a `task` finds and counts only passages whose task has that name, or begins with it
+  and a hyphen. So 32-41 covers 32-41-01, but not 32-410. Scores stay the same.
+- An excerpt's `warnings` are all those that come before its passage in the task and apply, in
+  order, each as its `id` and whole `text`. A warning's own excerpt is all of it, whatever the
+  `context`.
+- `read_task` takes a task's exact name. Each `passage` has its `id`, `kind`, whole `text` and
+  `highlights`, which are empty unless it matches all of the `query`. The call is refused as
+  `unknown_task` if the revision has no such task, and as `not_applicable` if none of it applies. A
+  task is only complete once its `result` has come.
 
 **A query** has any of these, and a passage has to match all that it has. Case and accents are
 ignored.
@@ -101,7 +143,7 @@ finds the two pieces instead. A soft hyphen in place of its hyphen makes AN3-4A 
 after a letter is dropped, as in "fig.2", so ".250" misses "Ø.250".
 
 **Positions** count Unicode code points from 0, and leave out the `end`. A fragment's are in its
-passage, and a highlight's are in its fragment's `text`.
+passage, and a highlight's are in the `text` that it comes with.
 
 **A fragment** runs on from its `context` to the nearest white space, so it shows "-40" and
 "AN3-4A-1" whole. It passes white space inside a part number, and a single white space character
@@ -116,9 +158,10 @@ with `list_manuals` or `get_aircraft`. An error whose id is null ends the connec
 `forbidden`. For any other call that's still open, that counts as a lost connection.
 
 **Limits.** A line is up to 64 KiB, or 1 MiB for an editor. A passage's text is up to 60,000 bytes,
-and a revision 250,000 passages and 64 MiB. That size is of its passages as JSON with every optional
-field written out, which adds up to about 50 bytes for each group. A query has up to 64 words,
-`limit` is up to 10,000 and `context` up to 100. Keep to eight open calls. After a ninth, the
+a title's 200 and a warning's 4,000. A task has up to 250 warnings, and may fill its revision, which
+is up to 250,000 passages and 64 MiB. That size is of its passages as JSON with both lists of
+modifications written out, which adds up to about 50 bytes for each group. A query has up to 64
+words, `limit` is up to 10,000 and `context` up to 100. Keep to eight open calls. After a ninth, the
 connection isn't read until one ends, so even a cancel has to wait.
 
 Run it on a network that you trust. There's no TLS, and no limit for each client across its
@@ -130,39 +173,46 @@ them, and only its log says so.
 
 The library is held in memory and indexed again at each start. A 64 MiB revision of prose takes
 about 370 MB, and about 1 GB while it's being replaced. On four cores it's indexed in 2 s, and a
-search of it meanwhile takes about 10 ms.
+search of it meanwhile takes about 10 ms. A search with 10,000 hits in one task takes under 0.1 s. A
+task of 100,000 steps is sent in 0.1 s, or in 1 s with a `query`. With the costliest query, one of
+64 MiB can take half a minute.
+
+Data from before there were tasks still opens. A release from before then won't start on data that
+has them, so going back takes a backup.
 
 `STET_MEMORY`, as in `STET_MEMORY=2G`, limits the server's memory. A `load` or an `index` is refused
 as `unavailable` once the library and the drafts come within 32 MiB of 70% of that.
 
 ## What's proved
 The numbers are those of the rules in NOTES.md. The proofs start from a call that has been parsed,
-and end at the hits and the result that it comes up with. They're about calls that finish, and take
-the store's word for what its tables and saves do.
+and end at the hits, the passages and the result that it comes up with. They're about calls that
+finish, and take the store's word for what its tables and saves do.
 
 1. **Only what applies is shown.** A search or an excerpt uses the saved record of the aircraft that
    was named, and the manuals of that record's model. Each passage that it returns fits that record
    by the rule above for groups. The hits that are sent are those that were ranked, in that order,
    each under its own manual and revision. No aircraft gets both a passage that's only for before a
    modification and one that's only for after it, however they spell it.
-2. **Nothing is missed.** `total` counts just the passages that apply and match. The hits are as many
-   of those as `limit` allows, and none is repeated. The index finds just the phrases, nearby words
-   and part numbers that [src/matching.stet](src/matching.stet) describes. That starts from the words
-   and part numbers of a text and the clauses of a query, and splitting those up is only tested. So
-   are the scores, and that the best hits come first.
+2. **Nothing is missed.** `total` counts just the passages that apply and match, within any `task`.
+   The hits are as many of those as `limit` allows, and none is repeated. The index finds just the
+   phrases, nearby words and part numbers that [src/matching.stet](src/matching.stet) describes.
+   That starts from the words and part numbers of a text and the clauses of a query, and splitting
+   those up is only tested. So are the scores, and that the best hits come first.
 3. **A revision is whole.** A draft holds just the passages that were loaded since its `begin`,
    unaltered, in order and with no id twice. Indexing keeps them all, and they're as many as it was
    begun with. One change saves them in place of the manual's old ones, and touches no other manual.
    A search looks at the library once, and gets each manual once.
 4. **A cancel leaves the old revision.** Indexing only saves after passing a point that a canceled
    call can't pass, and from then on a cancel is told that it's too late. A canceled call gets no
-   more hits or notices, and its last reply is `canceled`. A revision that isn't newer changes
-   nothing. It's only tested that a cancel is read in time, that closing the connection cancels
-   indexing, and that a failed save or a lack of memory leaves the old revision.
+   more hits, passages or notices, and its last reply is `canceled`. A revision that isn't newer
+   changes nothing. It's only tested that a cancel is read in time, that closing the connection
+   cancels indexing, and that a failed save or a lack of memory leaves the old revision.
 5. **Highlights are exact.** A character of a fragment is highlighted exactly when it's part of a
    match, and a fragment's text is the passage's own. The fragments show every match with its
-   `context`, run on as described above, and nothing else. Without a `context` they show the whole
-   passage. This also starts from the words and part numbers of the text.
+   `context`, run on as described above, and nothing else. Without a `context`, or for a warning,
+   they show the whole passage. In `read_task`, a passage that matches the query is highlighted by
+   the same rule, and any other has no highlights. This also starts from the words and part numbers
+   of the text.
 6. **That searches go on during indexing** is only tested.
 7. **What's confirmed is kept.** A revision or an aircraft is only confirmed after the store has
    saved it. No change removes an aircraft, takes a manual back to an earlier revision or leaves one
@@ -174,6 +224,17 @@ the store's word for what its tables and saves do.
 9. **A modification's spelling doesn't matter.** Putting another name for the same modification in a
    record or a group never changes whether a passage applies. Working out which names are the same is
    only tested, and so is refusing a group that has both.
+10. **No step comes without its warnings.** An excerpt in a task has just the earlier warnings of
+    that task that apply, whole and in order. `read_task` sends its passages whole and in order, and
+    stops at the first that it can't send. So no step is ahead of an earlier warning, however the
+    call ends.
+11. **A task shows only what applies.** Each passage of `read_task` and each warning of an excerpt
+    fits the named aircraft's saved record. A hit's title is the first of its own task and revision
+    that fits it, and is only left out if none does.
+12. **A task is read whole.** `read_task` looks at the library once. If it ends with a result, it
+    has sent every passage of the task that applies, from the manual's current revision, and the
+    result has that revision's number and their count. Which refusal it gives is only tested, and so
+    are the limits on titles and warnings.
 
 It's also proved that only a connection whose token was accepted can change an aircraft or have a
 draft indexed, and that a refused `begin` leaves no draft.
