@@ -253,16 +253,10 @@ fn spans_of(
     is_covered(result, at) == is_around_match(text, clauses, 0, at)
   }
 
-  matched = matches.map(it => Span {
+  matches.map(it => Span {
     start: text_words[it.first].span.start,
     end: text_words[it.last].span.end,
   })
-
-  prove every at in 0..text.char_list().size {
-    is_covered(matched, at) == any it in matches { is_in_words(text, it.first, it.last, at) }
-  }
-
-  matched
 }
 
 // Returns whether each character is in one of the spans, once those have run on to a break.

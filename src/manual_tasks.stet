@@ -170,6 +170,4 @@ pub proof fn no_step_comes_without_a_warning(
   claim ahead.has(contents[warning])
   claim task_in(contents, task, aircraft)
     == ahead + [contents[step]] + task_in(contents[step + 1..], task, aircraft)
-
-  prove contents == contents[..step] + [contents[step]] + contents[step + 1..]
 }
