@@ -1,7 +1,10 @@
 # Notes
 
 ## Open questions
-None.
+- Should a task that's picked up repeat its earlier warnings? The ticket for `from` lists only that
+  passage and the later ones, but then a step could come without a warning, against rule 10. So the
+  earlier warnings that apply are sent first, and count in `total`, whenever a step is still to come.
+  Leaving them out would take a change to rule 10.
 
 ## Rules that must always hold
 1. I'm never shown a passage that doesn't apply to the aircraft that I named, in a search or in an
@@ -19,7 +22,8 @@ None.
     aircraft, whole.
 11. I'm never shown a title, a warning or a step that doesn't apply to my aircraft.
 12. A task that I read to its result is all from one revision, in order, and lacks nothing that
-    applies.
+    applies, from its top or from the place that I name.
+13. If the place that I name in a task can't be found, I'm told so, and never started somewhere else.
 
 ## Other rules
 - Names of aircraft, models, modifications, manuals, tasks and passages are 1 to 64 of `A-Z0-9-./_`.
@@ -49,6 +53,8 @@ None.
   began. An excerpt looks at both again, and is refused unless a search would now return its
   passage.
 - `read_task` refuses a `query` with no words, as a search does. Leave it out to get no highlights.
+- A title that was loaded after the place that `from` names is sent, like any later passage.
+- A `from` of null is the same as none, as with any optional argument.
 - Ranking is BM25 over all the passages of the manuals searched, whether or not they apply. Ties are
   in order of manual name, and then in the order loaded.
 - A word is a run of letters and digits, and a number keeps its point and commas, so "5 psi" isn't
