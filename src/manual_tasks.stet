@@ -171,3 +171,38 @@ pub proof fn no_step_comes_without_a_warning(
   claim task_in(contents, task, aircraft)
     == ahead + [contents[step]] + task_in(contents[step + 1..], task, aircraft)
 }
+
+// ## Picking up
+
+// Returns the task's passages that apply, from the one with this id on. If there's a step among
+// them, the earlier warnings come first, since they still cover it.
+pub fn pick_up(revision: Revision, task: Name, aircraft: Aircraft, id: Name) -> List<Batch>
+    fails Refusal {
+  require revision.heading.model == aircraft.model
+
+  (done, rest) =
+    split_before(select(revision, task, aircraft), id) else fail why_not_found(revision, task, id)
+  if rest.any(batch => batch.any(passage => passage.kind_in_task() == :step)) {
+    done.map(batch => Batch(batch.filter(passage => passage.kind == :warning))) + rest
+  } else {
+    rest
+  }
+}
+
+// Returns the passages before the one with this id, and those from it on.
+fn split_before(batches: [Batch], id: Name) -> (List<Batch>, List<Batch>)? {
+  for at, batch in batches {
+    number = batch.find_where(passage => passage.id == id) else continue
+    return (batches[..at] + [Batch(batch[..number])], [Batch(batch[number..])] + batches[at + 1..])
+  }
+
+  none
+}
+
+fn why_not_found(revision: Revision, task: Name, id: Name) -> Refusal {
+  if revision.segments.any(segment => segment.passages.any(it => it.id == id and it.task == task)) {
+    Refusal(:not_applicable, "{id} doesn't apply to this aircraft")
+  } else {
+    Refusal(:unknown_passage, "{task} has no passage {id}")
+  }
+}
