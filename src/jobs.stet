@@ -237,6 +237,10 @@ fn run_read_task(id: CallId, args: ReadTask) -> Result fails Refusal {
   claim saved_state.Database.state.calls.size <= 1 and send_task.calls.size <= 1
   claim never uses notify except [send_task]
 
+  if args.from is not none and args.revision is none {
+    fail Refusal(:bad_request, "`from` needs the `revision` that its id is from")
+  }
+
   clauses = args.query.map(query => query.clauses())
 
   // As in a search, this is the only look at the state.
@@ -244,16 +248,22 @@ fn run_read_task(id: CallId, args: ReadTask) -> Result fails Refusal {
   revision = library[0]
   if args.revision is some(asked) { check_is_current(asked, revision.value) }
 
-  total = send_task(id, select_on_helper(revision, args.task, aircraft), clauses)
+  total = send_task(id, select_on_helper(revision, args.task, aircraft, args.from), clauses)
   :task(TaskSummary { revision: revision.heading.revision, total })
 }
 
-fn select_on_helper(revision: Frozen<Revision>, task: Name, aircraft: Aircraft) -> List<Batch>
-    fails Refusal {
+fn select_on_helper(
+  revision: Frozen<Revision>,
+  task: Name,
+  aircraft: Aircraft,
+  from: Name?,
+) -> List<Batch> fails Refusal {
   claim if succeeds { is_whole_task(result, revision.value, task, aircraft) }
 
-  cores.compute(() => manual_tasks.select(revision.value, task, aircraft))
-    else fail refusal.interrupted()
+  cores.compute(() => match from {
+    some(id) => manual_tasks.pick_up(revision.value, task, aircraft, id)
+    none => manual_tasks.select(revision.value, task, aircraft)
+  }) else fail refusal.interrupted()
 }
 
 // Returns how many passages it sent.

@@ -687,6 +687,144 @@ test "a read with no revision gets the current one, and one that has been replac
   })
 }
 
+// ## Picking a task up
+
+fn strut_passages() -> List<Text> {
+  [
+    in_task("12-10-01", "title", "T1", "Strut servicing"),
+    in_task("12-10-01", "step", "S1", "Clean the valve."),
+    in_task("12-10-01", "step", "S2", "Remove the valve cap."),
+    passage("X", "Valve limits."),
+    in_task("12-10-01", "step", "S3", "Connect the short hose.", before_sb),
+    in_task("12-10-01", "step", "S4", "Connect the long hose.", after_sb),
+    in_task("12-10-02", "step", "C1", "Wipe the strut."),
+    in_task("12-10-02", "step", "C2", "Close the door."),
+    in_task("12-10-01", "warning", "W1", "Use only dry nitrogen."),
+    in_task("12-10-01", "step", "S5", "Open the valve."),
+  ]
+}
+
+fn with_strut_task(scenario: fn()) {
+  with_server(() => {
+    expect set_aircraft("PRE", unmodified) == "ok"
+    expect set_aircraft("POST", aircraft_with(`["SB32-1"]`)) == "ok"
+    publish(1, strut_passages())
+    scenario()
+  })
+}
+
+// The further arguments that pick a task up at this passage.
+fn place(id: Str, revision: Int = 1) -> Text { ",\"revision\":{revision},\"from\":\"{id}\"" }
+
+// Returns the ids that are sent from this passage of revision 1, and checks their total.
+fn picked_up(aircraft: Str, task: Str, id: Str) -> Text {
+  lines = read_task(aircraft, task, place(id))
+  ids = passage_ids(lines)
+  expect lines[ids.size..] == [read_result(1, ids.size)]
+  ids.join(" ")
+}
+
+test "a task is picked up at the passage that's named, before and after a restart" {
+  with_strut_task(() => {
+    for _ in 0..2 {
+      expect read_task("POST", "12-10-01", place("S2")) == [
+        `{"id":1,"passage":{"id":"S2","kind":"step","text":"Remove the valve cap.","highlights":[]}}`,
+        `{"id":1,"passage":{"id":"S4","kind":"step","text":"Connect the long hose.","highlights":[]}}`,
+        `{"id":1,"passage":{"id":"W1","kind":"warning","text":"Use only dry nitrogen.","highlights":[]}}`,
+        `{"id":1,"passage":{"id":"S5","kind":"step","text":"Open the valve.","highlights":[]}}`,
+        `{"id":1,"result":{"revision":1,"total":4}}`,
+      ]
+      expect picked_up("PRE", "12-10-01", "S2") == "S2 S3 W1 S5"
+      lose_power_and_restart()
+    }
+  })
+}
+
+test "a task can be picked up at its first passage or its last" {
+  with_strut_task(() => {
+    whole = read_task("POST", "12-10-01", `,"revision":1`)
+    expect picked_up("POST", "12-10-01", "T1") == "T1 S1 S2 S4 W1 S5"
+    expect read_task("POST", "12-10-01", place("T1")) == whole
+    expect read_task("POST", "12-10-01", `,"from":null`) == whole
+    expect picked_up("POST", "12-10-02", "C2") == "C2"
+  })
+}
+
+test "a query highlights a task that's picked up" {
+  with_strut_task(() => {
+    var expected = read_task("POST", "12-10-01", place("S2"))
+    expected[0] = expected[0].replace("[]", `[{"start":11,"end":16}]`)
+    expected[3] = expected[3].replace("[]", `[{"start":9,"end":14}]`)
+    expect read_task("POST", "12-10-01", place("S2") + `,"query":{"words":"valve"}`) == expected
+  })
+}
+
+test "the earlier warnings that apply come first, whenever a step is still to come" {
+  with_brake_task(() => {
+    expect picked_up("POST", "32-41-01", "S3") == "W1 W2 S3 W3"
+    expect picked_up("PRE", "32-41-01", "S2") == "W1 S2 W3"
+    expect picked_up("POST", "32-41-01", "W2") == "W1 W2 S3 W3"
+    expect picked_up("POST", "32-41-01", "W1") == "W1 S1 W2 S3 W3"
+    expect picked_up("POST", "32-41-01", "W3") == "W3"
+
+    lines = read_task("POST", "32-41-01", place("S3") + `,"query":{"words":"dust"}`)
+    expect lines[1]
+      == `{"id":1,"passage":{"id":"W2","kind":"warning","text":"Do not breathe carbon dust.","highlights":[{"start":22,"end":26}]}}`
+  })
+}
+
+test "a title that's loaded after the place is sent like any later passage" {
+  with_server(() => {
+    expect set_aircraft("PRE", unmodified) == "ok"
+    publish(1, strut_passages()[1..] + strut_passages()[..1])
+    expect picked_up("PRE", "12-10-01", "S5") == "W1 S5 T1"
+    expect picked_up("PRE", "12-10-01", "T1") == "T1"
+  })
+}
+
+test "a place that can't be found is refused for the first reason that holds, with no passage" {
+  with_strut_task(() => {
+    for (args, refusal) in [
+      (read_args("POST", "12-10-01", `,"from":"S2"`), "bad_request"),
+      (read_args("NONE", "12-10-01", `,"from":"S2"`), "bad_request"),
+      (read_args("POST", "12-10-01", place("s2")), "bad_request"),
+      (read_args("POST", "12-10-01", place("")), "bad_request"),
+      (read_args("NONE", "12-10", place("S9", 2)), "unknown_aircraft"),
+      (read_args("POST", "12-10", place("S9", 2)).replace("AMM", "IPC"), "unknown_manual"),
+      (read_args("POST", "12-10", place("S9", 2)), "superseded"),
+      (read_args("POST", "12-10", place("S2")), "unknown_task"),
+      (read_args("POST", "12-10-01", place("C1")), "unknown_passage"),
+      (read_args("POST", "12-10-01", place("X")), "unknown_passage"),
+      (read_args("POST", "12-10-01", place("S9")), "unknown_passage"),
+      (read_args("POST", "12-10-02", place("S3")), "unknown_passage"),
+      (read_args("POST", "12-10-01", place("S3")), "not_applicable"),
+    ] {
+      lines = call("mechanic", "read_task", args)
+      expect lines.size == 1 and outcome(lines) == refusal
+    }
+  })
+}
+
+test "a task of which nothing applies is refused for that, even if it lacks the place" {
+  with_brake_task(() => {
+    lines = read_task("PRE", "32-410", place("S9"))
+    expect lines.size == 1 and outcome(lines) == "not_applicable"
+  })
+}
+
+test "a place in a revision that has been replaced is refused, even if the new one has its id" {
+  with_strut_task(() => {
+    earlier = read_task("POST", "12-10-01", place("S2"))
+    publish(2, strut_passages())
+    for id in ["S2", "S9"] {
+      lines = read_task("POST", "12-10-01", place(id))
+      expect lines.size == 1 and outcome(lines) == "superseded"
+    }
+
+    expect read_task("POST", "12-10-01", place("S2", 2)) == earlier[..4] + [read_result(2, 4)]
+  })
+}
+
 // ## Calls at the same time
 
 fn replies_to(id: Int, lines: [Text]) -> List<Text> {
@@ -887,6 +1025,30 @@ test "reads that race with indexing and a modification each get one whole task, 
         0 => expect outcome(lines) == "not_applicable"
         3 => expect ids == numbered_ids(2, 3) and lines[3..] == [read_result(2, 3)]
         else => expect ids == numbered_ids(3, 4) and lines[4..] == [read_result(3, 4)]
+      }
+    }
+  })
+}
+
+test "readers who pick a task up while it's revised each get the rest of their revision, or none" {
+  with_server(() => {
+    expect set_aircraft("PRE", unmodified) == "ok"
+    publish(1, strut_passages())
+    prepare("editor", 2, strut_passages().reversed())
+    args = read_args("PRE", "12-10-01", place("S2"))
+    (_, results) = simulate(
+      only: [],
+      () => tasks.all(
+        () => call("editor", "index", "\{}"),
+        () => tasks.map_index(3, i => call("mechanic-{i}", "read_task", args)),
+      ),
+    )
+
+    for lines in results {
+      if lines.size == 1 {
+        expect outcome(lines) == "superseded"
+      } else {
+        expect passage_ids(lines) == ["S2", "S3", "W1", "S5"] and lines[4..] == [read_result(1, 4)]
       }
     }
   })

@@ -44,12 +44,13 @@ pub data GetExcerpt is Json {
   context: Context?,
 }
 
-// With no `revision`, it reads the current one.
+// With no `revision`, it reads the current one. `from` is the id of the passage to pick up at.
 pub data ReadTask is Json {
   aircraft: Name,
   manual: Name,
   task: Name,
   revision: RevisionNumber?,
+  from: Name?,
   query: Query?,
 }
 
