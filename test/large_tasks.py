@@ -130,11 +130,43 @@ def check_longest_warnings_and_steps():
     assert [reader.receive() for _ in range(251)] == replies[:251]
 
 
+def check_picking_up_is_quick(revision, place, expected, **args):
+    """Highlighting the steps that are done would take a second or more."""
+    times = []
+    for _ in range(3):
+        start = time.monotonic()
+        *replies, last = begin_reading(revision=revision, **{"from": place}, **args).replies(1)
+        times.append(time.monotonic() - start)
+    print(f"picking up at {place}, with {args or 'no query'}, took {min(times):.2f} s")
+    check_is_start_of(replies, expected)
+    assert len(replies) == len(expected) and min(times) < 0.5
+    assert last["result"] == {"revision": revision, "total": len(expected)}
+    return [reply["passage"]["highlights"] for reply in replies]
+
+
+def check_picking_up_near_the_end():
+    texts = [f"Torque the bolt. {FILLER[i % len(FILLER)]}"[:300] for i in range(100_000)]
+    steps = [passage(f"N{i}", "step", text, [{"first_serial": 1}]) for i, text in enumerate(texts, 1)]
+    publish(6, steps)
+    assert check_picking_up_is_quick(6, "N99999", steps[-2:]) == [[], []]
+    highlights = check_picking_up_is_quick(6, "N99999", steps[-2:], query={"words": "bolt"})
+    assert highlights == [[{"start": 11, "end": 15}]] * 2
+
+    # The most passages, with the most warnings spread among them. Half of those are for others.
+    passages = [passage(f"N{i}", "step", "bolt ".ljust(100, "x")) for i in range(250_000)]
+    for at in range(0, 250_000, 1000):
+        passages[at] = passage(f"W{at}", "warning", "bolt " * 800, AFTER if at % 2000 else BEFORE)
+    publish(7, passages)
+    expected = passages[::2000] + passages[-1:]
+    check_picking_up_is_quick(7, "N249999", expected, query={"words": "bolt"})
+
+
 server = start_server("--data", "tasks")
 try:
     add_aircraft(Client(is_editor=True))
     check_readers_of_a_long_task()
     check_titles_that_are_far_from_their_hits()
     check_longest_warnings_and_steps()
+    check_picking_up_near_the_end()
 finally:
     server.kill()
