@@ -6,7 +6,7 @@ import ./calls { Calls, Job }
 import ./drafts { Manuscript, RevisionNumber }
 import ./excerpts { are_highlights_of }
 import ./fleet { Aircraft, Name }
-import ./manual_tasks { is_whole_task, joined }
+import ./manual_tasks { is_task_from, joined }
 import ./memory
 import ./passages { Passage }
 import ./protocol {
@@ -207,16 +207,20 @@ fn check_is_current(asked: RevisionNumber, current: Revision) fails Refusal {
 
 fn run_read_task(id: CallId, args: ReadTask) -> Result fails Refusal {
   // It sends all of the task that applies to the named aircraft's own record, from the manual's
-  // current revision, and only if that's the one that was asked for.
+  // current revision, and only if that's the one that was asked for. With `from`, it sends the rest
+  // of the task from that very passage, or else nothing.
   claim before send_task(to, batches, _) {
     to == id
       and any State.library_for returned found {
         has_looked_up(args.aircraft, args.manual, found.0, found.1)
           and found.1.first() is some(current)
           and (args.revision else current.heading.revision) == current.heading.revision
-          and is_whole_task(batches, current.value, args.task, found.0)
+          and is_task_from(batches, current.value, args.task, found.0, args.from)
       }
   }
+
+  // An id is never looked up in a revision that the caller didn't name.
+  claim before send_task(_, _, _) { args.from is none or args.revision is not none }
 
   claim before send_task(_, _, asked) {
     match args.query {
@@ -225,7 +229,7 @@ fn run_read_task(id: CallId, args: ReadTask) -> Result fails Refusal {
     }
   }
 
-  // The result follows the whole task, and names that revision.
+  // The result follows all of those passages, and names that revision.
   claim if succeeds {
     result is :task(summary)
       and any send_task returned total { summary.total == total }
@@ -258,7 +262,7 @@ fn select_on_helper(
   aircraft: Aircraft,
   from: Name?,
 ) -> List<Batch> fails Refusal {
-  claim if succeeds { is_whole_task(result, revision.value, task, aircraft) }
+  claim if succeeds { is_task_from(result, revision.value, task, aircraft, from) }
 
   cores.compute(() => match from {
     some(id) => manual_tasks.pick_up(revision.value, task, aircraft, id)

@@ -174,24 +174,73 @@ pub proof fn no_step_comes_without_a_warning(
 
 // ## Picking up
 
+spec fn is_step(passage: Passage) -> Bool { (passage.kind else :step) == :step }
+
+spec fn only_warnings(contents: [Frozen<Passage>]) -> [Frozen<Passage>] {
+  contents.filter(passage => passage.kind == :warning)
+}
+
+// What's sent to someone who has had `done` of a task, and has `rest` to go.
+spec fn picked_up(done: [Frozen<Passage>], rest: [Frozen<Passage>]) -> [Frozen<Passage>] {
+  if rest.any(passage => is_step(passage)) { only_warnings(done) + rest } else { rest }
+}
+
+// Whether these are what a reader gets of a task, from its top or from the passage with this id.
+pub spec fn is_task_from(
+  batches: [Batch],
+  revision: Revision,
+  task: Name,
+  aircraft: Aircraft,
+  from: Name?,
+) -> Bool {
+  id = from else return is_whole_task(batches, revision, task, aircraft)
+  whole = task_in(passages_of(revision.segments), task, aircraft)
+  whole.find_where(passage => passage.id == id) is some(at)
+    and joined(batches) == picked_up(whole[..at], whole[at..])
+}
+
 // Returns the task's passages that apply, from the one with this id on. If there's a step among
 // them, the earlier warnings come first, since they still cover it.
 pub fn pick_up(revision: Revision, task: Name, aircraft: Aircraft, id: Name) -> List<Batch>
     fails Refusal {
   require revision.heading.model == aircraft.model
+  claim succeeds == task_in(passages_of(revision.segments), task, aircraft).any(it => it.id == id)
+  claim if succeeds { is_task_from(result, revision, task, aircraft, id) }
 
   (done, rest) =
     split_before(select(revision, task, aircraft), id) else fail why_not_found(revision, task, id)
-  if rest.any(batch => batch.any(passage => passage.kind_in_task() == :step)) {
-    done.map(batch => Batch(batch.filter(passage => passage.kind == :warning))) + rest
-  } else {
-    rest
+  has_step = rest.any(batch => batch.any(passage => passage.kind_in_task() == :step))
+  prove every passage in joined(rest) { passage.task == task }
+  prove has_step == joined(rest).any(passage => is_step(passage))
+  if has_step { keep_warnings(done) + rest } else { rest }
+}
+
+fn keep_warnings(batches: [Batch]) -> List<Batch> {
+  claim joined(result) == only_warnings(joined(batches))
+
+  var kept = List<Batch>()
+  for done, batch in batches {
+    invariant joined(kept) == only_warnings(joined(batches[..done]))
+
+    warnings = batch.filter(passage => passage.kind == :warning)
+    if not warnings.is_empty() { kept.push(warnings) }
   }
+
+  kept
 }
 
 // Returns the passages before the one with this id, and those from it on.
 fn split_before(batches: [Batch], id: Name) -> (List<Batch>, List<Batch>)? {
+  claim match joined(batches).find_where(passage => passage.id == id) {
+    some(at) => result is some((done, rest))
+      and joined(done) == joined(batches)[..at]
+      and joined(rest) == joined(batches)[at..]
+    none => result is none
+  }
+
   for at, batch in batches {
+    invariant not joined(batches[..at]).any(passage => passage.id == id)
+
     number = batch.find_where(passage => passage.id == id) else continue
     return (batches[..at] + [Batch(batch[..number])], [Batch(batch[number..])] + batches[at + 1..])
   }
@@ -205,4 +254,23 @@ fn why_not_found(revision: Revision, task: Name, id: Name) -> Refusal {
   } else {
     Refusal(:unknown_passage, "{task} has no passage {id}")
   }
+}
+
+// Wherever a task is picked up, a step that's sent isn't one that's done, and has had the same
+// warnings ahead of it as if the task were read from its top, even if the reading stops there.
+pub proof fn picking_up_skips_no_warning(
+  done: [Frozen<Passage>],
+  rest: [Frozen<Passage>],
+  step: Size,
+) {
+  spec sent = picked_up(done, rest)
+
+  require step < sent.size and is_step(sent[step])
+
+  spec in_rest = step - (sent.size - rest.size)
+  claim in_rest >= 0 and rest[in_rest] == sent[step]
+  claim only_warnings(sent[..step]) == only_warnings(done + rest[..in_rest])
+
+  prove sent[..step] == only_warnings(done) + rest[..in_rest]
+  prove only_warnings(only_warnings(done)) == only_warnings(done)
 }
