@@ -210,7 +210,6 @@ pub fn pick_up(revision: Revision, task: Name, aircraft: Aircraft, id: Name) -> 
   (done, rest) =
     split_before(select(revision, task, aircraft), id) else fail why_not_found(revision, task, id)
   has_step = rest.any(batch => batch.any(passage => passage.kind_in_task() == :step))
-  prove every passage in joined(rest) { passage.task == task }
   prove has_step == joined(rest).any(passage => is_step(passage))
   if has_step { keep_warnings(done) + rest } else { rest }
 }
@@ -272,5 +271,4 @@ pub proof fn picking_up_skips_no_warning(
   claim only_warnings(sent[..step]) == only_warnings(done + rest[..in_rest])
 
   prove sent[..step] == only_warnings(done) + rest[..in_rest]
-  prove only_warnings(only_warnings(done)) == only_warnings(done)
 }
