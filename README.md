@@ -65,6 +65,17 @@ call read_task '{"aircraft":"C-FAAA","manual":"AMM","task":"32-41-01","query":{"
     {"id":1,"passage":{"id":"S2","kind":"step","text":"Torque the bolt to 55 Nm.","highlights":[{"start":11,"end":15}]}}
     {"id":1,"result":{"revision":2,"total":3}}
 
+After a break, the job is picked up at S2. The title isn't sent again, but the warning is, since it
+still covers that step:
+
+```bash
+call read_task '{"aircraft":"C-FAAA","manual":"AMM","task":"32-41-01","revision":2,"from":"S2"}'
+```
+
+    {"id":1,"passage":{"id":"W1","kind":"warning","text":"Do not work on the brake under pressure.","highlights":[]}}
+    {"id":1,"passage":{"id":"S2","kind":"step","text":"Torque the bolt to 55 Nm.","highlights":[]}}
+    {"id":1,"result":{"revision":2,"total":2}}
+
 ## The protocol
 A call is one line, `{"id":1,"call":"search","args":{…}}`, with an integer id that no open call on
 the connection has. Each reply carries that id. A call gets any number of `hit`, `passage` or
@@ -76,7 +87,7 @@ that they were sent. Anyone who can connect may search and read, and a change ta
 |-|-|-|
 | `search` | `aircraft`, `query`, `manual`?, `task`?, `limit`? (20) | A `hit` for each passage, best first. Then the `total` that matched, and the revisions `searched` |
 | `excerpt` | `aircraft`, `query`, a hit's `manual`, `revision` and `passage`, `context`? | `fragments`, with `context` words on each side of each match, or the whole passage without it. In a task, also `warnings` |
-| `read_task` | `aircraft`, `manual`, `task`, `revision`? (the current one), `query`? | A `passage` for each of the task's that applies, in order. Then the `revision` that was read, and the `total` sent |
+| `read_task` | `aircraft`, `manual`, `task`, `revision`? (the current one), `from`?, `query`? | A `passage` for each of the task's that applies, in order, from the top or from `from`. Then the `revision` that was read, and the `total` sent |
 | `cancel` | `id` | `canceled`. If it's true, that call changes nothing, and ends with the error `canceled` |
 | `get_aircraft` | `name` | `model`, `serial`, `modifications` |
 | `list_manuals` | `model` | `manuals`, each at its current revision |
@@ -116,6 +127,15 @@ covers what's loaded after it,** so load it before its steps.
   `highlights`, which are empty unless it matches all of the `query`. The call is refused as
   `unknown_task` if the revision has no such task, and as `not_applicable` if none of it applies. A
   task is only complete once its `result` has come.
+
+**To pick a task up,** give `read_task` the id of any of its passages as `from`. That passage is
+sent, and each later one that applies. If there's a step among them, **the task's earlier warnings
+that apply are sent first,** whole and in order, and count in `total`. So your place is the passage
+that you named, which may not be the first reply. Nothing else from before it is sent.
+
+An id only means something in its revision, so `from` without `revision` is a `bad_request`. After
+all the other refusals, the call is refused as `unknown_passage` if this task has no passage with
+that id, and as `not_applicable` if that passage doesn't apply. A refused call sends no passage.
 
 **A query** has any of these, and a passage has to match all that it has. Case and accents are
 ignored.
@@ -175,7 +195,7 @@ The library is held in memory and indexed again at each start. A 64 MiB revision
 about 370 MB, and about 1 GB while it's being replaced. On four cores it's indexed in 2 s, and a
 search of it meanwhile takes about 10 ms. A search with 10,000 hits in one task takes under 0.1 s. A
 task of 100,000 steps is sent in 0.1 s, or in 1 s with a `query`. With the costliest query, one of
-64 MiB can take half a minute.
+64 MiB can take half a minute. Picking up near the end of 100,000 steps takes about 0.03 s.
 
 Data from before there were tasks still opens. A release from before then won't start on data that
 has them, so going back takes a backup.
@@ -227,14 +247,18 @@ finish, and take the store's word for what its tables and saves do.
 10. **No step comes without its warnings.** An excerpt in a task has just the earlier warnings of
     that task that apply, whole and in order. `read_task` sends its passages whole and in order, and
     stops at the first that it can't send. So no step is ahead of an earlier warning, however the
-    call ends.
+    call ends, and wherever the task is picked up.
 11. **A task shows only what applies.** Each passage of `read_task` and each warning of an excerpt
     fits the named aircraft's saved record. A hit's title is the first of its own task and revision
     that fits it, and is only left out if none does.
 12. **A task is read whole.** `read_task` looks at the library once. If it ends with a result, it
     has sent every passage of the task that applies, from the manual's current revision, and the
-    result has that revision's number and their count. Which refusal it gives is only tested, and so
-    are the limits on titles and warnings.
+    result has that revision's number and their count. With `from`, it has sent just those from that
+    passage on, after the earlier warnings if a step is among them. Which refusal it gives is only
+    tested, and so are the limits on titles and warnings.
+13. **A task is never picked up in the wrong place.** With `from`, no passage is sent and the call
+    has no result, unless it names the current revision, and the task has a passage there with that
+    id that applies.
 
 It's also proved that only a connection whose token was accepted can change an aircraft or have a
 draft indexed, and that a refused `begin` leaves no draft.
