@@ -208,16 +208,20 @@ The numbers are those of the rules in NOTES.md. The proofs start from a call tha
 and end at the hits, the passages and the result that it comes up with. They're about calls that
 finish, and take the store's word for what its tables and saves do.
 
+Several rules rest on two jobs that are only tested:
+- **Telling which names are the same modification.** This decides what "applies" means in every rule.
+- **Splitting a text or a query into words and part numbers.** Rules 2, 5 and 8 are about the ones
+  that are found, so they don't cover "What's still missed" above.
+
 1. **Only what applies is shown.** A search or an excerpt uses the saved record of the aircraft that
    was named, and the manuals of that record's model. Each passage that it returns fits that record
    by the rule above for groups. The hits that are sent are those that were ranked, in that order,
-   each under its own manual and revision. No aircraft gets both a passage that's only for before a
-   modification and one that's only for after it, however they spell it.
-2. **Nothing is missed.** `total` counts just the passages that apply and match, within any `task`.
+   each under its own manual and revision. No call returns both a passage that's only for before a
+   modification and one that's only for after it.
+2. **No match is missed.** `total` counts just the passages that apply and match, within any `task`.
    The hits are as many of those as `limit` allows, and none is repeated. The index finds just the
    phrases, nearby words and part numbers that [src/matching.stet](src/matching.stet) describes.
-   That starts from the words and part numbers of a text and the clauses of a query, and splitting
-   those up is only tested. So are the scores, and that the best hits come first.
+   The scores, and that the best hits come first, are only tested.
 3. **A revision is whole.** A draft holds just the passages that were loaded since its `begin`,
    unaltered, in order and with no id twice. Indexing keeps them all, and they're as many as it was
    begun with. One change saves them in place of the manual's old ones, and touches no other manual.
@@ -231,34 +235,32 @@ finish, and take the store's word for what its tables and saves do.
    match, and a fragment's text is the passage's own. The fragments show every match with its
    `context`, run on as described above, and nothing else. Without a `context`, or for a warning,
    they show the whole passage. In `read_task`, a passage that matches the query is highlighted by
-   the same rule, and any other has no highlights. This also starts from the words and part numbers
-   of the text.
+   the same rule, and any other has no highlights.
 6. **That searches go on during indexing** is only tested.
 7. **What's confirmed is kept.** A revision or an aircraft is only confirmed after the store has
    saved it. No change removes an aircraft, takes a manual back to an earlier revision or leaves one
    partly saved. A restart indexes just the passages that the store gives back. That the store keeps
    them through a crash is only tested.
-8. **No sign or part number is cut off.** A fragment has white space or an end of the passage on
-   each side, and never begins or ends inside one of the text's part numbers. Telling that a space
-   is between two digits is only tested.
+8. **A fragment is only cut at white space,** and never inside a part number. So "-40" keeps its
+   sign, but a sign with a space or a line break after it can be lost. Keeping "1 1/2" together is
+   only tested.
 9. **A modification's spelling doesn't matter.** Putting another name for the same modification in a
-   record or a group never changes whether a passage applies. Working out which names are the same is
-   only tested, and so is refusing a group that has both.
-10. **No step comes without its warnings.** An excerpt in a task has just the earlier warnings of
-    that task that apply, whole and in order. `read_task` sends its passages whole and in order, and
-    stops at the first that it can't send. So no step is ahead of an earlier warning, however the
-    call ends, and wherever the task is picked up.
+   record or a group never changes whether a passage applies. Refusing a group that has one spelling
+   in `installed` and another in `not_installed` is only tested.
+10. **No step comes without its task's earlier warnings.** An excerpt has just those that apply,
+    whole and in order. `read_task` sends them whole before the step, even if the task is picked up
+    after them or the call ends early. A warning that was loaded after the step, or in another task,
+    isn't covered.
 11. **A task shows only what applies.** Each passage of `read_task` and each warning of an excerpt
     fits the named aircraft's saved record. A hit's title is the first of its own task and revision
     that fits it, and is only left out if none does.
-12. **A task is read whole.** `read_task` looks at the library once. If it ends with a result, it
-    has sent every passage of the task that applies, from the manual's current revision, and the
-    result has that revision's number and their count. With `from`, it has sent just those from that
-    passage on, after the earlier warnings if a step is among them. Which refusal it gives is only
-    tested, and so are the limits on titles and warnings.
-13. **A task is never picked up in the wrong place.** With `from`, no passage is sent and the call
-    has no result, unless it names the current revision, and the task has a passage there with that
-    id that applies.
+12. **A task is read whole.** If `read_task` ends with a result, it has sent every passage of the
+    task that applies, in order, from the top or from `from`. The only others are the earlier
+    warnings, which a pick-up sends first if a step is still to come. All are from the revision that
+    was current when the call began, and the result has its number and their count. A pick-up is a
+    new call, so it goes by the aircraft's record as it is then, even if that has changed.
+13. **A task is never picked up in the wrong place.** A call with `from` has to name the current
+    revision, and a passage of that task that applies. Otherwise it gets no passage and no result.
 
 It's also proved that only a connection whose token was accepted can change an aircraft or have a
 draft indexed, and that a refused `begin` leaves no draft.
@@ -267,6 +269,7 @@ draft indexed, and that a refused `begin` leaves no draft.
 uses it. So each call checks that the index has the heading of the manual's saved revision.
 
 **Also only tested** are reading and writing JSON, passing a call to its job and its replies to the
-socket, checking a token, and that a valid call isn't refused. The tests compare the server with a
-plain library through changes and restarts, and the index with a plain scan. They simulate races,
-crashes and bad disks, and run the built server at full size and short of memory.
+socket, checking a token, the limits on titles and warnings, which error a refused call gets, and
+that a valid call isn't refused. The tests compare the server with a plain library through changes
+and restarts, and the index with a plain scan. They simulate races, crashes and bad disks, and run
+the built server at full size and short of memory.
