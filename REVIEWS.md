@@ -62,3 +62,44 @@ The owner has already settled these, and they're still as README.md says:
 - "+40" finds "-40", and the examples in "What's still missed" are missed.
 - Revision 42 is refused after a mistyped 420.
 - Eighty costly searches hold up another, by 2 s in my run.
+
+## 2027-01-09, at a9d744c
+This looked where the review above didn't, and found one more bug, a delay. No call returned a
+passage that doesn't apply, a mix of revisions or a wrong highlight, and nothing confirmed was lost.
+
+### What I tried, on the built server
+- 5,200 searches and 3,600 excerpts against a model of my own, over five models and 52 manuals with
+  look-alike names, with restarts. Totals, scores, the order of ties, titles and highlights agreed.
+- Data saved by three earlier commits, going back to each of them, and a hand-over by
+  `STET_TAKE_OVER`. README.md is right about which releases open which data.
+- 40 kills and stops over about 580 revisions, some while the data file was being rewritten. A
+  failed save and the saves after it, and editors who drop out during a save under `STET_MEMORY`.
+- 24 revisions of 100,000 passages in a row, with no growth in memory. Withdrawing a manual when
+  memory is full. 5,000 manuals, 20,000 aircraft, and nine odd shapes of 64 MiB revision.
+- Repeated JSON keys, extreme numbers, lines at their limits, near-miss tokens, case and accents in
+  other scripts, and repeated cancels of a costly search.
+- Several calls on one connection over a slow link.
+
+### Bugs
+1. **A search can wait minutes behind a long task on the same connection** (moderate).
+   - Input: task T is 100,000 steps of 300 bytes, and one other passage has the text "nut". A client
+     sends `read_task` for T, and reads steadily at 250 KB/s. After 1,000 replies it sends `search`
+     with `"query":{"words":"nut"}`. The server has no other client.
+   - Right answer: the one hit and the result within a few seconds, among the task's passages.
+     README.md says that these calls "run side by side, so their replies can interleave". An
+     `excerpt` sent at that point is answered in 1.4 s, and the search takes 3 ms on a new connection.
+   - What it did: the search's result came after 148 s, behind all 99,000 remaining passages. The
+     wait varies: at 4 MB/s it was behind all of them in nine runs of ten, and behind half in the
+     other. A `read_task` of one passage also waited 148 s, and an `index` of one passage 90 s. A
+     pick-up of T's last two steps waited behind 50,000 to 80,000 passages.
+
+### Gaps for the owner to decide
+Both follow NOTES.md, and I saw each one.
+
+1. **Should a point next to a number be read this way?** "What's still missed" doesn't list these.
+   A table's row of dots can hide its value: "40" misses "Torque . . . .40 Nm", and ".005" misses
+   "Clearance.......005 in". A raised decimal point splits a number, so the phrase "5 psi" finds
+   "2·5 psi".
+2. **Should searches go on after their client has gone?** A close is taken for a half close. Three
+   clients each sent eight of the costliest searches and closed, and the server worked on them for
+   65 s. A small search meanwhile wasn't held up, and a `cancel` stops such work at once.
