@@ -486,6 +486,53 @@ test "after 250 warnings of one task, only another task can have more" {
   })
 }
 
+test "a refused warning drops the draft, so the step behind it can't get ahead of it" {
+  with_server(() => {
+    expect set_aircraft("A", unmodified) == "ok"
+    publish(1, [passage("X", "Valve limits.")])
+    warning = in_task("T", "warning", "W", "Release the pressure.")
+    step = in_task("T", "step", "S", "Open the valve.")
+
+    expect outcome(call("editor", "begin", heading(2, 2))) == "ok"
+    loads = [in_task("T", "warning", "W", "x".repeat(4001)), step].map(
+      it => request(1, "load", "\{\"passages\":[{it}]}")
+    )
+    expect send("editor", loads.join("")).map(line => outcome([line]))
+      == ["bad_request", "no_draft"]
+    expect load("editor", [warning]) == "no_draft"
+    expect outcome(call("editor", "index", "\{}")) == "no_draft"
+    expect listed_revisions() == [1]
+
+    prepare_in_loads("editor", 2, [[warning], [step]])
+    expect outcome(call("editor", "index", "\{}")) == "ok"
+    expect passage_ids(read_task("A", "T")) == ["W", "S"]
+  })
+}
+
+test "a load with wrong arguments drops its own connection's draft, but an early index doesn't" {
+  with_server(() => {
+    first = in_task("T", "", "S1", "Open the valve.")
+    second = in_task("T", "", "S2", "Close the valve.")
+    sign_in("other editor")
+    for connection in ["editor", "other editor"] {
+      expect outcome(call(connection, "begin", heading(1, 2))) == "ok"
+      expect load(connection, [first]) == "ok"
+    }
+
+    expect outcome(call("editor", "index", "\{}")) == "incomplete"
+    expect call("editor", "load", "\{\"passages\":[{second}]}")
+      == [`{"id":1,"result":{"loaded":2}}`]
+
+    expect outcome(call("editor", "begin", heading(1, 2))) == "ok"
+    expect load("editor", [first]) == "ok"
+    expect load("editor", [second.replace(`"task"`, `"knd":"warning","task"`)]) == "bad_request"
+    expect load("editor", [second]) == "no_draft"
+
+    expect load("other editor", [second]) == "ok"
+    expect outcome(call("other editor", "index", "\{}")) == "ok"
+  })
+}
+
 const before_sb = `{"first_serial":1,"not_installed":["SB-32-1"]}`
 const after_sb = `{"first_serial":1,"installed":["SB-32-1"]}`
 
