@@ -25,8 +25,9 @@ pub fn Session.new(socket: net.ConnId, editors: config.Tokens) -> Session {
 pub type Answer = now(Result) | later(Work)
 
 pub fn Session.answer(edit self, envelope: Envelope) -> Answer fails Refusal {
-  // After a refused `begin`, the loads that follow mustn't go to an earlier draft.
-  claim if envelope.call == "begin" and fails { @draft is none }
+  // A client may have sent more loads before it sees a refusal. Those mustn't go to an earlier
+  // draft, or get ahead of the passages that were refused.
+  claim if envelope.call is "begin" | "load" and fails { @draft is none }
   claim if envelope.call == "index" { @draft is none or fails Refusal { code: :incomplete, .. } }
 
   // A draft starts empty, only a load adds to it, and `index` gets just what was loaded.
@@ -46,7 +47,14 @@ pub fn Session.answer(edit self, envelope: Envelope) -> Answer fails Refusal {
     }
   }
 
-  claim if fails and envelope.call is not "begin" | "index" { identical(@draft, old @draft) }
+  // No other refusal touches the draft, so an `index` that's `incomplete` can be tried again.
+  claim if fails and envelope.call is not "begin" | "load" | "index" {
+    identical(@draft, old @draft)
+  }
+
+  claim if fails Refusal { code: :incomplete, .. } and envelope.call == "index" {
+    identical(@draft, old @draft)
+  }
 
   // Only an editor changes an aircraft or gets a draft indexed, and only a token makes an editor.
   claim before state.set_aircraft(name, aircraft) {
