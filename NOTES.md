@@ -24,6 +24,7 @@
 12. A task that I read to its result is all from one revision, in order, and lacks nothing that
     applies, from its top or from the place that I name.
 13. If the place that I name in a task can't be found, I'm told so, and never started somewhere else.
+14. A revision is never published from a draft that had a load refused.
 
 ## Other rules
 - Names of aircraft, models, modifications, manuals, tasks and passages are 1 to 64 of `A-Z0-9-./_`.

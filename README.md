@@ -94,8 +94,12 @@ that they were sent. Anyone who can connect may search and read, and a change ta
 | `sign_in` | `token`, from `EDITOR_TOKENS` | Lets this connection make the calls below |
 | `set_aircraft` | `name`, `aircraft` | Adds or replaces its record |
 | `begin` | `model`, `manual`, `revision`, `passage_count` | Starts a draft on this connection |
-| `load` | `passages` | Adds all of them to the draft, or none. `loaded` is the count so far |
+| `load` | `passages` | Adds them to the draft. `loaded` is the count so far |
 | `index` | | `progress` notices. Then the draft replaces the manual, once it's on disk |
+
+**A `load` that's refused drops the draft,** whatever the reason, so loads can be sent without waiting
+and none gets ahead of one that was refused. Until the next `begin`, a valid `load` or `index` is
+refused as `no_draft`.
 
 **A revision's number** has to go up, even after a slip. If 420 is published in place of 42, the
 next has to be over 420. An excerpt or a `read_task` that names a revision that has been replaced is
@@ -261,6 +265,8 @@ Several rules rest on two jobs that are only tested:
     new call, so it goes by the aircraft's record as it is then, even if that has changed.
 13. **A task is never picked up in the wrong place.** A call with `from` has to name the current
     revision, and a passage of that task that applies. Otherwise it gets no passage and no result.
+14. **A refused load leaves no draft,** whatever it was refused for. Only `begin` makes another, which
+    starts empty, and `index` needs one. An `index` that's `incomplete` leaves the draft as it was.
 
 It's also proved that only a connection whose token was accepted can change an aircraft or have a
 draft indexed, and that a refused `begin` leaves no draft.

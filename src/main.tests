@@ -172,8 +172,6 @@ test "a revision with a passage missing can't be indexed" {
     expect load("editor", [passage("A", "brake")]) == "no_draft"
     expect outcome(call("editor", "begin", heading(1, 2))) == "ok"
     expect load("editor", [passage("A", "brake")]) == "ok"
-    misspelled = passage("B", "brake", `{"first_serial":1,"instaled":["SB-1"]}`)
-    expect load("editor", [misspelled]) == "bad_request"
     expect outcome(call("editor", "index", "\{}")) == "incomplete"
     expect listed_revisions() == []
 
@@ -207,6 +205,21 @@ test "a refused begin drops the earlier draft, so the loads that follow can't en
     expect load("editor", [passage("B", "seal")]) == "no_draft"
     expect outcome(call("editor", "index", "\{}")) == "no_draft"
     expect listed_revisions() == [1]
+  })
+}
+
+test "a load that's refused for any reason drops the draft" {
+  with_server(() => {
+    expect outcome(call("editor", "begin", heading(1, 2))) == "ok"
+    expect load("editor", [passage("A", "brake")]) == "ok"
+    for_no_aircraft = passage("B", "brake", "")
+    misspelled = passage("B", "brake", `{"first_serial":1,"instaled":["SB-1"]}`)
+    too_many = passage("B", "brake") + "," + passage("C", "brake")
+    wrong = each(for_no_aircraft, misspelled, too_many, passage("A", "brake"), "7")
+    expect load("editor", [wrong]) == "bad_request"
+    expect load("editor", [passage("B", "brake")]) == "no_draft"
+    expect outcome(call("editor", "index", "\{}")) == "no_draft"
+    expect listed_revisions() == []
   })
 }
 
@@ -454,9 +467,8 @@ fn in_task(task: Str, kind: Str, id: Str, text: Str, applies_to: Str = for_all) 
   "\{" + fields + passage(id, text, applies_to).trim_prefix("\{")
 }
 
-test "a load adds nothing if a kind has no task or is unknown, or a title or warning is too long" {
+test "a load is refused if a kind has no task or is unknown, or a title or warning is too long" {
   with_server(() => {
-    expect outcome(call("editor", "begin", heading(1, 3))) == "ok"
     title = in_task("32-41-01", "title", "T", "é".repeat(100))
     warning = in_task("32-41-01", "warning", "W", "é".repeat(2000))
     step = in_task("32-41-01", "step", "S", "x".repeat(60_000))
@@ -468,21 +480,23 @@ test "a load adds nothing if a kind has no task or is unknown, or a title or war
       in_task("32-41-01", "title", "T", "é".repeat(100) + "."),
       in_task("32-41-01", "warning", "W", "é".repeat(2000) + "."),
     ] {
+      expect outcome(call("editor", "begin", heading(1, 3))) == "ok"
       expect load("editor", [passage("X", "Brake wear limits."), wrong]) == "bad_request"
+      expect load("editor", [title, warning, step]) == "no_draft"
     }
 
-    expect load("editor", [title, warning, step]) == "ok"
-    expect outcome(call("editor", "index", "\{}")) == "ok"
+    publish(1, [title, warning, step])
   })
 }
 
 test "after 250 warnings of one task, only another task can have more" {
   with_server(() => {
-    expect outcome(call("editor", "begin", heading(1, 251))) == "ok"
     warnings = List.filled_by(251, i => in_task("32-41-01", "warning", "W{i}", "Keep clear."))
-    expect load("editor", warnings[..250]) == "ok"
-    expect load("editor", warnings[250..]) == "bad_request"
-    expect load("editor", [warnings[250].replace("32-41-01", "32-41-02")]) == "ok"
+    for (task, ending) in [("32-41-01", "bad_request"), ("32-41-02", "ok")] {
+      expect outcome(call("editor", "begin", heading(1, 251))) == "ok"
+      expect load("editor", warnings[..250]) == "ok"
+      expect load("editor", [warnings[250].replace("32-41-01", task)]) == ending
+    }
   })
 }
 

@@ -84,7 +84,7 @@ pub fn Session.answer(edit self, envelope: Envelope) -> Answer fails Refusal {
   }
 
   call = envelope.parse_call() catch e {
-    if envelope.call is "begin" | "index" { @draft = none }
+    if envelope.call is "begin" | "load" | "index" { @draft = none }
     fail e
   }
 
@@ -109,10 +109,13 @@ pub fn Session.answer(edit self, envelope: Envelope) -> Answer fails Refusal {
       :now(:done)
     }
     :load(args) => {
-      edit draft = @draft else fail no_draft()
+      // The draft is only put back once the load has gone in.
+      var draft = @draft.take() else fail no_draft()
       memory.check_room_to_grow()
       draft.add(args.passages)
-      :now(:loaded(draft.passage_count()))
+      count = draft.passage_count()
+      @draft = draft
+      :now(:loaded(count))
     }
     :index(_) => {
       manuscript = (@draft else fail no_draft()).manuscript()

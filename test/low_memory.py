@@ -63,9 +63,11 @@ def check_drafts_that_do_not_fit():
     except Refused as refusal:
         assert refusal.args == (OUT_OF_MEMORY,), refusal
 
-    # What was loaded before the refusal can't be published as if it were all.
+    # What was loaded before the refusal can't be added to or published.
+    editor.send(1, "load", passages=passages[-1:])
+    assert editor.replies(1)[-1]["error"]["code"] == "no_draft"
     editor.send(1, "index")
-    assert editor.replies(1)[-1]["error"]["code"] == "incomplete"
+    assert editor.replies(1)[-1]["error"]["code"] == "no_draft"
     check_is_whole(1, 20_000)
     for editor in editors:
         load_revision(editor, 2, passages[:1])  # This drops the large draft.
