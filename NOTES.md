@@ -1,10 +1,7 @@
 # Notes
 
 ## Open questions
-- Should a task that's picked up repeat its earlier warnings? The ticket for `from` lists only that
-  passage and the later ones, but then a step could come without a warning, against rule 10. So the
-  earlier warnings that apply are sent first, and count in `total`, whenever a step is still to come.
-  Leaving them out would take a change to rule 10.
+None.
 
 ## Rules that must always hold
 1. I'm never shown a passage that doesn't apply to the aircraft that I named, in a search or in an
