@@ -136,3 +136,38 @@ test "a word that's copied out of any text finds itself" (text: Text) {
     expect split(chars[word.span.start..word.span.end]).map(again => again.term) == [word.term]
   }
 }
+
+// ## Ways to type a value
+
+// Types a text again by README.md's rules, using only characters that have one reading.
+fn retyped(chars: [Char]) -> List<Char> {
+  List.filled_by(chars.size, at => match (chars[..at], chars[at], chars[at + 1..]) {
+    ([.., '1' | '６'], '·', ['1' | '６', ..]) => '.'
+    (_, '·', _) => ';'
+    (_, 'Ø' | 'ø', ['1' | '６', ..] | ['.', '1' | '６', ..]) => '⌀'
+    (_, 'Ø' | 'ø', _) => 'o'
+    ([.., '1' | '６'], 'º', _) => '°'
+    (_, char, _) => char
+  })
+}
+
+fn every_text(alphabet: Str, max_size: Size) -> List<List<Char>> {
+  var texts: List<List<Char>> = [[]]
+  for _ in 0..max_size {
+    texts = [[]] + texts.flat_map(text => alphabet.char_list().map(char => text + [char]))
+  }
+
+  texts
+}
+
+test "however a point, a diameter sign or a degree sign is typed, a text is read the same" {
+  for typed in every_text("a1６¹ .,-/·Øøº", 5) {
+    plain = retyped(typed)
+    expect split(typed) == split(plain)
+    expect part_numbers(typed, split(typed)) == part_numbers(plain, split(plain))
+  }
+}
+
+test "invisible characters don't change how those signs are read" {
+  for typed in every_text("a1６.·Øº", 4) { expect_same_reading(typed, _ => invisibles) }
+}
