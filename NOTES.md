@@ -22,6 +22,8 @@ None.
     applies, from its top or from the place that I name.
 13. If the place that I name in a task can't be found, I'm told so, and never started somewhere else.
 14. A revision is never published from a draft that had a load refused.
+15. However a value's point, diameter sign or degree sign is typed, within README.md's rules, I get
+    the same passages and highlights.
 
 ## Other rules
 - Names of aircraft, models, modifications, manuals, tasks and passages are 1 to 64 of `A-Z0-9-./_`.
@@ -57,6 +59,8 @@ None.
   in order of manual name, and then in the order loaded.
 - A word is a run of letters and digits, and a number keeps its point and commas, so "5 psi" isn't
   found in "2.5 psi". There's no stemming, and text without spaces, as in Chinese, isn't split.
+- Next to ·, Ø or º, a digit is 0 to 9 in any script, but not a raised one or a fraction. So the Ø
+  of "Ø½" is a letter. So is that of "Ø·250", whose raised point isn't between digits.
 - Text is read as if its invisible characters, such as soft hyphens and zero-width spaces, weren't
   there.
 - In `words`, something typed without a space, such as "O-ring", is a phrase. In `near`, it's two

@@ -154,6 +154,12 @@ ignored.
 Signs and fractions aren't part of a number when matching. So "+40 °C" finds "-40 °C", "2 inch"
 finds "1/2 inch", and "500 psi" finds "1 500 psi".
 
+**A value is read the same however its signs are typed,** in texts and in queries. A raised point (·,
+U+00B7) between two digits is a ".". Ø or ø straight before a digit, or before a "." and a digit, is
+the diameter sign ⌀. The ordinal mark º (U+00BA) straight after a digit is the degree sign °. So
+"2.5 psi" finds "2·5 psi", "6 mm" finds "Ø6 mm", and "40" finds "40ºC". Elsewhere · is punctuation,
+and the others are letters. Text is always returned as it was loaded.
+
 **A part number** is words that are joined by single hyphens, slashes or dots, with a digit among
 them. A slash ends one that already has a digit, if what follows, up to the next slash or the end of
 the number, begins with a letter and has a digit. So "AN3-4A/AN3-5A" is two, which `parts` takes one
@@ -164,7 +170,7 @@ break, LF or CR LF, straight after its hyphen.
 **What's still missed.** `parts` reads "65-1234-1,65-1234-2" as one number, and finds neither. It
 misses one that's broken over two lines in any other way, such as with the second line indented, and
 finds the two pieces instead. A soft hyphen in place of its hyphen makes AN3-4A into AN34A. A point
-after a letter is dropped, as in "fig.2", so ".250" misses "Ø.250".
+after a letter is dropped, as in "fig.2", so ".250" misses "R.250".
 
 **Positions** count Unicode code points from 0, and leave out the `end`. A fragment's are in its
 passage, and a highlight's are in the `text` that it comes with.
@@ -215,7 +221,8 @@ finish, and take the store's word for what its tables and saves do.
 Several rules rest on two jobs that are only tested:
 - **Telling which names are the same modification.** This decides what "applies" means in every rule.
 - **Splitting a text or a query into words and part numbers.** Rules 2, 5 and 8 are about the ones
-  that are found, so they don't cover "What's still missed" above.
+  that are found, so they don't cover "What's still missed" above. Rule 15, that it doesn't matter
+  how a value's signs are typed, is part of this job.
 
 1. **Only what applies is shown.** A search or an excerpt uses the saved record of the aircraft that
    was named, and the manuals of that record's model. Each passage that it returns fits that record

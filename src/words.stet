@@ -19,6 +19,25 @@ pub fn is_between_digits(chars: [Char], at: Size) -> Bool {
     and unicode.is_digit(after)
 }
 
+// Returns what character `at` stands for. Some manuals print a decimal point raised, and the signs
+// for a diameter and a degree are often typed as the letters that look like them.
+fn read_at(chars: [Char], at: Size) -> Char {
+  match chars[at] {
+    '·' if is_between_digits(chars, at) => '.'
+    'Ø' | 'ø' if is_before_number(chars, at) => '⌀'
+    'º' if visible_before(chars, at) is some(before) and unicode.is_digit(before) => '°'
+    char => char
+  }
+}
+
+// Whether a digit comes straight after character `at`, or a point and then a digit.
+fn is_before_number(chars: [Char], at: Size) -> Bool {
+  skipped = chars[at + 1..].find_where(is_visible) else return false
+  next = at + 1 + skipped
+  first = if chars[next] == '.' { visible_after(chars, next) } else { chars[next] }
+  first is some(char) and unicode.is_digit(char)
+}
+
 // A word's `term` is what it's looked up by.
 pub data Word { span: Span, term: Text }
 
@@ -80,22 +99,23 @@ fn word_in(chars: [Char], run: Span) -> Word {
 
 // A number keeps its point and its commas, so that "5 psi" isn't found in "2.5 psi" or ".5 psi".
 fn kind_of(chars: [Char], at: Size, previous: Kind) -> Kind {
-  match chars[at] {
+  char = read_at(chars, at)
+  match char {
     'a'..='z' | 'A'..='Z' | '0'..='9' => :ordinary
     ' ' => :gap
     ',' | '.' => {
       before = visible_before(chars, at)
-      starts_number = chars[at] == '.' and previous == :gap and before != '.'
+      starts_number = char == '.' and previous == :gap and before != '.'
       is_in_number = visible_after(chars, at)?.is_digit() == true
         and (before?.is_digit() == true or starts_number)
       if is_in_number { :ordinary } else { :gap }
     }
-    char if not is_visible(char) => previous
-    char if is_raised_digit(char) => :raised
-    else => match unicode.category(chars[at]) {
+    _ if not is_visible(char) => previous
+    _ if is_raised_digit(char) => :raised
+    else => match unicode.category(char) {
       :decimal_number | :letter_number | :other_number => :ordinary
       :nonspacing_mark | :spacing_mark | :enclosing_mark => previous
-      else => if unicode.is_letter(chars[at]) { :ordinary } else { :gap }
+      else => if unicode.is_letter(char) { :ordinary } else { :gap }
     }
   }
 }
@@ -103,8 +123,8 @@ fn kind_of(chars: [Char], at: Size, previous: Kind) -> Kind {
 // Drops case and accents, and the ligatures and invisible characters that text from a PDF has.
 fn term_for(word: [Char]) -> Text {
   var term = ""
-  for char in word {
-    if is_visible(char) { term.push_char(char.lower_ascii()) }
+  for at, char in word {
+    if is_visible(char) { term.push_char(read_at(word, at).lower_ascii()) }
   }
 
   if term.is_ascii() { term } else { text_search.fold(unicode.fold_full(unicode.nfc(term))) }
@@ -158,15 +178,16 @@ fn begins_another(chars: [Char], words: [Word], first: Size) -> Bool {
 // mark.
 fn joiner_after(chars: [Char], words: [Word], at: Size) -> Char? {
   next = try words.get(at + 1)
-  joiner = try joiner_in(chars[words[at].span.end..next.span.start])
+  joiner = try joiner_in(chars, Span { start: words[at].span.end, end: next.span.start })
   if is_raised(words[at], chars) or is_raised(next, chars) { none } else { joiner }
 }
 
 // Returns the joiner, if that's all there is to see between two words. A hyphen may also have one
 // line break after it.
-fn joiner_in(gap: [Char]) -> Char? {
-  joiner = try as_joiner(try gap.first_where(is_visible))
-  match gap.filter(is_visible) {
+fn joiner_in(chars: [Char], gap: Span) -> Char? {
+  between = chars[gap.start..gap.end]
+  joiner = try as_joiner(read_at(chars, gap.start + try between.find_where(is_visible)))
+  match between.filter(is_visible) {
     [_] => joiner
     [_, '\n'] | [_, '\r', '\n'] if joiner == '-' => joiner
     else => none

@@ -47,7 +47,7 @@ test keys {
   "M83248/1\u{2011}012 M83248/1\u{2013}012" => "m83248/1-012 m83248/1-012"
   "AN3 - 4, AN3--4, AN3\u{2014}4"           => "an3 4 an3 4 an3 4"
   "AN3/AN4/B AN3/B/C-4 P/N3 AN3/4A"         => "an3 an4b an3b c4 pn3 an3/4a"
-  "AN3/B C4, AN3/B.4, AN3/Ø4"               => "an3b c4 an3 b4 an3 o4"
+  "AN3/B C4, AN3/B.4, AN3/Ø4"               => "an3b c4 an3 b4 an3 4"
   "AN3¹ ²AN4 AN5-³ ⁴-AN6 AN7/B⁵ m²"         => "an3 an4 an5 an6 an7b"
   "AN3-\n4A/AN-\r\n3-\u{200b}\n5A"          => "an3-4a an3-5a"
   "AN3/\n4 AN3\n-4 AN3-\r4 AN3-\n 4"        => "an3 4 an3 4 an3 4 an3 4"
