@@ -1,5 +1,6 @@
 #!/usr/bin/env python3
 """Runs the built server on tasks that are as large as their revisions, and on readers who stall."""
+import json
 import socket
 import time
 
@@ -161,6 +162,48 @@ def check_picking_up_near_the_end():
     check_picking_up_is_quick(7, "N249999", expected, query={"words": "bolt"})
 
 
+def check_short_calls_beside_a_long_task():
+    """The client reads at 2 MB/s, so the whole task would take it 18 s."""
+    texts = [FILLER[i % len(FILLER)][:300] for i in range(100_000)]
+    steps = [passage(f"N{i}", "step", text) for i, text in enumerate(texts, 1)]
+    publish(8, steps + [passage("X", "step", "nut", task="U")])
+    client, sent = Client(is_editor=True), []
+    load_revision(client, 1, [passage("P", "step", "seal")], manual="IPC")
+    where = {"aircraft": AIRCRAFT, "manual": "AMM"}
+    client.send(1, "read_task", task=TASK, **where)
+
+    def read_slowly(call_id, is_enough):
+        """Returns the replies to a call, and keeps the task's in `sent`."""
+        start, size, replies = time.monotonic(), 0, []
+        while not is_enough(replies):
+            line = client.lines.readline()
+            size += len(line)
+            time.sleep(max(0, start + size / 2e6 - time.monotonic()))
+            reply = json.loads(line)
+            (replies if reply["id"] == call_id else sent).append(reply)
+            assert size < 10e6, f"call {call_id} wasn't answered within 5 s of reading"
+        return replies
+
+    read_slowly(None, lambda _: len(sent) == 1000)
+    for call, args, kind, field, expected in [
+        ("search", {"aircraft": AIRCRAFT, "query": {"words": "nut"}}, "hit", "passage", ["X"]),
+        ("read_task", {"task": "U", **where}, "passage", "id", ["X"]),
+        ("read_task", {"task": TASK, "revision": 8, "from": "N99999", **where}, "passage", "id", ["N99999", "N100000"]),
+        ("index", {}, "progress", "indexed", [1]),
+    ]:
+        client.send(2, call, **args)
+        *notices, last = timed(
+            f"a short {call} beside a long task",
+            lambda: read_slowly(2, lambda replies: replies and kind not in replies[-1]),
+        )
+        assert [notice[kind][field] for notice in notices] == expected and "result" in last
+
+    assert len(sent) < 50_000
+    *replies, last = sent + client.replies(1)
+    check_is_start_of(replies, steps)
+    assert len(replies) == 100_000 and last["result"] == {"revision": 8, "total": 100_000}
+
+
 server = start_server("--data", "tasks")
 try:
     add_aircraft(Client(is_editor=True))
@@ -168,5 +211,6 @@ try:
     check_titles_that_are_far_from_their_hits()
     check_longest_warnings_and_steps()
     check_picking_up_near_the_end()
+    check_short_calls_beside_a_long_task()
 finally:
     server.kill()
