@@ -162,46 +162,80 @@ def check_picking_up_near_the_end():
     check_picking_up_is_quick(7, "N249999", expected, query={"words": "bolt"})
 
 
+def read_slowly(client, is_enough):
+    """Reads at 2 MB/s, for up to 5 s. Returns the replies, up to the first that `is_enough`."""
+    start, size, replies = time.monotonic(), 0, []
+    while not replies or not is_enough(replies):
+        line = client.lines.readline()
+        size += len(line)
+        assert size < 10e6, "the call wasn't answered within 5 s of reading"
+        time.sleep(max(0, start + size / 2e6 - time.monotonic()))
+        replies.append(json.loads(line))
+    return replies
+
+
+def short_call(client, call, **args):
+    """Returns the notices of a call that succeeds, and the other calls' replies meanwhile."""
+    client.send(0, call, **args)
+    replies = read_slowly(client, lambda it: it[-1]["id"] == 0 and it[-1].keys() & {"result", "error"})
+    assert "result" in replies.pop()
+    return [it for it in replies if it["id"] == 0], [it for it in replies if it["id"] != 0]
+
+
 def check_short_calls_beside_a_long_task():
-    """The client reads at 2 MB/s, so the whole task would take it 18 s."""
     texts = [FILLER[i % len(FILLER)][:300] for i in range(100_000)]
     steps = [passage(f"N{i}", "step", text) for i, text in enumerate(texts, 1)]
     publish(8, steps + [passage("X", "step", "nut", task="U")])
-    client, sent = Client(is_editor=True), []
+    client, where = Client(is_editor=True), {"aircraft": AIRCRAFT, "manual": "AMM"}
     load_revision(client, 1, [passage("P", "step", "seal")], manual="IPC")
-    where = {"aircraft": AIRCRAFT, "manual": "AMM"}
     client.send(1, "read_task", task=TASK, **where)
+    sent = read_slowly(client, lambda replies: len(replies) == 1000)
 
-    def read_slowly(call_id, is_enough):
-        """Returns the replies to a call, and keeps the task's in `sent`."""
-        start, size, replies = time.monotonic(), 0, []
-        while not is_enough(replies):
-            line = client.lines.readline()
-            size += len(line)
-            time.sleep(max(0, start + size / 2e6 - time.monotonic()))
-            reply = json.loads(line)
-            (replies if reply["id"] == call_id else sent).append(reply)
-            assert size < 10e6, f"call {call_id} wasn't answered within 5 s of reading"
-        return replies
-
-    read_slowly(None, lambda _: len(sent) == 1000)
+    near_the_end = {"task": TASK, "revision": 8, "from": "N99999", **where}
     for call, args, kind, field, expected in [
         ("search", {"aircraft": AIRCRAFT, "query": {"words": "nut"}}, "hit", "passage", ["X"]),
         ("read_task", {"task": "U", **where}, "passage", "id", ["X"]),
-        ("read_task", {"task": TASK, "revision": 8, "from": "N99999", **where}, "passage", "id", ["N99999", "N100000"]),
+        ("read_task", near_the_end, "passage", "id", ["N99999", "N100000"]),
         ("index", {}, "progress", "indexed", [1]),
     ]:
-        client.send(2, call, **args)
-        *notices, last = timed(
-            f"a short {call} beside a long task",
-            lambda: read_slowly(2, lambda replies: replies and kind not in replies[-1]),
-        )
-        assert [notice[kind][field] for notice in notices] == expected and "result" in last
+        notices, others = timed(f"a short {call}", lambda: short_call(client, call, **args))
+        assert [notice[kind][field] for notice in notices] == expected
+        sent += others
 
     assert len(sent) < 50_000
     *replies, last = sent + client.replies(1)
     check_is_start_of(replies, steps)
     assert len(replies) == 100_000 and last["result"] == {"revision": 8, "total": 100_000}
+
+
+def check_short_calls_beside_seven_long_ones():
+    """Each long call has over 1 MB to send. The short task's steps are far apart in the revision."""
+    passages = [passage(f"W{i}", "warning", "bolt " * 800) for i in range(250)]
+    for i in range(20):
+        passages += [passage(f"L{i}-{j}", "step", "bolt " * 12_000) for j in range(5)]
+        passages += [passage(f"S{i}-{j}", "step", "bolt", task="SHORT-STEPS") for j in range(1000)]
+        passages.append(passage(f"X{i}", "step", "nut", task="U"))
+    publish(9, passages)
+
+    where, bolt = {"aircraft": AIRCRAFT, "manual": "AMM"}, {"words": "bolt"}
+    for long_call, long_args in [
+        ("read_task", {"task": TASK}),
+        ("read_task", {"task": "SHORT-STEPS"}),
+        ("search", {"query": bolt, "limit": 10_000}),
+        ("excerpt", {"query": {"phrases": ["bolt bolt"]}, "revision": 9, "passage": "L0-0"}),
+    ]:
+        for call, args in [("search", {"query": {"words": "nut"}}), ("read_task", {"task": "U"})]:
+            client = Client()
+            client.socket.setsockopt(socket.SOL_SOCKET, socket.SO_RCVBUF, 64 << 10)
+            for call_id in range(1, 8):
+                client.send(call_id, long_call, **long_args, **where)
+            read_slowly(client, lambda replies: True)
+            notices, others = short_call(client, call, **args, **where)
+            size = len(json.dumps(others))
+            print(f"a short {call} came behind {size // 1000} KB of seven {long_call} calls")
+
+            # An excerpt is one line, so one that's on its way can't be interrupted.
+            assert len(notices) == 20 and size < 4e6
 
 
 server = start_server("--data", "tasks")
@@ -212,5 +246,6 @@ try:
     check_longest_warnings_and_steps()
     check_picking_up_near_the_end()
     check_short_calls_beside_a_long_task()
+    check_short_calls_beside_seven_long_ones()
 finally:
     server.kill()
