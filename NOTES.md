@@ -24,6 +24,7 @@ None.
 14. A revision is never published from a draft that had a load refused.
 15. However a value's point, diameter sign or degree sign is typed, within README.md's rules, I get
     the same passages and highlights.
+16. My short call never has to wait for the end of a long one that I'm still reading.
 
 ## Other rules
 - Names of aircraft, models, modifications, manuals, tasks and passages are 1 to 64 of `A-Z0-9-./_`.

@@ -101,6 +101,10 @@ that they were sent. Anyone who can connect may search and read, and a change ta
 and none gets ahead of one that was refused. Until the next `begin`, a valid `load` or `index` is
 refused as `no_draft`.
 
+**Open calls share their connection equally,** so a short one is answered promptly beside long ones,
+even on a slow link. It only waits behind replies that are already on their way, and a few more. A
+reply is never split, so one huge excerpt still has to be read to its end.
+
 **A revision's number** has to go up, even after a slip. If 420 is published in place of 42, the
 next has to be over 420. An excerpt or a `read_task` that names a revision that has been replaced is
 refused as `superseded`, so search again.

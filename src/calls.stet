@@ -8,7 +8,11 @@ import ./protocol { CallId, GetExcerpt, ReadTask, Reply, Search }
 import ./refusal
 
 const max_open_calls = 8
-const max_output_size = 64 << 10  // Past this, a stream waits for its client to catch up.
+
+// The open calls each have an equal share of this much output, so a long one can't shut out a short
+// one. A reply may be larger than a share, so one reply in each output may overflow, and the calls
+// take turns at that. Any other waits for the client to catch up.
+const shared_output_size = 36 << 10
 
 pub type Work =
   | search(Search)
@@ -27,9 +31,10 @@ pub shared port Calls = OpenCalls {
   is_over_limit,
   is_idle,
   has_output,
-  has_room,
   open,
   next_job,
+  has_room,
+  join_queue,
   add_notice,
   finish,
   take_output,
@@ -44,6 +49,9 @@ pub type OpenCalls {
   stages: Map<CallId, Stage> = Map(),
   waiting: Deque<Job> = Deque(),
   output: Text = "",
+  added: Map<CallId, Int> = Map(),  // how much of the output is each call's
+  has_overflowed: Bool = false,
+  queue: List<CallId> = [],  // the calls that are waiting for room, from the longest wait
 }
   // Until a call is over, it can't be revived once it's canceled, or canceled once it's publishing.
   claim every method {
@@ -56,7 +64,7 @@ pub type OpenCalls {
     every id, _ in old @stages { @stages.has(id) }
   }
   // There's no other way to add a reply, or to lose one.
-  claim every method except [add_notice, finish, take_output] { @output == old @output }
+  claim every method except [add_line, add_notice, finish, take_output] { @output == old @output }
 
 pub fn new() -> OpenCalls { OpenCalls { changed: tasks.Notify.new() } }
 
@@ -67,7 +75,6 @@ pub fn OpenCalls.is_open(self, id: CallId) -> Bool { @stages.has(id) }
 pub fn OpenCalls.is_over_limit(self) -> Bool { @stages.size > max_open_calls }
 pub fn OpenCalls.is_idle(self) -> Bool { @stages.is_empty() and @output.is_empty() }
 pub fn OpenCalls.has_output(self) -> Bool { not @output.is_empty() }
-pub fn OpenCalls.has_room(self) -> Bool { @output.size < max_output_size }
 
 // The id mustn't be that of an open call.
 pub fn OpenCalls.open(edit self, take job: Job) {
@@ -79,13 +86,34 @@ pub fn OpenCalls.open(edit self, take job: Job) {
 
 pub fn OpenCalls.next_job(edit self) -> Job? { @waiting.pop_front() }
 
+// ## Replies
+
+// Whether a call may now add a reply of this size.
+pub fn OpenCalls.has_room(self, id: CallId, size: Size) -> Bool {
+  @fits_share(id, size) or (not @has_overflowed and (@queue.first() else id) == id)
+}
+
+fn OpenCalls.fits_share(self, id: CallId, size: Size) -> Bool {
+  (@added.get(id) else 0) <= shared_output_size / max(@stages.size, 1) - size
+}
+
+// The call keeps its place until it adds a reply.
+pub fn OpenCalls.join_queue(edit self, id: CallId) { @queue.push_unique(id) }
+
+fn OpenCalls.add_line(edit self, id: CallId, line: Str) {
+  if not @fits_share(id, line.size) { @has_overflowed = true }
+  @added.get_or_insert(id, 0) += line.size
+  @queue.retain(other => other != id)
+  @output.add(line)
+  @changed.wake_all()
+}
+
 pub fn OpenCalls.add_notice(edit self, id: CallId, line: Str) {
   // No hit, passage or progress notice follows a cancel, and no other is lost.
   claim @output == if (old self).is_canceled(id) { old @output } else { old @output + line }
 
   if @is_canceled(id) { return }
-  @output.add(line)
-  @changed.wake_all()
+  @add_line(id, line)
 }
 
 // Adds a call's last reply. A call that's answered at once needn't have been opened.
@@ -102,14 +130,15 @@ pub fn OpenCalls.finish(edit self, id: CallId, line: Str) {
     other == id or @stages.get(other) == (old @stages).get(other)
   }
 
-  was_canceled = @stages.swap_remove(id) is some(:canceled)
-  @output.add(if was_canceled { Reply.error(refusal.canceled()).to_line(id) } else { line })
-  @changed.wake_all()
+  @add_line(id, if @is_canceled(id) { Reply.error(refusal.canceled()).to_line(id) } else { line })
+  _ = @stages.swap_remove(id)
 }
 
 pub fn OpenCalls.take_output(edit self) -> Text {
   claim result == old @output and @output.is_empty()
 
+  @added.clear()
+  @has_overflowed = false
   @changed.wake_all()
   replace(edit @output, "")
 }

@@ -32,7 +32,11 @@ fn run(job: Job) {
   claim Calls.finish.calls.size == 1
 
   line = tasks.cancel_when(
-    () => tasks.isolated(() => last_reply(job).to_line(job.id)),
+    () => tasks.isolated(() => {
+      last_line = last_reply(job).to_line(job.id)
+      _ = wait_for_room(job.id, last_line.size)  // Even a call that's interrupted has to end.
+      last_line
+    }),
     () => {
       _ = Calls.changes().wait_until(forever, () => Calls.is_canceled(job.id))
     },
@@ -55,12 +59,21 @@ fn last_reply(job: Job) -> Reply {
 }
 
 // Sends a reply that isn't a call's last, as soon as the client has kept up with the earlier ones.
-fn notify(id: CallId, notice: Reply) fails Refusal {
-  claim before Calls.add_notice(to, line) { to == id and line == notice.to_line(id) }
+fn notify(id: CallId, take notice: Reply) fails Refusal {
+  claim before Calls.add_notice(to, line) { to == id and line == (old notice).to_line(id) }
   claim Calls.add_notice.calls.size == if succeeds { 1 } else { 0 }
 
-  if not Calls.changes().wait_until(forever, () => Calls.has_room()) { fail refusal.interrupted() }
-  Calls.add_notice(id, notice.to_line(id))
+  next_line = notice.to_line(id)
+  _ = take notice  // A stalled call holds just one copy.
+  if not wait_for_room(id, next_line.size) { fail refusal.interrupted() }
+  Calls.add_notice(id, next_line)
+}
+
+// Returns false if it's interrupted.
+fn wait_for_room(id: CallId, size: Size) -> Bool {
+  if Calls.has_room(id, size) { return true }
+  Calls.join_queue(id)
+  Calls.changes().wait_until(forever, () => Calls.has_room(id, size))
 }
 
 spec fn has_looked_up(
