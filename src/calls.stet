@@ -7,12 +7,14 @@ import ./drafts { Manuscript }
 import ./protocol { CallId, GetExcerpt, ReadTask, Reply, Search }
 import ./refusal
 
-const max_open_calls = 8
+pub const max_open_calls = 8
 
-// The open calls each have an equal share of this much output, so a long one can't shut out a short
-// one. A reply may be larger than a share, so one reply in each output may overflow, and the calls
-// take turns at that. Any other waits for the client to catch up.
-const shared_output_size = 36 << 10
+// The open calls have equal shares of the output, so a long one can't shut out a short one. Even if
+// the others have filled it, a call still gets `min_share`. A reply may be larger than any share,
+// so one in each output may overflow, and the calls take turns at that. The rest wait for the
+// client.
+const shared_output_size = 28 << 10
+const min_share = 4 << 10
 
 pub type Work =
   | search(Search)
@@ -94,7 +96,13 @@ pub fn OpenCalls.has_room(self, id: CallId, size: Size) -> Bool {
 }
 
 fn OpenCalls.fits_share(self, id: CallId, size: Size) -> Bool {
-  (@added.get(id) else 0) <= shared_output_size / max(@stages.size, 1) - size
+  share = if @output.size < shared_output_size - size {
+    max(shared_output_size / max(@stages.size, 1), min_share)
+  } else {
+    min_share
+  }
+
+  (@added.get(id) else 0) <= share - size
 }
 
 // The call keeps its place until it adds a reply.

@@ -65,13 +65,14 @@ fn notify(id: CallId, take notice: Reply) fails Refusal {
 
   next_line = notice.to_line(id)
   _ = take notice  // A stalled call holds just one copy.
-  if not wait_for_room(id, next_line.size) { fail refusal.interrupted() }
+  has_room = Calls.has_room(id, next_line.size) or wait_for_room(id, next_line.size)
+  if not has_room { fail refusal.interrupted() }
   Calls.add_notice(id, next_line)
 }
 
-// Returns false if it's interrupted.
+// Returns false if it's interrupted. The call holds its place until it adds the reply, so no other
+// takes the room meanwhile.
 fn wait_for_room(id: CallId, size: Size) -> Bool {
-  if Calls.has_room(id, size) { return true }
   Calls.join_queue(id)
   Calls.changes().wait_until(forever, () => Calls.has_room(id, size))
 }

@@ -60,7 +60,7 @@ fn ids_read_beside(
   with Calls = calls.new() {
     tasks.cancel_when(
       () => {
-        _ = read_slowly(long_calls.size + 2)
+        _ = read_slowly(2)
         _ = tasks.sleep(1ms)
         open_call(short_id)
         tasks.cancel_when(
@@ -77,7 +77,6 @@ fn ids_read_beside(
       },
       () => {
         tasks.each_index(long_calls.size, at => {
-          _ = tasks.sleep(1s * at + 500ms)  // A connection opens one call for each output.
           open_call(at + 1)
           loop {
             notify(at + 1, passage_reply(long_calls[at])) catch _ { return }

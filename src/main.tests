@@ -1120,6 +1120,22 @@ test "a slow reader of a task keeps its revision and its record, and can cancel"
   })
 }
 
+test "large excerpts that were asked for together don't all go ahead of a later search" {
+  with_server(() => {
+    expect set_aircraft("C-FAAA", modified) == "ok"
+    warnings = List.filled_by(50, i => in_task("T", "warning", "W{i}", "x".repeat(4000)))
+    publish(1, warnings + [in_task("T", "step", "S", "brake")])
+    args =
+      `{"aircraft":"C-FAAA","manual":"AMM","revision":1,"passage":"S","query":{"words":"brake"}}`
+    _ = write_bytes("slow", List.filled_by(7, i => request(i + 1, "excerpt", args)).join(""), 0s)
+    wait(1s)
+
+    lines = send("slow", search_for_brakes(0))
+    for id in 0..8 { expect outcome(replies_to(id, lines)) == "ok" }
+    expect hit_ids(lines[..5]) == ["S"]
+  })
+}
+
 test "a client that reads nothing for a minute is disconnected, and gets no result" {
   with_server(() => {
     expect set_aircraft("PRE", unmodified) == "ok"

@@ -28,8 +28,16 @@ pub fn handle_connection(edit connection: listener.Connection, editors: config.T
 
 fn converse(edit connection: listener.Connection, editors: config.Tokens) {
   var client = Session(connection.socket, editors)
+  var opened = 0  // calls in a row, since output was last sent
   loop {
-    connection.send(Calls.take_output())
+    // Calls that arrive together are opened together, or the last would wait for an output to be
+    // read for each of the others.
+    is_in_burst = 0 < opened < calls.max_open_calls and connection.buffered().has('\n')
+    if not is_in_burst or Calls.is_over_limit() {
+      connection.send(Calls.take_output())
+      opened = 0
+    }
+
     if Calls.is_idle() { connection.mark_idle() }  // A shutdown only waits for open calls.
 
     // A client that's only at the limit is still read, since its next line may be a cancel.
@@ -47,8 +55,10 @@ fn converse(edit connection: listener.Connection, editors: config.Tokens) {
       return finish_open_calls(edit connection)
     }
 
-    if line is some(bytes) and handle_line(edit client, bytes) is :hang_up(last_line) {
-      return connection.send(Calls.take_output() + last_line)
+    match handle_line(edit client, line else continue) {
+      :answered => opened = 0
+      :opened => opened += 1
+      :hang_up(last_line) => return connection.send(Calls.take_output() + last_line)
     }
   }
 }
@@ -70,7 +80,7 @@ fn wait_for_output(edit connection: listener.Connection) {
   }
 }
 
-type Next = carry_on | hang_up(last_line: Text)
+type Next = answered | opened | hang_up(last_line: Text)
 
 fn handle_line(edit client: Session, line: [u8]) -> Next {
   // A call that's answered at once never ends one that's still open.
@@ -88,15 +98,19 @@ fn handle_line(edit client: Session, line: [u8]) -> Next {
   answer = client.answer(envelope) catch e {
     if e.code is :forbidden { return :hang_up(Reply.error(e).to_line(id)) }
     Calls.finish(id, Reply.error(e).to_line(id))
-    return :carry_on
+    return :answered
   }
 
   match take answer {
-    :now(result) => Calls.finish(id, Reply.result(result).to_line(id))
-    :later(work) => Calls.open(Job { id, work })
+    :now(result) => {
+      Calls.finish(id, Reply.result(result).to_line(id))
+      :answered
+    }
+    :later(work) => {
+      Calls.open(Job { id, work })
+      :opened
+    }
   }
-
-  :carry_on
 }
 
 pub fn send_goodbye(socket: net.Conn, reason: listener.EndReason) {
