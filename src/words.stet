@@ -21,7 +21,7 @@ pub fn is_between_digits(chars: [Char], at: Size) -> Bool {
 
 // Returns what character `at` stands for. Some manuals print a decimal point raised, and the signs
 // for a diameter and a degree are often typed as the letters that look like them.
-fn read_at(chars: [Char], at: Size) -> Char {
+inline fn read_at(chars: [Char], at: Size) -> Char {
   match chars[at] {
     '·' if is_between_digits(chars, at) => '.'
     'Ø' | 'ø' if is_before_number(chars, at) => '⌀'
