@@ -447,6 +447,45 @@ test "an ordinal mark after a number is read as a degree sign, before and after 
   })
 }
 
+// ## Null
+
+test "a field that may be left out may be null" {
+  with_server(() => {
+    expect set_aircraft("A", unmodified) == "ok"
+    count = each(1, 25)
+    group = `{"first_serial":1,"installed":null,"not_installed":null}`
+    prepare("editor", 1, List.filled_by(count, i => passage("S{i}", "Torque the bolt.", group)))
+    expect outcome(call("editor", "index", "null")) == "ok"
+
+    query = `{"words":"bolt","phrases":null,"near":null,"parts":null}`
+    lines = call("mechanic", "search", "\{\"aircraft\":\"A\",\"query\":{query},\"limit\":null}")
+    expect hit_ids(lines) == List.filled_by(min(count, 20), i => "S{i}")
+    expect total_of(lines) == count
+    expect search("A", `{"words":null,"phrases":["the bolt"]}`).starts_with("S0")
+  })
+}
+
+test "a required field or an unknown one can't be null" {
+  with_server(() => {
+    expect set_aircraft("A", unmodified) == "ok"
+    publish(1, [passage("S", "Torque the bolt.")])
+    for args in [
+      `{"aircraft":"A","query":{"words":null}}`,
+      `{"aircraft":null,"query":{"words":"bolt"}}`,
+      `{"aircraft":"A","query":{"words":"bolt"},"limt":null}`,
+      `{"aircraft":"A","query":{"words":"bolt","phrases":[null]}}`,
+    ] {
+      expect outcome(call("mechanic", "search", args)) == "bad_request"
+    }
+
+    expect set_aircraft("A", aircraft_with("null")) == "bad_request"
+    for group in [`{"first_serial":null}`, `{"first_serial":1,"instaled":null}`] {
+      expect outcome(call("editor", "begin", heading(2, 1))) == "ok"
+      expect load("editor", [passage("S", "Torque the bolt.", group)]) == "bad_request"
+    }
+  })
+}
+
 // ## Spellings of a modification
 
 fn aircraft_with(modifications: Str) -> Text { unmodified.replace("[]", modifications) }
