@@ -55,7 +55,6 @@ None.
   passage.
 - `read_task` refuses a `query` with no words, as a search does. Leave it out to get no highlights.
 - A title that was loaded after the place that `from` names is sent, like any later passage.
-- A `from` of null is the same as none, as with any optional argument.
 - Ranking is BM25 over all the passages of the manuals searched, whether or not they apply. Ties are
   in order of manual name, and then in the order loaded.
 - A word is a run of letters and digits, and a number keeps its point and commas, so "5 psi" isn't

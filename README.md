@@ -82,6 +82,7 @@ the connection has. Each reply carries that id. A call gets any number of `hit`,
 `progress` replies, and then exactly one `result` or `error`. `search`, `excerpt`, `read_task` and
 `index` run side by side, so their replies can interleave. The other calls take effect in the order
 that they were sent. Anyone who can connect may search and read, and a change takes a token.
+Wherever a field may be left out, even `args` itself, null means the same.
 
 | Call | Arguments (`?` is optional) | Result |
 |-|-|-|

@@ -99,7 +99,7 @@ fn run_search(id: CallId, args: Search) -> Result fails Refusal {
           and have_their_titles(ranking.hits, found.0, library)
           and ranking.is_complete(
             wanted_from(library, found.0, args.query.clauses(), args.task),
-            args.limit,
+            args.limit else 20,
           )
       }
   }
@@ -117,7 +117,7 @@ fn run_search(id: CallId, args: Search) -> Result fails Refusal {
   // one moment, however long its hits take to send.
   (aircraft, library) = database.state().library_for(args.aircraft, args.manual)
   :searched(
-    send_hits(id, library, rank_on_helper(library, aircraft, clauses, args.limit, args.task))
+    send_hits(id, library, rank_on_helper(library, aircraft, clauses, args.max_hits(), args.task))
   )
 }
 

@@ -2,14 +2,16 @@
 import json { Json }
 import ./drafts { Heading, RevisionNumber }
 import ./excerpts { Context, Fragment }
-import ./fleet { Aircraft, Name }
+import ./fleet { Aircraft, Name, Serial }
 import ./manual_tasks { Warning }
-import ./passages { Kind, Passage }
+import ./passages { Effectivity, Kind, Passage, PassageText }
 import ./queries { Query }
 import ./refusal { Refusal }
 import ./spans { Span }
 
 // ## Calls
+// A field that may be left out has to be an optional. With a default instead, null would be
+// refused.
 
 // The client picks an id for each call, and every message about that call carries it.
 pub type CallId = Int
@@ -20,9 +22,44 @@ pub data SignIn is Json { token: Text }
 pub data SetAircraft is Json { name: Name, aircraft: Aircraft }
 pub data GetAircraft is Json { name: Name }
 pub data ListManuals is Json { model: Name }
-pub data Load is Json { passages: List<Passage> }
+pub data Load { passages: List<Passage> }
 pub data Cancel is Json { id: CallId }
 data NoArgs is Json {}
+
+// A load as it's sent. A saved group always has both of its lists, so it can't be read directly.
+data SentLoad is Json { passages: List<SentPassage> }
+
+data SentPassage {
+  id: Name,
+  text: PassageText,
+  applies_to: List<SentGroup>,
+  task: Name?,
+  kind: Kind?,
+}
+
+data SentGroup {
+  first_serial: Serial,
+  last_serial: Serial?,
+  installed: List<Name>?,
+  not_installed: List<Name>?,
+}
+
+fn SentLoad.to_load(self) -> Load {
+  Load {
+    passages: @passages.map(sent => Passage {
+      id: sent.id,
+      text: sent.text,
+      applies_to: sent.applies_to.map(group => Effectivity {
+        first_serial: group.first_serial,
+        last_serial: group.last_serial,
+        installed: group.installed else [],
+        not_installed: group.not_installed else [],
+      }),
+      task: sent.task,
+      kind: sent.kind,
+    }),
+  }
+}
 
 pub type HitLimit = Int where 0 <= it <= 10_000
 
@@ -31,8 +68,10 @@ pub data Search is Json {
   manual: Name?,
   task: Name?,
   query: Query,
-  limit: HitLimit = 20,
+  limit: HitLimit?,
 }
+
+pub fn Search.max_hits(self) -> HitLimit { @limit else 20 }
 
 // `manual`, `revision` and `passage` come from a hit.
 pub data GetExcerpt is Json {
@@ -78,7 +117,8 @@ pub fn Call.needs_editor(self) -> Bool {
 pub fn parse_envelope(line: [u8]) -> Envelope fails Refusal { decode<Envelope>(line) }
 
 pub fn Envelope.parse_call(self) -> Call fails Refusal {
-  args = @args?.text() else "\{}"
+  written = @args?.text() else "null"
+  args = if written == "null" { "\{}" } else { written }
   match @call {
     "sign_in" => :sign_in(decode<SignIn>(args))
     // allow(mass-assignment): an editor sets the whole of an aircraft's record.
@@ -87,7 +127,7 @@ pub fn Envelope.parse_call(self) -> Call fails Refusal {
     "list_manuals" => :list_manuals(decode<ListManuals>(args))
     "begin" => :begin(decode<Heading>(args))
     // allow(mass-assignment): an editor writes the whole of a passage.
-    "load" => :load(decode<Load>(args))
+    "load" => :load(decode<SentLoad>(args).to_load())
     "index" => :index(decode<NoArgs>(args))
     "search" => :search(decode<Search>(args))
     "excerpt" => :excerpt(decode<GetExcerpt>(args))

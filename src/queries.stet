@@ -8,10 +8,10 @@ const max_words = 64
 
 // A query as it's sent. A passage has to match all of it.
 pub data Query is Json {
-  words: Text = "",
-  phrases: List<Text> = [],
-  near: List<Nearby> = [],
-  parts: List<Text> = [],
+  words: Text? = none,
+  phrases: List<Text>? = none,
+  near: List<Nearby>? = none,
+  parts: List<Text>? = none,
 }
 
 // All of the words, in any order, with the last no more than `within` words after the first.
@@ -35,17 +35,17 @@ pub fn Query.clauses(self) -> Clauses fails Refusal {
   var clauses = List<Clause>()
 
   // Something typed without a space, such as "O-ring", has to be found together.
-  for typed in unicode.words(@words) {
+  for typed in unicode.words(@words else "") {
     if Terms.of(terms_of(typed)) is some(terms) { clauses.push(:phrase(terms)) }
   }
 
-  for phrase in @phrases {
+  for phrase in @phrases else [] {
     terms = Terms.of(terms_of(phrase)) else fail Refusal(:bad_request, "a phrase has no words")
     clauses.push(:phrase(terms))
   }
 
-  for nearby in @near { clauses.push(nearby.clause()) }
-  for part in @parts { clauses.push(part_clause(part)) }
+  for nearby in @near else [] { clauses.push(nearby.clause()) }
+  for part in @parts else [] { clauses.push(part_clause(part)) }
 
   if clauses.sum(clause => clause.word_count()) > max_words {
     fail Refusal(:bad_request, "a query can't have over {max_words} words")
