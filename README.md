@@ -226,8 +226,7 @@ finish, and take the store's word for what its tables and saves do.
 Several rules rest on two jobs that are only tested:
 - **Telling which names are the same modification.** This decides what "applies" means in every rule.
 - **Splitting a text or a query into words and part numbers.** Rules 2, 5 and 8 are about the ones
-  that are found, so they don't cover "What's still missed" above. Rule 15, that it doesn't matter
-  how a value's signs are typed, is part of this job.
+  that are found, so they don't cover "What's still missed" above.
 
 1. **Only what applies is shown.** A search or an excerpt uses the saved record of the aircraft that
    was named, and the manuals of that record's model. Each passage that it returns fits that record
@@ -279,6 +278,8 @@ Several rules rest on two jobs that are only tested:
     revision, and a passage of that task that applies. Otherwise it gets no passage and no result.
 14. **A refused load leaves no draft,** whatever it was refused for. Only `begin` makes another, which
     starts empty, and `index` needs one. An `index` that's `incomplete` leaves the draft as it was.
+15. **That it doesn't matter how a value's signs are typed** is only tested.
+16. **That a short call doesn't wait for a long one** is only tested.
 
 It's also proved that only a connection whose token was accepted can change an aircraft or have a
 draft indexed, and that a refused `begin` leaves no draft.

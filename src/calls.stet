@@ -55,6 +55,7 @@ pub type OpenCalls {
   has_overflowed: Bool = false,
   queue: List<CallId> = [],  // the calls that are waiting for room, from the longest wait
 }
+  claim every _, size in @added { 0 <= size <= @output.size }
   // Until a call is over, it can't be revived once it's canceled, or canceled once it's publishing.
   claim every method {
     every id, stage in old @stages {
@@ -110,9 +111,9 @@ pub fn OpenCalls.join_queue(edit self, id: CallId) { @queue.push_unique(id) }
 
 fn OpenCalls.add_line(edit self, id: CallId, line: Str) {
   if not @fits_share(id, line.size) { @has_overflowed = true }
+  @output.add(line)
   @added.get_or_insert(id, 0) += line.size
   @queue.retain(other => other != id)
-  @output.add(line)
   @changed.wake_all()
 }
 
