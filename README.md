@@ -118,7 +118,7 @@ doesn't list is not installed, so a record that's out of date gets the passages 
 **Two names are the same modification** if they agree once every `-`, `.`, `/` or `_` that's next to
 a letter is left out. So SB32-1, SB-32-1 and SB_32-1 are one, and SB-3-21, SB-321 and SB-32.1 are
 three others. Any other slip in a name goes unnoticed, and is taken for another modification.
-`get_aircraft` returns the spellings that were sent.
+`get_aircraft` returns the spellings that were sent. Any other kind of name has just one spelling.
 
 **A task** is the passages of one revision that name it as their `task`, in the order loaded, even
 if others come between. Each has a `kind`, which is `title`, `warning` or `step` (the default).
@@ -170,7 +170,7 @@ them. A slash ends one that already has a digit, if what follows, up to the next
 the number, begins with a letter and has a digit. So "AN3-4A/AN3-5A" is two, which `parts` takes one
 at a time, but M83248/1-012 and AN3-4A/B stay whole. A run of raised digits, ⁰ to ⁹, is a word of its
 own in texts and queries, and is never part of a part number. A part number goes on over one line
-break, LF or CR LF, straight after its hyphen.
+break, LF or CR LF, straight after each of its hyphens.
 
 **What's still missed.** `parts` reads "65-1234-1,65-1234-2" as one number, and finds neither. It
 misses one that's broken over two lines in any other way, such as with the second line indented, and
@@ -232,7 +232,9 @@ Several rules rest on two jobs that are only tested:
    was named, and the manuals of that record's model. Each passage that it returns fits that record
    by the rule above for groups. The hits that are sent are those that were ranked, in that order,
    each under its own manual and revision. No call returns both a passage that's only for before a
-   modification and one that's only for after it.
+   modification and one that's only for after it. Each passage of `read_task` and each warning of
+   an excerpt fits the record too. A hit's title is the first of its own task and revision that fits
+   it, and is only left out if none does.
 2. **No match is missed.** `total` counts just the passages that apply and match, within any `task`.
    The hits are as many of those as `limit` allows, and none is repeated. The index finds just the
    phrases, nearby words and part numbers that [src/matching.stet](src/matching.stet) describes.
@@ -251,7 +253,8 @@ Several rules rest on two jobs that are only tested:
    `context`, run on as described above, and nothing else. Without a `context`, or for a warning,
    they show the whole passage. In `read_task`, a passage that matches the query is highlighted by
    the same rule, and any other has no highlights.
-6. **That searches go on during indexing** is only tested.
+6. **That searches go on during indexing,** and that a short call doesn't wait for a long one, are
+   only tested.
 7. **What's confirmed is kept.** A revision or an aircraft is only confirmed after the store has
    saved it. No change removes an aircraft, takes a manual back to an earlier revision or leaves one
    partly saved. A restart indexes just the passages that the store gives back. That the store keeps
@@ -266,20 +269,16 @@ Several rules rest on two jobs that are only tested:
     whole and in order. `read_task` sends them whole before the step, even if the task is picked up
     after them or the call ends early. A warning that was loaded after the step, or in another task,
     isn't covered.
-11. **A task shows only what applies.** Each passage of `read_task` and each warning of an excerpt
-    fits the named aircraft's saved record. A hit's title is the first of its own task and revision
-    that fits it, and is only left out if none does.
-12. **A task is read whole.** If `read_task` ends with a result, it has sent every passage of the
+11. **A task is read whole.** If `read_task` ends with a result, it has sent every passage of the
     task that applies, in order, from the top or from `from`. The only others are the earlier
     warnings, which a pick-up sends first if a step is still to come. All are from the revision that
     was current when the call began, and the result has its number and their count. A pick-up is a
     new call, so it goes by the aircraft's record as it is then, even if that has changed.
-13. **A task is never picked up in the wrong place.** A call with `from` has to name the current
-    revision, and a passage of that task that applies. Otherwise it gets no passage and no result.
-14. **A refused load leaves no draft,** whatever it was refused for. Only `begin` makes another, which
+    A call with `from` has to name the current revision, and a passage of that task that applies.
+    Otherwise it gets no passage and no result.
+12. **A refused load leaves no draft,** whatever it was refused for. Only `begin` makes another, which
     starts empty, and `index` needs one. An `index` that's `incomplete` leaves the draft as it was.
-15. **That it doesn't matter how a value's signs are typed** is only tested.
-16. **That a short call doesn't wait for a long one** is only tested.
+13. **That it doesn't matter how a value's signs are typed** is only tested.
 
 It's also proved that only a connection whose token was accepted can change an aircraft or have a
 draft indexed, and that a refused `begin` leaves no draft.
