@@ -8,10 +8,14 @@ import server/scenarios {
 }
 import ./passages { Effectivity, Passage }
 import ./samples
+import ./scenes/client {
+  after_sb, aircraft_with, before_sb, call, heading, hit_ids, in_task, listed_revisions, load,
+  lose_power_and_restart, modified, outcome, passage, passage_ids, phrase_query, place, prepare,
+  prepare_in_loads, publish, read_args, read_result, read_task, replies_to, request, search,
+  search_args, send, set_aircraft, sign_in, token, total_of, unmodified, words_query,
+}
 
 with scenarios
-
-const token = "a-token-for-the-tests"
 
 // Starts the server, with an editor signed in on the connection "editor".
 fn with_server(scenario: fn()) {
@@ -21,43 +25,7 @@ fn with_server(scenario: fn()) {
   })
 }
 
-fn request(id: Int, name: Str, args: Str) -> Text {
-  "\{\"id\":{id},\"call\":\"{name}\",\"args\":{args}}\n"
-}
-
-// Sends text on the named connection, which stays open, and returns the lines that come back.
-fn send(connection: Str, text: Str) -> List<Text> {
-  write_bytes(connection, text, 10s).bytes().utf8_lossy().lines().map(line => copy line)
-}
-
-fn call(connection: Str, name: Str, args: Str) -> List<Text> {
-  send(connection, request(1, name, args))
-}
-
-// Returns "ok" or the error's code for a call's last message, and "silence" if there was none.
-fn outcome(lines: [Text]) -> Text {
-  message = json.parse(lines.last() else return "silence")
-  if message.at("result").has_value() { return "ok" }
-  message.at("error").at("code").opt_text() else "silence"
-}
-
-fn sign_in(connection: Str) {
-  expect outcome(call(connection, "sign_in", "\{\"token\":\"{token}\"}")) == "ok"
-}
-
-fn lose_power_and_restart() {
-  power_loss()
-  close("mechanic")  // Its next call connects to the new process.
-  start([])
-}
-
 // ## Aircraft
-
-const modified = `{"model":"DHC8","serial":7,"modifications":["SB-1"]}`
-
-fn set_aircraft(name: Str, aircraft: Str) -> Text {
-  outcome(call("editor", "set_aircraft", "\{\"name\":\"{name}\",\"aircraft\":{aircraft}}"))
-}
 
 test "an aircraft is kept through a power failure" {
   with_server(() => {
@@ -95,39 +63,6 @@ test "an aircraft that can't be saved isn't seen" {
 }
 
 // ## Revisions
-
-fn heading(revision: Int, passage_count: Int) -> Text {
-  `{"model":"DHC8","manual":"AMM","revision":` + "{revision},\"passage_count\":{passage_count}}"
-}
-
-fn passage(id: Str, text: Str, applies_to: Str = `{"first_serial":1}`) -> Text {
-  "\{\"id\":\"{id}\",\"text\":{json.quote(text)},\"applies_to\":[{applies_to}]}"
-}
-
-fn load(connection: Str, passages: [Text]) -> Text {
-  outcome(call(connection, "load", "\{\"passages\":[{passages.join(",")}]}"))
-}
-
-// Begins a revision of the DHC8's AMM and loads it, ready to be indexed.
-fn prepare(connection: Str, revision: Int, passages: [Text]) {
-  prepare_in_loads(connection, revision, [copy passages])
-}
-
-fn prepare_in_loads(connection: Str, revision: Int, loads: [List<Text>]) {
-  count = loads.sum(passages => passages.size)
-  expect outcome(call(connection, "begin", heading(revision, count))) == "ok"
-  for passages in loads { expect load(connection, passages) == "ok" }
-}
-
-fn publish(revision: Int, passages: [Text]) {
-  prepare("editor", revision, passages)
-  expect outcome(call("editor", "index", "\{}")) == "ok"
-}
-
-fn listed_revisions() -> List<Int> {
-  listing = json.parse(call("mechanic", "list_manuals", `{"model":"DHC8"}`)[0])
-  listing.at("result").at("manuals").list(f: manual => manual.at("revision").int())
-}
 
 // Five long passages fill a segment. Short ones let a simulation try more orders of its tasks.
 const long = 55_000
@@ -235,23 +170,6 @@ test "index uses its draft up, whether it succeeds or is refused" {
 }
 
 // ## Searches
-
-fn search_args(aircraft: Str, query: Str) -> Text {
-  "\{\"aircraft\":\"{aircraft}\",\"limit\":10000,\"query\":{query}}"
-}
-
-fn hit_ids(lines: [Text]) -> List<Text> {
-  lines.filter_map(line => json.parse(line).at("hit").at("passage").opt_text())
-}
-
-// Returns the ids of the hits, in order of rank.
-fn search(aircraft: Str, query: Str) -> Text {
-  lines = call("mechanic", "search", search_args(aircraft, query))
-  expect outcome(lines) == "ok"
-  hit_ids(lines).join(" ")
-}
-
-const unmodified = `{"model":"DHC8","serial":7,"modifications":[]}`
 
 // C-FAAA has had SB-1, C-FBBB hasn't, and C-FCCC was built later.
 fn with_brake_manual(scenario: fn()) {
@@ -388,9 +306,6 @@ fn with_texts(texts: [(Str, Str)], scenario: fn()) {
   })
 }
 
-fn phrase_query(phrase: Str) -> Text { "\{\"phrases\":[{json.quote(phrase)}]}" }
-fn words_query(words: Str) -> Text { "\{\"words\":{json.quote(words)}}" }
-
 // Returns an excerpt's fragments as JSON. `more` is any further arguments, each after a comma.
 fn fragments_in(id: Str, query: Str, more: Str = "") -> Text {
   args =
@@ -488,8 +403,6 @@ test "a required field or an unknown one can't be null" {
 
 // ## Spellings of a modification
 
-fn aircraft_with(modifications: Str) -> Text { unmodified.replace("[]", modifications) }
-
 test "a modification is known by either spelling, and a record keeps the one that was sent" {
   with_server(() => {
     expect set_aircraft("C-FAAA", aircraft_with(`["SB32-1"]`)) == "ok"
@@ -570,14 +483,6 @@ test "no other kind of name has two spellings" {
 
 // ## Tasks
 
-const for_all = `{"first_serial":1}`
-
-// With an empty `kind`, that field is left out.
-fn in_task(task: Str, kind: Str, id: Str, text: Str, applies_to: Str = for_all) -> Text {
-  fields = "\"task\":\"{task}\"," + if kind.is_empty() { "" } else { "\"kind\":\"{kind}\"," }
-  "\{" + fields + passage(id, text, applies_to).trim_prefix("\{")
-}
-
 test "a load is refused if a kind has no task or is unknown, or a title or warning is too long" {
   with_server(() => {
     title = in_task("32-41-01", "title", "T", "é".repeat(100))
@@ -657,9 +562,6 @@ test "a load with wrong arguments drops its own connection's draft, but an early
     expect outcome(call("other editor", "index", "\{}")) == "ok"
   })
 }
-
-const before_sb = `{"first_serial":1,"not_installed":["SB-32-1"]}`
-const after_sb = `{"first_serial":1,"installed":["SB-32-1"]}`
 
 // POST has had SB-32-1, PRE hasn't, and LATE was built later.
 fn with_brake_task(scenario: fn()) {
@@ -758,10 +660,6 @@ fn search_in(task: Str, aircraft: Str, words: Str) -> List<Text> {
   call("mechanic", "search", args.object("query", json.object().put("words", words)).finish())
 }
 
-fn total_of(lines: [Text]) -> Int {
-  json.parse(lines[lines.size - 1]).at("result").at("total").int()
-}
-
 test "a search's task covers that name, and names that go on from it with a hyphen" {
   with_brake_task(() => {
     everywhere = call("mechanic", "search", search_args("LATE", `{"words":"torque"}`))
@@ -780,23 +678,6 @@ test "a search's task covers that name, and names that go on from it with a hyph
     expect hit_ids(search_in("32", "POST", "brake")) == ["T2", "S1", "W1"]
     expect outcome(search_in("", "LATE", "torque")) == "bad_request"
   })
-}
-
-// `more` is any further arguments, each with a comma before it.
-fn read_args(aircraft: Str, task: Str, more: Str = "") -> Text {
-  "\{\"aircraft\":\"{aircraft}\",\"manual\":\"AMM\",\"task\":\"{task}\"{more}}"
-}
-
-fn read_task(aircraft: Str, task: Str, more: Str = "") -> List<Text> {
-  call("mechanic", "read_task", read_args(aircraft, task, more))
-}
-
-fn passage_ids(lines: [Text]) -> List<Text> {
-  lines.filter_map(line => json.parse(line).at("passage").at("id").opt_text())
-}
-
-fn read_result(revision: Int, total: Int) -> Text {
-  "\{\"id\":1,\"result\":\{\"revision\":{revision},\"total\":{total}}}"
 }
 
 test "a task is read in order, with just what applies, before and after a restart" {
@@ -884,9 +765,6 @@ fn with_strut_task(scenario: fn()) {
     scenario()
   })
 }
-
-// The further arguments that pick a task up at this passage.
-fn place(id: Str, revision: Int = 1) -> Text { ",\"revision\":{revision},\"from\":\"{id}\"" }
 
 // Returns the ids that are sent from this passage of revision 1, and checks their total.
 fn picked_up(aircraft: Str, task: Str, id: Str) -> Text {
@@ -998,10 +876,6 @@ test "a place in a revision that has been replaced is refused, even if the new o
 }
 
 // ## Calls at the same time
-
-fn replies_to(id: Int, lines: [Text]) -> List<Text> {
-  lines.filter(line => json.parse(line).at("id").opt_int() == id)
-}
 
 // The ids of `numbered`.
 fn numbered_ids(revision: Int, count: Size) -> List<Text> {

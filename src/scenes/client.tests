@@ -1,0 +1,142 @@
+// A client for the scenes. It writes and reads the JSON itself, and shares no code with the server.
+// Unless a connection is named, changes go over "editor" and other calls over "mechanic".
+import json
+import server/scenarios { close, power_loss, start, write_bytes }
+
+// ## Writing a call
+
+pub fn request(id: Int, name: Str, args: Str) -> Text {
+  "\{\"id\":{id},\"call\":\"{name}\",\"args\":{args}}\n"
+}
+
+pub const token = "a-token-for-the-tests"
+
+pub const modified = `{"model":"DHC8","serial":7,"modifications":["SB-1"]}`
+pub const unmodified = `{"model":"DHC8","serial":7,"modifications":[]}`
+
+pub fn aircraft_with(modifications: Str) -> Text { unmodified.replace("[]", modifications) }
+
+pub fn heading(revision: Int, passage_count: Int) -> Text {
+  `{"model":"DHC8","manual":"AMM","revision":` + "{revision},\"passage_count\":{passage_count}}"
+}
+
+pub const for_all = `{"first_serial":1}`
+pub const before_sb = `{"first_serial":1,"not_installed":["SB-32-1"]}`
+pub const after_sb = `{"first_serial":1,"installed":["SB-32-1"]}`
+
+pub fn passage(id: Str, text: Str, applies_to: Str = for_all) -> Text {
+  "\{\"id\":\"{id}\",\"text\":{json.quote(text)},\"applies_to\":[{applies_to}]}"
+}
+
+// With an empty `kind`, that field is left out.
+pub fn in_task(task: Str, kind: Str, id: Str, text: Str, applies_to: Str = for_all) -> Text {
+  fields = "\"task\":\"{task}\"," + if kind.is_empty() { "" } else { "\"kind\":\"{kind}\"," }
+  "\{" + fields + passage(id, text, applies_to).trim_prefix("\{")
+}
+
+pub fn phrase_query(phrase: Str) -> Text { "\{\"phrases\":[{json.quote(phrase)}]}" }
+pub fn words_query(words: Str) -> Text { "\{\"words\":{json.quote(words)}}" }
+
+pub fn search_args(aircraft: Str, query: Str) -> Text {
+  "\{\"aircraft\":\"{aircraft}\",\"limit\":10000,\"query\":{query}}"
+}
+
+// `more` is any further arguments, each with a comma before it.
+pub fn read_args(aircraft: Str, task: Str, more: Str = "") -> Text {
+  "\{\"aircraft\":\"{aircraft}\",\"manual\":\"AMM\",\"task\":\"{task}\"{more}}"
+}
+
+// The further arguments that pick a task up at this passage.
+pub fn place(id: Str, revision: Int = 1) -> Text { ",\"revision\":{revision},\"from\":\"{id}\"" }
+
+// ## Reading its replies
+
+pub fn replies_to(id: Int, lines: [Text]) -> List<Text> {
+  lines.filter(line => json.parse(line).at("id").opt_int() == id)
+}
+
+// Returns "ok" or the error's code for a call's last message, and "silence" if there was none.
+pub fn outcome(lines: [Text]) -> Text {
+  message = json.parse(lines.last() else return "silence")
+  if message.at("result").has_value() { return "ok" }
+  message.at("error").at("code").opt_text() else "silence"
+}
+
+pub fn hit_ids(lines: [Text]) -> List<Text> {
+  lines.filter_map(line => json.parse(line).at("hit").at("passage").opt_text())
+}
+
+pub fn passage_ids(lines: [Text]) -> List<Text> {
+  lines.filter_map(line => json.parse(line).at("passage").at("id").opt_text())
+}
+
+pub fn total_of(lines: [Text]) -> Int {
+  json.parse(lines[lines.size - 1]).at("result").at("total").int()
+}
+
+pub fn read_result(revision: Int, total: Int) -> Text {
+  "\{\"id\":1,\"result\":\{\"revision\":{revision},\"total\":{total}}}"
+}
+
+// ## Making a call
+
+// Sends text on the named connection, which stays open, and returns the lines that come back.
+pub fn send(connection: Str, text: Str) -> List<Text> {
+  write_bytes(connection, text, 10s).bytes().utf8_lossy().lines().map(line => copy line)
+}
+
+pub fn call(connection: Str, name: Str, args: Str) -> List<Text> {
+  send(connection, request(1, name, args))
+}
+
+pub fn sign_in(connection: Str) {
+  expect outcome(call(connection, "sign_in", "\{\"token\":\"{token}\"}")) == "ok"
+}
+
+pub fn set_aircraft(name: Str, aircraft: Str) -> Text {
+  outcome(call("editor", "set_aircraft", "\{\"name\":\"{name}\",\"aircraft\":{aircraft}}"))
+}
+
+pub fn load(connection: Str, passages: [Text]) -> Text {
+  outcome(call(connection, "load", "\{\"passages\":[{passages.join(",")}]}"))
+}
+
+// Begins a revision of the DHC8's AMM and loads it, ready to be indexed.
+pub fn prepare(connection: Str, revision: Int, passages: [Text]) {
+  prepare_in_loads(connection, revision, [copy passages])
+}
+
+pub fn prepare_in_loads(connection: Str, revision: Int, loads: [List<Text>]) {
+  count = loads.sum(passages => passages.size)
+  expect outcome(call(connection, "begin", heading(revision, count))) == "ok"
+  for passages in loads { expect load(connection, passages) == "ok" }
+}
+
+pub fn publish(revision: Int, passages: [Text]) {
+  prepare("editor", revision, passages)
+  expect outcome(call("editor", "index", "\{}")) == "ok"
+}
+
+pub fn listed_revisions() -> List<Int> {
+  listing = json.parse(call("mechanic", "list_manuals", `{"model":"DHC8"}`)[0])
+  listing.at("result").at("manuals").list(f: manual => manual.at("revision").int())
+}
+
+// Returns the ids of the hits, in order of rank.
+pub fn search(aircraft: Str, query: Str) -> Text {
+  lines = call("mechanic", "search", search_args(aircraft, query))
+  expect outcome(lines) == "ok"
+  hit_ids(lines).join(" ")
+}
+
+pub fn read_task(aircraft: Str, task: Str, more: Str = "") -> List<Text> {
+  call("mechanic", "read_task", read_args(aircraft, task, more))
+}
+
+// ## Restarting
+
+pub fn lose_power_and_restart() {
+  power_loss()
+  close("mechanic")  // Its next call connects to the new process.
+  start([])
+}
