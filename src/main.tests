@@ -9,10 +9,11 @@ import server/scenarios {
 import ./passages { Effectivity, Passage }
 import ./samples
 import ./scenes/client {
-  after_sb, aircraft_with, before_sb, call, heading, hit_ids, in_task, listed_revisions, load,
-  lose_power_and_restart, modified, outcome, passage, passage_ids, phrase_query, place, prepare,
-  prepare_in_loads, publish, read_args, read_result, read_task, replies_to, request, search,
-  search_args, send, set_aircraft, sign_in, token, total_of, unmodified, words_query,
+  after_sb, aircraft_record, before_sb, begin, call, get_aircraft, heading, hit_ids, in_task, index,
+  listed_revisions, load, load_args, lose_power_and_restart, modified, outcome, passage,
+  passage_ids, phrase_query, place, prepare, prepare_in_loads, publish, publish_manual, read_args,
+  read_result, read_task, replies_to, request, search, search_args, send, set_aircraft, sign_in,
+  token, total_of, unmodified, words_query,
 }
 
 with scenarios
@@ -30,11 +31,10 @@ fn with_server(scenario: fn()) {
 test "an aircraft is kept through a power failure" {
   with_server(() => {
     expect set_aircraft("C-FAAA", modified) == "ok"
-    expect outcome(call("mechanic", "get_aircraft", `{"name":"C-FBBB"}`)) == "unknown_aircraft"
+    expect outcome(get_aircraft("C-FBBB")) == "unknown_aircraft"
 
     lose_power_and_restart()
-    expect call("mechanic", "get_aircraft", `{"name":"C-FAAA"}`)
-      == ["\{\"id\":1,\"result\":{modified}}"]
+    expect get_aircraft("C-FAAA") == ["\{\"id\":1,\"result\":{modified}}"]
   })
 }
 
@@ -58,7 +58,7 @@ test "an aircraft that can't be saved isn't seen" {
     expect set_aircraft("C-FBBB", modified) == "ok"
     set_disk_fault(:full)
     expect set_aircraft("C-FAAA", modified) == "unavailable"
-    expect outcome(call("mechanic", "get_aircraft", `{"name":"C-FAAA"}`)) == "unknown_aircraft"
+    expect outcome(get_aircraft("C-FAAA")) == "unknown_aircraft"
   })
 }
 
@@ -93,7 +93,7 @@ test "indexing reports its progress, and the revision is kept through a power fa
 test "with a full disk, the old revision stays, and the server can still start" {
   with_revision_pending(long, () => {
     set_disk_fault(:full)
-    expect outcome(call("editor", "index", "\{}")) == "unavailable"
+    expect index("editor") == "unavailable"
     expect hit_ids(send("mechanic", search_for_brakes(1))) == numbered_ids(2, 6)
 
     lose_power_and_restart()
@@ -103,15 +103,15 @@ test "with a full disk, the old revision stays, and the server can still start" 
 
 test "a revision with a passage missing can't be indexed" {
   with_server(() => {
-    expect outcome(call("editor", "index", "\{}")) == "no_draft"
+    expect index("editor") == "no_draft"
     expect load("editor", [passage("A", "brake")]) == "no_draft"
-    expect outcome(call("editor", "begin", heading(1, 2))) == "ok"
+    expect begin("editor", heading(1, 2)) == "ok"
     expect load("editor", [passage("A", "brake")]) == "ok"
-    expect outcome(call("editor", "index", "\{}")) == "incomplete"
+    expect index("editor") == "incomplete"
     expect listed_revisions() == []
 
     expect load("editor", [passage("B", "brake")]) == "ok"
-    expect outcome(call("editor", "index", "\{}")) == "ok"
+    expect index("editor") == "ok"
   })
 }
 
@@ -120,8 +120,8 @@ test "an older revision can't replace a newer one, even if it was begun first" {
     sign_in("slow editor")
     prepare("slow editor", 1, [passage("A", "brake")])
     publish(2, [passage("A", "brake")])
-    expect outcome(call("slow editor", "index", "\{}")) == "not_newer"
-    expect outcome(call("slow editor", "begin", heading(2, 1))) == "not_newer"
+    expect index("slow editor") == "not_newer"
+    expect begin("slow editor", heading(2, 1)) == "not_newer"
     expect listed_revisions() == [2]
   })
 }
@@ -129,23 +129,23 @@ test "an older revision can't replace a newer one, even if it was begun first" {
 test "a refused begin drops the earlier draft, so the loads that follow can't end up in it" {
   with_server(() => {
     publish(1, [passage("A", "brake")])
-    expect outcome(call("editor", "begin", heading(2, 1))) == "ok"
+    expect begin("editor", heading(2, 1)) == "ok"
     (args, refusal) = each(
       (heading(1, 1), "not_newer"),
-      (heading(2, 1).replace("AMM", "ipc"), "bad_request"),
+      (heading(2, 1, manual: "ipc"), "bad_request"),
       (heading(2, 250_001), "bad_request"),
       ("[]", "bad_request"),
     )
-    expect outcome(call("editor", "begin", args)) == refusal
+    expect begin("editor", args) == refusal
     expect load("editor", [passage("B", "seal")]) == "no_draft"
-    expect outcome(call("editor", "index", "\{}")) == "no_draft"
+    expect index("editor") == "no_draft"
     expect listed_revisions() == [1]
   })
 }
 
 test "a load that's refused for any reason drops the draft" {
   with_server(() => {
-    expect outcome(call("editor", "begin", heading(1, 2))) == "ok"
+    expect begin("editor", heading(1, 2)) == "ok"
     expect load("editor", [passage("A", "brake")]) == "ok"
     for_no_aircraft = passage("B", "brake", "")
     misspelled = passage("B", "brake", `{"first_serial":1,"instaled":["SB-1"]}`)
@@ -153,7 +153,7 @@ test "a load that's refused for any reason drops the draft" {
     wrong = each(for_no_aircraft, misspelled, too_many, passage("A", "brake"), "7")
     expect load("editor", [wrong]) == "bad_request"
     expect load("editor", [passage("B", "brake")]) == "no_draft"
-    expect outcome(call("editor", "index", "\{}")) == "no_draft"
+    expect index("editor") == "no_draft"
     expect listed_revisions() == []
   })
 }
@@ -165,7 +165,7 @@ test "index uses its draft up, whether it succeeds or is refused" {
     if ending == "unavailable" { set_disk_fault(:full) }
     args = if ending == "bad_request" { `{"force":true}` } else { "\{}" }
     expect outcome(call("editor", "index", args)) == ending
-    expect outcome(call("editor", "index", "\{}")) == "no_draft"
+    expect index("editor") == "no_draft"
   })
 }
 
@@ -176,7 +176,7 @@ fn with_brake_manual(scenario: fn()) {
   with_server(() => {
     expect set_aircraft("C-FAAA", modified) == "ok"
     expect set_aircraft("C-FBBB", unmodified) == "ok"
-    expect set_aircraft("C-FCCC", `{"model":"DHC8","serial":101,"modifications":[]}`) == "ok"
+    expect set_aircraft("C-FCCC", aircraft_record(serial: 101)) == "ok"
     publish(1, [
       passage(
         "BEFORE",
@@ -229,10 +229,7 @@ test "a modification changes what the next search finds" {
 test "a search covers the manuals of the aircraft's own model, or the one that it names" {
   with_brake_manual(() => {
     for (model, manual) in [("DHC8", "IPC"), ("DHC8-400", "AMM"), ("DHC", "SRM")] {
-      other = heading(9, 1).replace("DHC8", model).replace("AMM", manual)
-      expect outcome(call("editor", "begin", other)) == "ok"
-      expect load("editor", [passage("{model}/{manual}", "wear")]) == "ok"
-      expect outcome(call("editor", "index", "\{}")) == "ok"
+      publish_manual(model, manual, 9, [passage("{model}/{manual}", "wear")])
     }
 
     expect search("C-FAAA", `{"words":"wear"}`) == "DHC8/IPC WEAR"
@@ -288,7 +285,7 @@ test "an excerpt is refused if the manual was revised after the search" {
 
 test "an excerpt is refused for an aircraft of another model" {
   with_brake_manual(() => {
-    expect set_aircraft("C-FBBB", unmodified.replace("DHC8", "ATR72")) == "ok"
+    expect set_aircraft("C-FBBB", aircraft_record(model: "ATR72")) == "ok"
     expect outcome(call("mechanic", "excerpt", bolt_excerpt)) == "unknown_manual"
   })
 }
@@ -393,9 +390,9 @@ test "a required field or an unknown one can't be null" {
       expect outcome(call("mechanic", "search", args)) == "bad_request"
     }
 
-    expect set_aircraft("A", aircraft_with("null")) == "bad_request"
+    expect set_aircraft("A", `{"model":"DHC8","serial":7,"modifications":null}`) == "bad_request"
     for group in [`{"first_serial":null}`, `{"first_serial":1,"instaled":null}`] {
-      expect outcome(call("editor", "begin", heading(2, 1))) == "ok"
+      expect begin("editor", heading(2, 1)) == "ok"
       expect load("editor", [passage("S", "Torque the bolt.", group)]) == "bad_request"
     }
   })
@@ -405,8 +402,8 @@ test "a required field or an unknown one can't be null" {
 
 test "a modification is known by either spelling, and a record keeps the one that was sent" {
   with_server(() => {
-    expect set_aircraft("C-FAAA", aircraft_with(`["SB32-1"]`)) == "ok"
-    expect set_aircraft("C-FBBB", aircraft_with(`["SB-3-21","SB-321","SB-32.1"]`)) == "ok"
+    expect set_aircraft("C-FAAA", aircraft_record(["SB32-1"])) == "ok"
+    expect set_aircraft("C-FBBB", aircraft_record(["SB-3-21", "SB-321", "SB-32.1"])) == "ok"
     publish(1, [
       passage("PRE", "Torque the bolt.", `{"first_serial":1,"not_installed":["SB-32-1"]}`),
       passage("POST", "Torque the bolt.", `{"first_serial":1,"installed":["SB_32-1"]}`),
@@ -418,8 +415,7 @@ test "a modification is known by either spelling, and a record keeps the one tha
       expect search("C-FAAA", `{"words":"bolt"}`) == "POST"
       expect outcome(call("mechanic", "excerpt", pre)) == "not_applicable"
       expect outcome(call("mechanic", "excerpt", pre.replace("PRE", "POST"))) == "ok"
-      expect call("mechanic", "get_aircraft", `{"name":"C-FAAA"}`)
-        == ["\{\"id\":1,\"result\":{aircraft_with(`["SB32-1"]`)}}"]
+      expect get_aircraft("C-FAAA") == ["\{\"id\":1,\"result\":{aircraft_record(["SB32-1"])}}"]
       expect search("C-FBBB", `{"words":"bolt"}`) == "PRE"
       lose_power_and_restart()
     }
@@ -428,7 +424,7 @@ test "a modification is known by either spelling, and a record keeps the one tha
 
 test "a group can't have one spelling installed and another not installed" {
   with_server(() => {
-    expect outcome(call("editor", "begin", heading(1, 1))) == "ok"
+    expect begin("editor", heading(1, 1)) == "ok"
     group = `{"first_serial":1,"installed":["SB32-1"],"not_installed":["SB-32-1"]}`
     expect load("editor", [passage("A", "Torque the bolt.", group)]) == "bad_request"
   })
@@ -457,10 +453,11 @@ test "such a group that was saved earlier includes no aircraft, and its manual i
   settings = ["--listen", "127.0.0.1:8090", "EDITOR_TOKENS=eve:{token}"]
   scenarios.run(main_after_saving_both_spellings, settings: settings, () => {
     sign_in("editor")
-    for modifications in [`[]`, `["SB32-1"]`, `["SB-32-1"]`, `["SB32-1","SB-32-1"]`] {
-      expect set_aircraft("C-FAAA", aircraft_with(modifications)) == "ok"
+    spellings: List<List<Str>> = [[], ["SB32-1"], ["SB-32-1"], ["SB32-1", "SB-32-1"]]
+    for modifications in spellings {
+      expect set_aircraft("C-FAAA", aircraft_record(modifications)) == "ok"
       expect search("C-FAAA", `{"words":"bolt"}`) == "ALL"
-      expect set_aircraft("C-FAAA", aircraft_with(modifications).replace("7", "8")) == "ok"
+      expect set_aircraft("C-FAAA", aircraft_record(modifications, serial: 8)) == "ok"
       expect search("C-FAAA", `{"words":"bolt"}`) == "LATE ALL"
     }
   })
@@ -468,7 +465,7 @@ test "such a group that was saved earlier includes no aircraft, and its manual i
 
 test "no other kind of name has two spellings" {
   with_brake_manual(() => {
-    expect outcome(call("mechanic", "get_aircraft", `{"name":"CFAAA"}`)) == "unknown_aircraft"
+    expect outcome(get_aircraft("CFAAA")) == "unknown_aircraft"
     for (args, refusal) in [
       (bolt_excerpt.replace("AMM", "A-MM"), "unknown_manual"),
       (bolt_excerpt.replace("BEFORE", "BE-FORE"), "unknown_passage"),
@@ -476,7 +473,7 @@ test "no other kind of name has two spellings" {
       expect outcome(call("mechanic", "excerpt", args)) == refusal
     }
 
-    expect set_aircraft("C-FBBB", unmodified.replace("DHC8", "DHC-8")) == "ok"
+    expect set_aircraft("C-FBBB", aircraft_record(model: "DHC-8")) == "ok"
     expect outcome(call("mechanic", "excerpt", bolt_excerpt)) == "unknown_manual"
   })
 }
@@ -496,7 +493,7 @@ test "a load is refused if a kind has no task or is unknown, or a title or warni
       in_task("32-41-01", "title", "T", "é".repeat(100) + "."),
       in_task("32-41-01", "warning", "W", "é".repeat(2000) + "."),
     ] {
-      expect outcome(call("editor", "begin", heading(1, 3))) == "ok"
+      expect begin("editor", heading(1, 3)) == "ok"
       expect load("editor", [passage("X", "Brake wear limits."), wrong]) == "bad_request"
       expect load("editor", [title, warning, step]) == "no_draft"
     }
@@ -509,7 +506,7 @@ test "after 250 warnings of one task, only another task can have more" {
   with_server(() => {
     warnings = List.filled_by(251, i => in_task("32-41-01", "warning", "W{i}", "Keep clear."))
     for (task, ending) in [("32-41-01", "bad_request"), ("32-41-02", "ok")] {
-      expect outcome(call("editor", "begin", heading(1, 251))) == "ok"
+      expect begin("editor", heading(1, 251)) == "ok"
       expect load("editor", warnings[..250]) == "ok"
       expect load("editor", [warnings[250].replace("32-41-01", task)]) == ending
     }
@@ -523,18 +520,18 @@ test "a refused warning drops the draft, so the step behind it can't get ahead o
     warning = in_task("T", "warning", "W", "Release the pressure.")
     step = in_task("T", "step", "S", "Open the valve.")
 
-    expect outcome(call("editor", "begin", heading(2, 2))) == "ok"
+    expect begin("editor", heading(2, 2)) == "ok"
     loads = [in_task("T", "warning", "W", "x".repeat(4001)), step].map(
-      it => request(1, "load", "\{\"passages\":[{it}]}")
+      it => request(1, "load", load_args([it]))
     )
     expect send("editor", loads.join("")).map(line => outcome([line]))
       == ["bad_request", "no_draft"]
     expect load("editor", [warning]) == "no_draft"
-    expect outcome(call("editor", "index", "\{}")) == "no_draft"
+    expect index("editor") == "no_draft"
     expect listed_revisions() == [1]
 
     prepare_in_loads("editor", 2, [[warning], [step]])
-    expect outcome(call("editor", "index", "\{}")) == "ok"
+    expect index("editor") == "ok"
     expect passage_ids(read_task("A", "T")) == ["W", "S"]
   })
 }
@@ -545,21 +542,20 @@ test "a load with wrong arguments drops its own connection's draft, but an early
     second = in_task("T", "", "S2", "Close the valve.")
     sign_in("other editor")
     for connection in ["editor", "other editor"] {
-      expect outcome(call(connection, "begin", heading(1, 2))) == "ok"
+      expect begin(connection, heading(1, 2)) == "ok"
       expect load(connection, [first]) == "ok"
     }
 
-    expect outcome(call("editor", "index", "\{}")) == "incomplete"
-    expect call("editor", "load", "\{\"passages\":[{second}]}")
-      == [`{"id":1,"result":{"loaded":2}}`]
+    expect index("editor") == "incomplete"
+    expect call("editor", "load", load_args([second])) == [`{"id":1,"result":{"loaded":2}}`]
 
-    expect outcome(call("editor", "begin", heading(1, 2))) == "ok"
+    expect begin("editor", heading(1, 2)) == "ok"
     expect load("editor", [first]) == "ok"
     expect load("editor", [second.replace(`"task"`, `"knd":"warning","task"`)]) == "bad_request"
     expect load("editor", [second]) == "no_draft"
 
     expect load("other editor", [second]) == "ok"
-    expect outcome(call("other editor", "index", "\{}")) == "ok"
+    expect index("other editor") == "ok"
   })
 }
 
@@ -567,8 +563,8 @@ test "a load with wrong arguments drops its own connection's draft, but an early
 fn with_brake_task(scenario: fn()) {
   with_server(() => {
     expect set_aircraft("PRE", unmodified) == "ok"
-    expect set_aircraft("POST", aircraft_with(`["SB32-1"]`)) == "ok"
-    expect set_aircraft("LATE", unmodified.replace("7", "200")) == "ok"
+    expect set_aircraft("POST", aircraft_record(["SB32-1"])) == "ok"
+    expect set_aircraft("LATE", aircraft_record(serial: 200)) == "ok"
     prepare_in_loads("editor", 1, [
       [
         in_task("32-41-01", "title", "T1", "Steel brake installation", before_sb),
@@ -585,7 +581,7 @@ fn with_brake_task(scenario: fn()) {
         in_task("32-410", "step", "S4", "Torque the valve cap.", `{"first_serial":100}`),
       ],
     ])
-    expect outcome(call("editor", "index", "\{}")) == "ok"
+    expect index("editor") == "ok"
     scenario()
   })
 }
@@ -760,7 +756,7 @@ fn strut_passages() -> List<Text> {
 fn with_strut_task(scenario: fn()) {
   with_server(() => {
     expect set_aircraft("PRE", unmodified) == "ok"
-    expect set_aircraft("POST", aircraft_with(`["SB32-1"]`)) == "ok"
+    expect set_aircraft("POST", aircraft_record(["SB32-1"])) == "ok"
     publish(1, strut_passages())
     scenario()
   })
@@ -909,7 +905,7 @@ test "a client may send more calls than can be open, and each gets its own repli
 test "searches see the old revision until the new one is on disk, even on the editor's connection" {
   with_revision_pending(long, () => {
     set_disk_fault(:slow(5s))
-    expect outcome(call("editor", "index", "\{}")) == "silence"
+    expect index("editor") == "silence"
     for connection in ["mechanic", "editor"] {
       lines = send(connection, search_for_brakes(2))
       expect hit_ids(lines) == numbered_ids(2, 6) and outcome(lines) == "ok"
@@ -982,7 +978,7 @@ test "whatever fails, an aircraft has its old record or its new one, and a confi
 
     power_loss()
     start([])
-    record = call("mechanic", "get_aircraft", `{"name":"C-FAAA"}`)
+    record = get_aircraft("C-FAAA")
     is_old = record == ["\{\"id\":1,\"result\":{unmodified}}"]
     is_new = record == ["\{\"id\":1,\"result\":{modified}}"]
     match outcome(replies_to(1, lines)) {
@@ -1016,7 +1012,7 @@ test "a slow reader of a task keeps its revision and its record, and can cancel"
     wait(1s)
 
     publish(2, numbered_task(2, 1, short))
-    expect set_aircraft("PRE", aircraft_with(`["SB-32-1"]`)) == "ok"
+    expect set_aircraft("PRE", aircraft_record(["SB-32-1"])) == "ok"
     expect outcome(read_task("PRE", "32-41-01")) == "not_applicable"
 
     cancels = each(false, true)
@@ -1073,7 +1069,7 @@ test "reads that race with indexing and a modification each get one whole task, 
       only: [],
       () => tasks.all(
         () => call("other editor", "index", "\{}"),
-        () => set_aircraft("PRE", aircraft_with(`["SB-32-1"]`)),
+        () => set_aircraft("PRE", aircraft_record(["SB-32-1"])),
         () => tasks.map_index(
           3,
           i => call("mechanic-{i}", "read_task", read_args("PRE", "32-41-01")),
@@ -1170,9 +1166,8 @@ fn text_in(model: Model, manual: Manual, number: Int, at: Int) -> Text {
 }
 
 fn load_edition(model: Model, manual: Manual, edition: Edition) {
-  names = json.object().put("model", model.title).put("manual", manual.title)
-  args = names.put("revision", edition.number).put("passage_count", edition.groups.size).finish()
-  expect outcome(call("editor", "begin", args)) == "ok"
+  args = heading(edition.number, edition.groups.size, model.title, manual.title)
+  expect begin("editor", args) == "ok"
   for at, group in edition.groups {
     text = text_in(model, manual, edition.number, at)
     expect load("editor", [passage("P{at}", text, group.json)]) == "ok"
@@ -1184,16 +1179,18 @@ fn PlainLibrary.act(edit self, action: Action) {
   @last_number += 1
   match action {
     :set(plane, record) => {
-      aircraft = (if record.is_modified { modified } else { unmodified })
-        .replace("7", if record.is_late { "8" } else { "7" })
-        .replace("DHC8", record.model.title)
+      aircraft = aircraft_record(
+        if record.is_modified { ["SB-1"] } else { [] },
+        serial: if record.is_late { 8 } else { 7 },
+        model: record.model.title,
+      )
       expect set_aircraft(plane.title, aircraft) == "ok"
       @records[plane] = record
     }
     :revise(model, manual, groups) => {
       edition = Edition { number: @last_number, groups }
       load_edition(model, manual, edition)
-      expect outcome(call("editor", "index", "\{}")) == "ok"
+      expect index("editor") == "ok"
       @editions[(model, manual)] = edition
     }
     :abandon(model, manual) => load_edition(model, manual, Edition { number: 99, groups: [:whole] })
@@ -1291,7 +1288,7 @@ test "canceled indexing uses its draft up" {
 fn open_slow_calls(count: Size) {
   set_disk_fault(:slow(5s))
   for i in 0..count {
-    expect outcome(call("editor", "begin", heading(1, 0).replace("DHC8", "OTHER-{i}"))) == "ok"
+    expect begin("editor", heading(1, 0, model: "OTHER-{i}")) == "ok"
     expect write_bytes("editor", request(10 + i, "index", "\{}"), 10ms).bytes().is_empty()
   }
 }
@@ -1406,7 +1403,7 @@ test "only an editor may send a long line" {
 test "a shutdown waits for a revision that's being saved" {
   with_revision_pending(long, () => {
     set_disk_fault(:slow(1s))
-    expect outcome(call("editor", "index", "\{}")) == "silence"
+    expect index("editor") == "silence"
     send_sigterm()
     expect send("editor", "") == [
       "\{\"id\":1,\"result\":{heading(3, 7)}}",
@@ -1423,7 +1420,7 @@ test "only an editor can change the library, and anyone else who tries is discon
     reply = write_bytes("stranger", first + change, 1s)
     expect reply.bytes().utf8_lossy().lines().map(line => outcome([line])) == ["forbidden"]
     expect reply.is_closed()
-    expect outcome(call("mechanic", "get_aircraft", `{"name":"C-FAAA"}`)) == "unknown_aircraft"
+    expect outcome(get_aircraft("C-FAAA")) == "unknown_aircraft"
   })
 }
 

@@ -11,13 +11,29 @@ pub fn request(id: Int, name: Str, args: Str) -> Text {
 
 pub const token = "a-token-for-the-tests"
 
-pub const modified = `{"model":"DHC8","serial":7,"modifications":["SB-1"]}`
-pub const unmodified = `{"model":"DHC8","serial":7,"modifications":[]}`
+pub fn aircraft_record(modifications: [Str] = [], serial: Int = 7, model: Str = "DHC8") -> Text {
+  json.object()
+    .put("model", model)
+    .put("serial", serial)
+    .put("modifications", modifications)
+    .finish()
+}
 
-pub fn aircraft_with(modifications: Str) -> Text { unmodified.replace("[]", modifications) }
+pub const modified: Text = aircraft_record(["SB-1"])
+pub const unmodified: Text = aircraft_record()
 
-pub fn heading(revision: Int, passage_count: Int) -> Text {
-  `{"model":"DHC8","manual":"AMM","revision":` + "{revision},\"passage_count\":{passage_count}}"
+pub fn heading(
+  revision: Int,
+  passage_count: Int,
+  model: Str = "DHC8",
+  manual: Str = "AMM",
+) -> Text {
+  json.object()
+    .put("model", model)
+    .put("manual", manual)
+    .put("revision", revision)
+    .put("passage_count", passage_count)
+    .finish()
 }
 
 pub const for_all = `{"first_serial":1}`
@@ -33,6 +49,8 @@ pub fn in_task(task: Str, kind: Str, id: Str, text: Str, applies_to: Str = for_a
   fields = "\"task\":\"{task}\"," + if kind.is_empty() { "" } else { "\"kind\":\"{kind}\"," }
   "\{" + fields + passage(id, text, applies_to).trim_prefix("\{")
 }
+
+pub fn load_args(passages: [Text]) -> Text { "\{\"passages\":[{passages.join(",")}]}" }
 
 pub fn phrase_query(phrase: Str) -> Text { "\{\"phrases\":[{json.quote(phrase)}]}" }
 pub fn words_query(words: Str) -> Text { "\{\"words\":{json.quote(words)}}" }
@@ -97,9 +115,18 @@ pub fn set_aircraft(name: Str, aircraft: Str) -> Text {
   outcome(call("editor", "set_aircraft", "\{\"name\":\"{name}\",\"aircraft\":{aircraft}}"))
 }
 
-pub fn load(connection: Str, passages: [Text]) -> Text {
-  outcome(call(connection, "load", "\{\"passages\":[{passages.join(",")}]}"))
+pub fn get_aircraft(name: Str) -> List<Text> {
+  call("mechanic", "get_aircraft", "\{\"name\":\"{name}\"}")
 }
+
+// Like `set_aircraft`, these three return their call's `outcome`.
+pub fn begin(connection: Str, args: Str) -> Text { outcome(call(connection, "begin", args)) }
+
+pub fn load(connection: Str, passages: [Text]) -> Text {
+  outcome(call(connection, "load", load_args(passages)))
+}
+
+pub fn index(connection: Str) -> Text { outcome(call(connection, "index", "\{}")) }
 
 // Begins a revision of the DHC8's AMM and loads it, ready to be indexed.
 pub fn prepare(connection: Str, revision: Int, passages: [Text]) {
@@ -108,13 +135,18 @@ pub fn prepare(connection: Str, revision: Int, passages: [Text]) {
 
 pub fn prepare_in_loads(connection: Str, revision: Int, loads: [List<Text>]) {
   count = loads.sum(passages => passages.size)
-  expect outcome(call(connection, "begin", heading(revision, count))) == "ok"
+  expect begin(connection, heading(revision, count)) == "ok"
   for passages in loads { expect load(connection, passages) == "ok" }
 }
 
 pub fn publish(revision: Int, passages: [Text]) {
-  prepare("editor", revision, passages)
-  expect outcome(call("editor", "index", "\{}")) == "ok"
+  publish_manual("DHC8", "AMM", revision, passages)
+}
+
+pub fn publish_manual(model: Str, manual: Str, revision: Int, passages: [Text]) {
+  expect begin("editor", heading(revision, passages.size, model, manual)) == "ok"
+  expect load("editor", passages) == "ok"
+  expect index("editor") == "ok"
 }
 
 pub fn listed_revisions() -> List<Int> {
