@@ -9,11 +9,11 @@ import server/scenarios {
 import ./passages { Effectivity, Passage }
 import ./samples
 import ./scenes/client {
-  after_sb, aircraft_record, before_sb, begin, call, get_aircraft, heading, hit_ids, in_task, index,
-  listed_revisions, load, load_args, lose_power_and_restart, modified, outcome, passage,
-  passage_ids, phrase_query, place, prepare, prepare_in_loads, publish, publish_manual, read_args,
-  read_result, read_task, replies_to, request, search, search_args, send, set_aircraft, sign_in,
-  token, total_of, unmodified, words_query,
+  after_sb, aircraft_record, before_sb, begin, call, excerpt, excerpt_args, get_aircraft, heading,
+  hit_ids, in_task, index, listed_revisions, load, load_args, lose_power_and_restart, modified,
+  outcome, passage, passage_ids, phrase_query, place, prepare, prepare_in_loads, publish,
+  publish_manual, read_args, read_result, read_task, replies_to, request, result_of, search,
+  search_args, send, set_aircraft, sign_in, token, total_of, unmodified, words_query,
 }
 
 with scenarios
@@ -258,11 +258,13 @@ test "a new revision leaves nothing of the old one, and an empty one withdraws t
 
 // ## Excerpts
 
-const bolt_excerpt = `{"aircraft":"C-FBBB","manual":"AMM","revision":1,"passage":"BEFORE","query":{"parts":["an6-12a"]},"context":1}`
+fn bolt_excerpt_args(id: Str = "BEFORE", manual: Str = "AMM") -> Text {
+  excerpt_args("C-FBBB", id, `{"parts":["an6-12a"]}`, context: 1, manual: manual)
+}
 
 test "an excerpt's highlights count from the start of its fragment" {
   with_brake_manual(() => {
-    expect call("mechanic", "excerpt", bolt_excerpt) == [
+    expect excerpt(bolt_excerpt_args()) == [
       `{"id":1,"result":{"fragments":[{"start":17,"end":32,"text":"bolt AN6-12A to","highlights":[{"start":5,"end":12}]}]}}`,
     ]
   })
@@ -272,21 +274,21 @@ test "an excerpt is refused if the aircraft was modified after the search" {
   with_brake_manual(() => {
     expect search("C-FBBB", `{"parts":["an6-12a"]}`) == "BEFORE"
     expect set_aircraft("C-FBBB", modified) == "ok"
-    expect outcome(call("mechanic", "excerpt", bolt_excerpt)) == "not_applicable"
+    expect outcome(excerpt(bolt_excerpt_args())) == "not_applicable"
   })
 }
 
 test "an excerpt is refused if the manual was revised after the search" {
   with_brake_manual(() => {
     publish(2, [passage("BEFORE", "Never use AN6-12A.")])
-    expect outcome(call("mechanic", "excerpt", bolt_excerpt)) == "superseded"
+    expect outcome(excerpt(bolt_excerpt_args())) == "superseded"
   })
 }
 
 test "an excerpt is refused for an aircraft of another model" {
   with_brake_manual(() => {
     expect set_aircraft("C-FBBB", aircraft_record(model: "ATR72")) == "ok"
-    expect outcome(call("mechanic", "excerpt", bolt_excerpt)) == "unknown_manual"
+    expect outcome(excerpt(bolt_excerpt_args())) == "unknown_manual"
   })
 }
 
@@ -303,11 +305,9 @@ fn with_texts(texts: [(Str, Str)], scenario: fn()) {
   })
 }
 
-// Returns an excerpt's fragments as JSON. `more` is any further arguments, each after a comma.
-fn fragments_in(id: Str, query: Str, more: Str = "") -> Text {
-  args =
-    `{"aircraft":"A","manual":"AMM","revision":1,` + "\"passage\":\"{id}\",\"query\":{query}{more}}"
-  json.parse(call("mechanic", "excerpt", args)[0]).at("result").at("fragments").json()
+// Returns the fragments of A's excerpt, as JSON.
+fn fragments_in(id: Str, query: Str, context: Int? = none) -> Text {
+  json.parse(result_of(excerpt(excerpt_args("A", id, query, context)))).at("fragments").json()
 }
 
 test "a raised decimal point is read as a point, before and after a restart" {
@@ -334,7 +334,7 @@ test "Ø before a number is read as a diameter sign, before and after a restart"
   with_texts(texts, () => {
     for phrase in ["6 mm", "Ø6 mm", "ø6 mm", "⌀6 mm"] {
       expect search("A", phrase_query(phrase)) == "D1"
-      expect fragments_in("D1", phrase_query(phrase), `,"context":0`)
+      expect fragments_in("D1", phrase_query(phrase), context: 0)
         == `[{"start":8,"end":13,"text":"Ø6 mm","highlights":[{"start":1,"end":5}]}]`
     }
 
@@ -409,12 +409,11 @@ test "a modification is known by either spelling, and a record keeps the one tha
       passage("POST", "Torque the bolt.", `{"first_serial":1,"installed":["SB_32-1"]}`),
     ])
 
-    pre =
-      `{"aircraft":"C-FAAA","manual":"AMM","revision":1,"passage":"PRE","query":{"words":"bolt"}}`
     for _ in 0..2 {
       expect search("C-FAAA", `{"words":"bolt"}`) == "POST"
-      expect outcome(call("mechanic", "excerpt", pre)) == "not_applicable"
-      expect outcome(call("mechanic", "excerpt", pre.replace("PRE", "POST"))) == "ok"
+      expect outcome(excerpt(excerpt_args("C-FAAA", "PRE", words_query("bolt"))))
+        == "not_applicable"
+      expect outcome(excerpt(excerpt_args("C-FAAA", "POST", words_query("bolt")))) == "ok"
       expect get_aircraft("C-FAAA") == ["\{\"id\":1,\"result\":{aircraft_record(["SB32-1"])}}"]
       expect search("C-FBBB", `{"words":"bolt"}`) == "PRE"
       lose_power_and_restart()
@@ -467,14 +466,14 @@ test "no other kind of name has two spellings" {
   with_brake_manual(() => {
     expect outcome(get_aircraft("CFAAA")) == "unknown_aircraft"
     for (args, refusal) in [
-      (bolt_excerpt.replace("AMM", "A-MM"), "unknown_manual"),
-      (bolt_excerpt.replace("BEFORE", "BE-FORE"), "unknown_passage"),
+      (bolt_excerpt_args(manual: "A-MM"), "unknown_manual"),
+      (bolt_excerpt_args(id: "BE-FORE"), "unknown_passage"),
     ] {
-      expect outcome(call("mechanic", "excerpt", args)) == refusal
+      expect outcome(excerpt(args)) == refusal
     }
 
     expect set_aircraft("C-FBBB", aircraft_record(model: "DHC-8")) == "ok"
-    expect outcome(call("mechanic", "excerpt", bolt_excerpt)) == "unknown_manual"
+    expect outcome(excerpt(bolt_excerpt_args())) == "unknown_manual"
   })
 }
 
@@ -586,16 +585,9 @@ fn with_brake_task(scenario: fn()) {
   })
 }
 
-// Returns the result of an excerpt of revision 1 with no words of context, as JSON.
+// Returns the result of an excerpt with no words of context, as JSON.
 fn excerpt_of(aircraft: Str, id: Str, words: Str) -> Text {
-  args = json.object()
-    .put("aircraft", aircraft)
-    .put("manual", "AMM")
-    .put("revision", 1)
-    .put("passage", id)
-    .object("query", json.object().put("words", words))
-    .put("context", 0)
-  json.parse(call("mechanic", "excerpt", args.finish())[0]).at("result").json()
+  result_of(excerpt(excerpt_args(aircraft, id, words_query(words), context: 0)))
 }
 
 const first_warning = `{"id":"W1","text":"Do not work on the brake under pressure."}`
@@ -911,8 +903,8 @@ test "searches see the old revision until the new one is on disk, even on the ed
       expect hit_ids(lines) == numbered_ids(2, 6) and outcome(lines) == "ok"
     }
 
-    old_hit = `{"aircraft":"C-FAAA","manual":"AMM","revision":2,"passage":"R2-5","query":{"words":"brake"},"context":0}`
-    expect outcome(call("mechanic", "excerpt", old_hit)) == "ok"
+    old_hit = excerpt_args("C-FAAA", "R2-5", words_query("brake"), context: 0, revision: 2)
+    expect outcome(excerpt(old_hit)) == "ok"
 
     expect send("editor", "") == ["\{\"id\":1,\"result\":{heading(3, 7)}}"]
     expect hit_ids(send("mechanic", search_for_brakes(2))) == numbered_ids(3, 7)
@@ -1034,8 +1026,7 @@ test "large excerpts that were asked for together don't all go ahead of a later 
     expect set_aircraft("C-FAAA", modified) == "ok"
     warnings = List.filled_by(50, i => in_task("T", "warning", "W{i}", "x".repeat(4000)))
     publish(1, warnings + [in_task("T", "step", "S", "brake")])
-    args =
-      `{"aircraft":"C-FAAA","manual":"AMM","revision":1,"passage":"S","query":{"words":"brake"}}`
+    args = excerpt_args("C-FAAA", "S", words_query("brake"))
     _ = write_bytes("slow", List.filled_by(7, i => request(i + 1, "excerpt", args)).join(""), 0s)
     wait(1s)
 
@@ -1220,17 +1211,18 @@ fn PlainLibrary.texts_for(self, record: Record) -> List<Text> {
 // Searches for brakes, and returns the text of each hit's excerpt.
 fn texts_found_for(plane: Plane) -> List<Text> {
   lines = call("mechanic", "search", search_args(plane.title, `{"words":"brake"}`))
-  expect json.parse(lines[lines.size - 1]).at("result").at("total").int() == lines.size - 1
+  expect total_of(lines) == lines.size - 1
   lines[..lines.size - 1].map(line => {
     reply = json.parse(line)
-    args = json.object()
-      .put("aircraft", plane.title)
-      .put("manual", reply.at("hit").at("manual").text())
-      .put("revision", reply.at("hit").at("revision").int())
-      .put("passage", reply.at("hit").at("passage").text())
-      .object("query", json.object().put("words", "brake"))
-    excerpt = json.parse(call("mechanic", "excerpt", args.finish())[0])
-    excerpt.at("result").at("fragments").list(f: fragment => fragment.at("text").text()).join("|")
+    args = excerpt_args(
+      plane.title,
+      reply.at("hit").at("passage").text(),
+      words_query("brake"),
+      manual: reply.at("hit").at("manual").text(),
+      revision: reply.at("hit").at("revision").int(),
+    )
+    sent = json.parse(result_of(excerpt(args)))
+    sent.at("fragments").list(f: fragment => fragment.at("text").text()).join("|")
   })
 }
 

@@ -59,6 +59,24 @@ pub fn search_args(aircraft: Str, query: Str) -> Text {
   "\{\"aircraft\":\"{aircraft}\",\"limit\":10000,\"query\":{query}}"
 }
 
+// With no `context`, that field is left out.
+pub fn excerpt_args(
+  aircraft: Str,
+  id: Str,
+  query: Str,
+  context: Int? = none,
+  manual: Str = "AMM",
+  revision: Int = 1,
+) -> Text {
+  args = json.object()
+    .put("aircraft", aircraft)
+    .put("manual", manual)
+    .put("revision", revision)
+    .put("passage", id)
+    .raw("query", query)
+  if context is some(words) { args.put("context", words).finish() } else { args.finish() }
+}
+
 // `more` is any further arguments, each with a comma before it.
 pub fn read_args(aircraft: Str, task: Str, more: Str = "") -> Text {
   "\{\"aircraft\":\"{aircraft}\",\"manual\":\"AMM\",\"task\":\"{task}\"{more}}"
@@ -87,6 +105,9 @@ pub fn hit_ids(lines: [Text]) -> List<Text> {
 pub fn passage_ids(lines: [Text]) -> List<Text> {
   lines.filter_map(line => json.parse(line).at("passage").at("id").opt_text())
 }
+
+// Returns the result of a call that has no other replies, as JSON.
+pub fn result_of(lines: [Text]) -> Text { json.parse(lines[0]).at("result").json() }
 
 pub fn total_of(lines: [Text]) -> Int {
   json.parse(lines[lines.size - 1]).at("result").at("total").int()
@@ -160,6 +181,8 @@ pub fn search(aircraft: Str, query: Str) -> Text {
   expect outcome(lines) == "ok"
   hit_ids(lines).join(" ")
 }
+
+pub fn excerpt(args: Str) -> List<Text> { call("mechanic", "excerpt", args) }
 
 pub fn read_task(aircraft: Str, task: Str, more: Str = "") -> List<Text> {
   call("mechanic", "read_task", read_args(aircraft, task, more))
