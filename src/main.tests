@@ -3,17 +3,18 @@ import json
 import sim
 import tasks
 import server/scenarios {
-  checkpoint, close, count_writes_containing, power_loss, send_sigterm, set_disk_fault, start, wait,
+  checkpoint, count_writes_containing, power_loss, send_sigterm, set_disk_fault, start, wait,
   write_bytes,
 }
 import ./passages { Effectivity, Passage }
 import ./samples
 import ./scenes/client {
-  after_sb, aircraft_record, before_sb, begin, call, excerpt, excerpt_args, get_aircraft, heading,
-  hit_ids, in_task, index, listed_revisions, load, load_args, lose_power_and_restart, modified,
-  outcome, passage, passage_ids, phrase_query, place, prepare, prepare_in_loads, publish,
-  publish_manual, read_args, read_result, read_task, replies_to, request, result_of, search,
-  search_args, send, set_aircraft, sign_in, token, total_of, unmodified, words_query,
+  after_sb, aircraft_record, before_and_after_restart, before_sb, begin, call, excerpt,
+  excerpt_args, get_aircraft, heading, hit_ids, in_task, index, lines_in, listed_revisions, load,
+  load_args, lose_power_and_restart, modified, outcome, passage, passage_ids, phrase_query, place,
+  prepare, prepare_in_loads, publish, publish_manual, read_args, read_result, read_task,
+  reconnect_editor, replies_to, request, result_of, search, search_args, send, set_aircraft,
+  sign_in, stall, token, total_of, unmodified, words_query,
 }
 
 with scenarios
@@ -207,14 +208,13 @@ test "hits are streamed best first, and the result says what was searched" {
 
 test "each kind of search finds only what applies to the aircraft, before and after a restart" {
   with_brake_manual(() => {
-    for _ in 0..2 {
+    before_and_after_restart(() => {
       expect search("C-FAAA", `{"phrases":["brake bolt"]}`) == "AFTER"
       expect search("C-FBBB", `{"phrases":["brake bolt"]}`) == "BEFORE"
       expect search("C-FCCC", `{"near":[{"words":"bolt torque","within":3}]}`) == "AFTER"
       expect search("C-FAAA", `{"parts":["AN6-12A"]}`) == ""
       expect search("C-FBBB", `{"parts":["AN6-12A"],"words":"torque"}`) == "BEFORE"
-      lose_power_and_restart()
-    }
+    })
   })
 }
 
@@ -246,8 +246,7 @@ test "a new revision leaves nothing of the old one, and an empty one withdraws t
     expect listed_revisions() == [2]
     lose_power_and_restart()
 
-    close("editor")
-    sign_in("editor")
+    reconnect_editor()
     publish(3, [passage("NEW", "brake")])
     expect search("C-FAAA", `{"words":"brake"}`) == "NEW"
     publish(4, [])
@@ -294,14 +293,12 @@ test "an excerpt is refused for an aircraft of another model" {
 
 // ## Ways to type a value
 
+// Each passage is an id and a text, and applies to the aircraft A.
 fn with_texts(texts: [(Str, Str)], scenario: fn()) {
   with_server(() => {
     expect set_aircraft("A", unmodified) == "ok"
     publish(1, texts.map(((id, text)) => passage(id, text)))
-    for _ in 0..2 {
-      scenario()
-      lose_power_and_restart()
-    }
+    scenario()
   })
 }
 
@@ -318,44 +315,50 @@ test "a raised decimal point is read as a point, before and after a restart" {
     ("V4", "Torque to 40 N·m."),
   ]
   with_texts(texts, () => {
-    expect search("A", phrase_query("5 psi")) == "V3"
-    for phrase in ["2.5 psi", "2·5 psi"] {
-      expect search("A", phrase_query(phrase)) == "V1 V2"
-      expect fragments_in("V1", phrase_query(phrase))
-        == `[{"start":0,"end":19,"text":"Inflate to 2·5 psi.","highlights":[{"start":11,"end":18}]}]`
-    }
+    before_and_after_restart(() => {
+      expect search("A", phrase_query("5 psi")) == "V3"
+      for phrase in ["2.5 psi", "2·5 psi"] {
+        expect search("A", phrase_query(phrase)) == "V1 V2"
+        expect fragments_in("V1", phrase_query(phrase))
+          == `[{"start":0,"end":19,"text":"Inflate to 2·5 psi.","highlights":[{"start":11,"end":18}]}]`
+      }
 
-    expect search("A", phrase_query("N m")) == "V4"
+      expect search("A", phrase_query("N m")) == "V4"
+    })
   })
 }
 
 test "Ø before a number is read as a diameter sign, before and after a restart" {
   texts = [("D1", "Drill a Ø6 mm hole."), ("D2", "Ream to Ø.250 in."), ("D3", "Built in Øresund.")]
   with_texts(texts, () => {
-    for phrase in ["6 mm", "Ø6 mm", "ø6 mm", "⌀6 mm"] {
-      expect search("A", phrase_query(phrase)) == "D1"
-      expect fragments_in("D1", phrase_query(phrase), context: 0)
-        == `[{"start":8,"end":13,"text":"Ø6 mm","highlights":[{"start":1,"end":5}]}]`
-    }
+    before_and_after_restart(() => {
+      for phrase in ["6 mm", "Ø6 mm", "ø6 mm", "⌀6 mm"] {
+        expect search("A", phrase_query(phrase)) == "D1"
+        expect fragments_in("D1", phrase_query(phrase), context: 0)
+          == `[{"start":8,"end":13,"text":"Ø6 mm","highlights":[{"start":1,"end":5}]}]`
+      }
 
-    for (words, found) in [(".250", "D2"), ("250", ""), ("Øresund", "D3"), ("resund", "")] {
-      expect search("A", words_query(words)) == found
-    }
+      for (words, found) in [(".250", "D2"), ("250", ""), ("Øresund", "D3"), ("resund", "")] {
+        expect search("A", words_query(words)) == found
+      }
+    })
   })
 }
 
 test "an ordinal mark after a number is read as a degree sign, before and after a restart" {
   texts = [("C1", "Cure at 40\u{ba}C."), ("C2", "Cure at 40\u{b0}C.")]
   with_texts(texts, () => {
-    for (words, end) in [("40", 10), ("40\u{b0}C", 12), ("40\u{ba}C", 12)] {
-      expect search("A", words_query(words)) == "C1 C2"
-      for (id, text) in texts {
-        expect fragments_in(id, words_query(words))
-          == `[{"start":0,"end":13,"text":"TEXT","highlights":[{"start":8,"end":END}]}]`
-            .replace("TEXT", text)
-            .replace("END", "{end}")
+    before_and_after_restart(() => {
+      for (words, end) in [("40", 10), ("40\u{b0}C", 12), ("40\u{ba}C", 12)] {
+        expect search("A", words_query(words)) == "C1 C2"
+        for (id, text) in texts {
+          expect fragments_in(id, words_query(words))
+            == `[{"start":0,"end":13,"text":"TEXT","highlights":[{"start":8,"end":END}]}]`
+              .replace("TEXT", text)
+              .replace("END", "{end}")
+        }
       }
-    }
+    })
   })
 }
 
@@ -409,15 +412,14 @@ test "a modification is known by either spelling, and a record keeps the one tha
       passage("POST", "Torque the bolt.", `{"first_serial":1,"installed":["SB_32-1"]}`),
     ])
 
-    for _ in 0..2 {
+    before_and_after_restart(() => {
       expect search("C-FAAA", `{"words":"bolt"}`) == "POST"
       expect outcome(excerpt(excerpt_args("C-FAAA", "PRE", words_query("bolt"))))
         == "not_applicable"
       expect outcome(excerpt(excerpt_args("C-FAAA", "POST", words_query("bolt")))) == "ok"
       expect get_aircraft("C-FAAA") == ["\{\"id\":1,\"result\":{aircraft_record(["SB32-1"])}}"]
       expect search("C-FBBB", `{"words":"bolt"}`) == "PRE"
-      lose_power_and_restart()
-    }
+    })
   })
 }
 
@@ -596,7 +598,7 @@ const second_warning = `{"id":"W2","text":"Do not breathe carbon dust."}`
 test "an excerpt in a task has the earlier warnings that apply, and any other has no such field" {
   with_brake_task(() => {
     bolt = `{"fragments":[{"start":11,"end":15,"text":"bolt","highlights":[{"start":0,"end":4}]}]`
-    for _ in 0..2 {
+    before_and_after_restart(() => {
       expect excerpt_of("POST", "S3", "bolt")
         == "{bolt},\"warnings\":[{first_warning},{second_warning}]}"
       expect excerpt_of("PRE", "S2", "bolt") == "{bolt},\"warnings\":[{first_warning}]}"
@@ -604,8 +606,7 @@ test "an excerpt in a task has the earlier warnings that apply, and any other ha
       expect excerpt_of("LATE", "S4", "valve").ends_with(`}]}],"warnings":[]}`)
       expect excerpt_of("POST", "X", "brake")
         == `{"fragments":[{"start":0,"end":5,"text":"Brake","highlights":[{"start":0,"end":5}]}]}`
-      lose_power_and_restart()
-    }
+    })
   })
 }
 
@@ -670,7 +671,7 @@ test "a search's task covers that name, and names that go on from it with a hyph
 
 test "a task is read in order, with just what applies, before and after a restart" {
   with_brake_task(() => {
-    for _ in 0..2 {
+    before_and_after_restart(() => {
       expect read_task("POST", "32-41-01") == [
         `{"id":1,"passage":{"id":"T2","kind":"title","text":"Carbon brake installation","highlights":[]}}`,
         `{"id":1,"passage":{"id":"W1","kind":"warning","text":"Do not work on the brake under pressure.","highlights":[]}}`,
@@ -684,8 +685,7 @@ test "a task is read in order, with just what applies, before and after a restar
       lines = read_task("PRE", "32-41-01", `,"revision":1`)
       expect passage_ids(lines) == ["T1", "W1", "S1", "S2", "W3"]
       expect lines[5..] == [read_result(1, 5)]
-      lose_power_and_restart()
-    }
+    })
   })
 }
 
@@ -764,7 +764,7 @@ fn picked_up(aircraft: Str, task: Str, id: Str) -> Text {
 
 test "a task is picked up at the passage that's named, before and after a restart" {
   with_strut_task(() => {
-    for _ in 0..2 {
+    before_and_after_restart(() => {
       expect read_task("POST", "12-10-01", place("S2")) == [
         `{"id":1,"passage":{"id":"S2","kind":"step","text":"Remove the valve cap.","highlights":[]}}`,
         `{"id":1,"passage":{"id":"S4","kind":"step","text":"Connect the long hose.","highlights":[]}}`,
@@ -773,8 +773,7 @@ test "a task is picked up at the passage that's named, before and after a restar
         `{"id":1,"result":{"revision":1,"total":4}}`,
       ]
       expect picked_up("PRE", "12-10-01", "S2") == "S2 S3 W1 S5"
-      lose_power_and_restart()
-    }
+    })
   })
 }
 
@@ -937,13 +936,12 @@ test "a slow reader holds nobody up, and its stream stays on the revision that i
     expect set_aircraft("C-FAAA", modified) == "ok"
     ids: List<Text> = List.filled_by(3000, i => "{i}".pad_start(64, '0'))
     publish(1, ids.map(id => passage(id, "brake")))
-    start_of_stream = write_bytes("slow", search_for_brakes(1), 0s).bytes()
-    wait(1s)
+    reader = stall(search_for_brakes(1))
 
     publish(2, [passage("NEW", "brake")])
     expect search("C-FAAA", `{"words":"brake"}`) == "NEW"
-    expect start_of_stream.utf8_lossy().lines().size < 100
-    lines = (start_of_stream.utf8_lossy() + send("slow", "").join("\n")).lines().map(it => copy it)
+    expect lines_in(reader.received).size < 100
+    lines = reader.resume()
     expect hit_ids(lines) == ids
     expect lines.last()?.contains(heading(1, 3000)) == true
   })
@@ -999,17 +997,14 @@ test "a slow reader of a task keeps its revision and its record, and can cancel"
   with_server(() => {
     expect set_aircraft("PRE", unmodified) == "ok"
     publish(1, numbered_task(1, 240, 4000))
-    reading = request(1, "read_task", read_args("PRE", "32-41-01"))
-    start_of_stream = write_bytes("slow", reading, 0s).bytes().utf8_lossy()
-    wait(1s)
+    reader = stall(request(1, "read_task", read_args("PRE", "32-41-01")))
 
     publish(2, numbered_task(2, 1, short))
     expect set_aircraft("PRE", aircraft_record(["SB-32-1"])) == "ok"
     expect outcome(read_task("PRE", "32-41-01")) == "not_applicable"
 
     cancels = each(false, true)
-    rest = send("slow", if cancels { cancel_call } else { "" })
-    lines = (start_of_stream + rest.join("\n")).lines().map(it => copy it)
+    lines = reader.resume(if cancels { cancel_call } else { "" })
     ids = passage_ids(lines)
     expect ids == numbered_ids(1, ids.size)
     if cancels {
@@ -1027,10 +1022,9 @@ test "large excerpts that were asked for together don't all go ahead of a later 
     warnings = List.filled_by(50, i => in_task("T", "warning", "W{i}", "x".repeat(4000)))
     publish(1, warnings + [in_task("T", "step", "S", "brake")])
     args = excerpt_args("C-FAAA", "S", words_query("brake"))
-    _ = write_bytes("slow", List.filled_by(7, i => request(i + 1, "excerpt", args)).join(""), 0s)
-    wait(1s)
+    reader = stall(List.filled_by(7, i => request(i + 1, "excerpt", args)).join(""))
 
-    lines = send("slow", search_for_brakes(0))
+    lines = reader.resume(search_for_brakes(0))
     for id in 0..8 { expect outcome(replies_to(id, lines)) == "ok" }
     expect hit_ids(lines[..5]) == ["S"]
   })
@@ -1040,9 +1034,8 @@ test "a client that reads nothing for a minute is disconnected, and gets no resu
   with_server(() => {
     expect set_aircraft("PRE", unmodified) == "ok"
     publish(1, numbered_task(1, 240, 4000))
-    _ = write_bytes("slow", request(1, "read_task", read_args("PRE", "32-41-01")), 0s)
     pause = each(55s, 70s)
-    wait(pause)
+    _ = stall(request(1, "read_task", read_args("PRE", "32-41-01")), pause)
 
     reply = write_bytes("slow", "", 10s)
     expect reply.is_closed() == (pause > 1m)
@@ -1187,8 +1180,7 @@ fn PlainLibrary.act(edit self, action: Action) {
     :abandon(model, manual) => load_edition(model, manual, Edition { number: 99, groups: [:whole] })
     :crash => {
       lose_power_and_restart()
-      close("editor")
-      sign_in("editor")
+      reconnect_editor()
     }
   }
 }
@@ -1261,8 +1253,7 @@ test "canceled indexing leaves the old revision whole, and can be done again" {
     lose_power_and_restart()
     expect hit_ids(send("mechanic", search_for_brakes(1))) == numbered_ids(2, 6)
 
-    close("editor")
-    sign_in("editor")
+    reconnect_editor()
     publish(3, numbered(3, 1, long))
   })
 }
@@ -1313,9 +1304,7 @@ test "however a cancel races with indexing, both replies tell the truth" {
   with_revision_pending(short, () => {
     lines = simulate(only: [], () => {
       first = write_bytes("editor", index_call, Duration.from_ms(Sim.below(4))).bytes()
-      first.utf8_lossy().lines().map(it => copy it)
-        + send("editor", cancel_call)
-        + send("editor", "")
+      lines_in(first) + send("editor", cancel_call) + send("editor", "")
     })
 
     ids = hit_ids(send("mechanic", search_for_brakes(1)))
@@ -1333,11 +1322,10 @@ test "a canceled search sends no more hits, and a client can only cancel its own
   with_server(() => {
     expect set_aircraft("C-FAAA", modified) == "ok"
     publish(1, List.filled_by(3000, i => passage("{i}".pad_start(64, '0'), "brake")))
-    start_of_stream = write_bytes("slow", search_for_brakes(1), 0s).bytes().utf8_lossy()
-    wait(1s)
+    reader = stall(search_for_brakes(1))
     expect send("mechanic", cancel_call) == [too_late]
 
-    lines = (start_of_stream + send("slow", cancel_call).join("\n")).lines().map(it => copy it)
+    lines = reader.resume(cancel_call)
     expect 0 < hit_ids(lines).size < 3000
     expect lines[lines.size - 2] == in_time and outcome(lines) == "canceled"
   })
@@ -1350,11 +1338,9 @@ test "a cancel ends only its own call, and that call's id can be used again" {
     // These are more hits than get through before the cancel is read.
     ids: List<Text> = List.filled_by(7000, i => "{i}".pad_start(64, '0'))
     publish(1, ids.map(id => passage(id, "brake")))
-    searches = search_for_brakes(1) + search_for_brakes(3)
-    start_of_streams = write_bytes("slow", searches, 0s).bytes().utf8_lossy()
-    wait(1s)
+    reader = stall(search_for_brakes(1) + search_for_brakes(3))
 
-    lines = (start_of_streams + send("slow", cancel_call).join("\n")).lines().map(it => copy it)
+    lines = reader.resume(cancel_call)
     from_cancel = lines[(lines.find(in_time) else panic("the cancel was too late"))..]
     expect replies_to(1, from_cancel).map(line => outcome([line])) == ["canceled"]
     expect hit_ids(replies_to(3, lines)) == ids and outcome(replies_to(3, from_cancel)) == "ok"
@@ -1410,7 +1396,7 @@ test "only an editor can change the library, and anyone else who tries is discon
     first =
       each(change, request(1, "begin", heading(1, 0)), request(1, "sign_in", `{"token":"a guess"}`))
     reply = write_bytes("stranger", first + change, 1s)
-    expect reply.bytes().utf8_lossy().lines().map(line => outcome([line])) == ["forbidden"]
+    expect lines_in(reply.bytes()).map(line => outcome([line])) == ["forbidden"]
     expect reply.is_closed()
     expect outcome(get_aircraft("C-FAAA")) == "unknown_aircraft"
   })
@@ -1440,7 +1426,7 @@ test "an unknown call is refused, and a line that isn't a call closes the connec
     expect outcome(call("mechanic", "fly", "\{}")) == "bad_request"
 
     reply = write_bytes("mechanic", "hello\n" + request(2, "get_aircraft", `{"name":"A"}`), 1s)
-    expect reply.bytes().utf8_lossy().lines().size == 1
+    expect lines_in(reply.bytes()).size == 1
     expect reply.bytes().starts_with(`{"id":null,"error":{"code":"bad_request"`)
     expect reply.is_closed()
   })

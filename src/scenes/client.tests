@@ -1,7 +1,7 @@
 // A client for the scenes. It writes and reads the JSON itself, and shares no code with the server.
 // Unless a connection is named, changes go over "editor" and other calls over "mechanic".
 import json
-import server/scenarios { close, power_loss, start, write_bytes }
+import server/scenarios { close, power_loss, start, wait, write_bytes }
 
 // ## Writing a call
 
@@ -87,6 +87,10 @@ pub fn place(id: Str, revision: Int = 1) -> Text { ",\"revision\":{revision},\"f
 
 // ## Reading its replies
 
+pub fn lines_in(received: [u8]) -> List<Text> {
+  received.utf8_lossy().lines().map(line => copy line)
+}
+
 pub fn replies_to(id: Int, lines: [Text]) -> List<Text> {
   lines.filter(line => json.parse(line).at("id").opt_int() == id)
 }
@@ -121,7 +125,7 @@ pub fn read_result(revision: Int, total: Int) -> Text {
 
 // Sends text on the named connection, which stays open, and returns the lines that come back.
 pub fn send(connection: Str, text: Str) -> List<Text> {
-  write_bytes(connection, text, 10s).bytes().utf8_lossy().lines().map(line => copy line)
+  lines_in(write_bytes(connection, text, 10s).bytes())
 }
 
 pub fn call(connection: Str, name: Str, args: Str) -> List<Text> {
@@ -188,10 +192,42 @@ pub fn read_task(aircraft: Str, task: Str, more: Str = "") -> List<Text> {
   call("mechanic", "read_task", read_args(aircraft, task, more))
 }
 
+// ## Stalling
+
+// A client on the connection "slow" that has stopped reading, perhaps in the middle of a line.
+pub data StalledReader { received: List<u8> }
+
+// Sends these calls, and then reads nothing for `pause`, so that their replies back up.
+pub fn stall(calls: Str, pause: Duration = 1s) -> StalledReader {
+  reader = StalledReader { received: write_bytes("slow", calls, 0s).bytes() }
+  wait(pause)
+  reader
+}
+
+// Sends any further calls and reads on. Returns all of the replies, even those from before it
+// stalled.
+pub fn StalledReader.resume(self, calls: Str = "") -> List<Text> {
+  lines_in(concat([@received, write_bytes("slow", calls, 10s).bytes()]))
+}
+
 // ## Restarting
 
 pub fn lose_power_and_restart() {
   power_loss()
   close("mechanic")  // Its next call connects to the new process.
   start([])
+}
+
+// An editor needs this after a restart.
+pub fn reconnect_editor() {
+  close("editor")
+  sign_in("editor")
+}
+
+// Runs `checks` twice, and restarts the server after each run.
+pub fn before_and_after_restart(checks: fn()) {
+  for _ in 0..2 {
+    checks()
+    lose_power_and_restart()
+  }
 }
