@@ -9,19 +9,25 @@ import server/scenarios {
 import ./passages { Effectivity, Passage }
 import ./samples
 import ./scenes/client {
-  after_sb, aircraft_record, before_and_after_restart, before_sb, begin, call, excerpt,
-  excerpt_args, get_aircraft, heading, hit_ids, in_task, index, lines_in, listed_revisions, load,
-  load_args, lose_power_and_restart, modified, outcome, passage, passage_ids, phrase_query, place,
-  prepare, prepare_in_loads, publish, publish_manual, read_args, read_result, read_task,
+  aircraft_record, before_and_after_restart, begin, call, cancel_call, excerpt, excerpt_args,
+  get_aircraft, heading, hit_ids, in_task, in_time, index, index_call, lines_in, listed_revisions,
+  load, load_args, lose_power_and_restart, modified, outcome, passage, passage_ids, phrase_query,
+  place, prepare, prepare_in_loads, publish, publish_manual, read_args, read_result, read_task,
   reconnect_editor, replies_to, request, result_of, search, search_args, send, set_aircraft,
-  sign_in, stall, token, total_of, unmodified, words_query,
+  sign_in, stall, token, too_late, total_of, unmodified, words_query,
+}
+import ./scenes/libraries {
+  bolt_excerpt_args, long, numbered, numbered_ids, numbered_task, search_for_brakes, short,
+  strut_passages, with_brake_manual, with_brake_task, with_revision_pending, with_strut_task,
 }
 
 with scenarios
 
+const settings: [Str] = ["--listen", "127.0.0.1:8090", "EDITOR_TOKENS=eve:{token}"]
+
 // Starts the server, with an editor signed in on the connection "editor".
-fn with_server(scenario: fn()) {
-  scenarios.run(main, settings: ["--listen", "127.0.0.1:8090", "EDITOR_TOKENS=eve:{token}"], () => {
+pub fn with_server(scenario: fn()) {
+  scenarios.run(main, settings: settings, () => {
     sign_in("editor")
     scenario()
   })
@@ -64,15 +70,6 @@ test "an aircraft that can't be saved isn't seen" {
 }
 
 // ## Revisions
-
-// Five long passages fill a segment. Short ones let a simulation try more orders of its tasks.
-const long = 55_000
-const short = 10
-
-// Passages that say "brake", and have their revision in their ids.
-fn numbered(revision: Int, count: Size, text_size: Size) -> List<Text> {
-  List.filled_by(count, i => passage("R{revision}-{i}", "brake".pad_end(text_size)))
-}
 
 test "indexing reports its progress, and the revision is kept through a power failure" {
   with_server(() => {
@@ -172,29 +169,6 @@ test "index uses its draft up, whether it succeeds or is refused" {
 
 // ## Searches
 
-// C-FAAA has had SB-1, C-FBBB hasn't, and C-FCCC was built later.
-fn with_brake_manual(scenario: fn()) {
-  with_server(() => {
-    expect set_aircraft("C-FAAA", modified) == "ok"
-    expect set_aircraft("C-FBBB", unmodified) == "ok"
-    expect set_aircraft("C-FCCC", aircraft_record(serial: 101)) == "ok"
-    publish(1, [
-      passage(
-        "BEFORE",
-        "Torque the brake bolt AN6-12A to 40 Nm.",
-        `{"first_serial":1,"last_serial":100,"not_installed":["SB-1"]}`,
-      ),
-      passage(
-        "AFTER",
-        "Torque the brake bolt NAS6606-12 to 55 Nm.",
-        `{"first_serial":1,"last_serial":100,"installed":["SB-1"]},{"first_serial":101}`,
-      ),
-      passage("WEAR", "Measure the wear of each brake."),
-    ])
-    scenario()
-  })
-}
-
 test "hits are streamed best first, and the result says what was searched" {
   with_brake_manual(() => {
     lines = call("mechanic", "search", `{"aircraft":"C-FAAA","query":{"words":"brake"},"limit":1}`)
@@ -256,10 +230,6 @@ test "a new revision leaves nothing of the old one, and an empty one withdraws t
 }
 
 // ## Excerpts
-
-fn bolt_excerpt_args(id: Str = "BEFORE", manual: Str = "AMM") -> Text {
-  excerpt_args("C-FBBB", id, `{"parts":["an6-12a"]}`, context: 1, manual: manual)
-}
 
 test "an excerpt's highlights count from the start of its fragment" {
   with_brake_manual(() => {
@@ -451,7 +421,6 @@ fn main_after_saving_both_spellings() -> u8 {
 }
 
 test "such a group that was saved earlier includes no aircraft, and its manual is still searched" {
-  settings = ["--listen", "127.0.0.1:8090", "EDITOR_TOKENS=eve:{token}"]
   scenarios.run(main_after_saving_both_spellings, settings: settings, () => {
     sign_in("editor")
     spellings: List<List<Str>> = [[], ["SB32-1"], ["SB-32-1"], ["SB32-1", "SB-32-1"]]
@@ -557,33 +526,6 @@ test "a load with wrong arguments drops its own connection's draft, but an early
 
     expect load("other editor", [second]) == "ok"
     expect index("other editor") == "ok"
-  })
-}
-
-// POST has had SB-32-1, PRE hasn't, and LATE was built later.
-fn with_brake_task(scenario: fn()) {
-  with_server(() => {
-    expect set_aircraft("PRE", unmodified) == "ok"
-    expect set_aircraft("POST", aircraft_record(["SB32-1"])) == "ok"
-    expect set_aircraft("LATE", aircraft_record(serial: 200)) == "ok"
-    prepare_in_loads("editor", 1, [
-      [
-        in_task("32-41-01", "title", "T1", "Steel brake installation", before_sb),
-        in_task("32-41-01", "title", "T2", "Carbon brake installation", after_sb),
-        in_task("32-41-01", "warning", "W1", "Do not work on the brake under pressure."),
-        in_task("32-41-01", "", "S1", "Fit the brake on the axle."),
-        passage("X", "Brake wear limits."),
-      ],
-      [
-        in_task("32-41-01", "warning", "W2", "Do not breathe carbon dust.", after_sb),
-        in_task("32-41-01", "step", "S2", "Torque the bolt to 40 Nm.", before_sb),
-        in_task("32-41-01", "step", "S3", "Torque the bolt to 55 Nm.", after_sb),
-        in_task("32-41-01", "warning", "W3", "Keep clear of the wheel."),
-        in_task("32-410", "step", "S4", "Torque the valve cap.", `{"first_serial":100}`),
-      ],
-    ])
-    expect index("editor") == "ok"
-    scenario()
   })
 }
 
@@ -730,30 +672,6 @@ test "a read with no revision gets the current one, and one that has been replac
 
 // ## Picking a task up
 
-fn strut_passages() -> List<Text> {
-  [
-    in_task("12-10-01", "title", "T1", "Strut servicing"),
-    in_task("12-10-01", "step", "S1", "Clean the valve."),
-    in_task("12-10-01", "step", "S2", "Remove the valve cap."),
-    passage("X", "Valve limits."),
-    in_task("12-10-01", "step", "S3", "Connect the short hose.", before_sb),
-    in_task("12-10-01", "step", "S4", "Connect the long hose.", after_sb),
-    in_task("12-10-02", "step", "C1", "Wipe the strut."),
-    in_task("12-10-02", "step", "C2", "Close the door."),
-    in_task("12-10-01", "warning", "W1", "Use only dry nitrogen."),
-    in_task("12-10-01", "step", "S5", "Open the valve."),
-  ]
-}
-
-fn with_strut_task(scenario: fn()) {
-  with_server(() => {
-    expect set_aircraft("PRE", unmodified) == "ok"
-    expect set_aircraft("POST", aircraft_record(["SB32-1"])) == "ok"
-    publish(1, strut_passages())
-    scenario()
-  })
-}
-
 // Returns the ids that are sent from this passage of revision 1, and checks their total.
 fn picked_up(aircraft: Str, task: Str, id: Str) -> Text {
   lines = read_task(aircraft, task, place(id))
@@ -864,25 +782,6 @@ test "a place in a revision that has been replaced is refused, even if the new o
 
 // ## Calls at the same time
 
-// The ids of `numbered`.
-fn numbered_ids(revision: Int, count: Size) -> List<Text> {
-  List.filled_by(count, i => "R{revision}-{i}")
-}
-
-fn search_for_brakes(id: Int) -> Text {
-  request(id, "search", search_args("C-FAAA", `{"words":"brake"}`))
-}
-
-// Revision 2 is current, and the editor has loaded revision 3.
-fn with_revision_pending(text_size: Size, scenario: fn()) {
-  with_server(() => {
-    expect set_aircraft("C-FAAA", modified) == "ok"
-    publish(2, numbered(2, 6, text_size))
-    prepare("editor", 3, numbered(3, 7, text_size))
-    scenario()
-  })
-}
-
 test "a client may send more calls than can be open, and each gets its own replies" {
   with_brake_manual(() => {
     lines = send("mechanic", List.filled_by(20, id => search_for_brakes(id)).join(""))
@@ -977,20 +876,6 @@ test "whatever fails, an aircraft has its old record or its new one, and a confi
       else => expect is_old or is_new
     }
   })
-}
-
-// A warning and then steps, all for before SB-32-1, with the ids of `numbered`.
-fn numbered_task(revision: Int, count: Size, text_size: Size) -> List<Text> {
-  List.filled_by(
-    count,
-    i => in_task(
-      "32-41-01",
-      if i == 0 { "warning" } else { "step" },
-      "R{revision}-{i}",
-      "brake".pad_end(text_size),
-      before_sb,
-    ),
-  )
 }
 
 test "a slow reader of a task keeps its revision and its record, and can cancel" {
@@ -1238,11 +1123,6 @@ test "searches and excerpts agree with a plain library after every change" (acti
 }
 
 // ## Canceling
-
-const index_call = `{"id":1,"call":"index"}` + "\n"
-const cancel_call = `{"id":2,"call":"cancel","args":{"id":1}}` + "\n"
-const in_time = `{"id":2,"result":{"canceled":true}}`
-const too_late = `{"id":2,"result":{"canceled":false}}`
 
 test "canceled indexing leaves the old revision whole, and can be done again" {
   with_revision_pending(long, () => {

@@ -85,6 +85,12 @@ pub fn read_args(aircraft: Str, task: Str, more: Str = "") -> Text {
 // The further arguments that pick a task up at this passage.
 pub fn place(id: Str, revision: Int = 1) -> Text { ",\"revision\":{revision},\"from\":\"{id}\"" }
 
+// An index, a cancel of it or of any other call 1, and the two answers that the cancel can get.
+pub const index_call = `{"id":1,"call":"index"}` + "\n"
+pub const cancel_call = `{"id":2,"call":"cancel","args":{"id":1}}` + "\n"
+pub const in_time = `{"id":2,"result":{"canceled":true}}`
+pub const too_late = `{"id":2,"result":{"canceled":false}}`
+
 // ## Reading its replies
 
 pub fn lines_in(received: [u8]) -> List<Text> {
