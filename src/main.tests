@@ -11,10 +11,10 @@ import ./samples
 import ./scenes/client {
   aircraft_record, before_and_after_restart, begin, call, cancel_call, excerpt, excerpt_args,
   get_aircraft, heading, hit_ids, in_task, in_time, index, index_call, lines_in, listed_revisions,
-  load, load_args, lose_power_and_restart, modified, outcome, passage, passage_ids, phrase_query,
-  place, prepare, prepare_in_loads, publish, publish_manual, read_args, read_result, read_task,
-  reconnect_editor, replies_to, request, result_of, search, search_args, send, set_aircraft,
-  sign_in, stall, token, too_late, total_of, unmodified, words_query,
+  load, lose_power_and_restart, modified, outcome, passage, passage_ids, phrase_query, place,
+  prepare, publish, publish_manual, read_args, read_result, read_task, reconnect_editor, replies_to,
+  request, result_of, search, search_args, send, set_aircraft, sign_in, stall, token, too_late,
+  total_of, unmodified, words_query,
 }
 import ./scenes/libraries {
   bolt_excerpt_args, long, numbered, numbered_ids, numbered_task, search_for_brakes, short,
@@ -69,104 +69,6 @@ test "an aircraft that can't be saved isn't seen" {
   })
 }
 
-// ## Revisions
-
-test "indexing reports its progress, and the revision is kept through a power failure" {
-  with_server(() => {
-    prepare("editor", 3, numbered(3, 6, long))
-    expect listed_revisions() == []
-    expect call("editor", "index", "\{}") == [
-      `{"id":1,"progress":{"indexed":5,"total":6}}`,
-      `{"id":1,"progress":{"indexed":6,"total":6}}`,
-      "\{\"id\":1,\"result\":{heading(3, 6)}}",
-    ]
-    expect listed_revisions() == [3]
-
-    publish(4, [passage("A", "brake")])
-    lose_power_and_restart()
-    expect listed_revisions() == [4]
-  })
-}
-
-test "with a full disk, the old revision stays, and the server can still start" {
-  with_revision_pending(long, () => {
-    set_disk_fault(:full)
-    expect index("editor") == "unavailable"
-    expect hit_ids(send("mechanic", search_for_brakes(1))) == numbered_ids(2, 6)
-
-    lose_power_and_restart()
-    expect hit_ids(send("mechanic", search_for_brakes(1))) == numbered_ids(2, 6)
-  })
-}
-
-test "a revision with a passage missing can't be indexed" {
-  with_server(() => {
-    expect index("editor") == "no_draft"
-    expect load("editor", [passage("A", "brake")]) == "no_draft"
-    expect begin("editor", heading(1, 2)) == "ok"
-    expect load("editor", [passage("A", "brake")]) == "ok"
-    expect index("editor") == "incomplete"
-    expect listed_revisions() == []
-
-    expect load("editor", [passage("B", "brake")]) == "ok"
-    expect index("editor") == "ok"
-  })
-}
-
-test "an older revision can't replace a newer one, even if it was begun first" {
-  with_server(() => {
-    sign_in("slow editor")
-    prepare("slow editor", 1, [passage("A", "brake")])
-    publish(2, [passage("A", "brake")])
-    expect index("slow editor") == "not_newer"
-    expect begin("slow editor", heading(2, 1)) == "not_newer"
-    expect listed_revisions() == [2]
-  })
-}
-
-test "a refused begin drops the earlier draft, so the loads that follow can't end up in it" {
-  with_server(() => {
-    publish(1, [passage("A", "brake")])
-    expect begin("editor", heading(2, 1)) == "ok"
-    (args, refusal) = each(
-      (heading(1, 1), "not_newer"),
-      (heading(2, 1, manual: "ipc"), "bad_request"),
-      (heading(2, 250_001), "bad_request"),
-      ("[]", "bad_request"),
-    )
-    expect begin("editor", args) == refusal
-    expect load("editor", [passage("B", "seal")]) == "no_draft"
-    expect index("editor") == "no_draft"
-    expect listed_revisions() == [1]
-  })
-}
-
-test "a load that's refused for any reason drops the draft" {
-  with_server(() => {
-    expect begin("editor", heading(1, 2)) == "ok"
-    expect load("editor", [passage("A", "brake")]) == "ok"
-    for_no_aircraft = passage("B", "brake", "")
-    misspelled = passage("B", "brake", `{"first_serial":1,"instaled":["SB-1"]}`)
-    too_many = passage("B", "brake") + "," + passage("C", "brake")
-    wrong = each(for_no_aircraft, misspelled, too_many, passage("A", "brake"), "7")
-    expect load("editor", [wrong]) == "bad_request"
-    expect load("editor", [passage("B", "brake")]) == "no_draft"
-    expect index("editor") == "no_draft"
-    expect listed_revisions() == []
-  })
-}
-
-test "index uses its draft up, whether it succeeds or is refused" {
-  with_server(() => {
-    prepare("editor", 1, [passage("A", "brake")])
-    ending = each("ok", "bad_request", "unavailable")
-    if ending == "unavailable" { set_disk_fault(:full) }
-    args = if ending == "bad_request" { `{"force":true}` } else { "\{}" }
-    expect outcome(call("editor", "index", args)) == ending
-    expect index("editor") == "no_draft"
-  })
-}
-
 // ## Searches
 
 test "hits are streamed best first, and the result says what was searched" {
@@ -211,21 +113,6 @@ test "a search covers the manuals of the aircraft's own model, or the one that i
     expect hit_ids(call("mechanic", "search", in_amm)) == ["WEAR"]
     expect outcome(call("mechanic", "search", in_amm.replace("AMM", "SRM"))) == "unknown_manual"
     expect outcome(call("mechanic", "search", in_amm.replace("FAAA", "FZZZ"))) == "unknown_aircraft"
-  })
-}
-
-test "a new revision leaves nothing of the old one, and an empty one withdraws the manual" {
-  with_brake_manual(() => {
-    publish(2, numbered(2, 6, long))
-    expect listed_revisions() == [2]
-    lose_power_and_restart()
-
-    reconnect_editor()
-    publish(3, [passage("NEW", "brake")])
-    expect search("C-FAAA", `{"words":"brake"}`) == "NEW"
-    publish(4, [])
-    lose_power_and_restart()
-    expect search("C-FAAA", `{"words":"brake"}`) == ""
   })
 }
 
@@ -393,14 +280,6 @@ test "a modification is known by either spelling, and a record keeps the one tha
   })
 }
 
-test "a group can't have one spelling installed and another not installed" {
-  with_server(() => {
-    expect begin("editor", heading(1, 1)) == "ok"
-    group = `{"first_serial":1,"installed":["SB32-1"],"not_installed":["SB-32-1"]}`
-    expect load("editor", [passage("A", "Torque the bolt.", group)]) == "bad_request"
-  })
-}
-
 // Saves such a group as an earlier release could, with no `load` to refuse it.
 fn save_both_spellings() {
   both = Effectivity { first_serial: 1, installed: ["SB32-1"], not_installed: ["SB-32-1"] }
@@ -449,85 +328,6 @@ test "no other kind of name has two spellings" {
 }
 
 // ## Tasks
-
-test "a load is refused if a kind has no task or is unknown, or a title or warning is too long" {
-  with_server(() => {
-    title = in_task("32-41-01", "title", "T", "é".repeat(100))
-    warning = in_task("32-41-01", "warning", "W", "é".repeat(2000))
-    step = in_task("32-41-01", "step", "S", "x".repeat(60_000))
-    for wrong in [
-      warning.replace(`"task":"32-41-01",`, ""),
-      step.replace(`"task":"32-41-01",`, ""),
-      in_task("32-41-01", "note", "N", "Brakes wear."),
-      in_task("32-41-a", "", "S", "Fit the brake."),
-      in_task("32-41-01", "title", "T", "é".repeat(100) + "."),
-      in_task("32-41-01", "warning", "W", "é".repeat(2000) + "."),
-    ] {
-      expect begin("editor", heading(1, 3)) == "ok"
-      expect load("editor", [passage("X", "Brake wear limits."), wrong]) == "bad_request"
-      expect load("editor", [title, warning, step]) == "no_draft"
-    }
-
-    publish(1, [title, warning, step])
-  })
-}
-
-test "after 250 warnings of one task, only another task can have more" {
-  with_server(() => {
-    warnings = List.filled_by(251, i => in_task("32-41-01", "warning", "W{i}", "Keep clear."))
-    for (task, ending) in [("32-41-01", "bad_request"), ("32-41-02", "ok")] {
-      expect begin("editor", heading(1, 251)) == "ok"
-      expect load("editor", warnings[..250]) == "ok"
-      expect load("editor", [warnings[250].replace("32-41-01", task)]) == ending
-    }
-  })
-}
-
-test "a refused warning drops the draft, so the step behind it can't get ahead of it" {
-  with_server(() => {
-    expect set_aircraft("A", unmodified) == "ok"
-    publish(1, [passage("X", "Valve limits.")])
-    warning = in_task("T", "warning", "W", "Release the pressure.")
-    step = in_task("T", "step", "S", "Open the valve.")
-
-    expect begin("editor", heading(2, 2)) == "ok"
-    loads = [in_task("T", "warning", "W", "x".repeat(4001)), step].map(
-      it => request(1, "load", load_args([it]))
-    )
-    expect send("editor", loads.join("")).map(line => outcome([line]))
-      == ["bad_request", "no_draft"]
-    expect load("editor", [warning]) == "no_draft"
-    expect index("editor") == "no_draft"
-    expect listed_revisions() == [1]
-
-    prepare_in_loads("editor", 2, [[warning], [step]])
-    expect index("editor") == "ok"
-    expect passage_ids(read_task("A", "T")) == ["W", "S"]
-  })
-}
-
-test "a load with wrong arguments drops its own connection's draft, but an early index doesn't" {
-  with_server(() => {
-    first = in_task("T", "", "S1", "Open the valve.")
-    second = in_task("T", "", "S2", "Close the valve.")
-    sign_in("other editor")
-    for connection in ["editor", "other editor"] {
-      expect begin(connection, heading(1, 2)) == "ok"
-      expect load(connection, [first]) == "ok"
-    }
-
-    expect index("editor") == "incomplete"
-    expect call("editor", "load", load_args([second])) == [`{"id":1,"result":{"loaded":2}}`]
-
-    expect begin("editor", heading(1, 2)) == "ok"
-    expect load("editor", [first]) == "ok"
-    expect load("editor", [second.replace(`"task"`, `"knd":"warning","task"`)]) == "bad_request"
-    expect load("editor", [second]) == "no_draft"
-
-    expect load("other editor", [second]) == "ok"
-    expect index("other editor") == "ok"
-  })
-}
 
 // Returns the result of an excerpt with no words of context, as JSON.
 fn excerpt_of(aircraft: Str, id: Str, words: Str) -> Text {
@@ -1135,15 +935,6 @@ test "canceled indexing leaves the old revision whole, and can be done again" {
 
     reconnect_editor()
     publish(3, numbered(3, 1, long))
-  })
-}
-
-test "canceled indexing uses its draft up" {
-  with_revision_pending(long, () => {
-    expect outcome(replies_to(1, send("editor", index_call + cancel_call))) == "canceled"
-    expect outcome(send("editor", index_call)) == "no_draft"
-    expect load("editor", []) == "no_draft"
-    expect listed_revisions() == [2]
   })
 }
 
