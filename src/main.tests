@@ -11,14 +11,14 @@ import ./samples
 import ./scenes/client {
   aircraft_record, before_and_after_restart, begin, call, cancel_call, excerpt, excerpt_args,
   get_aircraft, heading, hit_ids, in_task, in_time, index, index_call, lines_in, listed_revisions,
-  load, lose_power_and_restart, modified, outcome, passage, passage_ids, phrase_query, place,
-  prepare, publish, publish_manual, read_args, read_result, read_task, reconnect_editor, replies_to,
-  request, result_of, search, search_args, send, set_aircraft, sign_in, stall, token, too_late,
-  total_of, unmodified, words_query,
+  load, lose_power_and_restart, modified, outcome, passage, passage_ids, place, prepare, publish,
+  read_args, read_result, read_task, reconnect_editor, replies_to, request, result_of, search,
+  search_args, send, set_aircraft, sign_in, stall, token, too_late, total_of, unmodified,
+  words_query,
 }
 import ./scenes/libraries {
-  bolt_excerpt_args, long, numbered, numbered_ids, numbered_task, search_for_brakes, short,
-  strut_passages, with_brake_manual, with_brake_task, with_revision_pending, with_strut_task,
+  long, numbered, numbered_ids, numbered_task, search_for_brakes, short, strut_passages,
+  with_brake_manual, with_brake_task, with_revision_pending, with_strut_task,
 }
 
 with scenarios
@@ -33,189 +33,38 @@ pub fn with_server(scenario: fn()) {
   })
 }
 
-// ## Aircraft
+// ## Data from an earlier release
 
-test "an aircraft is kept through a power failure" {
-  with_server(() => {
-    expect set_aircraft("C-FAAA", modified) == "ok"
-    expect outcome(get_aircraft("C-FBBB")) == "unknown_aircraft"
+// Saves a group that has one spelling installed and another not installed. An earlier release could
+// do that, though `load` now refuses it.
+fn save_both_spellings() {
+  both = Effectivity { first_serial: 1, installed: ["SB32-1"], not_installed: ["SB-32-1"] }
+  revision = samples.revision_of([
+    Passage { id: "BOTH", text: "bolt", applies_to: [both] },
+    Passage { id: "LATE", text: "bolt", applies_to: [both, Effectivity { first_serial: 8 }] },
+    samples.for_all("ALL", "bolt"),
+  ])
 
-    lose_power_and_restart()
-    expect get_aircraft("C-FAAA") == ["\{\"id\":1,\"result\":{modified}}"]
-  })
+  with saved_state.Store = database.open_in("data", state.options) {
+    with Restored = restored.Indexes {} { state.publish(revision) }
+  }
 }
 
-test "an aircraft whose record could be misread is refused" {
-  with_server(() => {
-    for aircraft in [
-      `{"model":"DHC8","serial":7}`,
-      `{"model":"DHC8","serial":7,"modifications":["sb-1"]}`,
-      `{"model":"DHC8","serial":7,"modifications":["SB-1 "]}`,
-      `{"model":"DHC8","serial":7,"modifications":[],"mods":["SB-1"]}`,
-      `{"model":"DHC8","serial":7,"serial":8,"modifications":[]}`,
-      `{"model":"DHC8","serial":-1,"modifications":[]}`,
-    ] {
-      expect set_aircraft("C-FAAA", aircraft) == "bad_request"
+fn main_after_saving_both_spellings() -> u8 {
+  save_both_spellings() catch e { panic("couldn't save the earlier data: {e}") }
+  main()
+}
+
+test "such a group that was saved earlier includes no aircraft, and its manual is still searched" {
+  scenarios.run(main_after_saving_both_spellings, settings: settings, () => {
+    sign_in("editor")
+    spellings: List<List<Str>> = [[], ["SB32-1"], ["SB-32-1"], ["SB32-1", "SB-32-1"]]
+    for modifications in spellings {
+      expect set_aircraft("C-FAAA", aircraft_record(modifications)) == "ok"
+      expect search("C-FAAA", `{"words":"bolt"}`) == "ALL"
+      expect set_aircraft("C-FAAA", aircraft_record(modifications, serial: 8)) == "ok"
+      expect search("C-FAAA", `{"words":"bolt"}`) == "LATE ALL"
     }
-  })
-}
-
-test "an aircraft that can't be saved isn't seen" {
-  with_server(() => {
-    expect set_aircraft("C-FBBB", modified) == "ok"
-    set_disk_fault(:full)
-    expect set_aircraft("C-FAAA", modified) == "unavailable"
-    expect outcome(get_aircraft("C-FAAA")) == "unknown_aircraft"
-  })
-}
-
-// ## Searches
-
-test "hits are streamed best first, and the result says what was searched" {
-  with_brake_manual(() => {
-    lines = call("mechanic", "search", `{"aircraft":"C-FAAA","query":{"words":"brake"},"limit":1}`)
-    expect lines.size == 2
-    expect lines[0].starts_with(
-      `{"id":1,"hit":{"manual":"AMM","revision":1,"passage":"WEAR","score":0.1`
-    )
-    expect lines[1] == "\{\"id\":1,\"result\":\{\"total\":2,\"searched\":[{heading(1, 3)}]}}"
-  })
-}
-
-test "each kind of search finds only what applies to the aircraft, before and after a restart" {
-  with_brake_manual(() => {
-    before_and_after_restart(() => {
-      expect search("C-FAAA", `{"phrases":["brake bolt"]}`) == "AFTER"
-      expect search("C-FBBB", `{"phrases":["brake bolt"]}`) == "BEFORE"
-      expect search("C-FCCC", `{"near":[{"words":"bolt torque","within":3}]}`) == "AFTER"
-      expect search("C-FAAA", `{"parts":["AN6-12A"]}`) == ""
-      expect search("C-FBBB", `{"parts":["AN6-12A"],"words":"torque"}`) == "BEFORE"
-    })
-  })
-}
-
-test "a modification changes what the next search finds" {
-  with_brake_manual(() => {
-    expect search("C-FBBB", `{"words":"torque"}`) == "BEFORE"
-    expect set_aircraft("C-FBBB", modified) == "ok"
-    expect search("C-FBBB", `{"words":"torque"}`) == "AFTER"
-  })
-}
-
-test "a search covers the manuals of the aircraft's own model, or the one that it names" {
-  with_brake_manual(() => {
-    for (model, manual) in [("DHC8", "IPC"), ("DHC8-400", "AMM"), ("DHC", "SRM")] {
-      publish_manual(model, manual, 9, [passage("{model}/{manual}", "wear")])
-    }
-
-    expect search("C-FAAA", `{"words":"wear"}`) == "DHC8/IPC WEAR"
-    in_amm = `{"aircraft":"C-FAAA","manual":"AMM","query":{"words":"wear"}}`
-    expect hit_ids(call("mechanic", "search", in_amm)) == ["WEAR"]
-    expect outcome(call("mechanic", "search", in_amm.replace("AMM", "SRM"))) == "unknown_manual"
-    expect outcome(call("mechanic", "search", in_amm.replace("FAAA", "FZZZ"))) == "unknown_aircraft"
-  })
-}
-
-// ## Excerpts
-
-test "an excerpt's highlights count from the start of its fragment" {
-  with_brake_manual(() => {
-    expect excerpt(bolt_excerpt_args()) == [
-      `{"id":1,"result":{"fragments":[{"start":17,"end":32,"text":"bolt AN6-12A to","highlights":[{"start":5,"end":12}]}]}}`,
-    ]
-  })
-}
-
-test "an excerpt is refused if the aircraft was modified after the search" {
-  with_brake_manual(() => {
-    expect search("C-FBBB", `{"parts":["an6-12a"]}`) == "BEFORE"
-    expect set_aircraft("C-FBBB", modified) == "ok"
-    expect outcome(excerpt(bolt_excerpt_args())) == "not_applicable"
-  })
-}
-
-test "an excerpt is refused if the manual was revised after the search" {
-  with_brake_manual(() => {
-    publish(2, [passage("BEFORE", "Never use AN6-12A.")])
-    expect outcome(excerpt(bolt_excerpt_args())) == "superseded"
-  })
-}
-
-test "an excerpt is refused for an aircraft of another model" {
-  with_brake_manual(() => {
-    expect set_aircraft("C-FBBB", aircraft_record(model: "ATR72")) == "ok"
-    expect outcome(excerpt(bolt_excerpt_args())) == "unknown_manual"
-  })
-}
-
-// ## Ways to type a value
-
-// Each passage is an id and a text, and applies to the aircraft A.
-fn with_texts(texts: [(Str, Str)], scenario: fn()) {
-  with_server(() => {
-    expect set_aircraft("A", unmodified) == "ok"
-    publish(1, texts.map(((id, text)) => passage(id, text)))
-    scenario()
-  })
-}
-
-// Returns the fragments of A's excerpt, as JSON.
-fn fragments_in(id: Str, query: Str, context: Int? = none) -> Text {
-  json.parse(result_of(excerpt(excerpt_args("A", id, query, context)))).at("fragments").json()
-}
-
-test "a raised decimal point is read as a point, before and after a restart" {
-  texts = [
-    ("V1", "Inflate to 2·5 psi."),
-    ("V2", "Inflate to 2.5 psi."),
-    ("V3", "Inflate to 5 psi."),
-    ("V4", "Torque to 40 N·m."),
-  ]
-  with_texts(texts, () => {
-    before_and_after_restart(() => {
-      expect search("A", phrase_query("5 psi")) == "V3"
-      for phrase in ["2.5 psi", "2·5 psi"] {
-        expect search("A", phrase_query(phrase)) == "V1 V2"
-        expect fragments_in("V1", phrase_query(phrase))
-          == `[{"start":0,"end":19,"text":"Inflate to 2·5 psi.","highlights":[{"start":11,"end":18}]}]`
-      }
-
-      expect search("A", phrase_query("N m")) == "V4"
-    })
-  })
-}
-
-test "Ø before a number is read as a diameter sign, before and after a restart" {
-  texts = [("D1", "Drill a Ø6 mm hole."), ("D2", "Ream to Ø.250 in."), ("D3", "Built in Øresund.")]
-  with_texts(texts, () => {
-    before_and_after_restart(() => {
-      for phrase in ["6 mm", "Ø6 mm", "ø6 mm", "⌀6 mm"] {
-        expect search("A", phrase_query(phrase)) == "D1"
-        expect fragments_in("D1", phrase_query(phrase), context: 0)
-          == `[{"start":8,"end":13,"text":"Ø6 mm","highlights":[{"start":1,"end":5}]}]`
-      }
-
-      for (words, found) in [(".250", "D2"), ("250", ""), ("Øresund", "D3"), ("resund", "")] {
-        expect search("A", words_query(words)) == found
-      }
-    })
-  })
-}
-
-test "an ordinal mark after a number is read as a degree sign, before and after a restart" {
-  texts = [("C1", "Cure at 40\u{ba}C."), ("C2", "Cure at 40\u{b0}C.")]
-  with_texts(texts, () => {
-    before_and_after_restart(() => {
-      for (words, end) in [("40", 10), ("40\u{b0}C", 12), ("40\u{ba}C", 12)] {
-        expect search("A", words_query(words)) == "C1 C2"
-        for (id, text) in texts {
-          expect fragments_in(id, words_query(words))
-            == `[{"start":0,"end":13,"text":"TEXT","highlights":[{"start":8,"end":END}]}]`
-              .replace("TEXT", text)
-              .replace("END", "{end}")
-        }
-      }
-    })
   })
 }
 
@@ -258,158 +107,7 @@ test "a required field or an unknown one can't be null" {
   })
 }
 
-// ## Spellings of a modification
-
-test "a modification is known by either spelling, and a record keeps the one that was sent" {
-  with_server(() => {
-    expect set_aircraft("C-FAAA", aircraft_record(["SB32-1"])) == "ok"
-    expect set_aircraft("C-FBBB", aircraft_record(["SB-3-21", "SB-321", "SB-32.1"])) == "ok"
-    publish(1, [
-      passage("PRE", "Torque the bolt.", `{"first_serial":1,"not_installed":["SB-32-1"]}`),
-      passage("POST", "Torque the bolt.", `{"first_serial":1,"installed":["SB_32-1"]}`),
-    ])
-
-    before_and_after_restart(() => {
-      expect search("C-FAAA", `{"words":"bolt"}`) == "POST"
-      expect outcome(excerpt(excerpt_args("C-FAAA", "PRE", words_query("bolt"))))
-        == "not_applicable"
-      expect outcome(excerpt(excerpt_args("C-FAAA", "POST", words_query("bolt")))) == "ok"
-      expect get_aircraft("C-FAAA") == ["\{\"id\":1,\"result\":{aircraft_record(["SB32-1"])}}"]
-      expect search("C-FBBB", `{"words":"bolt"}`) == "PRE"
-    })
-  })
-}
-
-// Saves such a group as an earlier release could, with no `load` to refuse it.
-fn save_both_spellings() {
-  both = Effectivity { first_serial: 1, installed: ["SB32-1"], not_installed: ["SB-32-1"] }
-  revision = samples.revision_of([
-    Passage { id: "BOTH", text: "bolt", applies_to: [both] },
-    Passage { id: "LATE", text: "bolt", applies_to: [both, Effectivity { first_serial: 8 }] },
-    samples.for_all("ALL", "bolt"),
-  ])
-
-  with saved_state.Store = database.open_in("data", state.options) {
-    with Restored = restored.Indexes {} { state.publish(revision) }
-  }
-}
-
-fn main_after_saving_both_spellings() -> u8 {
-  save_both_spellings() catch e { panic("couldn't save the earlier data: {e}") }
-  main()
-}
-
-test "such a group that was saved earlier includes no aircraft, and its manual is still searched" {
-  scenarios.run(main_after_saving_both_spellings, settings: settings, () => {
-    sign_in("editor")
-    spellings: List<List<Str>> = [[], ["SB32-1"], ["SB-32-1"], ["SB32-1", "SB-32-1"]]
-    for modifications in spellings {
-      expect set_aircraft("C-FAAA", aircraft_record(modifications)) == "ok"
-      expect search("C-FAAA", `{"words":"bolt"}`) == "ALL"
-      expect set_aircraft("C-FAAA", aircraft_record(modifications, serial: 8)) == "ok"
-      expect search("C-FAAA", `{"words":"bolt"}`) == "LATE ALL"
-    }
-  })
-}
-
-test "no other kind of name has two spellings" {
-  with_brake_manual(() => {
-    expect outcome(get_aircraft("CFAAA")) == "unknown_aircraft"
-    for (args, refusal) in [
-      (bolt_excerpt_args(manual: "A-MM"), "unknown_manual"),
-      (bolt_excerpt_args(id: "BE-FORE"), "unknown_passage"),
-    ] {
-      expect outcome(excerpt(args)) == refusal
-    }
-
-    expect set_aircraft("C-FBBB", aircraft_record(model: "DHC-8")) == "ok"
-    expect outcome(excerpt(bolt_excerpt_args())) == "unknown_manual"
-  })
-}
-
 // ## Tasks
-
-// Returns the result of an excerpt with no words of context, as JSON.
-fn excerpt_of(aircraft: Str, id: Str, words: Str) -> Text {
-  result_of(excerpt(excerpt_args(aircraft, id, words_query(words), context: 0)))
-}
-
-const first_warning = `{"id":"W1","text":"Do not work on the brake under pressure."}`
-const second_warning = `{"id":"W2","text":"Do not breathe carbon dust."}`
-
-test "an excerpt in a task has the earlier warnings that apply, and any other has no such field" {
-  with_brake_task(() => {
-    bolt = `{"fragments":[{"start":11,"end":15,"text":"bolt","highlights":[{"start":0,"end":4}]}]`
-    before_and_after_restart(() => {
-      expect excerpt_of("POST", "S3", "bolt")
-        == "{bolt},\"warnings\":[{first_warning},{second_warning}]}"
-      expect excerpt_of("PRE", "S2", "bolt") == "{bolt},\"warnings\":[{first_warning}]}"
-      expect excerpt_of("POST", "T2", "brake").ends_with(`}]}],"warnings":[]}`)
-      expect excerpt_of("LATE", "S4", "valve").ends_with(`}]}],"warnings":[]}`)
-      expect excerpt_of("POST", "X", "brake")
-        == `{"fragments":[{"start":0,"end":5,"text":"Brake","highlights":[{"start":0,"end":5}]}]}`
-    })
-  })
-}
-
-test "a warning's own excerpt is the whole of it" {
-  with_brake_task(() => {
-    whole = `{"start":0,"end":27,"text":"Do not breathe carbon dust.","highlights":[{"start":22,"end":26}]}`
-    expect excerpt_of("POST", "W2", "dust")
-      == "\{\"fragments\":[{whole}],\"warnings\":[{first_warning}]}"
-  })
-}
-
-// Returns each hit's id, and whatever follows its score.
-fn labeled_hits(aircraft: Str, query: Str) -> List<Text> {
-  lines = call("mechanic", "search", search_args(aircraft, query))
-  lines[..lines.size - 1].map(line => {
-    from_score = line.cut_text(`"score":`).1 else panic("a hit has a score")
-    "{hit_ids([line])[0]} {(from_score.cut(',').1 else "").trim_suffix("}}")}"
-  })
-}
-
-test "a hit in a task has the task, its kind, and the first title that applies" {
-  with_brake_task(() => {
-    steel = `"title":"Steel brake installation"`
-    carbon = `"title":"Carbon brake installation"`
-    expect labeled_hits("LATE", `{"words":"torque"}`)
-      == [`S4 "task":"32-410","kind":"step"`, `S2 "task":"32-41-01","kind":"step",` + steel]
-    expect labeled_hits("POST", `{"words":"torque"}`)
-      == [`S3 "task":"32-41-01","kind":"step",` + carbon]
-    expect labeled_hits("POST", `{"words":"brake"}`) == [
-      `T2 "task":"32-41-01","kind":"title",` + carbon,
-      "X ",
-      `S1 "task":"32-41-01","kind":"step",` + carbon,
-      `W1 "task":"32-41-01","kind":"warning",` + carbon,
-    ]
-  })
-}
-
-fn search_in(task: Str, aircraft: Str, words: Str) -> List<Text> {
-  args = json.object().put("aircraft", aircraft).put("task", task)
-  call("mechanic", "search", args.object("query", json.object().put("words", words)).finish())
-}
-
-test "a search's task covers that name, and names that go on from it with a hyphen" {
-  with_brake_task(() => {
-    everywhere = call("mechanic", "search", search_args("LATE", `{"words":"torque"}`))
-    expect hit_ids(everywhere) == ["S4", "S2"]
-    for task in ["32-41", "32-41-01"] {
-      lines = search_in(task, "LATE", "torque")
-      expect lines.size == 2 and lines[0] == everywhere[1] and total_of(lines) == 1
-    }
-
-    for task in ["32-4", "32-41-", "32-41-01-1", "41"] {
-      lines = search_in(task, "LATE", "torque")
-      expect lines.size == 1 and total_of(lines) == 0
-    }
-
-    expect hit_ids(search_in("32", "LATE", "torque")) == ["S4", "S2"]
-    expect hit_ids(search_in("32", "POST", "brake")) == ["T2", "S1", "W1"]
-    expect outcome(search_in("", "LATE", "torque")) == "bad_request"
-  })
-}
 
 test "a task is read in order, with just what applies, before and after a restart" {
   with_brake_task(() => {

@@ -1,0 +1,79 @@
+// The ways to type a value's point, diameter sign and degree sign.
+import json
+import server/scenarios
+import ../main { with_server }
+import ./client {
+  before_and_after_restart, excerpt, excerpt_args, passage, phrase_query, publish, result_of,
+  search, set_aircraft, unmodified, words_query,
+}
+
+with scenarios
+
+// Each passage is an id and a text, and applies to the aircraft A.
+fn with_texts(texts: [(Str, Str)], scenario: fn()) {
+  with_server(() => {
+    expect set_aircraft("A", unmodified) == "ok"
+    publish(1, texts.map(((id, text)) => passage(id, text)))
+    scenario()
+  })
+}
+
+// Returns the fragments of A's excerpt, as JSON.
+fn fragments_in(id: Str, query: Str, context: Int? = none) -> Text {
+  json.parse(result_of(excerpt(excerpt_args("A", id, query, context)))).at("fragments").json()
+}
+
+test "a raised decimal point is read as a point, before and after a restart" {
+  texts = [
+    ("V1", "Inflate to 2·5 psi."),
+    ("V2", "Inflate to 2.5 psi."),
+    ("V3", "Inflate to 5 psi."),
+    ("V4", "Torque to 40 N·m."),
+  ]
+  with_texts(texts, () => {
+    before_and_after_restart(() => {
+      expect search("A", phrase_query("5 psi")) == "V3"
+      for phrase in ["2.5 psi", "2·5 psi"] {
+        expect search("A", phrase_query(phrase)) == "V1 V2"
+        expect fragments_in("V1", phrase_query(phrase))
+          == `[{"start":0,"end":19,"text":"Inflate to 2·5 psi.","highlights":[{"start":11,"end":18}]}]`
+      }
+
+      expect search("A", phrase_query("N m")) == "V4"
+    })
+  })
+}
+
+test "Ø before a number is read as a diameter sign, before and after a restart" {
+  texts = [("D1", "Drill a Ø6 mm hole."), ("D2", "Ream to Ø.250 in."), ("D3", "Built in Øresund.")]
+  with_texts(texts, () => {
+    before_and_after_restart(() => {
+      for phrase in ["6 mm", "Ø6 mm", "ø6 mm", "⌀6 mm"] {
+        expect search("A", phrase_query(phrase)) == "D1"
+        expect fragments_in("D1", phrase_query(phrase), context: 0)
+          == `[{"start":8,"end":13,"text":"Ø6 mm","highlights":[{"start":1,"end":5}]}]`
+      }
+
+      for (words, found) in [(".250", "D2"), ("250", ""), ("Øresund", "D3"), ("resund", "")] {
+        expect search("A", words_query(words)) == found
+      }
+    })
+  })
+}
+
+test "an ordinal mark after a number is read as a degree sign, before and after a restart" {
+  texts = [("C1", "Cure at 40\u{ba}C."), ("C2", "Cure at 40\u{b0}C.")]
+  with_texts(texts, () => {
+    before_and_after_restart(() => {
+      for (words, end) in [("40", 10), ("40\u{b0}C", 12), ("40\u{ba}C", 12)] {
+        expect search("A", words_query(words)) == "C1 C2"
+        for (id, text) in texts {
+          expect fragments_in(id, words_query(words))
+            == `[{"start":0,"end":13,"text":"TEXT","highlights":[{"start":8,"end":END}]}]`
+              .replace("TEXT", text)
+              .replace("END", "{end}")
+        }
+      }
+    })
+  })
+}
