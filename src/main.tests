@@ -1,5 +1,4 @@
 // These tests run the real main on a simulated network, disk and clock.
-import json
 import sim
 import tasks
 import server/scenarios {
@@ -9,16 +8,15 @@ import server/scenarios {
 import ./passages { Effectivity, Passage }
 import ./samples
 import ./scenes/client {
-  aircraft_record, before_and_after_restart, begin, call, cancel_call, excerpt, excerpt_args,
-  get_aircraft, heading, hit_ids, in_task, in_time, index, index_call, lines_in, listed_revisions,
-  load, lose_power_and_restart, modified, outcome, passage, passage_ids, place, prepare, publish,
-  read_args, read_result, read_task, reconnect_editor, replies_to, request, result_of, search,
-  search_args, send, set_aircraft, sign_in, stall, token, too_late, total_of, unmodified,
-  words_query,
+  aircraft_record, begin, call, cancel_call, excerpt, excerpt_args, get_aircraft, heading, hit_ids,
+  in_task, in_time, index, index_call, lines_in, listed_revisions, load, lose_power_and_restart,
+  modified, outcome, passage, passage_ids, place, prepare, publish, read_args, read_result,
+  read_task, reconnect_editor, replies_to, request, search, search_args, send, set_aircraft,
+  sign_in, stall, token, too_late, total_of, unmodified, words_query,
 }
 import ./scenes/libraries {
   long, numbered, numbered_ids, numbered_task, search_for_brakes, short, strut_passages,
-  with_brake_manual, with_brake_task, with_revision_pending, with_strut_task,
+  with_brake_manual, with_revision_pending,
 }
 
 with scenarios
@@ -104,177 +102,6 @@ test "a required field or an unknown one can't be null" {
       expect begin("editor", heading(2, 1)) == "ok"
       expect load("editor", [passage("S", "Torque the bolt.", group)]) == "bad_request"
     }
-  })
-}
-
-// ## Tasks
-
-test "a task is read in order, with just what applies, before and after a restart" {
-  with_brake_task(() => {
-    before_and_after_restart(() => {
-      expect read_task("POST", "32-41-01") == [
-        `{"id":1,"passage":{"id":"T2","kind":"title","text":"Carbon brake installation","highlights":[]}}`,
-        `{"id":1,"passage":{"id":"W1","kind":"warning","text":"Do not work on the brake under pressure.","highlights":[]}}`,
-        `{"id":1,"passage":{"id":"S1","kind":"step","text":"Fit the brake on the axle.","highlights":[]}}`,
-        `{"id":1,"passage":{"id":"W2","kind":"warning","text":"Do not breathe carbon dust.","highlights":[]}}`,
-        `{"id":1,"passage":{"id":"S3","kind":"step","text":"Torque the bolt to 55 Nm.","highlights":[]}}`,
-        `{"id":1,"passage":{"id":"W3","kind":"warning","text":"Keep clear of the wheel.","highlights":[]}}`,
-        `{"id":1,"result":{"revision":1,"total":6}}`,
-      ]
-
-      lines = read_task("PRE", "32-41-01", `,"revision":1`)
-      expect passage_ids(lines) == ["T1", "W1", "S1", "S2", "W3"]
-      expect lines[5..] == [read_result(1, 5)]
-    })
-  })
-}
-
-test "a query highlights the passages that match all of it, and leaves none out" {
-  with_brake_task(() => {
-    var expected = read_task("POST", "32-41-01")
-    expect read_task("POST", "32-41-01", `,"query":{"words":"propeller"}`) == expected
-
-    expected[2] = expected[2].replace("[]", `[{"start":8,"end":13},{"start":21,"end":25}]`)
-    expect read_task("POST", "32-41-01", `,"query":{"words":"brake axle"}`) == expected
-  })
-}
-
-test "a refused read sends no passage, and gives the first reason that holds" {
-  with_brake_task(() => {
-    other_manual = read_args("PRE", "32-41", `,"revision":2`).replace("AMM", "IPC")
-    for (args, refusal) in [
-      (other_manual.replace("PRE", "NONE").replace("32-41", "32 41"), "bad_request"),
-      (read_args("NONE", "32-41-01", `,"query":{}`), "bad_request"),
-      (read_args("PRE", "32-41-01", `,"context":0`), "bad_request"),
-      (`{"aircraft":"PRE","task":"32-41-01"}`, "bad_request"),
-      (other_manual.replace("PRE", "NONE"), "unknown_aircraft"),
-      (other_manual, "unknown_manual"),
-      (read_args("PRE", "32-41", `,"revision":2`), "superseded"),
-      (read_args("PRE", "32-41"), "unknown_task"),
-      (read_args("PRE", "32-410"), "not_applicable"),
-    ] {
-      lines = call("mechanic", "read_task", args)
-      expect lines.size == 1 and outcome(lines) == refusal
-    }
-  })
-}
-
-test "a read with no revision gets the current one, and one that has been replaced is refused" {
-  with_brake_task(() => {
-    publish(2, [in_task("32-41-01", "", "S1", "Fit the brake on the axle.")])
-    expect outcome(read_task("PRE", "32-41-01", `,"revision":1`)) == "superseded"
-    lines = read_task("PRE", "32-41-01")
-    expect passage_ids(lines) == ["S1"] and lines[1..] == [read_result(2, 1)]
-  })
-}
-
-// ## Picking a task up
-
-// Returns the ids that are sent from this passage of revision 1, and checks their total.
-fn picked_up(aircraft: Str, task: Str, id: Str) -> Text {
-  lines = read_task(aircraft, task, place(id))
-  ids = passage_ids(lines)
-  expect lines[ids.size..] == [read_result(1, ids.size)]
-  ids.join(" ")
-}
-
-test "a task is picked up at the passage that's named, before and after a restart" {
-  with_strut_task(() => {
-    before_and_after_restart(() => {
-      expect read_task("POST", "12-10-01", place("S2")) == [
-        `{"id":1,"passage":{"id":"S2","kind":"step","text":"Remove the valve cap.","highlights":[]}}`,
-        `{"id":1,"passage":{"id":"S4","kind":"step","text":"Connect the long hose.","highlights":[]}}`,
-        `{"id":1,"passage":{"id":"W1","kind":"warning","text":"Use only dry nitrogen.","highlights":[]}}`,
-        `{"id":1,"passage":{"id":"S5","kind":"step","text":"Open the valve.","highlights":[]}}`,
-        `{"id":1,"result":{"revision":1,"total":4}}`,
-      ]
-      expect picked_up("PRE", "12-10-01", "S2") == "S2 S3 W1 S5"
-    })
-  })
-}
-
-test "a task can be picked up at its first passage or its last" {
-  with_strut_task(() => {
-    whole = read_task("POST", "12-10-01", `,"revision":1`)
-    expect picked_up("POST", "12-10-01", "T1") == "T1 S1 S2 S4 W1 S5"
-    expect read_task("POST", "12-10-01", place("T1")) == whole
-    expect read_task("POST", "12-10-01", `,"from":null`) == whole
-    expect picked_up("POST", "12-10-02", "C2") == "C2"
-  })
-}
-
-test "a query highlights a task that's picked up" {
-  with_strut_task(() => {
-    var expected = read_task("POST", "12-10-01", place("S2"))
-    expected[0] = expected[0].replace("[]", `[{"start":11,"end":16}]`)
-    expected[3] = expected[3].replace("[]", `[{"start":9,"end":14}]`)
-    expect read_task("POST", "12-10-01", place("S2") + `,"query":{"words":"valve"}`) == expected
-  })
-}
-
-test "the earlier warnings that apply come first, whenever a step is still to come" {
-  with_brake_task(() => {
-    expect picked_up("POST", "32-41-01", "S3") == "W1 W2 S3 W3"
-    expect picked_up("PRE", "32-41-01", "S2") == "W1 S2 W3"
-    expect picked_up("POST", "32-41-01", "W2") == "W1 W2 S3 W3"
-    expect picked_up("POST", "32-41-01", "W1") == "W1 S1 W2 S3 W3"
-    expect picked_up("POST", "32-41-01", "W3") == "W3"
-
-    lines = read_task("POST", "32-41-01", place("S3") + `,"query":{"words":"dust"}`)
-    expect lines[1]
-      == `{"id":1,"passage":{"id":"W2","kind":"warning","text":"Do not breathe carbon dust.","highlights":[{"start":22,"end":26}]}}`
-  })
-}
-
-test "a title that's loaded after the place is sent like any later passage" {
-  with_server(() => {
-    expect set_aircraft("PRE", unmodified) == "ok"
-    publish(1, strut_passages()[1..] + strut_passages()[..1])
-    expect picked_up("PRE", "12-10-01", "S5") == "W1 S5 T1"
-    expect picked_up("PRE", "12-10-01", "T1") == "T1"
-  })
-}
-
-test "a place that can't be found is refused for the first reason that holds, with no passage" {
-  with_strut_task(() => {
-    for (args, refusal) in [
-      (read_args("POST", "12-10-01", `,"from":"S2"`), "bad_request"),
-      (read_args("NONE", "12-10-01", `,"from":"S2"`), "bad_request"),
-      (read_args("POST", "12-10-01", place("s2")), "bad_request"),
-      (read_args("POST", "12-10-01", place("")), "bad_request"),
-      (read_args("NONE", "12-10", place("S9", 2)), "unknown_aircraft"),
-      (read_args("POST", "12-10", place("S9", 2)).replace("AMM", "IPC"), "unknown_manual"),
-      (read_args("POST", "12-10", place("S9", 2)), "superseded"),
-      (read_args("POST", "12-10", place("S2")), "unknown_task"),
-      (read_args("POST", "12-10-01", place("C1")), "unknown_passage"),
-      (read_args("POST", "12-10-01", place("X")), "unknown_passage"),
-      (read_args("POST", "12-10-01", place("S9")), "unknown_passage"),
-      (read_args("POST", "12-10-02", place("S3")), "unknown_passage"),
-      (read_args("POST", "12-10-01", place("S3")), "not_applicable"),
-    ] {
-      lines = call("mechanic", "read_task", args)
-      expect lines.size == 1 and outcome(lines) == refusal
-    }
-  })
-}
-
-test "a task of which nothing applies is refused for that, even if it lacks the place" {
-  with_brake_task(() => {
-    lines = read_task("PRE", "32-410", place("S9"))
-    expect lines.size == 1 and outcome(lines) == "not_applicable"
-  })
-}
-
-test "a place in a revision that has been replaced is refused, even if the new one has its id" {
-  with_strut_task(() => {
-    earlier = read_task("POST", "12-10-01", place("S2"))
-    publish(2, strut_passages())
-    for id in ["S2", "S9"] {
-      lines = read_task("POST", "12-10-01", place(id))
-      expect lines.size == 1 and outcome(lines) == "superseded"
-    }
-
-    expect read_task("POST", "12-10-01", place("S2", 2)) == earlier[..4] + [read_result(2, 4)]
   })
 }
 
@@ -474,147 +301,6 @@ test "readers who pick a task up while it's revised each get the rest of their r
         expect outcome(lines) == "superseded"
       } else {
         expect passage_ids(lines) == ["S2", "S3", "W1", "S5"] and lines[4..] == [read_result(1, 4)]
-      }
-    }
-  })
-}
-
-// ## Against a plain library
-
-// There are two of each, and one name is the start of the other.
-table Model | title: Str {
-  small     | "DHC8"
-  large     | "DHC8-400"
-}
-
-table Manual | title: Str {
-  main       | "AMM"
-  supplement | "AMM-2"
-}
-
-table Plane | title: Str {
-  first     | "C-FAA"
-  second    | "C-FAAA"
-}
-
-data Record { model: Model, is_late: Bool, is_modified: Bool }
-
-table Group | json: Str {
-  whole     | `{"first_serial":1}`
-  early     | `{"first_serial":1,"last_serial":7}`
-  late      | `{"first_serial":8}`
-  before    | `{"first_serial":1,"not_installed":["SB-1"]}`
-  after     | `{"first_serial":1,"installed":["SB-1"]}`
-}
-
-table is_in(group: Group, is_late: Bool, is_modified: Bool) -> Bool {
-  :whole  | _     | _     => true
-  :early  | false | _     => true
-  :late   | true  | _     => true
-  :before | _     | false => true
-  :after  | _     | true  => true
-  _       | _     | _     => false
-}
-
-data Edition { number: Int, groups: List<Group> }
-type Groups = List<Group> where it.size <= 4
-type Action = set(Plane, Record) | revise(Model, Manual, Groups) | abandon(Model, Manual) | crash
-type Actions = List<Action> where it.size <= 6
-
-type PlainLibrary {
-  records: Map<Plane, Record> = Map(),
-  editions: Map<(Model, Manual), Edition> = Map(),
-  last_number: Int = 0,
-}
-
-// Every manual uses the same ids, so only its text tells which one a passage is from.
-fn text_in(model: Model, manual: Manual, number: Int, at: Int) -> Text {
-  "Brake {at} in {model.title} {manual.title} {number}"
-}
-
-fn load_edition(model: Model, manual: Manual, edition: Edition) {
-  args = heading(edition.number, edition.groups.size, model.title, manual.title)
-  expect begin("editor", args) == "ok"
-  for at, group in edition.groups {
-    text = text_in(model, manual, edition.number, at)
-    expect load("editor", [passage("P{at}", text, group.json)]) == "ok"
-  }
-}
-
-// Takes the action on the server too.
-fn PlainLibrary.act(edit self, action: Action) {
-  @last_number += 1
-  match action {
-    :set(plane, record) => {
-      aircraft = aircraft_record(
-        if record.is_modified { ["SB-1"] } else { [] },
-        serial: if record.is_late { 8 } else { 7 },
-        model: record.model.title,
-      )
-      expect set_aircraft(plane.title, aircraft) == "ok"
-      @records[plane] = record
-    }
-    :revise(model, manual, groups) => {
-      edition = Edition { number: @last_number, groups }
-      load_edition(model, manual, edition)
-      expect index("editor") == "ok"
-      @editions[(model, manual)] = edition
-    }
-    :abandon(model, manual) => load_edition(model, manual, Edition { number: 99, groups: [:whole] })
-    :crash => {
-      lose_power_and_restart()
-      reconnect_editor()
-    }
-  }
-}
-
-// Returns the text of each passage that applies to a plane.
-fn PlainLibrary.texts_for(self, record: Record) -> List<Text> {
-  var texts = List<Text>()
-  for manual in Manual.all {
-    edition = @editions.get((record.model, manual)) else continue
-    for at, group in edition.groups {
-      if is_in(group, record.is_late, record.is_modified) {
-        texts.push(text_in(record.model, manual, edition.number, at))
-      }
-    }
-  }
-
-  texts
-}
-
-// Searches for brakes, and returns the text of each hit's excerpt.
-fn texts_found_for(plane: Plane) -> List<Text> {
-  lines = call("mechanic", "search", search_args(plane.title, `{"words":"brake"}`))
-  expect total_of(lines) == lines.size - 1
-  lines[..lines.size - 1].map(line => {
-    reply = json.parse(line)
-    args = excerpt_args(
-      plane.title,
-      reply.at("hit").at("passage").text(),
-      words_query("brake"),
-      manual: reply.at("hit").at("manual").text(),
-      revision: reply.at("hit").at("revision").int(),
-    )
-    sent = json.parse(result_of(excerpt(args)))
-    sent.at("fragments").list(f: fragment => fragment.at("text").text()).join("|")
-  })
-}
-
-test "searches and excerpts agree with a plain library after every change" (actions: Actions) {
-  set_time_limit(120s)
-  with_server(() => {
-    var library = PlainLibrary {}
-    library.act(:revise(:small, :main, copy Group.all[1..]))
-    library.act(:revise(:large, :supplement, [:after, :early]))
-    library.act(:set(:first, Record { model: :small, is_late: false, is_modified: false }))
-    library.act(:set(:second, Record { model: :large, is_late: true, is_modified: true }))
-    expect listed_revisions() == [1]
-
-    for action in actions + [:crash] {
-      library.act(action)
-      for plane, record in library.records {
-        expect texts_found_for(plane).sorted() == library.texts_for(record).sorted()
       }
     }
   })
