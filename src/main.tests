@@ -42,7 +42,7 @@ fn main_after_saving_both_spellings() -> u8 {
   main()
 }
 
-test "such a group that was saved earlier includes no aircraft, and its manual is still searched" {
+test "a saved group with both spellings includes no aircraft, and its manual is still searched" {
   scenarios.run(main_after_saving_both_spellings, settings: settings, () => {
     sign_in("editor")
     spellings: List<List<Str>> = [[], ["SB32-1"], ["SB-32-1"], ["SB32-1", "SB-32-1"]]

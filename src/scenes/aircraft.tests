@@ -3,7 +3,8 @@ import server/scenarios { set_disk_fault }
 import ../main { with_server }
 import ./client {
   aircraft_record, before_and_after_restart, excerpt, excerpt_args, get_aircraft,
-  lose_power_and_restart, modified, outcome, passage, publish, search, set_aircraft, words_query,
+  lose_power_and_restart, modified, outcome, passage, publish, result_of, search, set_aircraft,
+  words_query,
 }
 import ./libraries { bolt_excerpt_args, with_brake_manual }
 
@@ -62,6 +63,17 @@ test "a modification is known by either spelling, and a record keeps the one tha
       expect get_aircraft("C-FAAA") == ["\{\"id\":1,\"result\":{aircraft_record(["SB32-1"])}}"]
       expect search("C-FBBB", `{"words":"bolt"}`) == "PRE"
     })
+  })
+}
+
+test "a record can't repeat a spelling, but keeps two spellings in the order that they were sent" {
+  with_server(() => {
+    expect set_aircraft("B", aircraft_record(["SB-2", "SB-1", "SB-2"])) == "bad_request"
+    expect outcome(get_aircraft("B")) == "unknown_aircraft"
+
+    record = aircraft_record(["SB-2", "SB-1", "SB2"])
+    expect set_aircraft("B", record) == "ok"
+    before_and_after_restart(() => { expect result_of(get_aircraft("B")) == record })
   })
 }
 

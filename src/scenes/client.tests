@@ -53,10 +53,11 @@ pub fn in_task(task: Str, kind: Str, id: Str, text: Str, applies_to: Str = for_a
 pub fn load_args(passages: [Text]) -> Text { "\{\"passages\":[{passages.join(",")}]}" }
 
 pub fn phrase_query(phrase: Str) -> Text { "\{\"phrases\":[{json.quote(phrase)}]}" }
+pub fn part_query(part: Str) -> Text { "\{\"parts\":[{json.quote(part)}]}" }
 pub fn words_query(words: Str) -> Text { "\{\"words\":{json.quote(words)}}" }
 
-pub fn search_args(aircraft: Str, query: Str) -> Text {
-  "\{\"aircraft\":\"{aircraft}\",\"limit\":10000,\"query\":{query}}"
+pub fn search_args(aircraft: Str, query: Str, limit: Int = 10_000) -> Text {
+  "\{\"aircraft\":\"{aircraft}\",\"limit\":{limit},\"query\":{query}}"
 }
 
 // With no `context`, that field is left out.

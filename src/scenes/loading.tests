@@ -2,9 +2,9 @@
 import server/scenarios { set_disk_fault }
 import ../main { with_server }
 import ./client {
-  begin, call, cancel_call, heading, in_task, index, index_call, listed_revisions, load, load_args,
-  outcome, passage, passage_ids, prepare, prepare_in_loads, publish, read_task, replies_to, request,
-  send, set_aircraft, sign_in, unmodified,
+  begin, call, cancel_call, for_all, heading, in_task, index, index_call, listed_revisions, load,
+  load_args, outcome, passage, passage_ids, prepare, prepare_in_loads, publish, read_task,
+  replies_to, request, result_of, search_args, send, set_aircraft, sign_in, unmodified, words_query,
 }
 import ./libraries { long, with_revision_pending }
 
@@ -114,6 +114,21 @@ test "a load with wrong arguments drops its own connection's draft, but an early
   })
 }
 
+test "a load with several faults is told of its count, then of a passage, and then of its warnings" {
+  with_server(() => {
+    warnings = List.filled_by(251, i => in_task("T", "warning", "W{i + 1}", "Keep clear."))
+    for (passage_count, applies_to, message) in [
+      (251, "", "the revision was begun with 251 passages"),
+      (252, "", "X: it applies to no aircraft"),
+      (252, for_all, "W251: a task can't have over 250 warnings"),
+    ] {
+      expect begin("editor", heading(1, passage_count)) == "ok"
+      expect call("editor", "load", load_args(warnings + [passage("X", "brake", applies_to)]))
+        == ["\{\"id\":1,\"error\":\{\"code\":\"bad_request\",\"message\":\"{message}\"}}"]
+    }
+  })
+}
+
 // ## Other calls
 
 test "a refused begin drops the earlier draft, so the loads that follow can't end up in it" {
@@ -164,5 +179,21 @@ test "canceled indexing uses its draft up" {
     expect outcome(send("editor", index_call)) == "no_draft"
     expect load("editor", []) == "no_draft"
     expect listed_revisions() == [2]
+  })
+}
+
+test "the refusal of any other call leaves the draft" {
+  with_server(() => {
+    expect begin("editor", heading(1, 2)) == "ok"
+    expect load("editor", [passage("S1", "brake")]) == "ok"
+    expect outcome(call("editor", "search", search_args("NONE", words_query("brake"))))
+      == "unknown_aircraft"
+    expect set_aircraft("a", unmodified) == "bad_request"
+    expect outcome(call("editor", "fly", "\{}")) == "bad_request"
+
+    expect result_of(call("editor", "load", load_args([]))) == `{"loaded":1}`
+    expect result_of(call("editor", "load", load_args([passage("S2", "brake")]))) == `{"loaded":2}`
+    expect index("editor") == "ok"
+    expect listed_revisions() == [1]
   })
 }

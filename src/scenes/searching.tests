@@ -1,10 +1,11 @@
 // Searches, and the excerpts of their hits.
 import json
 import server/scenarios
+import ../main { with_server }
 import ./client {
   aircraft_record, before_and_after_restart, call, excerpt, excerpt_args, heading, hit_ids,
   modified, outcome, passage, publish, publish_manual, result_of, search, search_args, set_aircraft,
-  total_of, words_query,
+  total_of, unmodified, words_query,
 }
 import ./libraries { bolt_excerpt_args, with_brake_manual, with_brake_task }
 
@@ -57,6 +58,48 @@ test "a search covers the manuals of the aircraft's own model, or the one that i
   })
 }
 
+// Three manuals, which aren't published in order of name. The last is then withdrawn.
+fn with_three_manuals(scenario: fn()) {
+  with_server(() => {
+    text = "Torque the bolt."
+    expect set_aircraft("A", unmodified) == "ok"
+    publish_manual("DHC8", "SRM", 1, [passage("S", text)])
+    publish_manual("DHC8", "IPC", 4, [passage("I", text)])
+    publish_manual("DHC8", "AMM", 2, [passage("Z", text), passage("B", text)])
+    publish_manual("DHC8", "SRM", 2, [])
+    scenario()
+  })
+}
+
+test "manuals are listed and searched in order of name, and ties stay in the order loaded" {
+  with_three_manuals(() => {
+    manuals = "[{heading(2, 2)},{heading(4, 1, manual: "IPC")},{heading(2, 0, manual: "SRM")}]"
+    expect result_of(call("mechanic", "list_manuals", `{"model":"DHC8"}`))
+      == "\{\"manuals\":{manuals}}"
+    expect result_of(call("mechanic", "list_manuals", `{"model":"ATR72"}`)) == `{"manuals":[]}`
+
+    lines = call("mechanic", "search", search_args("A", words_query("bolt")))
+    expect hit_ids(lines) == ["Z", "B", "I"]
+    scores = lines[..3].map(line => json.parse(line).at("hit").at("score").json())
+    expect scores.all(score => score == scores[0])
+    expect result_of(lines[3..]) == "\{\"total\":3,\"searched\":{manuals}}"
+  })
+}
+
+test "a limit is from 0 to 10,000, and doesn't change the total" {
+  with_three_manuals(() => {
+    for (limit, hit_count) in [(0, 0), (10_000, 3)] {
+      lines = call("mechanic", "search", search_args("A", words_query("bolt"), limit))
+      expect hit_ids(lines).size == hit_count and total_of(lines) == 3
+    }
+
+    for limit in [10_001, -1] {
+      lines = call("mechanic", "search", search_args("A", words_query("bolt"), limit))
+      expect outcome(lines) == "bad_request"
+    }
+  })
+}
+
 // ## Excerpts
 
 test "an excerpt's highlights count from the start of its fragment" {
@@ -86,6 +129,17 @@ test "an excerpt is refused for an aircraft of another model" {
   with_brake_manual(() => {
     expect set_aircraft("C-FBBB", aircraft_record(model: "ATR72")) == "ok"
     expect outcome(excerpt(bolt_excerpt_args())) == "unknown_manual"
+  })
+}
+
+test "a context is from 0 to 100 words" {
+  with_three_manuals(() => {
+    bolt = words_query("bolt")
+    expect result_of(excerpt(excerpt_args("A", "Z", bolt, context: 100, revision: 2)))
+      == `{"fragments":[{"start":0,"end":16,"text":"Torque the bolt.","highlights":[{"start":11,"end":15}]}]}`
+    for context in [101, -1] {
+      expect outcome(excerpt(excerpt_args("A", "Z", bolt, context, revision: 2))) == "bad_request"
+    }
   })
 }
 

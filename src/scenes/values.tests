@@ -3,8 +3,9 @@ import json
 import server/scenarios
 import ../main { with_server }
 import ./client {
-  before_and_after_restart, excerpt, excerpt_args, passage, phrase_query, publish, result_of,
-  search, set_aircraft, unmodified, words_query,
+  before_and_after_restart, call, excerpt, excerpt_args, in_task, outcome, part_query, passage,
+  phrase_query, place, publish, read_result, read_task, result_of, search, search_args,
+  set_aircraft, unmodified, words_query,
 }
 
 with scenarios
@@ -75,5 +76,34 @@ test "an ordinal mark after a number is read as a degree sign, before and after 
         }
       }
     })
+  })
+}
+
+test "those signs are read the same way in a task that's picked up, and in nearby words" {
+  with_server(() => {
+    expect set_aircraft("A", unmodified) == "ok"
+    publish(1, [
+      in_task("T", "warning", "W", "Keep below 2·5 psi."),
+      in_task("T", "step", "S1", "Drill Ø6 mm."),
+      in_task("T", "step", "S2", "Set 2.5 psi at 40\u{ba}C."),
+    ])
+
+    expect read_task("A", "T", place("S2") + `,"query":{"phrases":["2.5 psi"]}`) == [
+      `{"id":1,"passage":{"id":"W","kind":"warning","text":"Keep below 2·5 psi.","highlights":[{"start":11,"end":18}]}}`,
+      `{"id":1,"passage":{"id":"S2","kind":"step","text":"Set 2.5 psi at 40ºC.","highlights":[{"start":4,"end":11}]}}`,
+      read_result(1, 2),
+    ]
+
+    expect search("A", `{"near":[{"words":"2·5 40","within":3}]}`) == "S2"
+    same_word_twice = search_args("A", `{"near":[{"words":"2·5 2.5","within":3}]}`)
+    expect outcome(call("mechanic", "search", same_word_twice)) == "bad_request"
+  })
+}
+
+test "a raised point in a part number is read as a point" {
+  with_texts([("K", "Fit AN3·4 now"), ("L", "Fit AN3.4 now"), ("M", "Fit AN34 now")], () => {
+    expect search("A", part_query("AN3.4")) == "K L"
+    expect search("A", part_query("AN3·4")) == "K L"
+    expect search("A", part_query("AN34")) == "M"
   })
 }
