@@ -1,20 +1,15 @@
-// One connection's open calls, and the replies that it has yet to send. Its jobs run side by side,
-// but only the connection's own task writes to the socket, so lines are never mixed.
+// One connection's open calls, and the stage that each has reached. Their jobs run side by side and
+// add replies to an Output, but only the connection's own task writes that to the socket, so lines
+// are never mixed.
 must only panic explicitly  // A panic in a shared value would end the whole server.
 
 import tasks
 import ./drafts { Manuscript }
+import ./output { Output }
 import ./protocol { CallId, GetExcerpt, ReadTask, Reply, Search }
 import ./refusal
 
 pub const max_open_calls = 8
-
-// The open calls have equal shares of the output, so a long one can't shut out a short one. Even if
-// the others have filled it, a call still gets `min_share`. A reply may be larger than any share,
-// so one in each output may overflow, and the calls take turns at that. The rest wait for the
-// client.
-const shared_output_size = 28 << 10
-const min_share = 4 << 10
 
 pub type Work =
   | search(Search)
@@ -35,8 +30,7 @@ pub shared port Calls = OpenCalls {
   has_output,
   open,
   next_job,
-  has_room,
-  join_queue,
+  ask_for_room,
   add_notice,
   finish,
   take_output,
@@ -49,13 +43,9 @@ pub shared port Calls = OpenCalls {
 pub type OpenCalls {
   changed: tasks.Notify,
   stages: Map<CallId, Stage> = Map(),
-  waiting: Deque<Job> = Deque(),
-  output: Text = "",
-  added: Map<CallId, Int> = Map(),  // how much of the output is each call's
-  has_overflowed: Bool = false,
-  queue: List<CallId> = [],  // the calls that are waiting for room, from the longest wait
+  unstarted_jobs: Deque<Job> = Deque(),
+  output: Output = Output(),
 }
-  claim every _, size in @added { 0 <= size <= @output.size }
   // Until a call is over, it can't be revived once it's canceled, or canceled once it's publishing.
   claim every method {
     every id, stage in old @stages {
@@ -67,7 +57,9 @@ pub type OpenCalls {
     every id, _ in old @stages { @stages.has(id) }
   }
   // There's no other way to add a reply, or to lose one.
-  claim every method except [add_line, add_notice, finish, take_output] { @output == old @output }
+  claim every method except [add_line, add_notice, finish, take_output] {
+    @output.text == old @output.text
+  }
 
 pub fn new() -> OpenCalls { OpenCalls { changed: tasks.Notify.new() } }
 
@@ -76,50 +68,42 @@ pub fn OpenCalls.changes(self) -> tasks.Notify { @changed }
 
 pub fn OpenCalls.is_open(self, id: CallId) -> Bool { @stages.has(id) }
 pub fn OpenCalls.is_over_limit(self) -> Bool { @stages.size > max_open_calls }
-pub fn OpenCalls.is_idle(self) -> Bool { @stages.is_empty() and @output.is_empty() }
-pub fn OpenCalls.has_output(self) -> Bool { not @output.is_empty() }
+pub fn OpenCalls.is_idle(self) -> Bool { @stages.is_empty() and @output.text.is_empty() }
+pub fn OpenCalls.has_output(self) -> Bool { not @output.text.is_empty() }
 
 // The id mustn't be that of an open call.
 pub fn OpenCalls.open(edit self, take job: Job) {
   if @stages.has(job.id) { panic("the connection refuses an id that's in use") }
   @stages[job.id] = if job.work is :index(_) { :indexing } else { :reading }
-  @waiting.push_back(job)
+  @unstarted_jobs.push_back(job)
   @changed.wake_all()
 }
 
-pub fn OpenCalls.next_job(edit self) -> Job? { @waiting.pop_front() }
+pub fn OpenCalls.next_job(edit self) -> Job? { @unstarted_jobs.pop_front() }
 
 // ## Replies
+// output.stet says when each may go.
 
-// Whether a call may now add a reply of this size.
-pub fn OpenCalls.has_room(self, id: CallId, size: Size) -> Bool {
-  @fits_share(id, size) or (not @has_overflowed and (@queue.first() else id) == id)
+// Waits until a call may add a reply of this size. Returns false if it's interrupted.
+pub fn wait_for_room(id: CallId, size: Size) -> Bool {
+  // Most replies have room at once, and needn't set a wait up.
+  Calls.ask_for_room(id, size)
+    or Calls.changes().wait_until(forever, () => Calls.ask_for_room(id, size))
 }
 
-fn OpenCalls.fits_share(self, id: CallId, size: Size) -> Bool {
-  share = if @output.size < shared_output_size - size {
-    max(shared_output_size / max(@stages.size, 1), min_share)
-  } else {
-    min_share
-  }
-
-  (@added.get(id) else 0) <= share - size
+pub fn OpenCalls.ask_for_room(edit self, id: CallId, size: Size) -> Bool {
+  @output.ask_for_room(id, size, @stages.size)
 }
-
-// The call keeps its place until it adds a reply.
-pub fn OpenCalls.join_queue(edit self, id: CallId) { @queue.push_unique(id) }
 
 fn OpenCalls.add_line(edit self, id: CallId, line: Str) {
-  if not @fits_share(id, line.size) { @has_overflowed = true }
-  @output.add(line)
-  @added.get_or_insert(id, 0) += line.size
-  @queue.retain(other => other != id)
+  @output.add(id, line, @stages.size)
   @changed.wake_all()
 }
 
 pub fn OpenCalls.add_notice(edit self, id: CallId, line: Str) {
   // No hit, passage or progress notice follows a cancel, and no other is lost.
-  claim @output == if (old self).is_canceled(id) { old @output } else { old @output + line }
+  claim @output.text
+    == if (old self).is_canceled(id) { old @output.text } else { old @output.text + line }
 
   if @is_canceled(id) { return }
   @add_line(id, line)
@@ -129,9 +113,9 @@ pub fn OpenCalls.add_notice(edit self, id: CallId, line: Str) {
 pub fn OpenCalls.finish(edit self, id: CallId, line: Str) {
   // A canceled call ends with the error `canceled`, whatever its job came up with.
   claim if (old self).is_canceled(id) {
-    @output == old @output + Reply.error(refusal.canceled()).to_line(id)
+    @output.text == old @output.text + Reply.error(refusal.canceled()).to_line(id)
   } else {
-    @output == old @output + line
+    @output.text == old @output.text + line
   }
 
   claim not @is_open(id)
@@ -144,12 +128,10 @@ pub fn OpenCalls.finish(edit self, id: CallId, line: Str) {
 }
 
 pub fn OpenCalls.take_output(edit self) -> Text {
-  claim result == old @output and @output.is_empty()
+  claim result == old @output.text and @output.text.is_empty()
 
-  @added.clear()
-  @has_overflowed = false
   @changed.wake_all()
-  replace(edit @output, "")
+  @output.take_text()
 }
 
 // ## Canceling

@@ -2,7 +2,7 @@
 import cores
 import tasks
 import server/saved_state
-import ./calls { Calls, Job }
+import ./calls { Calls, Job, wait_for_room }
 import ./drafts { Manuscript, RevisionNumber }
 import ./excerpts { are_highlights_of }
 import ./fleet { Aircraft, Name }
@@ -65,16 +65,8 @@ fn notify(id: CallId, take notice: Reply) fails Refusal {
 
   next_line = notice.to_line(id)
   _ = take notice  // A stalled call holds just one copy.
-  has_room = Calls.has_room(id, next_line.size) or wait_for_room(id, next_line.size)
-  if not has_room { fail refusal.interrupted() }
+  if not wait_for_room(id, next_line.size) { fail refusal.interrupted() }
   Calls.add_notice(id, next_line)
-}
-
-// Returns false if it's interrupted. The call holds its place until it adds the reply, so no other
-// takes the room meanwhile.
-fn wait_for_room(id: CallId, size: Size) -> Bool {
-  Calls.join_queue(id)
-  Calls.changes().wait_until(forever, () => Calls.has_room(id, size))
 }
 
 spec fn has_looked_up(

@@ -5,6 +5,7 @@ import server/config
 import server/listener
 import ./calls { Calls, Job }
 import ./jobs
+import ./output
 import ./protocol { Reply }
 import ./refusal { Refusal }
 import ./session { Session }
@@ -30,10 +31,7 @@ fn converse(edit connection: listener.Connection, editors: config.Tokens) {
   var client = Session(connection.socket, editors)
   var opened = 0  // calls in a row, since output was last sent
   loop {
-    // Calls that arrive together are opened together, or the last would wait for an output to be
-    // read for each of the others.
-    is_in_burst = 0 < opened < calls.max_open_calls and connection.buffered().has('\n')
-    if not is_in_burst or Calls.is_over_limit() {
+    if not output.is_in_burst(opened, connection.buffered()) or Calls.is_over_limit() {
       connection.send(Calls.take_output())
       opened = 0
     }
