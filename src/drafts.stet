@@ -74,15 +74,16 @@ pub fn Draft.new(heading: Heading) -> Draft {
 
 pub fn Draft.passage_count(self) -> Size { @ids.size }
 
-// Adds all of the passages, or none of them.
-pub fn Draft.add(edit self, take more: List<Passage>) fails Refusal {
-  claim if fails { identical(self, old self) }
+// Returns the draft with these passages at its end. It uses this one up, so a load that's refused
+// leaves no draft to go on with.
+pub fn Draft.with_load(take self, take more: List<Passage>) -> Draft fails Refusal {
   claim if succeeds {
-    @heading == old @heading and @passages() == (old self).passages() + more
+    result.heading == old @heading and result.passages() == (old self).passages() + more
   }
 
+  // The order of these checks decides which of several faults an editor is told of.
   @check_passages(more)
-  @check_warning_counts(more)
+  @count_warnings(more)
   sizes = more.map(passage => json.encode(passage).size)
   if @size + sizes.sum() > max_revision_size {
     fail Refusal(:bad_request, "a revision can't be over {max_revision_size >> 20} MiB")
@@ -93,6 +94,8 @@ pub fn Draft.add(edit self, take more: List<Passage>) fails Refusal {
 
     @push(passage, sizes[at])
   }
+
+  self
 }
 
 fn Draft.check_passages(self, more: [Passage]) fails Refusal {
@@ -116,11 +119,10 @@ fn Draft.check_passages(self, more: [Passage]) fails Refusal {
   }
 }
 
-fn Draft.check_warning_counts(self, more: [Passage]) fails Refusal {
-  var counts = Map<Name, Int>()
+fn Draft.count_warnings(edit self, more: [Passage]) fails Refusal {
   for passage in more {
     if passage.kind == :warning and passage.task is some(task) {
-      edit count = counts.get_or_insert(task, @warning_counts.get(task) else 0)
+      edit count = @warning_counts.get_or_insert(task, 0)
       count += 1
       if count > max_warnings_per_task {
         fail Refusal(
@@ -146,7 +148,6 @@ fn Draft.push(edit self, take passage: Passage, size: Size) {
   }
 
   @ids.add(passage.id)
-  if passage.kind == :warning and passage.task is some(task) { @warning_counts.increment(task) }
   @size += size
   @last_batch_size += size
   @batches[@batches.size - 1].push(Frozen.of(passage))

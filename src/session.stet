@@ -110,9 +110,9 @@ pub fn Session.answer(edit self, envelope: Envelope) -> Answer fails Refusal {
     }
     :load(args) => {
       // The draft is only put back once the load has gone in.
-      var draft = @draft.take() else fail no_draft()
+      earlier = @draft.take() else fail no_draft()
       memory.check_room_to_grow()
-      draft.add(args.passages)
+      draft = earlier.with_load(args.passages)
       count = draft.passage_count()
       @draft = draft
       :now(:loaded(count))
