@@ -106,34 +106,44 @@ pub type Call =
   | read_task(ReadTask)
   | cancel(Cancel)
 
-pub fn Call.needs_editor(self) -> Bool {
-  match self {
-    :set_aircraft(_) | :begin(_) | :load(_) | :index(_) => true
-    :sign_in(_) | :get_aircraft(_) | :list_manuals(_) | :cancel(_) => false
-    :search(_) | :excerpt(_) | :read_task(_) => false
-  }
+// What's known of a call from its name alone, even if its arguments turn out to be wrong.
+pub table CallName | needs_editor: Bool | takes_draft: Bool {
+  sign_in          | false              | false
+  set_aircraft     | true               | false
+  get_aircraft     | false              | false
+  list_manuals     | false              | false
+  begin            | true               | true
+  load             | true               | true
+  index            | true               | true
+  search           | false              | false
+  excerpt          | false              | false
+  read_task        | false              | false
+  cancel           | false              | false
 }
 
 pub fn parse_envelope(line: [u8]) -> Envelope fails Refusal { decode<Envelope>(line) }
 
+pub fn Envelope.call_name(self) -> CallName fails Refusal {
+  CallName.from_name(@call) else fail Refusal(:bad_request, "there's no such call")
+}
+
 pub fn Envelope.parse_call(self) -> Call fails Refusal {
   written = @args?.text() else "null"
   args = if written == "null" { "\{}" } else { written }
-  match @call {
-    "sign_in" => :sign_in(decode<SignIn>(args))
+  match @call_name() {
+    :sign_in => :sign_in(decode<SignIn>(args))
     // allow(mass-assignment): an editor sets the whole of an aircraft's record.
-    "set_aircraft" => :set_aircraft(decode<SetAircraft>(args))
-    "get_aircraft" => :get_aircraft(decode<GetAircraft>(args))
-    "list_manuals" => :list_manuals(decode<ListManuals>(args))
-    "begin" => :begin(decode<Heading>(args))
+    :set_aircraft => :set_aircraft(decode<SetAircraft>(args))
+    :get_aircraft => :get_aircraft(decode<GetAircraft>(args))
+    :list_manuals => :list_manuals(decode<ListManuals>(args))
+    :begin => :begin(decode<Heading>(args))
     // allow(mass-assignment): an editor writes the whole of a passage.
-    "load" => :load(decode<SentLoad>(args).to_load())
-    "index" => :index(decode<NoArgs>(args))
-    "search" => :search(decode<Search>(args))
-    "excerpt" => :excerpt(decode<GetExcerpt>(args))
-    "read_task" => :read_task(decode<ReadTask>(args))
-    "cancel" => :cancel(decode<Cancel>(args))
-    else => fail Refusal(:bad_request, "there's no such call")
+    :load => :load(decode<SentLoad>(args).to_load())
+    :index => :index(decode<NoArgs>(args))
+    :search => :search(decode<Search>(args))
+    :excerpt => :excerpt(decode<GetExcerpt>(args))
+    :read_task => :read_task(decode<ReadTask>(args))
+    :cancel => :cancel(decode<Cancel>(args))
   }
 }
 

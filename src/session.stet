@@ -83,12 +83,13 @@ pub fn Session.answer(edit self, envelope: Envelope) -> Answer fails Refusal {
     envelope.parse_call() returns :cancel(args) and Calls.cancel(id: args.id) returned was_in_time
   }
 
-  call = envelope.parse_call() catch e {
-    if envelope.call is "begin" | "load" | "index" { @draft = none }
-    fail e
-  }
+  // This is the only place where a draft leaves the session. It's gone unless the call puts one
+  // back below, so any refusal drops it, even for wrong arguments.
+  call_name = envelope.call_name()
+  taken = if call_name.takes_draft { @draft.take() } else { none }
 
-  if call.needs_editor() and not @is_editor { fail Refusal(:forbidden, "sign in first") }
+  call = envelope.parse_call()
+  if call_name.needs_editor and not @is_editor { fail Refusal(:forbidden, "sign in first") }
 
   match take call {
     :sign_in(args) => {
@@ -103,14 +104,12 @@ pub fn Session.answer(edit self, envelope: Envelope) -> Answer fails Refusal {
     :list_manuals(args) =>
       :now(:manuals(database.state().revisions_for(args.model).map(revision => revision.heading)))
     :begin(heading) => {
-      @draft = none
       database.state().check_is_newer(heading)
       @draft = Draft(heading)
       :now(:done)
     }
     :load(args) => {
-      // The draft is only put back once the load has gone in.
-      earlier = @draft.take() else fail no_draft()
+      earlier = taken else fail no_draft()
       memory.check_room_to_grow()
       draft = earlier.with_load(args.passages)
       count = draft.passage_count()
@@ -118,8 +117,12 @@ pub fn Session.answer(edit self, envelope: Envelope) -> Answer fails Refusal {
       :now(:loaded(count))
     }
     :index(_) => {
-      manuscript = (@draft else fail no_draft()).manuscript()
-      @draft = none
+      draft = taken else fail no_draft()
+      manuscript = draft.manuscript() catch incomplete {
+        @draft = draft  // The rest of its passages can still be loaded.
+        fail incomplete
+      }
+
       :later(:index(Frozen.of(manuscript)))
     }
     :search(args) => :later(:search(args))
