@@ -11,21 +11,27 @@ fn is_visible(char: Char) -> Bool { Int(char) < 128 or not unicode.is_default_ig
 fn visible_before(chars: [Char], at: Size) -> Char? { chars[..at].last_where(is_visible) }
 fn visible_after(chars: [Char], at: Size) -> Char? { chars[at + 1..].first_where(is_visible) }
 
+// There are two meanings of "digit". A sign is read by the digits of any script, such as the ６ of
+// "Ø６". But only ASCII's hold a number together over a point or a comma, so "２.５" is two words.
+// Using one test for both would change what searches find.
+fn is_any_script_digit(char: Char?) -> Bool { char is some(digit) and unicode.is_digit(digit) }
+fn is_ascii_digit(char: Char?) -> Bool { char is some('0'..='9') }
+
 // Whether character `at` is all there is to see between two digits, as the space in "1 1/2" is.
 pub fn is_between_digits(chars: [Char], at: Size) -> Bool {
-  visible_before(chars, at) is some(before)
-    and visible_after(chars, at) is some(after)
-    and unicode.is_digit(before)
-    and unicode.is_digit(after)
+  is_any_script_digit(visible_before(chars, at)) and is_any_script_digit(visible_after(chars, at))
 }
 
 // Returns what character `at` stands for. Some manuals print a decimal point raised, and the signs
 // for a diameter and a degree are often typed as the letters that look like them.
+//
+// It's `inline` because it's run on every character that's indexed. As a call, it made indexing 9%
+// slower.
 inline fn read_at(chars: [Char], at: Size) -> Char {
   match chars[at] {
     '·' if is_between_digits(chars, at) => '.'
     'Ø' | 'ø' if is_before_number(chars, at) => '⌀'
-    'º' if visible_before(chars, at) is some(before) and unicode.is_digit(before) => '°'
+    'º' if is_any_script_digit(visible_before(chars, at)) => '°'
     char => char
   }
 }
@@ -34,8 +40,7 @@ inline fn read_at(chars: [Char], at: Size) -> Char {
 fn is_before_number(chars: [Char], at: Size) -> Bool {
   skipped = chars[at + 1..].find_where(is_visible) else return false
   next = at + 1 + skipped
-  first = if chars[next] == '.' { visible_after(chars, next) } else { chars[next] }
-  first is some(char) and unicode.is_digit(char)
+  is_any_script_digit(if chars[next] == '.' { visible_after(chars, next) } else { chars[next] })
 }
 
 // A word's `term` is what it's looked up by.
@@ -54,8 +59,8 @@ pub spec fn are_in_order(words: [Word], chars: [Char]) -> Bool {
     }
 }
 
-// A word is a run of characters of one kind, so "m²" is two words.
-type Kind = gap | ordinary | raised
+// A word is a run of characters of one class, so "m²" is two words.
+type CharClass = gap | ordinary | raised
 
 fn is_raised_digit(char: Char) -> Bool { char is '⁰' | '¹' | '²' | '³' | '⁴'..='⁹' }
 
@@ -65,24 +70,24 @@ pub fn split(chars: [Char]) -> List<Word> {
   claim are_in_order(result, chars)
   claim every word in result { word.term == term_for(chars[word.span.start..word.span.end]) }
 
-  var found = List<Word>(), start: Size = 0, kind: Kind = :gap
+  var found = List<Word>(), start: Size = 0, class: CharClass = :gap
   for at in 0..chars.size {
     invariant are_in_order(found, chars)
-      and (start < at or (at == 0 and start == 0 and kind == :gap))
-    invariant kind != :raised or is_raised_digit(chars[start])
+      and (start < at or (at == 0 and start == 0 and class == :gap))
+    invariant class != :raised or is_raised_digit(chars[start])
     invariant every word in found {
       word.span.end < start
-        or (word.span.end == start and (kind != :ordinary or is_raised(word, chars)))
+        or (word.span.end == start and (class != :ordinary or is_raised(word, chars)))
     }
 
-    next = kind_of(chars, at, previous: kind)
-    if next == kind { continue }
-    if kind != :gap { found.push(word_in(chars, Span { start, end: at })) }
+    next = class_of(chars, at, previous: class)
+    if next == class { continue }
+    if class != :gap { found.push(word_in(chars, Span { start, end: at })) }
     start = at
-    kind = next
+    class = next
   }
 
-  if kind != :gap { found.push(word_in(chars, Span { start, end: chars.size })) }
+  if class != :gap { found.push(word_in(chars, Span { start, end: chars.size })) }
   found
 }
 
@@ -98,16 +103,18 @@ fn word_in(chars: [Char], run: Span) -> Word {
 }
 
 // A number keeps its point and its commas, so that "5 psi" isn't found in "2.5 psi" or ".5 psi".
-fn kind_of(chars: [Char], at: Size, previous: Kind) -> Kind {
+fn class_of(chars: [Char], at: Size, previous: CharClass) -> CharClass {
   char = read_at(chars, at)
   match char {
     'a'..='z' | 'A'..='Z' | '0'..='9' => :ordinary
     ' ' => :gap
     ',' | '.' => {
+      // The neighbors needn't go through `read_at`. It never makes or changes a digit, and only
+      // makes a point between two digits, which one that's next to this character can't be.
       before = visible_before(chars, at)
       starts_number = char == '.' and previous == :gap and before != '.'
-      is_in_number = visible_after(chars, at)?.is_digit() == true
-        and (before?.is_digit() == true or starts_number)
+      is_in_number =
+        is_ascii_digit(visible_after(chars, at)) and (is_ascii_digit(before) or starts_number)
       if is_in_number { :ordinary } else { :gap }
     }
     _ if not is_visible(char) => previous
@@ -121,10 +128,15 @@ fn kind_of(chars: [Char], at: Size, previous: Kind) -> Kind {
 }
 
 // Drops case and accents, and the ligatures and invisible characters that text from a PDF has.
+//
+// It doesn't need the word's surroundings, since `split` has already used those. A raised point is
+// only left in a word if it's a decimal point, and an Ø or an º only if it's a letter.
 fn term_for(word: [Char]) -> Text {
   var term = ""
-  for at, char in word {
-    if is_visible(char) { term.push_char(read_at(word, at).lower_ascii()) }
+  for char in word {
+    if is_visible(char) {
+      term.push_char(if char == '·' { '.' } else { char.lower_ascii() })
+    }
   }
 
   if term.is_ascii() { term } else { text_search.fold(unicode.fold_full(unicode.nfc(term))) }
