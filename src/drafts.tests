@@ -1,4 +1,4 @@
-import ./passages { Effectivity }
+import ./passages { Group }
 
 fn draft_of(passage_count: PassageCount) -> Draft {
   Draft(Heading { model: "DHC8", manual: "AMM", revision: 1, passage_count })
@@ -12,7 +12,7 @@ fn draft_after(passage_count: PassageCount, loads: [List<Passage>]) -> Draft {
 }
 
 fn passage(id: Name, text: Str = "Check the brakes.") -> Passage {
-  Passage { id, text, applies_to: [Effectivity { first_serial: 1 }] }
+  Passage { id, text, applies_to: [Group { first_serial: 1 }] }
 }
 
 test "a draft makes a manuscript only once every passage has arrived" {

@@ -1,4 +1,4 @@
-import ./passages { Effectivity }
+import ./passages { Group }
 import ./plain_parts { Symbol, scan, text_of }
 import ./queries { Nearby, Query }
 import ./samples { Drawn, aircraft, drawn_revision, for_all, revision_of }
@@ -212,7 +212,7 @@ test "a part number ends at a blank line, or at a space after its hyphen" {
 }
 
 test "there's no excerpt of a passage that a search wouldn't return" {
-  late = Passage { ..for_all("LATE", "brake"), applies_to: [Effectivity { first_serial: 2 }] }
+  late = Passage { ..for_all("LATE", "brake"), applies_to: [Group { first_serial: 2 }] }
   revision = revision_of([late, for_all("OTHER", "brake")])
   clauses = Query { words: "brake wear" }.clauses()
   expect excerpt(revision.value, aircraft(1), "LATE", clauses, none) fails Refusal {

@@ -1,7 +1,7 @@
 // A scene is a test that runs the real main on a simulated network, disk and clock. Those of
 // starting and stopping are here, and the rest are in scenes/, by subject.
 import server/scenarios { checkpoint, send_sigterm, set_disk_fault }
-import ./passages { Effectivity, Passage }
+import ./passages { Group, Passage }
 import ./samples
 import ./scenes/client {
   aircraft_record, heading, index, modified, search, send, set_aircraft, sign_in, token,
@@ -25,10 +25,10 @@ pub fn with_server(scenario: fn()) {
 // Saves a group that has one spelling installed and another not installed. An earlier release could
 // do that, though `load` now refuses it.
 fn save_both_spellings() {
-  both = Effectivity { first_serial: 1, installed: ["SB32-1"], not_installed: ["SB-32-1"] }
+  both = Group { first_serial: 1, installed: ["SB32-1"], not_installed: ["SB-32-1"] }
   revision = samples.revision_of([
     Passage { id: "BOTH", text: "bolt", applies_to: [both] },
-    Passage { id: "LATE", text: "bolt", applies_to: [both, Effectivity { first_serial: 8 }] },
+    Passage { id: "LATE", text: "bolt", applies_to: [both, Group { first_serial: 8 }] },
     samples.for_all("ALL", "bolt"),
   ])
 

@@ -10,7 +10,7 @@ pub type PassageText = Text where it.size <= max_text_size, "can't be over 60,00
 
 // A group of aircraft, such as "serial numbers 1 to 120, after SB-1 and before SB-2". Both ends of
 // the range are included, and with no `last_serial` it takes in all later aircraft.
-pub data Effectivity is Json {
+pub data Group is Json {
   first_serial: Serial,
   last_serial: Serial? = none,
   installed: List<Name> = [],
@@ -24,7 +24,7 @@ pub type Kind = title | warning | step
 pub data Passage is Json {
   id: Name,
   text: PassageText,
-  applies_to: List<Effectivity>,
+  applies_to: List<Group>,
   task: Name? = none,
   kind: Kind? = none,
 }
@@ -34,7 +34,7 @@ pub fn Passage.kind_in_task(self) -> Kind? {
   if @task is none { none } else { @kind else :step }
 }
 
-fn Effectivity.includes(self, configuration: Configuration) -> Bool {
+fn Group.includes(self, configuration: Configuration) -> Bool {
   serial = configuration.aircraft.serial
   if serial < @first_serial { return false }
   if @last_serial is some(last) and serial > last { return false }
@@ -98,7 +98,7 @@ pub proof fn spelling_never_matters(
   prove is_meant_for(respelled_passage, aircraft) == is_meant_for(passage, aircraft)
 }
 
-spec fn is_same_group(a: Effectivity, b: Effectivity) -> Bool {
+spec fn is_same_group(a: Group, b: Group) -> Bool {
   a.first_serial == b.first_serial
     and a.last_serial == b.last_serial
     and are_same_modifications(a.installed, b.installed)

@@ -1,12 +1,11 @@
 import ./samples { aircraft }
 
-fn passage_for(take groups: List<Effectivity>) -> Passage {
+fn passage_for(take groups: List<Group>) -> Passage {
   Passage { id: "P", text: "", applies_to: groups }
 }
 
 test "a range includes both of its ends, and may have no upper one" {
-  passage =
-    passage_for([Effectivity { first_serial: 9 }, Effectivity { first_serial: 3, last_serial: 5 }])
+  passage = passage_for([Group { first_serial: 9 }, Group { first_serial: 3, last_serial: 5 }])
   serials: List<Serial> = [0, 2, 3, 5, 6, 8, 9, Int.max_value()]
   expect serials.filter(serial => passage.is_applicable(Configuration(aircraft(serial))))
     == [3, 5, 9, Int.max_value()]
@@ -14,8 +13,8 @@ test "a range includes both of its ends, and may have no upper one" {
 
 test "a group's conditions all have to hold, and only within its own range" {
   passage = passage_for([
-    Effectivity { first_serial: 1, last_serial: 9, installed: ["A", "B"], not_installed: ["C"] },
-    Effectivity { first_serial: 10 },
+    Group { first_serial: 1, last_serial: 9, installed: ["A", "B"], not_installed: ["C"] },
+    Group { first_serial: 10 },
   ])
   expect passage.is_applicable(Configuration(aircraft(5, ["A", "B"])))
   expect passage.is_applicable(Configuration(aircraft(5, ["D", "B", "A"])))
@@ -26,14 +25,14 @@ test "a group's conditions all have to hold, and only within its own range" {
 }
 
 test "conditions that no aircraft could meet are a mistake" {
-  expect passage_for([Effectivity { first_serial: 4, last_serial: 4 }]).mistake() is none
+  expect passage_for([Group { first_serial: 4, last_serial: 4 }]).mistake() is none
   expect passage_for([]).mistake() is not none
 
   impossible = each(
-    Effectivity { first_serial: 5, last_serial: 4 },
-    Effectivity { first_serial: 1, installed: ["A", "B"], not_installed: ["B"] },
+    Group { first_serial: 5, last_serial: 4 },
+    Group { first_serial: 1, installed: ["A", "B"], not_installed: ["B"] },
   )
-  expect passage_for([Effectivity { first_serial: 1 }, impossible]).mistake() is not none
+  expect passage_for([Group { first_serial: 1 }, impossible]).mistake() is not none
 }
 
 // ## Spellings
@@ -57,11 +56,11 @@ fn Spelling.name(self) -> Name {
 test "only a separator between two digits tells modifications apart" (a: Spelling, b: Spelling) {
   is_same = a.inner == b.inner
   plane = aircraft(1, [a.name()])
-  after = Effectivity { first_serial: 1, installed: [b.name()] }
-  before = Effectivity { first_serial: 1, not_installed: [b.name()] }
+  after = Group { first_serial: 1, installed: [b.name()] }
+  before = Group { first_serial: 1, not_installed: [b.name()] }
   expect passage_for([after]).is_applicable(Configuration(plane)) == is_same
   expect passage_for([before]).is_applicable(Configuration(plane)) == not is_same
 
-  both = Effectivity { ..before, installed: [a.name()] }
+  both = Group { ..before, installed: [a.name()] }
   expect (passage_for([both]).mistake() is not none) == is_same
 }

@@ -4,7 +4,7 @@ import ./drafts { Heading, RevisionNumber }
 import ./excerpts { Context, Fragment }
 import ./fleet { Aircraft, Name, Serial }
 import ./manual_tasks { Warning }
-import ./passages { Effectivity, Kind, Passage, PassageText }
+import ./passages { Group, Kind, Passage, PassageText }
 import ./queries { Query }
 import ./refusal { Refusal }
 import ./spans { Span }
@@ -49,7 +49,7 @@ fn SentLoad.to_load(self) -> Load {
     passages: @passages.map(sent => Passage {
       id: sent.id,
       text: sent.text,
-      applies_to: sent.applies_to.map(group => Effectivity {
+      applies_to: sent.applies_to.map(group => Group {
         first_serial: group.first_serial,
         last_serial: group.last_serial,
         installed: group.installed else [],

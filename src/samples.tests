@@ -1,7 +1,7 @@
 // Small manuals for the other tests.
 import ./drafts { Heading, Manuscript }
 import ./fleet { Aircraft, Name, Serial }
-import ./passages { Effectivity, Kind, Passage }
+import ./passages { Group, Kind, Passage }
 import ./revisions { Revision }
 import ./segments
 
@@ -10,7 +10,7 @@ pub fn aircraft(serial: Serial, modifications: [Name] = []) -> Aircraft {
 }
 
 pub fn for_all(id: Name, text: Str) -> Passage {
-  Passage { id, text, applies_to: [Effectivity { first_serial: 0 }] }
+  Passage { id, text, applies_to: [Group { first_serial: 0 }] }
 }
 
 // Each segment has only two passages, so that even a small revision has several.
@@ -45,7 +45,7 @@ pub fn drawn_revision(drawn: [Drawn]) -> Frozen<Revision> {
   revision_of(List.filled_by(drawn.size, at => Passage {
     id: "{at}",
     text: drawn[at].text(at),
-    applies_to: [Effectivity { first_serial: if drawn[at].is_late { 2 } else { 1 } }],
+    applies_to: [Group { first_serial: if drawn[at].is_late { 2 } else { 1 } }],
     task: drawn[at].place.map(place => Name(place.0.number)),
     kind: if drawn[at].place is some((_, kind)) { kind } else { none },
   }))

@@ -1,5 +1,5 @@
 import ./fleet
-import ./passages { Effectivity }
+import ./passages { Group }
 import ./queries { Query }
 import ./samples { Drawn, Task, aircraft, drawn_revision, for_all, revision_of }
 
@@ -38,7 +38,7 @@ type Condition = either | before | after
 data Sample { tokens: List<Token>, first: Small, last: Small?, condition: Condition }
 
 fn Sample.passage(self, id: Int) -> Passage {
-  group = Effectivity {
+  group = Group {
     first_serial: @first,
     last_serial: @last.map(last => fleet.Serial(last)),
     installed: if @condition is :after { ["SB-1"] } else { [] },
