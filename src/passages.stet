@@ -1,4 +1,5 @@
 // A passage of a manual, and the rule for which aircraft it applies to.
+import format
 import json { Json }
 import ./fleet { Aircraft, Configuration, Name, Serial, is_listed, modification_key }
 
@@ -10,11 +11,38 @@ pub type PassageText = Text where it.size <= max_text_size, "can't be over 60,00
 
 // A group of aircraft, such as "serial numbers 1 to 120, after SB-1 and before SB-2". Both ends of
 // the range are included, and with no `last_serial` it takes in all later aircraft.
-pub data Group is Json {
+pub data Group {
   first_serial: Serial,
   last_serial: Serial? = none,
   installed: List<Name> = [],
   not_installed: List<Name> = [],
+}
+
+// A group in JSON. A client may send null for either list, which a strict reader only takes for an
+// optional. Making Group's own lists optional would change the saved data.
+data SentGroup is Json {
+  first_serial: Serial,
+  last_serial: Serial?,
+  installed: List<Name>?,
+  not_installed: List<Name>?,
+}
+
+pub Group is Json {
+  fn get_from<I: format.Reader of json.In>(edit input: I, depth: format.Levels) -> Group? {
+    sent = try SentGroup.get_from(edit input, depth)
+    Group {
+      first_serial: sent.first_serial,
+      last_serial: sent.last_serial,
+      installed: sent.installed else [],
+      not_installed: sent.not_installed else [],
+    }
+  }
+
+  // Both lists are always written, since a revision's size counts them.
+  fn put_to(self, edit out: json.Out, depth: format.Levels) {
+    Group { first_serial, last_serial, installed, not_installed } = self
+    SentGroup { first_serial, last_serial, installed, not_installed }.put_to(edit out, depth)
+  }
 }
 
 pub type Kind = title | warning | step

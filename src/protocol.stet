@@ -2,9 +2,9 @@
 import json { Json }
 import ./drafts { Heading, RevisionNumber }
 import ./excerpts { Context, Fragment }
-import ./fleet { Aircraft, Name, Serial }
+import ./fleet { Aircraft, Name }
 import ./manual_tasks { Warning }
-import ./passages { Group, Kind, Passage, PassageText }
+import ./passages { Kind, Passage }
 import ./queries { Query }
 import ./refusal { Refusal }
 import ./spans { Span }
@@ -22,44 +22,9 @@ pub data SignIn is Json { token: Text }
 pub data SetAircraft is Json { name: Name, aircraft: Aircraft }
 pub data GetAircraft is Json { name: Name }
 pub data ListManuals is Json { model: Name }
-pub data Load { passages: List<Passage> }
+pub data Load is Json { passages: List<Passage> }
 pub data Cancel is Json { id: CallId }
 data NoArgs is Json {}
-
-// A load as it's sent. A saved group always has both of its lists, so it can't be read directly.
-data SentLoad is Json { passages: List<SentPassage> }
-
-data SentPassage {
-  id: Name,
-  text: PassageText,
-  applies_to: List<SentGroup>,
-  task: Name?,
-  kind: Kind?,
-}
-
-data SentGroup {
-  first_serial: Serial,
-  last_serial: Serial?,
-  installed: List<Name>?,
-  not_installed: List<Name>?,
-}
-
-fn SentLoad.to_load(self) -> Load {
-  Load {
-    passages: @passages.map(sent => Passage {
-      id: sent.id,
-      text: sent.text,
-      applies_to: sent.applies_to.map(group => Group {
-        first_serial: group.first_serial,
-        last_serial: group.last_serial,
-        installed: group.installed else [],
-        not_installed: group.not_installed else [],
-      }),
-      task: sent.task,
-      kind: sent.kind,
-    }),
-  }
-}
 
 pub type HitLimit = Int where 0 <= it <= 10_000
 
@@ -138,7 +103,7 @@ pub fn Envelope.parse_call(self) -> Call fails Refusal {
     :list_manuals => :list_manuals(decode<ListManuals>(args))
     :begin => :begin(decode<Heading>(args))
     // allow(mass-assignment): an editor writes the whole of a passage.
-    :load => :load(decode<SentLoad>(args).to_load())
+    :load => :load(decode<Load>(args))
     :index => :index(decode<NoArgs>(args))
     :search => :search(decode<Search>(args))
     :excerpt => :excerpt(decode<GetExcerpt>(args))

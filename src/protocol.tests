@@ -7,7 +7,7 @@ fn line_for(call: Call) -> Text {
     :get_aircraft(args) => ("get_aircraft", json.encode(args))
     :list_manuals(args) => ("list_manuals", json.encode(args))
     :begin(args) => ("begin", json.encode(args))
-    :load(args) => ("load", json.object().put("passages", args.passages).finish())
+    :load(args) => ("load", json.encode(args))
     :index(args) => ("index", json.encode(args))
     :search(args) => ("search", json.encode(args))
     :excerpt(args) => ("excerpt", json.encode(args))
