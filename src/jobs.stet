@@ -10,8 +10,8 @@ import ./manual_tasks { is_task_from, joined }
 import ./memory
 import ./passages { Passage }
 import ./protocol {
-  CallId, Extract, Found, GetExcerpt, Progress, ReadTask, Reply, Result, Search, Summary,
-  TaskPassage, TaskSummary,
+  CallId, SentExcerpt, SentHit, GetExcerpt, Progress, ReadTask, Reply, Result, Search,
+  SearchSummary, TaskPassage, TaskSummary,
 }
 import ./queries { Clauses }
 import ./refusal { Refusal }
@@ -130,20 +130,21 @@ fn rank_on_helper(
     else fail refusal.interrupted()
 }
 
-fn send_hits(id: CallId, library: [Frozen<Revision>], ranking: Ranking) -> Summary fails Refusal {
+fn send_hits(id: CallId, library: [Frozen<Revision>], ranking: Ranking) -> SearchSummary
+    fails Refusal {
   // It sends the hits in order, each under its own manual and revision, and no others.
   claim before notify(to, notice) {
     to == id
       and ranking.hits.get(notify.calls.size) is some(hit)
       and library.get(hit.manual) is some(revision)
-      and notice is :hit(found)
-      and found.manual == revision.heading.manual
-      and found.revision == revision.heading.revision
-      and found.passage == hit.passage.id
-      and identical(found.score, hit.score)
-      and found.task == hit.passage.task
-      and found.kind == hit.passage.kind_in_task()
-      and found.title == hit.title
+      and notice is :hit(sent)
+      and sent.manual == revision.heading.manual
+      and sent.revision == revision.heading.revision
+      and sent.passage == hit.passage.id
+      and identical(sent.score, hit.score)
+      and sent.task == hit.passage.task
+      and sent.kind == hit.passage.kind_in_task()
+      and sent.title == hit.title
   }
 
   claim if succeeds {
@@ -156,7 +157,7 @@ fn send_hits(id: CallId, library: [Frozen<Revision>], ranking: Ranking) -> Summa
   searched = library.map(revision => revision.heading)
   for hit in ranking.hits {
     heading = searched[hit.manual]
-    notify(id, :hit(Found {
+    notify(id, :hit(SentHit {
       manual: heading.manual,
       revision: heading.revision,
       passage: hit.passage.id,
@@ -167,7 +168,7 @@ fn send_hits(id: CallId, library: [Frozen<Revision>], ranking: Ranking) -> Summa
     }))
   }
 
-  Summary { total: ranking.total, searched }
+  SearchSummary { total: ranking.total, searched }
 }
 
 fn run_excerpt(args: GetExcerpt) -> Result fails Refusal {
@@ -193,22 +194,31 @@ fn run_excerpt(args: GetExcerpt) -> Result fails Refusal {
   }
 
   clauses = args.query.clauses()
-  (aircraft, library) = database.state().library_for(args.aircraft, args.manual)
-  revision = library[0]
-  check_is_current(args.revision, revision.value)
-
+  (aircraft, revision) = look_up_manual(args.aircraft, args.manual, args.revision)
   excerpt = cores.compute(
     () => excerpts.excerpt(revision.value, aircraft, args.passage, clauses, args.context)
   ) else fail refusal.interrupted()
 
-  :excerpt(Extract { fragments: excerpt.fragments, warnings: excerpt.warnings })
+  :excerpt(SentExcerpt { fragments: excerpt.fragments, warnings: excerpt.warnings })
 }
 
-fn check_is_current(asked: RevisionNumber, current: Revision) fails Refusal {
-  heading = current.heading
-  if heading.revision != asked {
+// Returns the named aircraft's record and the named manual's current revision, which has to be the
+// one that's `asked` for, if any is.
+fn look_up_manual(
+  aircraft_name: Name,
+  manual: Name,
+  asked: RevisionNumber?,
+) -> (Aircraft, Frozen<Revision>) fails Refusal {
+  (aircraft, library) = database.state().library_for(aircraft_name, manual)
+
+  // Only a manual's current revision is kept, and `library_for` has refused a manual that has none.
+  [revision] = library else panic("a manual that's named has just one revision")
+  heading = revision.heading
+  if asked is some(number) and number != heading.revision {
     fail Refusal(:superseded, "{heading.manual} is at revision {heading.revision}")
   }
+
+  (aircraft, revision)
 }
 
 fn run_read_task(id: CallId, args: ReadTask) -> Result fails Refusal {
@@ -254,10 +264,7 @@ fn run_read_task(id: CallId, args: ReadTask) -> Result fails Refusal {
   clauses = args.query.map(query => query.clauses())
 
   // As in a search, this is the only look at the state.
-  (aircraft, library) = database.state().library_for(args.aircraft, args.manual)
-  revision = library[0]
-  if args.revision is some(asked) { check_is_current(asked, revision.value) }
-
+  (aircraft, revision) = look_up_manual(args.aircraft, args.manual, args.revision)
   total = send_task(id, select_on_helper(revision, args.task, aircraft, args.from), clauses)
   :task(TaskSummary { revision: revision.heading.revision, total })
 }

@@ -122,14 +122,15 @@ fn decode<T: Json + Owned>(source: [u8]) -> T fails Refusal {
 // A call ends with exactly one result or one error. Its other replies come before that.
 pub type Reply =
   | progress(Progress)
-  | hit(Found)
+  | hit(SentHit)
   | passage(TaskPassage)
   | result(Result)
   | error(Refusal)
 
 pub data Progress is Json { indexed: Int, total: Int }
 
-pub data Found is Json {
+// A `search.Hit`, which here names its revision and its passage instead of holding them.
+pub data SentHit is Json {
   manual: Name,
   revision: RevisionNumber,
   passage: Name,
@@ -139,8 +140,11 @@ pub data Found is Json {
   title: Text?,
 }
 
-pub data Summary is Json { total: Size, searched: List<Heading> }
-pub data Extract is Json { fragments: List<Fragment>, warnings: List<Warning>? }
+pub data SearchSummary is Json { total: Size, searched: List<Heading> }
+
+// An `excerpts.Excerpt`, without the passage that it was cut from.
+pub data SentExcerpt is Json { fragments: List<Fragment>, warnings: List<Warning>? }
+
 pub data TaskPassage is Json { id: Name, kind: Kind, text: Text, highlights: List<Span> }
 pub data TaskSummary is Json { revision: RevisionNumber, total: Size }
 
@@ -150,8 +154,8 @@ pub type Result =
   | manuals(List<Heading>)
   | loaded(Size)
   | published(Heading)
-  | searched(Summary)
-  | excerpt(Extract)
+  | searched(SearchSummary)
+  | excerpt(SentExcerpt)
   | task(TaskSummary)
   | canceled(Bool)
 
@@ -163,7 +167,7 @@ fn Result.to_json(self) -> Text {
     :loaded(count) => json.object().put("loaded", count).finish()
     :published(heading) => json.encode(heading)
     :searched(summary) => json.encode(summary)
-    :excerpt(extract) => json.encode(extract)
+    :excerpt(excerpt) => json.encode(excerpt)
     :task(summary) => json.encode(summary)
     :canceled(was_in_time) => json.object().put("canceled", was_in_time).finish()
   }
@@ -173,7 +177,7 @@ fn Result.to_json(self) -> Text {
 pub fn Reply.to_line(self, id: CallId?) -> Text {
   (kind, body) = match self {
     :progress(progress) => ("progress", json.encode(progress))
-    :hit(found) => ("hit", json.encode(found))
+    :hit(hit) => ("hit", json.encode(hit))
     :passage(passage) => ("passage", json.encode(passage))
     :result(result) => ("result", result.to_json())
     :error(refusal) => ("error", json.encode(refusal))
