@@ -11,8 +11,8 @@ import threading
 import time
 
 from harness import (
-    AIRCRAFT, FILLER, PASSAGE_COUNT, Client, add_aircraft, load_revision, prose, searched_revision,
-    start_server,
+    AIRCRAFT, FILLER, PASSAGE_COUNT, Client, load_revision, prose, publish, searched_revision,
+    set_aircraft, start_server,
 )
 
 # This is about as much work as one query can ask for.
@@ -20,7 +20,8 @@ COMMON_WORDS = [word for word, _ in collections.Counter(" ".join(FILLER).split()
 HEAVY_QUERY = {"near": [{"words": " ".join(COMMON_WORDS), "within": 200}] * 32}
 
 
-def check_searches_during_indexing(editor):
+def check_searches_during_indexing():
+    editor = Client(is_editor=True)
     load_revision(editor, 2, prose(2))
     is_done = threading.Event()
     searches = [[] for _ in range(4)]
@@ -113,41 +114,35 @@ def check_last_passage():
 def check_longest_passages_without_a_space():
     """Each of their thousands of matches runs on to both ends, and the first has the most words."""
     texts = ["a²" * 20_000, "a/" * 29_999 + "a1", "a1/" * 20_000, "a-\n" * 19_999 + "a-1"]
-    editor = Client(is_editor=True)
     groups = [{"first_serial": 1}]
     passages = [{"id": f"P{i}", "text": text, "applies_to": groups} for i, text in enumerate(texts)]
-    load_revision(editor, 1, passages, manual="IPC")
-    editor.result("index")
+    revision = publish(passages, manual="IPC")
 
     queries = [{"words": "² " * 64}, {"words": "a " * 64}, {"parts": ["a1"] * 64}, {"words": "a"}]
     for passage, query, count in zip(passages, queries, [20_000, 29_999, 20_000, 20_000]):
-        where = {"manual": "IPC", "revision": 1, "passage": passage["id"]}
-        excerpt = editor.result("excerpt", aircraft=AIRCRAFT, query=query, context=0, **where)
+        where = {"manual": "IPC", "revision": revision, "passage": passage["id"]}
+        excerpt = Client().result("excerpt", aircraft=AIRCRAFT, query=query, context=0, **where)
         [fragment] = excerpt["fragments"]
         assert fragment["text"] == passage["text"] and len(fragment["highlights"]) == count
 
 
 def check_longest_record():
     """A record that fills a line is compared with 50,000 passages that spell its names otherwise."""
-    editor, count = Client(is_editor=True), 65_000
-    record = {"model": "DHC8", "serial": 7, "modifications": [f"SB-32-{i}" for i in range(count)]}
-    editor.result("set_aircraft", name="C-FBBB", aircraft=record)
+    count = 65_000
+    set_aircraft([f"SB-32-{i}" for i in range(count)], name="C-FBBB")
     groups = [[{"first_serial": 1, "installed": [f"SB32-{2 * i}"]}] for i in range(50_000)]
     passages = [{"id": f"P{i}", "text": "seal", "applies_to": it} for i, it in enumerate(groups)]
-    load_revision(editor, 1, passages, manual="SRM")
-    editor.result("index")
-    found = editor.result("search", aircraft="C-FBBB", manual="SRM", query={"words": "seal"})
+    publish(passages, manual="SRM")
+    found = Client().result("search", aircraft="C-FBBB", manual="SRM", query={"words": "seal"})
     assert found["total"] == count // 2
 
 
 server = start_server()
 try:
-    editor = Client(is_editor=True)
-    add_aircraft(editor)
-    load_revision(editor, 1, prose(1))
-    editor.result("index")
+    set_aircraft()
+    publish(prose(1), revision=1)
 
-    check_searches_during_indexing(editor)
+    check_searches_during_indexing()
     check_canceling()
     check_closing_with_eight_calls_open()
     check_search_after_half_close()

@@ -57,9 +57,9 @@ def start_server(*flags, **settings):
     return server
 
 
-def add_aircraft(editor):
-    record = {"model": "DHC8", "serial": 7, "modifications": []}
-    editor.result("set_aircraft", name=AIRCRAFT, aircraft=record)
+def set_aircraft(modifications=(), name=AIRCRAFT):
+    record = {"model": "DHC8", "serial": 7, "modifications": modifications}
+    Client(is_editor=True).result("set_aircraft", name=name, aircraft=record)
 
 
 def filler_texts():
@@ -78,6 +78,21 @@ def load_revision(editor, revision, passages, manual="AMM"):
     per_load = 900_000 // max(len(json.dumps(passages[at])) for at in [0, -1])
     for at in range(0, len(passages), per_load):
         editor.result("load", passages=passages[at : at + per_load])
+
+
+def next_revision(client, manual="AMM"):
+    manuals = client.result("list_manuals", model="DHC8")["manuals"]
+    return 1 + max((it["revision"] for it in manuals if it["manual"] == manual), default=0)
+
+
+def publish(passages, revision=None, manual="AMM"):
+    """Replaces a manual, and returns the revision's number. By default that's the next one."""
+    editor = Client(is_editor=True)
+    if revision is None:
+        revision = next_revision(editor, manual)
+    load_revision(editor, revision, passages, manual)
+    editor.result("index")
+    return revision
 
 
 def prose(revision, count=PASSAGE_COUNT):

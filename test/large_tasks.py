@@ -1,10 +1,15 @@
 #!/usr/bin/env python3
-"""Runs the built server on tasks that are as large as their revisions, and on readers who stall."""
+"""Runs the built server on tasks that are as large as their revisions, and on readers who stall.
+
+Each check publishes the revisions that it needs, so they can be run in any order.
+"""
 import json
 import socket
 import time
 
-from harness import AIRCRAFT, FILLER, Client, add_aircraft, load_revision, start_server
+from harness import (
+    AIRCRAFT, FILLER, Client, load_revision, next_revision, publish, set_aircraft, start_server,
+)
 
 TASK = "32-41-01"
 BEFORE = [{"first_serial": 1, "not_installed": ["SB-32-1"]}]
@@ -13,12 +18,6 @@ AFTER = [{"first_serial": 1, "installed": ["SB-32-1"]}]
 
 def passage(name, kind, text, applies_to=BEFORE, task=TASK):
     return {"id": name, "task": task, "kind": kind, "text": text, "applies_to": applies_to}
-
-
-def publish(revision, passages):
-    editor = Client(is_editor=True)
-    load_revision(editor, revision, passages)
-    editor.result("index")
 
 
 def begin_reading(**args):
@@ -56,30 +55,28 @@ def check_readers_of_a_long_task():
     steps = [f"Torque the bolt. {FILLER[i % len(FILLER)]}"[:300] for i in range(100_000)]
     passages = [passage("T", "title", "Brake"), passage("W", "warning", "Keep clear.")]
     passages += [passage(f"S{i}", "step", text) for i, text in enumerate(steps)]
-    publish(1, passages)
+    revision = publish(passages)
     check_search_is_quick(lambda _: "Brake")
 
     reader = begin_reading(query={"phrases": ["the bolt"]})
     reader.socket.shutdown(socket.SHUT_WR)
     *replies, last = timed("reading 100,002 passages with highlights", lambda: reader.replies(1))
-    assert last["result"] == {"revision": 1, "total": 100_002}
+    assert last["result"] == {"revision": revision, "total": 100_002}
     assert all(reply["passage"]["highlights"] == [{"start": 7, "end": 15}] for reply in replies[2:])
 
     readers = [begin_reading() for _ in range(3)]
     first_replies = [reader.receive() for reader in readers]
     time.sleep(1)  # This lets their sockets fill up.
-    publish(2, [passage("NEW", "step", "Fit the brake.", AFTER)])
-    editor = Client(is_editor=True)
-    record = {"model": "DHC8", "serial": 7, "modifications": ["SB-32-1"]}
-    editor.result("set_aircraft", name=AIRCRAFT, aircraft=record)
-    assert begin_reading().replies(1)[-1]["result"] == {"revision": 2, "total": 1}
+    replacement = publish([passage("NEW", "step", "Fit the brake.", AFTER)])
+    set_aircraft(["SB-32-1"])
+    assert begin_reading().replies(1)[-1]["result"] == {"revision": replacement, "total": 1}
     check_canceling(readers[1], first_replies[1], passages, pause=0)
     check_canceling(readers[2], first_replies[2], passages, pause=0.005)
 
     *replies, last = [first_replies[0], *readers[0].replies(1)]
     check_is_start_of(replies, passages)
-    assert len(replies) == 100_002 and last["result"] == {"revision": 1, "total": 100_002}
-    add_aircraft(editor)
+    assert len(replies) == 100_002 and last["result"] == {"revision": revision, "total": 100_002}
+    set_aircraft()  # The other checks need it unmodified.
 
 
 def check_canceling(reader, first_reply, passages, pause):
@@ -99,12 +96,12 @@ def check_canceling(reader, first_reply, passages, pause):
 def check_titles_that_are_far_from_their_hits():
     steps = [passage(f"S{i}", "step", "bolt") for i in range(125_000)]
     other_titles = [passage(f"T{i}", "title", "Carbon", AFTER) for i in range(124_999)]
-    publish(3, steps + other_titles + [passage("T", "title", "Steel")])
+    publish(steps + other_titles + [passage("T", "title", "Steel")])
     check_search_is_quick(lambda _: "Steel")
 
     tasks = [f"32-{i}" for i in range(125_000)]
     steps = [passage(f"S{task}", "step", "bolt", task=task) for task in tasks]
-    publish(4, steps + [passage(f"T{task}", "title", task, task=task) for task in tasks])
+    publish(steps + [passage(f"T{task}", "title", task, task=task) for task in tasks])
     check_search_is_quick(lambda task: task)
 
 
@@ -112,8 +109,8 @@ def check_longest_warnings_and_steps():
     """The task fills its revision, and each of its steps is 30,000 matches."""
     warnings = [passage(f"W{i}", "warning", f"{i} ".ljust(4000, "\x01")) for i in range(250)]
     steps = [passage(f"S{i}", "step", "a " * 30_000) for i in range(1015)]
-    publish(5, warnings + steps)
-    where = {"aircraft": AIRCRAFT, "manual": "AMM", "revision": 5, "passage": "S1014"}
+    revision = publish(warnings + steps)
+    where = {"aircraft": AIRCRAFT, "manual": "AMM", "revision": revision, "passage": "S1014"}
     excerpt = timed(
         "an excerpt with 250 warnings",
         lambda: Client().result("excerpt", query={"words": "a"}, **where),
@@ -148,18 +145,18 @@ def check_picking_up_is_quick(revision, place, expected, **args):
 def check_picking_up_near_the_end():
     texts = [f"Torque the bolt. {FILLER[i % len(FILLER)]}"[:300] for i in range(100_000)]
     steps = [passage(f"N{i}", "step", text, [{"first_serial": 1}]) for i, text in enumerate(texts, 1)]
-    publish(6, steps)
-    assert check_picking_up_is_quick(6, "N99999", steps[-2:]) == [[], []]
-    highlights = check_picking_up_is_quick(6, "N99999", steps[-2:], query={"words": "bolt"})
+    revision = publish(steps)
+    assert check_picking_up_is_quick(revision, "N99999", steps[-2:]) == [[], []]
+    highlights = check_picking_up_is_quick(revision, "N99999", steps[-2:], query={"words": "bolt"})
     assert highlights == [[{"start": 11, "end": 15}]] * 2
 
     # The most passages, with the most warnings spread among them. Half of those are for others.
     passages = [passage(f"N{i}", "step", "bolt ".ljust(100, "x")) for i in range(250_000)]
     for at in range(0, 250_000, 1000):
         passages[at] = passage(f"W{at}", "warning", "bolt " * 800, AFTER if at % 2000 else BEFORE)
-    publish(7, passages)
+    revision = publish(passages)
     expected = passages[::2000] + passages[-1:]
-    check_picking_up_is_quick(7, "N249999", expected, query={"words": "bolt"})
+    check_picking_up_is_quick(revision, "N249999", expected, query={"words": "bolt"})
 
 
 def read_slowly(client, is_enough):
@@ -185,13 +182,13 @@ def short_call(client, call, **args):
 def check_short_calls_beside_a_long_task():
     texts = [FILLER[i % len(FILLER)][:300] for i in range(100_000)]
     steps = [passage(f"N{i}", "step", text) for i, text in enumerate(texts, 1)]
-    publish(8, steps + [passage("X", "step", "nut", task="U")])
+    revision = publish(steps + [passage("X", "step", "nut", task="U")])
     client, where = Client(is_editor=True), {"aircraft": AIRCRAFT, "manual": "AMM"}
-    load_revision(client, 1, [passage("P", "step", "seal")], manual="IPC")
+    load_revision(client, next_revision(client, "IPC"), [passage("P", "step", "seal")], manual="IPC")
     client.send(1, "read_task", task=TASK, **where)
     sent = read_slowly(client, lambda replies: len(replies) == 1000)
 
-    near_the_end = {"task": TASK, "revision": 8, "from": "N99999", **where}
+    near_the_end = {"task": TASK, "revision": revision, "from": "N99999", **where}
     for call, args, kind, field, expected in [
         ("search", {"aircraft": AIRCRAFT, "query": {"words": "nut"}}, "hit", "passage", ["X"]),
         ("read_task", {"task": "U", **where}, "passage", "id", ["X"]),
@@ -205,7 +202,7 @@ def check_short_calls_beside_a_long_task():
     assert len(sent) < 50_000
     *replies, last = sent + client.replies(1)
     check_is_start_of(replies, steps)
-    assert len(replies) == 100_000 and last["result"] == {"revision": 8, "total": 100_000}
+    assert len(replies) == 100_000 and last["result"] == {"revision": revision, "total": 100_000}
 
 
 def check_short_calls_beside_seven_long_ones():
@@ -215,14 +212,14 @@ def check_short_calls_beside_seven_long_ones():
         passages += [passage(f"L{i}-{j}", "step", "bolt " * 12_000) for j in range(5)]
         passages += [passage(f"S{i}-{j}", "step", "bolt", task="SHORT-STEPS") for j in range(1000)]
         passages.append(passage(f"X{i}", "step", "nut", task="U"))
-    publish(9, passages)
+    revision = publish(passages)
 
     where, bolt = {"aircraft": AIRCRAFT, "manual": "AMM"}, {"words": "bolt"}
     for long_call, long_args in [
         ("read_task", {"task": TASK}),
         ("read_task", {"task": "SHORT-STEPS"}),
         ("search", {"query": bolt, "limit": 10_000}),
-        ("excerpt", {"query": {"phrases": ["bolt bolt"]}, "revision": 9, "passage": "L0-0"}),
+        ("excerpt", {"query": {"phrases": ["bolt bolt"]}, "revision": revision, "passage": "L0-0"}),
     ]:
         for call, args in [("search", {"query": {"words": "nut"}}), ("read_task", {"task": "U"})]:
             client = Client()
@@ -240,7 +237,7 @@ def check_short_calls_beside_seven_long_ones():
 
 server = start_server("--data", "tasks")
 try:
-    add_aircraft(Client(is_editor=True))
+    set_aircraft()
     check_readers_of_a_long_task()
     check_titles_that_are_far_from_their_hits()
     check_longest_warnings_and_steps()

@@ -8,7 +8,8 @@ import itertools
 import string
 
 from harness import (
-    AIRCRAFT, Client, Refused, add_aircraft, load_revision, prose, searched_revision, start_server,
+    AIRCRAFT, Client, Refused, load_revision, prose, publish, searched_revision, set_aircraft,
+    start_server,
 )
 
 OUT_OF_MEMORY = {"code": "unavailable", "message": "the server is short of memory"}
@@ -23,13 +24,6 @@ def running(memory, folder):
     finally:
         server.kill()
         server.wait()
-
-
-def publish(revision, count):
-    editor = Client(is_editor=True)
-    add_aircraft(editor)
-    load_revision(editor, revision, prose(revision, count))
-    editor.result("index")
 
 
 def check_is_whole(revision, count):
@@ -84,7 +78,8 @@ def check_largest_segments():
 
 
 with running("512M", "roomy"):
-    publish(1, 20_000)
+    set_aircraft()
+    publish(prose(1, 20_000), revision=1)
     check_index_that_does_not_fit()
     check_is_whole(1, 20_000)
 
@@ -92,11 +87,12 @@ with running("512M", "roomy"):
     check_is_whole(1, 20_000)
     check_drafts_that_do_not_fit()
     check_index_that_does_not_fit()
-    publish(2, 20_000)  # The memory has been given back.
+    publish(prose(2, 20_000), revision=2)  # The memory has been given back.
     check_is_whole(2, 20_000)
 
 with running("64M", "tight"):
-    publish(1, 100)
+    set_aircraft()
+    publish(prose(1, 100), revision=1)
     check_largest_segments()
     check_is_whole(1, 100)
 
