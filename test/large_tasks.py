@@ -20,6 +20,13 @@ def passage(name, kind, text, applies_to=BEFORE, task=TASK):
     return {"id": name, "task": task, "kind": kind, "text": text, "applies_to": applies_to}
 
 
+# N1 to N100000, each of 300 bytes.
+MANY_STEPS = [
+    passage(f"N{i + 1}", "step", f"Torque the bolt. {FILLER[i % len(FILLER)]}"[:300])
+    for i in range(100_000)
+]
+
+
 def begin_reading(**args):
     client = Client()
     client.send(1, "read_task", aircraft=AIRCRAFT, manual="AMM", task=TASK, **args)
@@ -38,23 +45,33 @@ def timed(what, action):
     return result
 
 
-def check_search_is_quick(title_of):
-    """A look through the task for each hit's title would take many seconds."""
-    client, times = Client(), []
+def check_is_quick(what, limit, action):
+    """The best of three runs has to take under `limit` seconds. Returns the last one's result."""
+    times = []
     for _ in range(3):
         start = time.monotonic()
-        client.send(1, "search", aircraft=AIRCRAFT, task="32", query={"words": "bolt"}, limit=10_000)
-        *hits, _ = client.replies(1)
+        result = action()
         times.append(time.monotonic() - start)
-    print(f"10,000 hits with their titles took {min(times):.2f} s")
-    assert len(hits) == 10_000 and min(times) < 1
+    print(f"{what} took {min(times):.2f} s")
+    assert min(times) < limit
+    return result
+
+
+def check_search_is_quick(title_of):
+    """A look through the task for each hit's title would take many seconds."""
+    client = Client()
+
+    def search():
+        client.send(1, "search", aircraft=AIRCRAFT, task="32", query={"words": "bolt"}, limit=10_000)
+        return client.replies(1)
+
+    *hits, _ = check_is_quick("10,000 hits with their titles", 1, search)
+    assert len(hits) == 10_000
     assert all(reply["hit"].get("title") == title_of(reply["hit"]["task"]) for reply in hits)
 
 
 def check_readers_of_a_long_task():
-    steps = [f"Torque the bolt. {FILLER[i % len(FILLER)]}"[:300] for i in range(100_000)]
-    passages = [passage("T", "title", "Brake"), passage("W", "warning", "Keep clear.")]
-    passages += [passage(f"S{i}", "step", text) for i, text in enumerate(steps)]
+    passages = [passage("T", "title", "Brake"), passage("W", "warning", "Keep clear."), *MANY_STEPS]
     revision = publish(passages)
     check_search_is_quick(lambda _: "Brake")
 
@@ -130,24 +147,21 @@ def check_longest_warnings_and_steps():
 
 def check_picking_up_is_quick(revision, place, expected, **args):
     """Highlighting the steps that are done would take a second or more."""
-    times = []
-    for _ in range(3):
-        start = time.monotonic()
-        *replies, last = begin_reading(revision=revision, **{"from": place}, **args).replies(1)
-        times.append(time.monotonic() - start)
-    print(f"picking up at {place}, with {args or 'no query'}, took {min(times):.2f} s")
+    *replies, last = check_is_quick(
+        f"picking up at {place}, with {args or 'no query'},",
+        0.5,
+        lambda: begin_reading(revision=revision, **{"from": place}, **args).replies(1),
+    )
     check_is_start_of(replies, expected)
-    assert len(replies) == len(expected) and min(times) < 0.5
+    assert len(replies) == len(expected)
     assert last["result"] == {"revision": revision, "total": len(expected)}
     return [reply["passage"]["highlights"] for reply in replies]
 
 
 def check_picking_up_near_the_end():
-    texts = [f"Torque the bolt. {FILLER[i % len(FILLER)]}"[:300] for i in range(100_000)]
-    steps = [passage(f"N{i}", "step", text, [{"first_serial": 1}]) for i, text in enumerate(texts, 1)]
-    revision = publish(steps)
-    assert check_picking_up_is_quick(revision, "N99999", steps[-2:]) == [[], []]
-    highlights = check_picking_up_is_quick(revision, "N99999", steps[-2:], query={"words": "bolt"})
+    revision, last_two = publish(MANY_STEPS), MANY_STEPS[-2:]
+    assert check_picking_up_is_quick(revision, "N99999", last_two) == [[], []]
+    highlights = check_picking_up_is_quick(revision, "N99999", last_two, query={"words": "bolt"})
     assert highlights == [[{"start": 11, "end": 15}]] * 2
 
     # The most passages, with the most warnings spread among them. Half of those are for others.
@@ -180,9 +194,7 @@ def short_call(client, call, **args):
 
 
 def check_short_calls_beside_a_long_task():
-    texts = [FILLER[i % len(FILLER)][:300] for i in range(100_000)]
-    steps = [passage(f"N{i}", "step", text) for i, text in enumerate(texts, 1)]
-    revision = publish(steps + [passage("X", "step", "nut", task="U")])
+    revision = publish(MANY_STEPS + [passage("X", "step", "nut", task="U")])
     client, where = Client(is_editor=True), {"aircraft": AIRCRAFT, "manual": "AMM"}
     load_revision(client, next_revision(client, "IPC"), [passage("P", "step", "seal")], manual="IPC")
     client.send(1, "read_task", task=TASK, **where)
@@ -201,7 +213,7 @@ def check_short_calls_beside_a_long_task():
 
     assert len(sent) < 50_000
     *replies, last = sent + client.replies(1)
-    check_is_start_of(replies, steps)
+    check_is_start_of(replies, MANY_STEPS)
     assert len(replies) == 100_000 and last["result"] == {"revision": revision, "total": 100_000}
 
 
