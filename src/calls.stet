@@ -30,7 +30,8 @@ pub shared port Calls = OpenCalls {
   has_output,
   open,
   next_job,
-  ask_for_room,
+  has_room,
+  line_up_for_room,
   add_notice,
   finish,
   take_output,
@@ -84,16 +85,25 @@ pub fn OpenCalls.next_job(edit self) -> Job? { @unstarted_jobs.pop_front() }
 // ## Replies
 // output.stet says when each may go.
 
-// Waits until a call may add a reply of this size. Returns false if it's interrupted.
+// Waits until a call may add a reply of this size, which it then has to do at once. Returns false
+// if it's interrupted. Most replies have room already, and lining up for each would slow a stream
+// by 10%.
 pub fn wait_for_room(id: CallId, size: Size) -> Bool {
-  // Most replies have room at once, and needn't set a wait up.
-  Calls.ask_for_room(id, size)
-    or Calls.changes().wait_until(forever, () => Calls.ask_for_room(id, size))
+  Calls.has_room(id, size) or wait_in_line(id, size)
 }
 
-pub fn OpenCalls.ask_for_room(edit self, id: CallId, size: Size) -> Bool {
-  @output.ask_for_room(id, size, @stages.size)
+// The same, but the call holds its place even if there's room, so other jobs may run before it adds
+// the reply.
+pub fn wait_in_line(id: CallId, size: Size) -> Bool {
+  Calls.line_up_for_room(id)
+  Calls.changes().wait_until(forever, () => Calls.has_room(id, size))
 }
+
+pub fn OpenCalls.has_room(self, id: CallId, size: Size) -> Bool {
+  @output.has_room(id, size, @stages.size)
+}
+
+pub fn OpenCalls.line_up_for_room(edit self, id: CallId) { @output.line_up_for_room(id) }
 
 fn OpenCalls.add_line(edit self, id: CallId, line: Str) {
   @output.add(id, line, @stages.size)

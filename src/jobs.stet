@@ -2,7 +2,7 @@
 import cores
 import tasks
 import server/saved_state
-import ./calls { Calls, Job, wait_for_room }
+import ./calls { Calls, Job, wait_for_room, wait_in_line }
 import ./drafts { Manuscript, RevisionNumber }
 import ./excerpts { are_highlights_of }
 import ./fleet { Aircraft, Name }
@@ -34,7 +34,7 @@ fn run(job: Job) {
   line = tasks.cancel_when(
     () => tasks.isolated(() => {
       last_line = last_reply(job).to_line(job.id)
-      _ = wait_for_room(job.id, last_line.size)  // Even a call that's interrupted has to end.
+      _ = wait_in_line(job.id, last_line.size)  // Even a call that's interrupted has to end.
       last_line
     }),
     () => {

@@ -1,8 +1,8 @@
 // The replies that a connection has yet to send, and the rules for when each may go. They keep a
 // long call from shutting out a short one, and keep little in memory for a client who has stalled.
 //
-// 1. A job asks for room before each of its replies, even its last, and waits until it gets some.
-//    Only a call that's answered at once, or has been canceled or stopped, ends without asking.
+// 1. A job waits for room before each of its replies, even its last. Only a call that's answered at
+//    once, or has been canceled or stopped, ends without waiting.
 // 2. A reply has room if it fits in what's left of its call's share. The shares are equal.
 // 3. A reply may be larger than any share, and is never split. So one reply in each output may
 //    overflow, and that turn goes to the call that has waited longest.
@@ -34,13 +34,17 @@ pub type Output {
 
 pub fn Output.new() -> Output { Output {} }
 
-// Returns whether a call may now add a reply of this size. Either way, the call keeps its place in
-// line until it adds one, so no other takes its turn meanwhile.
-pub fn Output.ask_for_room(edit self, id: CallId, size: Size, open_count: Size) -> Bool {
+// Whether a call may now add a reply of this size.
+pub fn Output.has_room(self, id: CallId, size: Size, open_count: Size) -> Bool {
+  is_its_turn = (@calls_awaiting_room.first() else id) == id
+  @fits_share(id, size, open_count) or (not @has_overflowed and is_its_turn)
+}
+
+// The call keeps its place until it adds a reply, so no other takes its turn meanwhile.
+pub fn Output.line_up_for_room(edit self, id: CallId) {
   claim @text == old @text
 
   @calls_awaiting_room.push_unique(id)
-  @fits_share(id, size, open_count) or (not @has_overflowed and @calls_awaiting_room.first() == id)
 }
 
 fn Output.fits_share(self, id: CallId, size: Size, open_count: Size) -> Bool {
