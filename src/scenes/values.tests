@@ -1,4 +1,4 @@
-// The ways to type a value's point, diameter sign and degree sign.
+// The ways to type a value or a part number, and which of them a search finds.
 import json
 import server/scenarios
 import ../main { with_server }
@@ -105,5 +105,30 @@ test "a raised point in a part number is read as a point" {
     expect search("A", part_query("AN3.4")) == "K L"
     expect search("A", part_query("AN3·4")) == "K L"
     expect search("A", part_query("AN34")) == "M"
+  })
+}
+
+// Nobody wants these answers. If one changes, correct README.md.
+test "searches miss or misread what README.md says that they do" {
+  missed = [
+    ("hydrau-\nlic", words_query("hydraulic")),
+    ("CO₂", words_query("CO2")),
+    (".015", words_query("0.015")),
+    ("Torque . . . .40 Nm", words_query("40")),
+    ("Clearance.......005 in", words_query(".005")),
+    ("65-1234-1/65-1234-2", part_query("65-1234-1")),
+    ("65-1234-1/65-1234-2", part_query("65-1234-2")),
+    ("P/N.AN3-4A", part_query("AN3-4A")),
+    ("AN4-5①", part_query("AN4-5")),
+  ]
+  with_server(() => {
+    expect set_aircraft("A", unmodified) == "ok"
+    for at, (text, query) in missed {
+      publish(at, [passage("P", text)])
+      expect search("A", query) == ""
+    }
+
+    publish(missed.size, [passage("P", "２.５ psi")])
+    expect search("A", phrase_query("5 psi")) == "P"
   })
 }
